@@ -1,0 +1,40 @@
+// The tables. Every statement in the program is checked against them when it's tested.
+import server/db
+import server/idempotency_sql
+
+pub type Migrations {}
+
+// At startup the server runs any of these that it hasn't run before. To change a table, add a step
+// at the end, and never edit one that has run.
+pub Migrations is db.Schema {
+  steps = [
+    // Another app has another id, so neither starts on the other's database. Only change it if you
+    // copy this project to begin a new app.
+    db.app_id("b1cc0163c5e3c1d3"),
+    idempotency_sql.create_table,
+    db.step(
+      "create_account",
+      """
+        create table account (
+          id bigserial primary key,
+          name text not null,
+          role text not null,
+          token_hash bytea unique);
+        insert into account (name, role) values ('admin', 'analyst')
+        """,
+    ),
+    db.step(
+      "create_grid",
+      """
+        create table grid (
+          id bigserial primary key,
+          name text not null unique,
+          south numeric(9, 6) not null,
+          west numeric(9, 6) not null,
+          square_degrees numeric(9, 6) not null,
+          row_count integer not null,
+          column_count integer not null)
+        """,
+    ),
+  ]
+}
