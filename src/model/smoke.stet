@@ -1,0 +1,40 @@
+// Decides which reports of smoke the air met.
+import ./air { Air }
+import ./grid { Grid, Point, Square }
+import ./hours
+
+pub data Sighting { place: Point, seen_at: Moment }
+
+// `share` of the air was in the smoke's square, `back` hours before it arrived.
+pub data Meeting { back: Size, square: Square, share: Int }
+
+// Some of this step's air was in the square that holds the smoke, in the hour when it was seen.
+spec fn was_there(step: Air, layout: Grid, square: Square, smoke: Sighting) -> Bool {
+  step.hour.holds(smoke.seen_at)
+    and layout.has(square)
+    and layout.covers(square, smoke.place)
+    and step.shares.has(square)
+}
+
+// Returns none unless the air was in the smoke's square when the smoke was seen.
+pub fn meeting(steps: [Air], layout: Grid, smoke: Sighting) -> Meeting? {
+  claim if result is some(met) {
+    met.back < steps.size
+      and was_there(steps[met.back], layout, met.square, smoke)
+      and met.share == steps[met.back].shares[met.square]
+  }
+
+  claim if result is none {
+    every step in steps {
+      every square: Square { not was_there(step, layout, square, smoke) }
+    }
+  }
+
+  square = try layout.square_at(smoke.place)
+  hour = hours.hour_of(smoke.seen_at)
+  back = try steps.find_where(step => step.hour == hour and step.shares.has(square))
+  Meeting { back, square, share: steps[back].shares[square] }
+}
+
+// Whether a path was in the smoke's square at that hour.
+pub fn Meeting.is_on(self, path: [Square]) -> Bool { path.get(@back) == @square }
