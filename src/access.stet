@@ -63,4 +63,11 @@ pub Grids is row_ids.Table {
   fn column() -> row_ids.Column { Grids.whole().ids_in("id") }
 }
 
+pub fn grids() -> sql.Rows<Grids> { Grids.rows().read_only() }
 pub fn grids_for_analyst(_: Staff<Text>) -> sql.Writable<Grids, sql.Everyone> { Grids.rows() }
+
+pub type Winds {}
+Winds is tables.Shared { name = "wind" }
+
+pub fn winds() -> sql.Rows<Winds> { Winds.rows().read_only() }
+pub fn winds_for_analyst(_: Staff<Text>) -> sql.Writable<Winds, sql.Everyone> { Winds.rows() }

@@ -36,5 +36,17 @@ pub Migrations is db.Schema {
           column_count integer not null)
         """,
     ),
+    // model/wind.stet says what's in `field`. Links aren't saved, so a corrected wind can't leave a
+    // stale one behind.
+    db.step(
+      "create_wind",
+      """
+        create table wind (
+          grid_id bigint not null references grid,
+          hour timestamptz not null,
+          field bytea not null,
+          primary key (grid_id, hour))
+        """,
+    ),
   ]
 }

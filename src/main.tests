@@ -1,8 +1,8 @@
 // These tests run the real server. scene.tests has their helpers.
 import server/db { Schema }
-import server/scenarios { anonymous }
+import server/scenarios { Reply, anonymous }
 import server/test_db
-import ./scene { add_account, add_grid, admin, small_layout }
+import ./scene { add_account, add_grid, admin, small_layout, upload_wind }
 
 with scenarios
 with Keys, KeyChecks = scene.test_keys()
@@ -29,6 +29,7 @@ test "only an analyst adds a grid, and its name is its own" {
     added = add_grid(add_account("bo", "analyst"))
     expect added.status() == 201 and added.int_at("layout.column_count") == 6
     expect add_grid(admin()).status() == 409
+    expect add_account("cy", "campaigner").get("/grids").text_at("items.0.name") == "plain"
   })
 }
 
@@ -44,5 +45,55 @@ test "a grid has to have squares, and to fit on the globe" {
     ] {
       expect add_grid(admin(), layout: small_layout.replace(good, bad)).status() == 400
     }
+  })
+}
+
+// ## Winds
+
+const six: Str = "2027-02-10T06:00:00Z"
+
+fn delhi_links(hour: Str = six) -> Reply {
+  admin().get("/grids/1/links?hour={hour}&row=1&column=4")
+}
+
+test "an hour's winds link a square to those upwind, and can be corrected" {
+  with_server(() => {
+    _ = add_grid(admin())
+    expect delhi_links().body
+      == `{"hour":"2027-02-10T05:00:00.000Z","squares":[],"left_map":0,"missing_data":1000000}`
+
+    // In an hour, 3.39 m/s is half a square.
+    expect upload_wind(six, "3.39", "0").status() == 204
+    expect delhi_links().json_at("squares")
+      == `[{"row":1,"column":3,"share":500000},{"row":1,"column":4,"share":500000}]`
+
+    expect upload_wind(six, "-10.17", "0").status() == 204
+    expect delhi_links().body
+      == `{"hour":"2027-02-10T05:00:00.000Z","squares":[{"row":1,"column":5,"share":500000}],"left_map":500000,"missing_data":0}`
+
+    expect delhi_links("2027-02-10T07:00:00Z").int_at("missing_data") == 1_000_000
+    expect admin().get("/grids/1/links?hour={six}&row=3&column=4").status() == 400
+  })
+}
+
+test "a square with half of a wind has none" {
+  with_server(() => {
+    _ = add_grid(admin())
+    expect upload_wind(six, "3", "null").status() == 204
+    expect delhi_links().int_at("missing_data") == 1_000_000
+  })
+}
+
+test "winds are refused whole if they don't fit the grid, the hour or the weather" {
+  with_server(() => {
+    expect upload_wind(six, "1", "1").status() == 404
+    _ = add_grid(admin())
+    expect upload_wind(six, "1", "1", add_account("ann", "volunteer")).status() == 403
+    expect upload_wind("2027-02-10T06:30:00Z", "1", "1").status() == 400
+    expect upload_wind(six, "-999", "1").status() == 400
+    expect upload_wind(six, "-999", "null").status() == 400
+    expect upload_wind(six, "1", "1,1").status() == 400
+    expect upload_wind(six, "1", "1],[1").status() == 400
+    expect delhi_links().int_at("missing_data") == 1_000_000
   })
 }

@@ -30,3 +30,16 @@ pub const small_layout: Str =
 pub fn add_grid(client: TestClient, name: Str = "plain", layout: Str = small_layout) -> Reply {
   client.post("/grids", "\{\"name\":\"{name}\",\"layout\":{layout}}")
 }
+
+// Gives every square of the small grid the same wind.
+pub fn upload_wind(hour: Str, east: Str, north: Str, client: TestClient = admin()) -> Reply {
+  client.put(
+    "/grids/1/winds/{hour}",
+    "\{\"east\":{everywhere(east)},\"north\":{everywhere(north)}}",
+  )
+}
+
+fn everywhere(speed: Str) -> Text {
+  row = "[{List.filled(6, speed).join(",")}]"
+  "[{row},{row},{row}]"
+}

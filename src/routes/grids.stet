@@ -3,14 +3,18 @@
 import error
 import json { Json }
 import sql { Row }
-import server/db { Tx }
-import server/http { Created, Staff }
+import server/db { Page, Tx }
+import server/http { Created, SignedIn, Staff }
+import server/owned
 import server/row_ids { Id }
 import server/verbs { Verbs }
 import /src/access { Grids }
 import /src/model/grid { Grid }
 
-pub fn add_routes(edit router: http.Router<Text>) { router.change("POST /grids", add_grid) }
+pub fn add_routes(edit router: http.Router<Text>) {
+  router.change("POST /grids", add_grid)
+  router.read("GET /grids", list_grids)
+}
 
 type Name = Text where 1 <= it.char_count() <= 100
 
@@ -28,4 +32,13 @@ fn add_grid(analyst: Staff<Text>, edit tx: Tx, new: NewGrid) -> Created<SavedGri
     """)
 
   Created(saved else fail error.conflict("a grid already has that name", code: "name_taken"))
+}
+
+fn list_grids(_: SignedIn<Text>, paging: owned.Wanted<100>) -> Page<SavedGrid> {
+  db.page<SavedGrid>(access.grids(), "id", paging.page())
+}
+
+pub fn layout_of(edit tx: Tx, id: Int) -> Grid {
+  saved = tx.find<SavedGrid>(access.grids(), id) else fail error.not_found("there's no such grid")
+  saved.layout
 }
