@@ -8,6 +8,7 @@ import server/auth
 import server/http { MaybeStaff, SignedIn, Staff }
 import server/row_ids { Id }
 import server/tables
+import server/verbs
 
 // ## Callers
 
@@ -16,6 +17,16 @@ import server/tables
 pub type Role = campaigner | volunteer | analyst
 pub Role is Json
 pub Role is Row
+
+// A volunteer or an analyst.
+pub type Contributor = verbs.HasRole<Text, 1>
+expect Int(Role.volunteer) == 1
+
+pub fn account_id(by: Contributor) -> Int {
+  by.caller.id.to_int() else panic("sign_in gives every caller their account's number")
+}
+
+fn is_analyst(by: Contributor) -> Bool { by.caller.role >= Int(Role.analyst) }
 
 // The first migration adds this account, which is an analyst.
 const admin_id: Str = "1"
@@ -71,3 +82,23 @@ Winds is tables.Shared { name = "wind" }
 
 pub fn winds() -> sql.Rows<Winds> { Winds.rows().read_only() }
 pub fn winds_for_analyst(_: Staff<Text>) -> sql.Writable<Winds, sql.Everyone> { Winds.rows() }
+
+pub type Monitors {}
+
+Monitors is tables.Shared {
+  name = "monitor"
+  fixed = ["added_by"]
+}
+
+pub Monitors is row_ids.Table {
+  Key = Int
+  fn column() -> row_ids.Column { Monitors.whole().ids_in("id") }
+}
+
+pub fn monitors() -> sql.Rows<Monitors> { Monitors.rows().read_only() }
+
+// A volunteer looks after their own, and an analyst can mend anyone's.
+pub fn monitors_for(by: Contributor) -> sql.Writable<Monitors, sql.Everyone> {
+  if is_analyst(by) { return Monitors.rows() }
+  Monitors.rows().restrict_to("added_by = {account_id(by)}")
+}

@@ -48,5 +48,17 @@ pub Migrations is db.Schema {
           primary key (grid_id, hour))
         """,
     ),
+    db.step(
+      "create_monitor",
+      """
+        create table monitor (
+          id bigserial primary key,
+          added_by bigint not null references account,
+          name text not null,
+          latitude numeric(9, 6) not null,
+          longitude numeric(9, 6) not null);
+        create index monitor_by_account on monitor (added_by)
+        """,
+    ),
   ]
 }

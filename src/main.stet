@@ -15,12 +15,14 @@ import ./access { Role }
 import ./database
 import ./routes/accounts
 import ./routes/grids
+import ./routes/monitors
 import ./routes/winds
 
 fn add_routes(edit router: http.Router<Text>) {
   accounts.add_routes(edit router)
   grids.add_routes(edit router)
   winds.add_routes(edit router)
+  monitors.add_routes(edit router)
   router.health("/healthz", () => true)
 }
 

@@ -1,8 +1,10 @@
 // These tests run the real server. scene.tests has their helpers.
+import sql
+import tasks
 import server/db { Schema }
 import server/scenarios { Reply, anonymous }
 import server/test_db
-import ./scene { add_account, add_grid, admin, small_layout, upload_wind }
+import ./scene { add_account, add_grid, add_monitor, admin, small_layout, upload_wind }
 
 with scenarios
 with Keys, KeyChecks = scene.test_keys()
@@ -95,5 +97,42 @@ test "winds are refused whole if they don't fit the grid, the hour or the weathe
     expect upload_wind(six, "1", "1,1").status() == 400
     expect upload_wind(six, "1", "1],[1").status() == 400
     expect delhi_links().int_at("missing_data") == 1_000_000
+  })
+}
+
+// ## Monitors
+
+test "everyone sees a monitor, and only its volunteer or an analyst removes it" {
+  with_server(() => {
+    (ann, bo) = (add_account("ann", "volunteer"), add_account("bo", "volunteer"))
+    cy = add_account("cy", "campaigner")
+    expect add_monitor(cy).status() == 403
+    expect add_monitor(ann).int_at("id") == 1 and add_monitor(ann).int_at("id") == 2
+    expect cy.get("/monitors").json_at("items.0.place")
+      == `{"latitude":28.646834,"longitude":77.125000}`
+    expect anonymous().get("/monitors").status() == 401
+
+    expect bo.delete("/monitors/1").status() == 403 and bo.delete("/monitors/9").status() == 404
+    expect ann.delete("/monitors/1").status() == 204
+      and admin().delete("/monitors/2").status() == 204
+    expect cy.get("/monitors").int_at("items.size") == 0
+  })
+}
+
+test "a monitor has to be on the globe" {
+  with_server(() => {
+    expect add_monitor(admin(), `{"latitude":91,"longitude":77}`).text_at("field") == "place"
+  })
+}
+
+test "two requests at once can't both take an account's last monitor" {
+  rows: Sql = """
+    insert into monitor (added_by, name, latitude, longitude)
+    select 1, 'old', 28, 77 from generate_series(1, 999)
+    """
+
+  test_db.run(main, database.Migrations.steps, inserts: [rows], () => {
+    statuses = tasks.map_index(2, _ => add_monitor(admin()).status())
+    expect statuses.sorted() == [201, 409]
   })
 }

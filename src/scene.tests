@@ -43,3 +43,10 @@ fn everywhere(speed: Str) -> Text {
   row = "[{List.filled(6, speed).join(",")}]"
   "[{row},{row},{row}]"
 }
+
+pub fn add_monitor(
+  client: TestClient,
+  place: Str = `{"latitude":28.64683351,"longitude":77.125}`,
+) -> Reply {
+  client.post("/monitors", "\{\"name\":\"Punjabi Bagh\",\"place\":{place}}")
+}

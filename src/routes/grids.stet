@@ -10,13 +10,12 @@ import server/row_ids { Id }
 import server/verbs { Verbs }
 import /src/access { Grids }
 import /src/model/grid { Grid }
+import ./inputs { Name }
 
 pub fn add_routes(edit router: http.Router<Text>) {
   router.change("POST /grids", add_grid)
   router.read("GET /grids", list_grids)
 }
-
-type Name = Text where 1 <= it.char_count() <= 100
 
 data NewGrid is Json { name: Name, layout: Grid }
 data SavedGrid is Json, Row { id: Id<Grids>, name: Text, layout: Grid }
