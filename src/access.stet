@@ -102,3 +102,19 @@ pub fn monitors_for(by: Contributor) -> sql.Writable<Monitors, sql.Everyone> {
   if is_analyst(by) { return Monitors.rows() }
   Monitors.rows().restrict_to("added_by = {account_id(by)}")
 }
+
+pub type Readings {}
+
+Readings is tables.OfParent {
+  name = "reading"
+  Parent = Monitors
+  parent_column = "monitor_id"
+}
+
+pub fn readings(monitor_id: Int) -> sql.Rows<Readings> {
+  Readings.under(Monitors.rows().as_parents()).readable().where("monitor_id = {monitor_id}")
+}
+
+pub fn readings_for(by: Contributor, monitor_id: Int) -> sql.Writable<Readings> {
+  Readings.under(monitors_for(by).as_parents()).writable().under_parent(monitor_id)
+}

@@ -60,5 +60,15 @@ pub Migrations is db.Schema {
         create index monitor_by_account on monitor (added_by)
         """,
     ),
+    db.step(
+      "create_reading",
+      """
+        create table reading (
+          monitor_id bigint not null references monitor on delete cascade,
+          taken_at timestamptz not null,
+          pm25 numeric(6, 2) not null,
+          primary key (monitor_id, taken_at))
+        """,
+    ),
   ]
 }

@@ -16,6 +16,7 @@ import ./database
 import ./routes/accounts
 import ./routes/grids
 import ./routes/monitors
+import ./routes/readings
 import ./routes/winds
 
 fn add_routes(edit router: http.Router<Text>) {
@@ -23,6 +24,7 @@ fn add_routes(edit router: http.Router<Text>) {
   grids.add_routes(edit router)
   winds.add_routes(edit router)
   monitors.add_routes(edit router)
+  readings.add_routes(edit router)
   router.health("/healthz", () => true)
 }
 

@@ -4,7 +4,9 @@ import tasks
 import server/db { Schema }
 import server/scenarios { Reply, anonymous }
 import server/test_db
-import ./scene { add_account, add_grid, add_monitor, admin, small_layout, upload_wind }
+import ./scene {
+  add_account, add_grid, add_monitor, add_readings, admin, small_layout, upload_wind,
+}
 
 with scenarios
 with Keys, KeyChecks = scene.test_keys()
@@ -134,5 +136,75 @@ test "two requests at once can't both take an account's last monitor" {
   test_db.run(main, database.Migrations.steps, inserts: [rows], () => {
     statuses = tasks.map_index(2, _ => add_monitor(admin()).status())
     expect statuses.sorted() == [201, 409]
+  })
+}
+
+// ## Readings
+
+fn saved_readings(query: Str = "") -> Text {
+  admin().get("/monitors/1/readings{query}").json_at("items")
+}
+
+test "a reading that's sent again replaces the first, and a stretch can be removed" {
+  with_server(() => {
+    ann = add_account("ann", "volunteer")
+    _ = add_monitor(ann)
+    expect add_readings([(six, "900"), ("2027-02-10T07:00:00Z", "80")], ann).status() == 204
+    expect add_readings([("2027-02-10T11:30:00+05:30", "90.126")], ann).status() == 204
+    first = `{"taken_at":"2027-02-10T06:00:00.000Z","pm25":90.13}`
+    second = `{"taken_at":"2027-02-10T07:00:00.000Z","pm25":80.00}`
+    expect saved_readings() == "[{first},{second}]"
+    expect saved_readings("?from=2027-02-10T07:00:00Z") == "[{second}]"
+
+    expect ann.delete("/monitors/1/readings").status() == 400
+    expect ann.delete("/monitors/1/readings?from={six}&until=2027-02-10T07:00:00Z").status() == 204
+    expect saved_readings() == "[{second}]"
+
+    expect ann.delete("/monitors/1").status() == 204
+    expect test_db.rows("select * from reading").is_empty()
+  })
+}
+
+test "a volunteer can't change another's readings, and an analyst can" {
+  with_server(() => {
+    (ann, bo) = (add_account("ann", "volunteer"), add_account("bo", "volunteer"))
+    _ = add_monitor(ann)
+    expect add_readings([(six, "70")], admin()).status() == 204
+    before = saved_readings()
+    expect add_readings([(six, "1")], bo).status() == 403
+    expect bo.delete("/monitors/1/readings?from={six}&until=2028-01-01T00:00:00Z").status() == 403
+    expect saved_readings() == before
+  })
+}
+
+test "one bad reading refuses its whole batch" {
+  with_server(() => {
+    expect add_readings([(six, "70")]).status() == 404
+    _ = add_monitor(admin())
+    for bad in [
+      ("2027-02-11T06:00:00Z", "-1"),
+      ("2027-02-11T06:00:00Z", "9999"),
+      ("2027-03-01T10:00:00Z", "70"),
+      ("1969-12-31T23:59:59Z", "70"),
+      ("2027-02-10T11:30:00+05:30", "71"),
+    ] {
+      expect add_readings([(six, "70"), bad]).status() == 400
+    }
+
+    expect saved_readings() == "[]"
+  })
+}
+
+test "two batches at once are each saved whole" {
+  with_server(() => {
+    _ = add_monitor(admin())
+    statuses = tasks.map_index(2, i => {
+      add_readings([(six, "{i}"), ("2027-02-10T07:00:00Z", "{i}")]).status()
+    })
+
+    expect statuses == [204, 204]
+    saved = admin().get("/monitors/1/readings")
+    expect saved.int_at("items.size") == 2
+    expect saved.json_at("items.0.pm25") == saved.json_at("items.1.pm25")
   })
 }

@@ -50,3 +50,9 @@ pub fn add_monitor(
 ) -> Reply {
   client.post("/monitors", "\{\"name\":\"Punjabi Bagh\",\"place\":{place}}")
 }
+
+// Each reading is a time and its PM2.5.
+pub fn add_readings(readings: [(Str, Str)], client: TestClient = admin()) -> Reply {
+  items = readings.map(((taken_at, pm25)) => "\{\"taken_at\":\"{taken_at}\",\"pm25\":{pm25}}")
+  client.post("/monitors/1/readings", "\{\"readings\":[{items.join(",")}]}")
+}

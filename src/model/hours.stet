@@ -1,9 +1,11 @@
 // Hours are those of UTC, as in weather models. Days are Delhi's.
 import time { Date }
 
-// The times that a caller may give, which are from 1970 to 2199.
-pub type Time = Moment
-  where Moment.epoch() <= it < Moment.from_seconds(7_258_118_400), "must be from 1970 to 2199"
+pub const earliest = Moment.epoch()
+pub const latest = Moment.from_seconds(7_258_118_400)
+
+// The times that a caller may give.
+pub type Time = Moment where earliest <= it <= latest, "must be between 1970 and 2200"
 
 // The sixty minutes that begin this many hours after the start of 1970.
 pub type Hour = distinct Int
