@@ -118,3 +118,22 @@ pub fn readings(monitor_id: Int) -> sql.Rows<Readings> {
 pub fn readings_for(by: Contributor, monitor_id: Int) -> sql.Writable<Readings> {
   Readings.under(monitors_for(by).as_parents()).writable().under_parent(monitor_id)
 }
+
+pub type SmokeReports {}
+
+SmokeReports is tables.Shared {
+  name = "smoke_report"
+  fixed = ["added_by"]
+}
+
+pub SmokeReports is row_ids.Table {
+  Key = Int
+  fn column() -> row_ids.Column { SmokeReports.whole().ids_in("id") }
+}
+
+pub fn smoke_reports() -> sql.Rows<SmokeReports> { SmokeReports.rows().read_only() }
+
+pub fn smoke_reports_for(by: Contributor) -> sql.Writable<SmokeReports, sql.Everyone> {
+  if is_analyst(by) { return SmokeReports.rows() }
+  SmokeReports.rows().restrict_to("added_by = {account_id(by)}")
+}

@@ -70,5 +70,20 @@ pub Migrations is db.Schema {
           primary key (monitor_id, taken_at))
         """,
     ),
+    db.step(
+      "create_smoke_report",
+      """
+        create table smoke_report (
+          id bigserial primary key,
+          added_by bigint not null references account,
+          added_at timestamptz not null default now(),
+          seen_at timestamptz not null,
+          latitude numeric(9, 6) not null,
+          longitude numeric(9, 6) not null,
+          note text not null);
+        create index smoke_report_by_time on smoke_report (seen_at, id);
+        create index smoke_report_by_account on smoke_report (added_by, added_at)
+        """,
+    ),
   ]
 }

@@ -17,6 +17,7 @@ import ./routes/accounts
 import ./routes/grids
 import ./routes/monitors
 import ./routes/readings
+import ./routes/reports
 import ./routes/winds
 
 fn add_routes(edit router: http.Router<Text>) {
@@ -25,6 +26,7 @@ fn add_routes(edit router: http.Router<Text>) {
   winds.add_routes(edit router)
   monitors.add_routes(edit router)
   readings.add_routes(edit router)
+  reports.add_routes(edit router)
   router.health("/healthz", () => true)
 }
 

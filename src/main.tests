@@ -2,10 +2,10 @@
 import sql
 import tasks
 import server/db { Schema }
-import server/scenarios { Reply, anonymous }
+import server/scenarios { Reply, anonymous, wait }
 import server/test_db
 import ./scene {
-  add_account, add_grid, add_monitor, add_readings, admin, small_layout, upload_wind,
+  add_account, add_grid, add_monitor, add_readings, admin, report_smoke, small_layout, upload_wind,
 }
 
 with scenarios
@@ -206,5 +206,50 @@ test "two batches at once are each saved whole" {
     saved = admin().get("/monitors/1/readings")
     expect saved.int_at("items.size") == 2
     expect saved.json_at("items.0.pm25") == saved.json_at("items.1.pm25")
+  })
+}
+
+// ## Smoke
+
+test "everyone sees a report, and only its volunteer or an analyst removes it" {
+  with_server(() => {
+    (ann, bo) = (add_account("ann", "volunteer"), add_account("bo", "volunteer"))
+    cy = add_account("cy", "campaigner")
+    expect report_smoke(six, client: cy).status() == 403
+    expect report_smoke("2027-03-02T00:00:00Z", client: ann).text_at("field") == "seen_at"
+    expect report_smoke(six, client: ann).int_at("id") == 1
+    expect report_smoke("2027-02-10T05:00:00Z", client: ann).int_at("id") == 2
+    expect cy.get("/smoke-reports").int_at("items.0.id") == 2
+    expect cy.get("/smoke-reports?from={six}").int_at("items.size") == 1
+
+    expect bo.delete("/smoke-reports/1").status() == 403
+    expect ann.delete("/smoke-reports/1").status() == 204
+    expect ann.delete("/smoke-reports/1").status() == 404
+    expect admin().delete("/smoke-reports/2").status() == 204
+    expect cy.get("/smoke-reports").int_at("items.size") == 0
+  })
+}
+
+// This runs many times, and loses a different reply inside `simulate` each time.
+test "a retry doesn't report the same smoke twice, even if a reply is lost" {
+  with_server(() => {
+    ann = add_account("ann", "volunteer").with_header("idempotency-key", "k")
+    _ = simulate(only: [:lost_reply], () => report_smoke(six, client: ann))
+    expect report_smoke(six, client: ann).status() == 201
+    expect ann.get("/smoke-reports").int_at("items.size") == 1
+  })
+}
+
+test "an account's reports are limited by the day" {
+  rows: Sql = """
+    insert into smoke_report (added_by, added_at, seen_at, latitude, longitude, note)
+    select 1, now() - interval '22 hours 55 minutes', now(), 28, 77, '' from generate_series(1, 999)
+    """
+
+  test_db.run(main, database.Migrations.steps, inserts: [rows], () => {
+    expect tasks.map_index(2, _ => report_smoke(six).status()).sorted() == [201, 409]
+    expect report_smoke(six, client: add_account("ann", "volunteer")).status() == 201
+    wait(10m)
+    expect report_smoke(six).status() == 201
   })
 }

@@ -56,3 +56,12 @@ pub fn add_readings(readings: [(Str, Str)], client: TestClient = admin()) -> Rep
   items = readings.map(((taken_at, pm25)) => "\{\"taken_at\":\"{taken_at}\",\"pm25\":{pm25}}")
   client.post("/monitors/1/readings", "\{\"readings\":[{items.join(",")}]}")
 }
+
+// The smoke is in row 1 of the small grid.
+pub fn report_smoke(seen_at: Str, longitude: F64 = 76.875, client: TestClient = admin()) -> Reply {
+  place = "\{\"latitude\":28.6,\"longitude\":{longitude}}"
+  client.post(
+    "/smoke-reports",
+    "\{\"place\":{place},\"seen_at\":\"{seen_at}\",\"note\":\"stubble\"}",
+  )
+}

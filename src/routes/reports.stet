@@ -1,0 +1,63 @@
+// Volunteers report where and when they saw smoke.
+import error
+import json { Json }
+import sql { Row }
+import server/db { Page, Tx }
+import server/http { Created, SignedIn }
+import server/owned
+import server/row
+import server/row_ids { Id }
+import server/verbs { Verbs }
+import /src/access { Contributor, SmokeReports }
+import /src/model/grid { Point }
+import /src/model/hours { Time }
+import ./inputs { Period, SentPlace }
+
+pub fn add_routes(edit router: http.Router<Text>) {
+  router.change("POST /smoke-reports", add_report)
+  router.read("GET /smoke-reports", list_reports)
+  router.change("DELETE /smoke-reports/:id", remove_report)
+}
+
+const max_per_day = 1000
+
+type Note = Text where it.char_count() <= 500
+data NewReport is Json { place: SentPlace, seen_at: Time, note: Note = "" }
+
+pub data Report is Json, Row {
+  id: Id<SmokeReports>,
+  added_by: Int,
+  added_at: Moment,
+  seen_at: Moment,
+  place: Point,
+  note: Text,
+}
+
+fn add_report(by: Contributor, edit tx: Tx, new: NewReport) -> Created<Report> {
+  (me, place) = (access.account_id(by), new.place.checked())
+  inputs.check_has_happened("seen_at", new.seen_at, Clock.now())
+  recent = row.required(tx.one<Int>("""
+    select count(*) from {access.smoke_reports()} where added_by = {me} and added_at > now() - {24h}
+    """))
+
+  if recent >= max_per_day {
+    fail error.conflict("an account can add {max_per_day} reports in a day", code: "over_quota")
+  }
+
+  Created(row.required(tx.execute_one<Report>("""
+    insert into {access.smoke_reports_for(by)} (added_by, seen_at, latitude, longitude, note)
+    values ({me}, {new.seen_at}, {place.latitude}, {place.longitude}, {new.note}) returning *
+    """)))
+}
+
+fn list_reports(_: SignedIn<Text>, period: Period, paging: owned.Wanted<100>) -> Page<Report> {
+  rows = access.smoke_reports().where("seen_at >= {period.from} and seen_at < {period.until}")
+  db.page<Report>(rows, "seen_at, id", paging.page())
+}
+
+fn remove_report(by: Contributor, edit tx: Tx, id: Int) {
+  _ = error.found(tx.find<Report>(access.smoke_reports(), id))
+  if tx.execute_and_count("delete from {access.smoke_reports_for(by)} where id = {id}") == 0 {
+    fail error.forbidden("that's another volunteer's report")
+  }
+}
