@@ -18,6 +18,7 @@ import ./routes/grids
 import ./routes/monitors
 import ./routes/readings
 import ./routes/reports
+import ./routes/traces
 import ./routes/winds
 
 fn add_routes(edit router: http.Router<Text>) {
@@ -27,6 +28,7 @@ fn add_routes(edit router: http.Router<Text>) {
   monitors.add_routes(edit router)
   readings.add_routes(edit router)
   reports.add_routes(edit router)
+  traces.add_routes(edit router)
   router.health("/healthz", () => true)
 }
 

@@ -253,3 +253,75 @@ test "an account's reports are limited by the day" {
     expect report_smoke(six).status() == 201
   })
 }
+
+// ## Traces
+
+fn trace_at_six(hours_back: Int) -> Reply {
+  admin().get("/trace?grid=1&monitor=1&at=2027-02-10T06:45:00Z&hours_back={hours_back}")
+}
+
+// The air moves east by a square in the hour from 06:00, and by a quarter of one in the hour
+// before. So it was in column 3 at 05:00, and at 04:00 a quarter of it was in column 2.
+fn set_up_westerly() {
+  _ = add_grid(admin())
+  _ = add_monitor(admin())
+  _ = upload_wind(six, "6.78", "0")
+  _ = upload_wind("2027-02-10T05:00:00Z", "1.7", "0")
+}
+
+test "a trace accounts for all of the air at each step, and shows its path" {
+  with_server(() => {
+    set_up_westerly()
+    reply = trace_at_six(3)
+    expect reply.int_at("whole") == 1_000_000 and reply.int_at("steps.size") == 4
+    expect reply.json_at("steps.0.squares") == `[{"row":1,"column":4,"share":1000000}]`
+    expect reply.json_at("steps.2.squares")
+      == `[{"row":1,"column":3,"share":750000},{"row":1,"column":2,"share":250000}]`
+    expect reply.json_at("steps.3")
+      == `{"hour":"2027-02-10T03:00:00.000Z","squares":[],"left_map":0,"missing_data":1000000}`
+
+    expect reply.int_at("paths.size") == 1 and reply.text_at("paths.0.ends") == "missing_data"
+    expect reply.text_at("paths.0.waypoints.2.hour") == "2027-02-10T04:00:00.000Z"
+    expect reply.json_at("paths.0.waypoints.2.square")
+      == `{"row":1,"column":3,"center":{"latitude":28.625000,"longitude":76.875000}}`
+  })
+}
+
+test "a trace has only the smoke that was seen while the air was there" {
+  with_server(() => {
+    set_up_westerly()
+    beside_path = report_smoke("2027-02-10T04:00:00Z", 76.6).int_at("id")
+    on_path = report_smoke("2027-02-10T05:59:59Z", 76.8).int_at("id")
+    at_home = report_smoke("2027-02-10T06:59:59Z", 77.2).int_at("id")
+    for (seen_at, longitude) in [
+      ("2027-02-10T03:59:59Z", 76.8),
+      ("2027-02-10T06:00:00Z", 76.8),
+      ("2027-02-10T05:30:00Z", 76.6),
+      ("2027-02-09T05:30:00Z", 76.8),
+      ("2027-02-10T07:00:00Z", 77.2),
+      ("2027-02-10T05:30:00Z", 60.0),
+    ] {
+      expect report_smoke(seen_at, longitude).status() == 201
+    }
+
+    reply = trace_at_six(2)
+    expect reply.int_at("smoke.size") == 3 and reply.int_at("smoke.2.report.id") == beside_path
+    expect reply.json_at("smoke.2.met")
+      == `{"hours_back":2,"square":{"row":1,"column":2},"share":250000}`
+    expect reply.json_at("paths.0.smoke_report_ids") == "[{on_path},{at_home}]"
+  })
+}
+
+test "a trace needs a grid that has the monitor, and uses only that grid's winds" {
+  with_server(() => {
+    expect trace_at_six(2).status() == 404
+    set_up_westerly()
+    expect trace_at_six(0).status() == 400 and trace_at_six(121).status() == 400
+    _ = add_monitor(admin(), `{"latitude":19.07,"longitude":72.87}`)
+    expect admin().get("/trace?grid=1&monitor=2&at={six}").text_at("code") == "off_map"
+
+    _ = add_grid(admin(), "another")
+    expect admin().get("/trace?grid=2&monitor=1&at={six}").int_at("steps.1.missing_data")
+      == 1_000_000
+  })
+}

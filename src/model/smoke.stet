@@ -1,4 +1,5 @@
 // Decides which reports of smoke the air met.
+import json { Json }
 import ./air { Air }
 import ./grid { Grid, Point, Square }
 import ./hours
@@ -7,6 +8,7 @@ pub data Sighting { place: Point, seen_at: Moment }
 
 // `share` of the air was in the smoke's square, `back` hours before it arrived.
 pub data Meeting { back: Size, square: Square, share: Int }
+pub Meeting is Json { back as "hours_back" }
 
 // Some of this step's air was in the square that holds the smoke, in the hour when it was seen.
 spec fn was_there(step: Air, layout: Grid, square: Square, smoke: Sighting) -> Bool {

@@ -9,7 +9,7 @@ import server/row
 import server/row_ids { Id }
 import server/verbs { Verbs }
 import /src/access { Contributor, Monitors }
-import /src/model/grid { Point }
+import /src/model/grid { Grid, Point, Square }
 import ./inputs { Name, SentPlace }
 
 pub fn add_routes(edit router: http.Router<Text>) {
@@ -56,4 +56,9 @@ pub fn check_may_change(by: Contributor, edit tx: Tx, id: Int) {
   if tx.find<Monitor>(access.monitors_for(by), id) is none {
     fail error.forbidden("that's another volunteer's monitor")
   }
+}
+
+pub fn Monitor.square_on(self, layout: Grid) -> Square {
+  layout.square_at(@place)
+    else fail error.bad_request("that monitor isn't on the grid", code: "off_map")
 }

@@ -10,7 +10,7 @@ import server/row_ids { Id }
 import server/verbs { Verbs }
 import /src/access { Contributor, SmokeReports }
 import /src/model/grid { Point }
-import /src/model/hours { Time }
+import /src/model/hours { Hour, Time }
 import ./inputs { Period, SentPlace }
 
 pub fn add_routes(edit router: http.Router<Text>) {
@@ -60,4 +60,12 @@ fn remove_report(by: Contributor, edit tx: Tx, id: Int) {
   if tx.execute_and_count("delete from {access.smoke_reports_for(by)} where id = {id}") == 0 {
     fail error.forbidden("that's another volunteer's report")
   }
+}
+
+// Returns the reports of smoke that was seen in the hours from `first` to `last`, earliest first.
+pub fn load(edit tx: Tx, first: Hour, last: Hour) -> List<Report> {
+  tx.all<Report>("""
+    select * from {access.smoke_reports()}
+    where seen_at >= {first.start()} and seen_at < {(last + 1).start()} order by seen_at, id
+    """)
 }

@@ -1,7 +1,7 @@
-// How the air is shown in a reply.
+// How the air and its squares are shown in a reply.
 import json { Json }
 import /src/model/air { Air }
-import /src/model/grid { Index }
+import /src/model/grid { Grid, Index, Point, Square }
 
 pub data SquareShare is Json { row: Index, column: Index, share: Int }
 
@@ -29,4 +29,11 @@ pub fn of_air(step: Air) -> AirView {
     left_map: step.left_map,
     missing_data: step.missing_data,
   }
+}
+
+// A square, with the center to draw it at.
+pub data MapSquare is Json { row: Index, column: Index, center: Point }
+
+pub fn of_square(layout: Grid, square: Square) -> MapSquare {
+  MapSquare { row: square.row, column: square.column, center: layout.center(square) }
 }

@@ -1,0 +1,106 @@
+// Where one hour's air came from: its likely paths, the smoke that it met, and every step back.
+import json { Json }
+import server/db
+import server/http { SignedIn }
+import server/row_ids { Id }
+import server/verbs { Verbs }
+import /src/access { SmokeReports }
+import /src/model/air { Air, HoursBack, Weather }
+import /src/model/grid { Grid, Square }
+import /src/model/hours { Hour, Time }
+import /src/model/links { Ground }
+import /src/model/paths
+import /src/model/smoke { Meeting, Sighting }
+import ./grids
+import ./monitors
+import ./reports { Report }
+import ./views { AirView, MapSquare }
+import ./winds
+
+pub fn add_routes(edit router: http.Router<Text>) {
+  router.with(http.Options { time_limit: 1m }, group => group.read("GET /trace", show_trace))
+}
+
+data TraceQuery is http.Query { grid: Int, monitor: Int, at: Time, hours_back: HoursBack = 48 }
+
+data Waypoint { hour: Moment, square: MapSquare }
+
+data PathView {
+  share: Int,
+  ends: paths.Reason,
+  waypoints: List<Waypoint>,
+  smoke_report_ids: List<Id<SmokeReports>>,
+}
+
+data SmokeView { report: Report, met: Meeting }
+
+data Trace is Json {
+  whole: Int,
+  paths: List<PathView>,
+  smoke: List<SmokeView>,
+  steps: List<AirView>,
+}
+
+fn show_trace(_: SignedIn<Text>, request: http.Request, query: TraceQuery) -> http.Response {
+  arrival = hours.hour_of(query.at)
+  first = arrival - Hour(query.hours_back)
+  (weather, home, seen) = db.snapshot(tx => {
+    layout = grids.layout_of(edit tx, query.grid)
+    square = monitors.find(edit tx, query.monitor).square_on(layout)
+    fields = winds.load(edit tx, query.grid, first + 1, arrival)
+    (Weather { ground: Ground(layout), fields }, square, reports.load(edit tx, first, arrival))
+  })
+
+  body =
+    request.compute(() => json.encode(trace_of(weather, home, arrival, query.hours_back, seen)))
+  http.json(200, body)
+}
+
+fn trace_of(
+  weather: Weather,
+  home: Square,
+  arrival: Hour,
+  hours_back: HoursBack,
+  seen: [Report],
+) -> Trace {
+  claim result.steps.size == hours_back + 1
+  claim every step in result.steps {
+    step.squares.sum(each => each.share) + step.left_map + step.missing_data == result.whole
+  }
+
+  layout = weather.ground.grid
+  steps = air.follow_back(weather, home, arrival, hours_back)
+  met = smoke_met(steps, layout, seen)
+  Trace {
+    whole: links.whole,
+    paths: paths.likely(weather, steps).map(path => path_view(path, steps, layout, met)),
+    smoke: met,
+    steps: steps.map(step => views.of_air(step)),
+  }
+}
+
+// The smoke that met the most air comes first.
+fn smoke_met(steps: [Air], layout: Grid, seen: [Report]) -> List<SmokeView> {
+  var found = List<SmokeView>()
+  for report in seen {
+    sighting = Sighting { place: report.place, seen_at: report.seen_at }
+    if smoke.meeting(steps, layout, sighting) is some(met) { found.push(SmokeView { report, met }) }
+  }
+
+  found.sort_by(each => -each.met.share)
+  found
+}
+
+fn path_view(path: paths.Path, steps: [Air], layout: Grid, met: [SmokeView]) -> PathView {
+  PathView {
+    share: path.share,
+    ends: path.ends,
+    waypoints: List.filled_by(path.squares.size, back => {
+      Waypoint {
+        hour: steps[back].hour.start(),
+        square: views.of_square(layout, path.squares[back]),
+      }
+    }),
+    smoke_report_ids: met.filter(each => each.met.is_on(path.squares)).map(each => each.report.id),
+  }
+}
