@@ -1,0 +1,26 @@
+import ./samples { at, blowing, equator, weather_of }
+import ./wind
+
+test "a day's footprint has the squares of all of its arrivals" {
+  weather =
+    weather_of(equator(3, 3), 9, (hour, _) => if hour == 9 { blowing(5, 0) } else { blowing(0, 5) })
+  expect of(weather, at(1, 1), [5, 9], 1).crossed == Set.of([at(1, 1), at(1, 0), at(0, 1)])
+}
+
+fn is_next_square_crossed(east: wind.Speed, arrivals: [Hour]) -> Bool {
+  weather = weather_of(equator(1, 2), 9, (hour, _) => blowing(if hour == 9 { east } else { 0 }, 0))
+  of(weather, at(0, 1), arrivals, 1).crossed.has(at(0, 0))
+}
+
+test "a square is crossed once the air has spent a minute there, on average" {
+  // 1.6% of the air for an hour is 58 seconds, and 1.8% is 65.
+  expect not is_next_square_crossed(0.08, [9]) and is_next_square_crossed(0.09, [9])
+  expect not is_next_square_crossed(0.16, [8, 9]) and is_next_square_crossed(0.17, [8, 9])
+}
+
+test "a day is known well enough until over half of its air meets missing data" {
+  weather = weather_of(equator(1, 2), 9, (_, _) => blowing(5, 0))
+  expect of(weather, at(0, 1), [9], 3).missing_data == 0  // It left the map, which isn't a gap.
+  expect of(weather, at(0, 1), [9, 10], 3).is_mostly_known()
+  expect not of(weather, at(0, 1), [9, 10, 11], 3).is_mostly_known()
+}
