@@ -1,0 +1,101 @@
+// Compares the squares that the air crossed on bad days with those that it crossed on clean ones.
+import time { Date }
+import ./grid { Square }
+
+pub data Day { is_bad: Bool, crossed: Set<Square> }
+
+// A date is a key, so no day can be counted twice.
+pub type Days = Map<Date, Day>
+
+// No caller can have a square ranked on fewer days than this.
+pub const least_days = 5
+pub type MinDays = Int where it >= least_days
+
+// A square, and how many days' air crossed it.
+pub data Tally { square: Square, bad_days: Size, clean_days: Size }
+
+// `bad_days` and `clean_days` count all of the days that were compared.
+pub data Ranking { bad_days: Size, clean_days: Size, dirty: List<Tally>, clean: List<Tally> }
+
+pub type Score = Decimal(4)
+
+// The fraction of bad days that crossed a square, less the fraction of clean days that did. That's
+// 1 for a square that was crossed on every bad day and no clean one, and 0 for home, which is
+// crossed on all of them. Here it's multiplied by both totals, to keep it exact.
+fn contrast(tally: Tally, bad_days: Size, clean_days: Size) -> Int {
+  tally.bad_days * clean_days - tally.clean_days * bad_days
+}
+
+// Takes one of this ranking's tallies.
+pub fn Ranking.score(self, tally: Tally) -> Score {
+  Score.from_ratio(contrast(tally, @bad_days, @clean_days), @bad_days * @clean_days, :half_even)
+    else panic("a square is only ranked if there are days of both kinds")
+}
+
+spec fn bad_crossings(days: [Day], square: Square) -> Int {
+  days.count(day => day.is_bad and day.crossed.has(square))
+}
+
+spec fn clean_crossings(days: [Day], square: Square) -> Int {
+  days.count(day => not day.is_bad and day.crossed.has(square))
+}
+
+// Its counts are true, and they come to enough days.
+spec fn is_well_founded(tally: Tally, days: [Day], min_days: Int) -> Bool {
+  tally.bad_days == bad_crossings(days, tally.square)
+    and tally.clean_days == clean_crossings(days, tally.square)
+    and tally.bad_days + tally.clean_days >= max(min_days, 5)
+}
+
+// `dirty` has the squares that go with bad days and `clean` those that go with clean ones, each
+// with the strongest first. Ties go to the square with more days, and then to the southwest.
+pub fn rank(days: Days, min_days: MinDays) -> Ranking {
+  claim result.bad_days == days.values().count(day => day.is_bad)
+  claim result.clean_days == days.values().count(day => not day.is_bad)
+  claim every tally in result.dirty { is_well_founded(tally, days.values(), min_days) }
+  claim every tally in result.clean { is_well_founded(tally, days.values(), min_days) }
+
+  // No place is blamed unless a greater fraction of the bad days than of the clean ones crossed it.
+  claim every tally in result.dirty {
+    tally.bad_days * result.clean_days > tally.clean_days * result.bad_days
+  }
+
+  all_days = days.values()
+  bad_days = all_days.count(day => day.is_bad)
+  clean_days = all_days.count(day => not day.is_bad)
+
+  var crossed = Set<Square>()
+  for day in all_days { crossed.add_all(day.crossed) }
+
+  var dirty = List<Tally>(), clean = List<Tally>()
+  for square in crossed {
+    invariant every each in dirty { is_well_founded(each, all_days, min_days) }
+    invariant every each in clean { is_well_founded(each, all_days, min_days) }
+
+    tally = tally_of(square, all_days)
+    if tally.bad_days + tally.clean_days < min_days { continue }
+    leaning = contrast(tally, bad_days, clean_days)
+    if leaning > 0 { dirty.push(tally) } else if leaning < 0 { clean.push(tally) }
+  }
+
+  dirty.sort_by(tally => place_in_order(tally, bad_days, clean_days))
+  clean.sort_by(tally => place_in_order(tally, bad_days, clean_days))
+  Ranking { bad_days, clean_days, dirty, clean }
+}
+
+fn tally_of(square: Square, days: [Day]) -> Tally {
+  claim result.square == square
+  claim result.bad_days == bad_crossings(days, square)
+  claim result.clean_days == clean_crossings(days, square)
+
+  Tally {
+    square,
+    bad_days: days.count(day => day.is_bad and day.crossed.has(square)),
+    clean_days: days.count(day => not day.is_bad and day.crossed.has(square)),
+  }
+}
+
+fn place_in_order(tally: Tally, bad_days: Size, clean_days: Size) -> (Int, Int, Int, Int) {
+  strength = contrast(tally, bad_days, clean_days).abs()
+  (-strength, -(tally.bad_days + tally.clean_days), tally.square.row, tally.square.column)
+}
