@@ -14,6 +14,7 @@ import server/http
 import ./access { Role }
 import ./database
 import ./routes/accounts
+import ./routes/comparisons
 import ./routes/grids
 import ./routes/monitors
 import ./routes/readings
@@ -29,6 +30,7 @@ fn add_routes(edit router: http.Router<Text>) {
   readings.add_routes(edit router)
   reports.add_routes(edit router)
   traces.add_routes(edit router)
+  comparisons.add_routes(edit router)
   router.health("/healthz", () => true)
 }
 

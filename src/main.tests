@@ -325,3 +325,116 @@ test "a trace needs a grid that has the monitor, and uses only that grid's winds
       == 1_000_000
   })
 }
+
+// ## Comparisons
+
+fn february(day: Int, hour: Int = 6) -> Text {
+  "2027-02-{day.zero_pad(2)}T{hour.zero_pad(2)}:00:00Z"
+}
+
+fn comparison(
+  more: Str = "",
+  first_day: Str = "2027-02-01",
+  last_day: Str = "2027-02-28",
+) -> Reply {
+  admin().get(
+    "/comparison?grid=1&monitor=1&hours_back=1&first_day={first_day}&last_day={last_day}{more}"
+  )
+}
+
+// On the first five days, dirty air comes from the next square west. On the next five, clean air
+// comes from the east.
+fn set_up_ten_days() {
+  _ = add_grid(admin())
+  _ = add_monitor(admin())
+  for day in 1..=10 {
+    _ = upload_wind(february(day), if day <= 5 { "6.78" } else { "-6.78" }, "0")
+    _ = add_readings([(february(day), if day <= 5 { "250" } else { "40" })])
+  }
+}
+
+test "a comparison finds where the dirty and the clean air had been" {
+  with_server(() => {
+    set_up_ten_days()
+    reply = comparison()
+    expect reply.int_at("bad_days") == 5 and reply.int_at("clean_days") == 5
+    west = `{"row":1,"column":3,"center":{"latitude":28.625000,"longitude":76.875000}}`
+    expect reply.json_at("dirty_squares")
+      == "[\{\"square\":{west},\"score\":1.0000,\"bad_days\":5,\"clean_days\":0}]"
+    expect reply.int_at("clean_squares.size") == 1
+      and reply.int_at("clean_squares.0.square.column") == 5
+
+    expect comparison("&min_days=6").json_at("dirty_squares") == "[]"
+    expect comparison("&bad_above=250").int_at("bad_days") == 0
+  })
+}
+
+test "many hours of four days aren't five days" {
+  with_server(() => {
+    set_up_ten_days()
+    for hour in 7..12 {
+      _ = upload_wind(february(2, hour), "6.78", "0")
+      _ = add_readings([(february(2, hour), "250")])
+    }
+
+    reply = comparison(first_day: "2027-02-02")
+    expect reply.int_at("days.0.hours_measured") == 6 and reply.int_at("bad_days") == 4
+    expect reply.json_at("dirty_squares") == "[]"
+  })
+}
+
+test "a day without winds is listed but not compared, and its hours count once each" {
+  with_server(() => {
+    set_up_ten_days()
+
+    // The day runs from the hour that begins at 00:30 in Delhi to the one that begins at 23:30.
+    _ = add_readings([
+      ("2027-02-19T18:59:00Z", "999"),
+      ("2027-02-19T19:00:00Z", "10"),
+      ("2027-02-19T19:59:00Z", "30"),
+      ("2027-02-20T18:59:00Z", "80"),
+      ("2027-02-20T19:00:00Z", "999"),
+    ])
+
+    reply = comparison(first_day: "2027-02-20", last_day: "2027-02-20")
+    expect reply.int_at("days.size") == 1 and reply.int_at("days.0.hours_measured") == 2
+    expect reply.json_at("days.0.mean_pm25") == "50.00"
+    expect reply.text_at("days.0.worst_hour") == "2027-02-20T18:00:00.000Z"
+    expect reply.json_at("days.0.is_compared") == "false"
+    expect comparison().int_at("clean_days") == 5 and comparison().int_at("days.size") == 13
+  })
+}
+
+test "each day reaches the winds of the days before it, and only its own monitor's readings" {
+  with_server(() => {
+    _ = add_grid(admin())
+    _ = add_monitor(admin())
+    _ = add_monitor(admin())
+    for day in 1..=3 {
+      for hour in 0..24 { _ = upload_wind(february(day, hour), "0", "0") }
+    }
+
+    // These are the first hours of two days, and the last hour of the second.
+    _ = add_readings([(february(1, 19), "9"), (february(2, 19), "9"), (february(3, 18), "9")])
+    period = "grid=1&first_day=2027-02-01&last_day=2027-02-28"
+    within = admin().get("/comparison?{period}&monitor=1&hours_back=20")
+    expect within.int_at("days.0.missing_data") == 0 and within.int_at("days.1.missing_data") == 0
+    beyond = admin().get("/comparison?{period}&monitor=1&hours_back=45")
+    expect beyond.int_at("days.0.missing_data") == 1_000_000
+    expect beyond.int_at("days.1.missing_data") == 500_000
+    expect admin().get("/comparison?{period}&monitor=2").json_at("days") == "[]"
+  })
+}
+
+test "a comparison refuses too few days, and a period that's backward or over a year" {
+  with_server(() => {
+    _ = add_grid(admin())
+    _ = add_monitor(admin())
+    expect comparison("&min_days=4").status() == 400
+    expect comparison(first_day: "2027-03-01").status() == 400
+    expect comparison(first_day: "2026-02-28").status() == 200
+    expect comparison(first_day: "2026-02-27").status() == 400
+    expect comparison(first_day: "1970-01-01", last_day: "1970-01-01").status() == 200
+    expect comparison(first_day: "0000-01-01", last_day: "0000-01-01").status() == 400
+  })
+}

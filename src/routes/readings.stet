@@ -8,8 +8,8 @@ import server/owned
 import server/row
 import server/verbs { Verbs }
 import /src/access { Contributor }
-import /src/model/hours { Time }
-import /src/model/pollution { Pm25 }
+import /src/model/hours { Hour, Time }
+import /src/model/pollution { Measured, Pm25 }
 import ./inputs { Period }
 import ./monitors
 
@@ -82,4 +82,18 @@ fn remove_readings(by: Contributor, edit tx: Tx, id: Int, stretch: Stretch) {
     delete from {access.readings_for(by, id)}
     where taken_at >= {stretch.from} and taken_at < {stretch.until}
     """)
+}
+
+data HourlyMean is Row { hour: Moment, pm25: Pm25 }
+
+// Returns those of the hours from `first` to `last` that have readings, earliest first.
+pub fn load_hourly(edit tx: Tx, monitor_id: Int, first: Hour, last: Hour) -> List<Measured> {
+  means = tx.all<HourlyMean>("""
+    select date_trunc('hour', taken_at, 'UTC') as hour, round(avg(pm25), 2) as pm25
+    from {access.readings(monitor_id)}
+    where taken_at >= {first.start()} and taken_at < {(last + 1).start()}
+    group by 1 order by 1
+    """)
+
+  means.map(mean => Measured { hour: hours.hour_of(mean.hour), pm25: mean.pm25 })
 }

@@ -1,0 +1,139 @@
+// Compares where a monitor's air had been on its bad days and on its clean ones.
+import error
+import json { Json }
+import time { Date }
+import server/db
+import server/http { SignedIn }
+import server/verbs { Verbs }
+import /src/model/air { HoursBack, Weather }
+import /src/model/footprint
+import /src/model/grid { Grid }
+import /src/model/hours { Hour }
+import /src/model/links { Ground }
+import /src/model/pollution { Micrograms, Pm25 }
+import /src/model/ranking { MinDays, Ranking, Tally }
+import ./grids
+import ./monitors
+import ./readings
+import ./views { MapSquare }
+import ./winds
+
+pub fn add_routes(edit router: http.Router<Text>) {
+  router.with(http.Options { time_limit: 10m }, group => group.read("GET /comparison", compare))
+}
+
+const max_days = 366
+
+type Day = Date where 1970 <= it.year < 2200, "must be between 1970 and 2200"
+type Top = Size where it >= 1
+
+data Question is http.Query {
+  grid: Int,
+  monitor: Int,
+  first_day: Day,
+  last_day: Day,
+  hours_back: HoursBack = 48,
+  bad_above: Pm25 = 60,
+  min_days: MinDays = ranking.least_days,
+  top: Top = 20,
+}
+
+data DayView {
+  date: Date,
+  hours_measured: Int,
+  mean_pm25: Micrograms,
+  is_bad: Bool,
+  worst_hour: Moment,
+  missing_data: Int,
+  is_compared: Bool,
+}
+
+data RankedSquare { square: MapSquare, score: ranking.Score, bad_days: Int, clean_days: Int }
+
+data Comparison is Json {
+  bad_days: Int,
+  clean_days: Int,
+  dirty_squares: List<RankedSquare>,
+  clean_squares: List<RankedSquare>,
+  days: List<DayView>,
+}
+
+fn compare(_: SignedIn<Text>, request: http.Request, asked: Question) -> Comparison {
+  error.check(
+    0 <= time.days_between(asked.first_day, asked.last_day) < max_days,
+    "there must be 1 to {max_days} days from first_day to last_day",
+  )
+
+  (first, last) = (hours.first_hour_of(asked.first_day), hours.first_hour_of(asked.last_day) + 23)
+  (layout, home, measured) = db.snapshot(tx => {
+    found = grids.layout_of(edit tx, asked.grid)
+    square = monitors.find(edit tx, asked.monitor).square_on(found)
+    (found, square, readings.load_hourly(edit tx, asked.monitor, first, last))
+  })
+
+  var weather = Weather { ground: Ground(layout), fields: Map() }
+  var next_unread = first - Hour(asked.hours_back)
+  var compared = Map<Date, ranking.Day>(), days = List<DayView>()
+  for date, day in pollution.by_day(measured) {
+    // A year of winds may not fit in memory, so we only hold the hours that this day can reach.
+    start = hours.first_hour_of(date)
+    oldest = start - Hour(asked.hours_back) + 1
+    weather.fields.retain((hour, _) => hour >= oldest)
+    fields =
+      db.snapshot(tx => winds.load(edit tx, asked.grid, max(oldest, next_unread), start + 23))
+    for hour, field in take fields { weather.fields[hour] = field }
+    next_unread = start + 24
+
+    arrivals = day.hours.map(each => each.hour)
+    passed = request.compute(() => footprint.of(weather, home, arrivals, asked.hours_back))
+    (is_bad, is_compared) = (day.is_bad(asked.bad_above), passed.is_mostly_known())
+    days.push(DayView {
+      date,
+      hours_measured: arrivals.size,
+      mean_pm25: day.mean(),
+      is_bad,
+      worst_hour: day.worst_hour().start(),
+      missing_data: passed.missing_data,
+      is_compared,
+    })
+
+    if is_compared {
+      compared[date] = ranking.Day { is_bad, crossed: passed.crossed }
+    }
+  }
+
+  request.compute(() => comparison_of(compared, days, layout, asked))
+}
+
+fn comparison_of(
+  compared: ranking.Days,
+  days: [DayView],
+  layout: Grid,
+  asked: Question,
+) -> Comparison {
+  claim every shown in result.dirty_squares {
+    shown.bad_days + shown.clean_days >= max(asked.min_days, 5)
+  }
+
+  claim every shown in result.clean_squares {
+    shown.bad_days + shown.clean_days >= max(asked.min_days, 5)
+  }
+
+  ranked = ranking.rank(compared, asked.min_days)
+  Comparison {
+    bad_days: ranked.bad_days,
+    clean_days: ranked.clean_days,
+    dirty_squares: ranked.dirty.first_items(asked.top).map(tally => view_of(tally, ranked, layout)),
+    clean_squares: ranked.clean.first_items(asked.top).map(tally => view_of(tally, ranked, layout)),
+    days,
+  }
+}
+
+fn view_of(tally: Tally, ranked: Ranking, layout: Grid) -> RankedSquare {
+  RankedSquare {
+    square: views.of_square(layout, tally.square),
+    score: ranked.score(tally),
+    bad_days: tally.bad_days,
+    clean_days: tally.clean_days,
+  }
+}
