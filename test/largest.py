@@ -1,0 +1,47 @@
+#!/usr/bin/env python3
+"""Sends each route its largest input. slow/year.py has the longest comparison."""
+
+import concurrent.futures
+import json
+import random
+
+from service import add_grid_and_monitor, call, check_adds_up, running, send, stamp, timed
+
+SIDE, BACK = 120, 120
+rng = random.Random(1)
+
+
+def noise():
+    """Winds that scatter the air over the whole map, which is far more work than any real weather."""
+    return [[rng.uniform(-30, 30) for _ in range(SIDE)] for _ in range(SIDE)]
+
+
+with running():
+    add_grid_and_monitor(SIDE)
+    fields = [json.dumps({"east": noise(), "north": noise()}) for _ in range(7)]
+    with timed("uploading six days of winds"):
+        for hour in range(-BACK, 24):
+            call("PUT", f"/grids/1/winds/{stamp(hour)}", fields[hour % 7])
+
+    readings = [{"taken_at": stamp(i / 860), "pm25": 99} for i in range(20_500)]
+    assert 1_000_000 < len(json.dumps(readings)) < 1 << 20
+    with timed("sending a megabyte of readings twice"):
+        for _ in range(2):
+            call("POST", "/monitors/1/readings", {"readings": readings})
+    assert len(call("GET", "/monitors/1/readings")["items"]) == 1000
+
+    report = {"place": {"latitude": 28.6, "longitude": 77.1}, "seen_at": stamp(23), "note": "ध" * 500}
+    for _ in range(1000):
+        call("POST", "/smoke-reports", report)
+    assert send("POST", "/smoke-reports", report)[0] == 409
+
+    with timed("the longest trace"):
+        trace = call("GET", f"/trace?grid=1&monitor=1&at={stamp(23)}&hours_back={BACK}")
+    check_adds_up(trace)
+    assert len(trace["smoke"]) == 1000 and len(trace["paths"][0]["smoke_report_ids"]) == 1000
+    assert max(len(step["squares"]) for step in trace["steps"]) > SIDE * SIDE / 2
+
+    path = f"/comparison?grid=1&monitor=1&first_day=2024-10-01&last_day=2024-10-01&hours_back={BACK}"
+    with timed("four comparisons at once"), concurrent.futures.ThreadPoolExecutor() as pool:
+        answers = list(pool.map(lambda _: call("GET", path), range(4)))
+    assert answers == [answers[0]] * 4 and answers[0]["days"][0]["hours_measured"] == 24
