@@ -1,5 +1,5 @@
 // The places that one day's air passed over.
-import ./air { HoursBack, Weather }
+import ./air { Air, HoursBack, Weather }
 import ./grid { Square }
 import ./hours { Hour }
 import ./links { whole }
@@ -15,12 +15,13 @@ pub fn of(weather: Weather, home: Square, arrivals: [Hour], hours_back: HoursBac
   // If all of one arrival's air stays in a square for an hour, that adds `whole`.
   var time_spent = Map<Square, Int>(), missing_data = 0
   for arrival in arrivals {
-    steps = air.follow_back(weather, home, arrival, hours_back)
-    for step in steps {
+    var step = Air.arriving(home, arrival)
+    for back in 0..=hours_back {
+      if back > 0 { step = step.hour_before(weather) }
       for square, share in step.shares { time_spent.get_or_insert(square, 0) += share }
     }
 
-    missing_data += steps[hours_back].missing_data
+    missing_data += step.missing_data
   }
 
   time_spent.retain((_, spent) => spent * 60 >= whole * arrivals.size)
