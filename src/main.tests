@@ -1,6 +1,7 @@
 // These tests run the real server. scene.tests has their helpers.
 import sql
 import tasks
+import server/access_test { Customer }
 import server/db { Schema }
 import server/scenarios { Reply, anonymous, wait }
 import server/test_db
@@ -437,4 +438,48 @@ test "a comparison refuses too few days, and a period that's backward or over a 
     expect comparison(first_day: "1970-01-01", last_day: "1970-01-01").status() == 200
     expect comparison(first_day: "0000-01-01", last_day: "0000-01-01").status() == 400
   })
+}
+
+// ## Roles
+
+fn set_up_team(name: Str) -> Customer {
+  analyst = add_account("{name} the analyst", "analyst")
+  owner = add_account("{name} the owner", "volunteer")
+  volunteer = add_account("{name} the volunteer", "volunteer")
+  campaigner = add_account("{name} the campaigner", "campaigner")
+  _ = add_grid(analyst, name)
+  _ = upload_wind(six, "1", "1", analyst)
+  monitor = add_monitor(owner)
+  id = monitor.int_at("id")
+  for taken_at in [february(10), february(11)] {
+    batch = "\{\"readings\":[\{\"taken_at\":\"{taken_at}\",\"pm25\":70}]}"
+    _ = owner.post("/monitors/{id}/readings", batch)
+  }
+
+  next = owner.get("/monitors/{id}/readings?limit=1").text_at("next")
+  _ = owner.get("/monitors/{id}/readings?after={next}")
+  _ = owner.delete("/monitors/{id}/readings?from=2027-01-01T00:00:00Z&until={six}")
+  _ = report_smoke(six, client: owner)
+  _ = analyst.get("/grids/1/links?hour={six}&row=1&column=4")
+  _ = analyst.get("/trace?grid=1&monitor={id}&at={six}&hours_back=1")
+  _ = analyst.get("/comparison?grid=1&monitor={id}&first_day=2027-02-10&last_day=2027-02-10")
+  owner_id = monitor.int_at("added_by")
+  Customer {
+    people: [analyst, owner, volunteer, campaigner],
+    never_changes: [
+      ([owner, volunteer, campaigner], "select account::text from account"),
+      ([owner, volunteer, campaigner], "select * from grid"),
+      ([owner, volunteer, campaigner], "select wind::text from wind"),
+      ([volunteer, campaigner], "select * from monitor where added_by = {owner_id}"),
+      ([volunteer, campaigner], "select * from reading where monitor_id = {id}"),
+      ([volunteer, campaigner], "select * from smoke_report where added_by = {owner_id}"),
+    ],
+    refused: [(campaigner, "POST PUT PATCH DELETE /*")],
+  }
+}
+
+// This finds each route by itself, including any that's added later. Everyone may read everything.
+test "no route lets a role change what isn't its own" {
+  set_time_limit(5m)
+  access_test.run(with_server, set_up_team, [:shared("/*")], read_rows: test_db.rows)
 }
