@@ -24,3 +24,30 @@ SPEC.md is a short brief, so these were decided without the owner.
    day.
 5. A path that is shown is one that some of the air really took.
 6. Nobody but an analyst can change the winds, or another volunteer's readings and reports.
+
+## Other rules
+- An hour is the sixty minutes from a whole hour of UTC. Its wind is what brought the air to each
+  square from where it was in the hour before.
+- A wind that carries air more than a square in an hour passes over the squares between. They don't
+  count as crossed, and nor does their smoke, so use squares about as wide as an hour's travel.
+- Air that leaves the map is never followed back onto it.
+- A square with only one of its two speeds has no wind. Uploading an hour again replaces all of it.
+- A place on a border is in the square to its north or east. A grid can't be changed or removed.
+- A path's share is all of the air whose trail ends within two squares of the path's end, for the same
+  reason, and that isn't in another path's share. Five paths needn't cover all of the air.
+- Days are Delhi's (UTC+05:30), and an hour belongs to the day that it begins in, so a day runs from
+  00:30 to 00:30.
+- A day's PM2.5 is the mean of its hours' means, and one reading is enough. A day with none is left out.
+- A day is listed but not compared if over half of its air met missing data within `hours_back`.
+- With no bad days or no clean ones, no square is ranked. Nor is one whose score is exactly 0. Ties go
+  to the square that was crossed on more days, and then to the south and the west.
+- A comparison reads its winds a day at a time, so one that's corrected meanwhile may be seen for only
+  some days. It gives up after ten minutes.
+- A reading that's sent again for the same moment replaces the first. One bad reading refuses its
+  whole batch. Removing a monitor removes its readings.
+- A reading or a report can't be from more than five minutes in the future.
+- Speeds are kept to 0.01 m/s and can't exceed 150 each way, readings to 0.01 µg/m³ from 0 to 5,000,
+  and places to a millionth of a degree.
+- An account can have 1,000 monitors and add 1,000 reports in 24 hours, and a monitor can have a
+  million readings. Past that, a write gets 409.
+- Every account can see every monitor's exact place and every report, with the id of who added it.

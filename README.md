@@ -1,5 +1,93 @@
 # Where the Air Came From
 
 An HTTP service on Postgres that follows hourly winds backward from a Delhi neighborhood, and
-compares the places that its dirty and clean air passed over. SPEC.md has the brief, and NOTES.md has
-the rules.
+compares the places that its dirty and clean air passed over. Analysts upload winds, volunteers add
+monitor readings and reports of smoke, and campaigners ask where the air has been.
+
+Each square is linked to the squares upwind: slide it back against its wind for an hour, and its air
+is divided among the squares that it then covers, by area. Shares are whole parts per million.
+
+## Running it
+`stet build` writes tmp/main. It needs Postgres 14 or later, and makes its own tables.
+
+    export ADMIN_TOKEN=$(openssl rand -hex 16)
+    DATABASE_URL=postgres://air@localhost/air tmp/main &
+
+To try it on a development database, run `kit/bin/with-database tmp/main &` in place of the second
+line. It listens on 127.0.0.1:8080, unless HOST and PORT say otherwise. Behind a proxy, set HOSTS to
+its public names. ADMIN_TOKEN signs in the first analyst.
+
+This follows the air of one hour back to a fire:
+
+    api() { curl -s -H "Authorization: Bearer $ADMIN_TOKEN" "127.0.0.1:8080$@"; echo; }
+    api /grids --json '{"name": "demo", "layout": {"south": 28.5, "west": 76.5,
+      "square_degrees": 0.25, "row_count": 2, "column_count": 3}}'
+    api /grids/1/winds/2026-11-05T06:00:00Z -X PUT --json '{
+      "east": [[4, 4, 4], [4, 4, null]], "north": [[-5, -5, -5], [-5, -5, null]]}'
+    api /monitors --json '{"name": "Punjabi Bagh", "place": {"latitude": 28.674, "longitude": 77.131}}'
+    api /monitors/1/readings --json '{"readings": [{"taken_at": "2026-11-05T12:00:00+05:30", "pm25": 312}]}'
+    api /smoke-reports --json '{"place": {"latitude": 28.9, "longitude": 76.8},
+      "seen_at": "2026-11-05T05:20:00Z", "note": "stubble fire"}'
+    api '/trace?grid=1&monitor=1&at=2026-11-05T06:30:00Z&hours_back=1'
+    api '/comparison?grid=1&monitor=1&first_day=2026-11-01&last_day=2026-11-30&hours_back=1'
+
+That comparison ranks nothing, since it has only one day. test/season.py loads a whole season.
+
+## Routes
+Every route but `GET /healthz` needs a bearer token, and any account may use every GET. A volunteer
+changes only what they added, and an analyst can change anyone's. A list comes in pages: pass its
+`next` as `after`. Send an `idempotency-key` header to retry a report without adding it twice.
+
+| Route | Who writes | Takes |
+|-|-|-|
+| `POST /accounts` | Analyst | `name`, and a `role` of `campaigner`, `volunteer` or `analyst` |
+| `POST /accounts/:id/token` | Analyst | Nothing. It returns a new token, and ends the last one |
+| `POST /grids`, `GET /grids` | Analyst | `name` and `layout`, with up to 120 squares a side, each of 0.01° to 2° |
+| `PUT /grids/:id/winds/:hour` | Analyst | `east` and `north` (a model's u and v) in m/s, for a whole hour of UTC. **Rows run from south to north**, and null is a gap |
+| `GET /grids/:id/links` | | `hour`, `row` and `column`. It shows where that square's air was an hour earlier |
+| `POST /monitors`, `GET /monitors`, `DELETE /monitors/:id` | Volunteer | `name` and `place` |
+| `POST`, `GET` and `DELETE /monitors/:id/readings` | Its volunteer | Up to 1 MiB of `readings`, with PM2.5 in µg/m³. GET and DELETE take `from` and `until` |
+| `POST /smoke-reports`, `GET /smoke-reports`, `DELETE /smoke-reports/:id` | Volunteer | `place`, `seen_at` and an optional `note`. GET takes `from` and `until` |
+| `GET /trace` | | `grid`, `monitor`, `at`, and `hours_back` (48 by default, up to 120) |
+| `GET /comparison` | | `grid`, `monitor`, `first_day` and `last_day` (up to 366 days), `hours_back`, `bad_above` (60), `min_days` (5 or more) and `top` (20) |
+
+**A trace** has up to five `paths`, each with its waypoints, why it ends, and the ids of the smoke
+reports along it. `smoke` has every report that any of the air met, with the share that was there.
+`steps` has, for each hour back, the share in every square, and what has `left_map` or met
+`missing_data` so far.
+
+**A comparison** traces every hour that has a reading. A square's `score` is the fraction of bad days
+whose air crossed it, less the fraction of clean days. `dirty_squares` has the highest scores and
+`clean_squares` the lowest. `days` lists each day, with a `worst_hour` to trace. On the largest grid,
+a year took 8 seconds at 48 hours back, and a minute at 120.
+
+**A high score shows association, and doesn't prove blame.** Squares on the same route score alike,
+so one that's upwind of a source can come first. The winds are one layer, with no rain or vertical
+mixing, and there's no test of significance, so look at how many days each score rests on.
+
+## What's proved
+- **The shares add up.** At every step of a trace, and in the steps that its reply is written from,
+  the squares' shares, what left the map and what met missing data come to exactly 1,000,000.
+- **Air is only followed upwind.** A square's air is divided by overlap, to within one part, and none
+  is given to a square downwind. Air is only followed from a square whose wind is known.
+- **A report meets the air exactly when** some of the air was in its square during the hour when the
+  smoke was seen.
+- **No square is ranked on fewer than five days,** or than `min_days`. Its counts are the true counts
+  among the days that were compared, and no date counts twice. A square is only called dirty if a
+  greater fraction of the bad days than of the clean ones crossed it.
+- **A path only goes where the air was.** Each of its squares held some of the air at that hour, and
+  is upwind of the one before.
+
+## What's only tested
+- Against plain models: that a step's air all goes to the right square or the right kind of loss,
+  and that a ranking has every square that it should, in order.
+- By examples: the size of a square on the ground, reading a saved wind back, which paths are chosen
+  and their shares, which reports lie on a path, Delhi's days, which days are bad or compared, and
+  which squares a day crossed.
+- Through the server, on Postgres: fetching the right winds, readings and reports, writing the
+  replies, who may change what, quotas, retries, and writes at the same time.
+- Through the built program: a made-up season with a known source, and the largest inputs (test/ and
+  slow/). It hasn't been tried on real winds, or compared with a model such as HYSPLIT.
+
+The ranges of numbers, places and times are checked as each request is read. NOTES.md has the open
+questions and the smaller rules.
