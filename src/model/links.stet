@@ -91,6 +91,8 @@ pub fn Ground.links(self, square: Square, wind: Wind, share: Share) -> [Link; 4]
   proof rounded_twice(share, 1000 - to_north, south, to_east, southeast)
   proof rounded_twice(share, to_north, north, 1000 - to_east, northwest)
   proof rounded_twice(share, to_north, north, to_east, northeast)
+
+  // Each link's overlap is the product of the two fractions that its share was split by.
   prove origin.overlap(row, column) == (1000 - to_north) * (1000 - to_east)
   prove origin.overlap(row, column + 1) == (1000 - to_north) * to_east
   prove origin.overlap(row + 1, column) == to_north * (1000 - to_east)

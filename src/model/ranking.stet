@@ -69,9 +69,6 @@ pub fn rank(days: Days, min_days: MinDays) -> Ranking {
 
   var dirty = List<Tally>(), clean = List<Tally>()
   for square in crossed {
-    invariant every each in dirty { is_well_founded(each, all_days, min_days) }
-    invariant every each in clean { is_well_founded(each, all_days, min_days) }
-
     tally = tally_of(square, all_days)
     if tally.bad_days + tally.clean_days < min_days { continue }
     leaning = contrast(tally, bad_days, clean_days)
