@@ -1,10 +1,12 @@
 // These tests run the real server. scene.tests has their helpers.
+import json
 import sql
 import tasks
 import server/access_test { Customer }
 import server/db { Schema }
 import server/scenarios { Reply, anonymous, wait }
 import server/test_db
+import ./fortnight
 import ./scene {
   add_account, add_grid, add_monitor, add_readings, admin, report_smoke, small_layout, upload_wind,
 }
@@ -78,6 +80,26 @@ test "an hour's winds link a square to those upwind, and can be corrected" {
 
     expect delhi_links("2027-02-10T07:00:00Z").int_at("missing_data") == 1_000_000
     expect admin().get("/grids/1/links?hour={six}&row=3&column=4").status() == 400
+  })
+}
+
+test "each square gets its own wind, with rows from the south and columns from the west" {
+  with_server(() => {
+    _ = add_grid(admin())
+    east = "[[0,0,0,0,0,0],[0,0,0,0,6.78,0],[0,null,0,0,0,0]]"
+    north = "[[0,0,-1.94,0,0,0],[0,0,0,0,0,0],[0,0,0,0,0,0]]"
+    _ = admin().put("/grids/1/winds/{six}", "\{\"east\":{east},\"north\":{north}}")
+    for row in 0..3 {
+      for column in 0..6 {
+        expect admin().get("/grids/1/links?hour={six}&row={row}&column={column}").json_at("squares")
+          == match (row, column) {
+            (0, 2) => `[{"row":0,"column":2,"share":749000},{"row":1,"column":2,"share":251000}]`
+            (1, 4) => `[{"row":1,"column":3,"share":1000000}]`
+            (2, 1) => "[]"
+            else => "[\{\"row\":{row},\"column\":{column},\"share\":1000000}]"
+          }
+      }
+    }
   })
 }
 
@@ -424,6 +446,27 @@ test "each day reaches the winds of the days before it, and only its own monitor
     expect beyond.int_at("days.0.missing_data") == 1_000_000
     expect beyond.int_at("days.1.missing_data") == 500_000
     expect admin().get("/comparison?{period}&monitor=2").json_at("days") == "[]"
+  })
+}
+
+// A comparison holds a moving window of winds, while a trace loads its own afresh.
+test "a comparison agrees with the traces of its hours, as winds change and days are skipped" {
+  set_time_limit(2m)
+  with_server(() => {
+    days = fortnight.upload(seed: 1)
+    period = "first_day=2027-02-01&last_day=2027-02-28"
+    for hours_back in [1, 7, 24, 25, 60] {
+      expected = fortnight.comparison_from(days.map(day => day.traced(hours_back)))
+      expect not expected.dirty_squares.is_empty() and not expected.clean_squares.is_empty()
+
+      asked = "{fortnight.grid_and_monitor}&hours_back={hours_back}&{period}"
+      expect json.decode<fortnight.Comparison>(admin().get("/comparison?{asked}&top=99").body)
+        == expected
+
+      top = json.decode<fortnight.Comparison>(admin().get("/comparison?{asked}&top=1").body)
+      expect top.dirty_squares == expected.dirty_squares[..1]
+      expect top.clean_squares == expected.clean_squares[..1]
+    }
   })
 }
 

@@ -1,0 +1,135 @@
+// A made-up fortnight whose winds change with every square and hour, and a plain model of its
+// comparison. The model knows only the readings and what GET /trace says of each of their hours.
+import json { Json }
+import random
+import time
+import ./scene { add_grid, add_monitor, admin }
+
+// The ids differ from 1 and from each other, so that a handler can't mix them up unnoticed.
+pub const grid_and_monitor: Str = "grid=2&monitor=3"
+
+const row_count = 9
+const column_count = 11
+
+const layout: Str =
+  `{"south":27.5,"west":75.75,"square_degrees":0.25,"row_count":9,"column_count":11}`
+
+// Day 0 is 2027-02-01. The gaps are of one, two and three days, so that the winds held for one day
+// overlap those of the next by more or less, or not at all.
+const measured_days: [Int] = [0, 1, 2, 4, 5, 8, 9, 10, 14, 15, 16]
+
+// Hours count from the first of day 0.
+fn stamp(hour: Int) -> Text {
+  time.format((time.parse("2027-02-01T00:30:00+05:30") else panic("not a time")) + 1h * hour)
+}
+
+pub data MeasuredDay { is_bad: Bool, hours: List<Int> }
+
+pub fn upload(seed: u64) -> List<MeasuredDay> {
+  _ = add_grid(admin())
+  _ = add_grid(admin(), "wide", layout)
+  for _ in 0..3 { _ = add_monitor(admin()) }
+
+  var rng = random.new(seed), heading = 0.0
+  for hour in -72..17 * 24 {
+    heading = 0.9 * heading + 1.5 * (rng.float() - 0.5)  // It swings about the east.
+    if hour == 9 * 24 + 5 { continue }                   // One hour is never uploaded.
+    east = speeds_near(2.0 * heading.cos(), edit rng)
+    north = speeds_near(2.0 * heading.sin(), edit rng)
+    expect admin()
+        .put("/grids/2/winds/{stamp(hour)}", "\{\"east\":{east},\"north\":{north}}")
+        .status()
+      == 204
+  }
+
+  var days = List<MeasuredDay>()
+  for number, day in measured_days {
+    // The first hour reaches the oldest wind that a day needs, and the last hour the newest.
+    hours: List<Int> = [day * 24, day * 24 + 1 + rng.below(22), day * 24 + 23]
+    is_bad = number % 2 == 0
+    readings = hours.map(
+      hour => "\{\"taken_at\":\"{stamp(hour)}\",\"pm25\":{if is_bad { 200 } else { 30 }}}"
+    )
+    expect admin().post("/monitors/3/readings", "\{\"readings\":[{readings.join(",")}]}").status()
+      == 204
+    days.push(MeasuredDay { is_bad, hours })
+  }
+
+  days
+}
+
+// A few of the squares are gaps.
+fn speeds_near(mean: F64, edit rng: random.Rng) -> Text {
+  json.encode(List.filled_by(row_count, _ => {
+    List.filled_by(column_count, _ => {
+      if rng.below(300) == 0 { none } else { some(mean + rng.float() - 0.5) }
+    })
+  }))
+}
+
+data Share { row: Int, column: Int, share: Int }
+data Step { squares: List<Share>, missing_data: Int }
+data Trace is Json { steps: List<Step> }
+
+pub data TracedDay { is_bad: Bool, missing_data: Int, crossed: List<(Int, Int)> }
+
+pub fn TracedDay.is_compared(self) -> Bool { @missing_data <= 500_000 }
+
+pub fn MeasuredDay.traced(self, hours_back: Int) -> TracedDay {
+  var shares = List<Share>(), missing_data = 0
+  for hour in @hours {
+    reply = admin().get("/trace?{grid_and_monitor}&at={stamp(hour)}&hours_back={hours_back}")
+    steps = json.decode<Trace>(reply.body).steps
+    shares.append(steps.flat_map(step => step.squares))
+    missing_data += steps[hours_back].missing_data
+  }
+
+  var crossed = List<(Int, Int)>()
+  for square, visits in shares.group_by(each => (each.row, each.column)) {
+    millionths_of_a_minute = visits.sum(each => each.share * 60) / @hours.size
+    if millionths_of_a_minute >= 1_000_000 { crossed.push(square) }
+  }
+
+  TracedDay { is_bad: @is_bad, missing_data: missing_data.ceil_div(@hours.size), crossed }
+}
+
+pub data Place { row: Int, column: Int }
+pub data Ranked { square: Place, bad_days: Int, clean_days: Int }
+pub data ListedDay { missing_data: Int, is_bad: Bool, is_compared: Bool }
+
+// The parts of a comparison's reply that depend on the winds.
+pub data Comparison is Json {
+  bad_days: Int,
+  clean_days: Int,
+  dirty_squares: List<Ranked>,
+  clean_squares: List<Ranked>,
+  days: List<ListedDay>,
+}
+
+pub fn comparison_from(days: [TracedDay]) -> Comparison {
+  bad = days.filter(day => day.is_compared() and day.is_bad)
+  clean = days.filter(day => day.is_compared() and not day.is_bad)
+  var leaning = List<(Int, Ranked)>()
+  for row in 0..row_count {
+    for column in 0..column_count {
+      bad_days = bad.count(day => day.crossed.has((row, column)))
+      clean_days = clean.count(day => day.crossed.has((row, column)))
+      if bad_days + clean_days < 5 { continue }
+      ranked = Ranked { square: Place { row, column }, bad_days, clean_days }
+      leaning.push((bad_days * clean.size - clean_days * bad.size, ranked))
+    }
+  }
+
+  leaning.sort_by(((lean, ranked)) => (-lean.abs(), -ranked.bad_days - ranked.clean_days))
+  Comparison {
+    bad_days: bad.size,
+    clean_days: clean.size,
+    dirty_squares: leaning.filter(each => each.0 > 0).map(each => each.1),
+    clean_squares: leaning.filter(each => each.0 < 0).map(each => each.1),
+    days: days.map(day => ListedDay {
+      missing_data: day.missing_data,
+      is_bad: day.is_bad,
+      is_compared: day.is_compared(),
+    }),
+  }
+}
