@@ -58,16 +58,30 @@ pub spec fn Upwind.overlap(self, row: Int, column: Int) -> Int {
   max(0, 1000 - (row * 1000 - @row).abs()) * max(0, 1000 - (column * 1000 - @column).abs())
 }
 
+// How much of the air these links draw from one square.
+pub spec fn drawn_from(found: [Link], row: Int, column: Int) -> Int {
+  found.sum(link => if link.row == row and link.column == column { Int(link.share) } else { 0 })
+}
+
 // Divides a share of the air in `square` among the squares that it came from. Some links may get
 // nothing.
 pub fn Ground.links(self, square: Square, wind: Wind, share: Share) -> [Link; 4] {
   require @grid.has(square)
+  claim never panics
   claim result.sum(link => link.share) == share
 
   // Each link gets its exact portion, to within one part.
   claim every link in result {
     portion = share * @upwind(square, wind).overlap(link.row, link.column)
     (link.share * 1_000_000 - portion).abs() < 1_000_000
+  }
+
+  // So does each square, which rules out two links to one square and none to another.
+  claim every row: Int {
+    every column: Int {
+      portion = share * @upwind(square, wind).overlap(row, column)
+      (drawn_from(result, row, column) * 1_000_000 - portion).abs() < 1_000_000
+    }
   }
 
   // No air is ever said to have come from downwind.
