@@ -1,5 +1,5 @@
 // Follows the air backward, an hour at a time.
-import ./grid { Square }
+import ./grid { Grid, Square }
 import ./hours { Hour }
 import ./links { Ground, Link, whole }
 import ./wind { Wind, WindField }
@@ -19,7 +19,18 @@ pub type Air {
   claim @left_map >= 0 and @missing_data >= 0
   claim every _, share in @shares { share > 0 }
 
+pub spec fn Air.share_in(self, square: Square) -> Int { @shares.get(square) else 0 }
+
+pub spec fn Air.is_all_in(self, home: Square) -> Bool {
+  @shares.keys() == [home]
+    and @share_in(home) == 1_000_000
+    and @left_map == 0
+    and @missing_data == 0
+}
+
 pub fn Air.arriving(square: Square, hour: Hour) -> Air {
+  claim result.is_all_in(square) and result.hour == hour
+
   var shares = Map<Square, Int>()
   shares[square] = whole
   Air { hour, shares }
@@ -27,6 +38,7 @@ pub fn Air.arriving(square: Square, hour: Hour) -> Air {
 
 // Where one square's air was an hour earlier. It's none if the wind there isn't known.
 pub fn Weather.links(self, hour: Hour, square: Square, share: links.Share) -> [Link; 4]? {
+  claim result == @links_of(hour, square, share)
   claim if result is some(found) {
     every link in found {
       if link.share > 0 and @ground.grid.square(link.row, link.column) is some(source) {
@@ -39,15 +51,64 @@ pub fn Weather.links(self, hour: Hour, square: Square, share: links.Share) -> [L
   @ground.links(square, try field.at(@ground.grid, square), share)
 }
 
+// It's none if the hour wasn't uploaded, or has a gap there.
+pub spec fn Weather.wind_in(self, hour: Hour, square: Square) -> Wind? {
+  if not @ground.grid.has(square) { return none }
+  field = try @fields.get(hour)
+  field.saved(square.row * @ground.grid.column_count + square.column)
+}
+
 pub spec fn Weather.is_upwind(self, hour: Hour, square: Square, source: Square) -> Bool {
-  @ground.grid.has(square)
-    and @fields.get(hour) is some(field)
-    and field.at(@ground.grid, square) is some(blowing)
+  @wind_in(hour, square) is some(blowing)
     and @ground.upwind(square, blowing).overlap(source.row, source.column) > 0
+}
+
+spec fn Weather.links_of(self, hour: Hour, square: Square, share: Int) -> [Link; 4]? {
+  if not 0 <= share <= whole { return none }
+  @ground.links(square, try @wind_in(hour, square), share)
+}
+
+// Of `share` in `square`, how much came from `source`.
+pub spec fn Weather.carried(self, hour: Hour, square: Square, share: Int, source: Square) -> Int {
+  found = @links_of(hour, square, share) else return 0
+  if @ground.grid.has(source) { links.drawn_from(found, source.row, source.column) } else { 0 }
+}
+
+// Of `share` in `square`, how much came from beyond the map's edges.
+pub spec fn Weather.from_outside(self, hour: Hour, square: Square, share: Int) -> Int {
+  found = @links_of(hour, square, share) else return 0
+  off_map(found, @ground.grid)
+}
+
+spec fn off_map(found: [Link], layout: Grid) -> Int {
+  found.sum(link => {
+    is_on_map = 0 <= link.row < layout.row_count and 0 <= link.column < layout.column_count
+    if is_on_map { 0 } else { Int(link.share) }
+  })
+}
+
+// Of `share` in `square`, how much has no wind to follow. That's all of it or none.
+pub spec fn Weather.windless(self, hour: Hour, square: Square, share: Int) -> Int {
+  if @wind_in(hour, square) is none { share } else { 0 }
+}
+
+// Air only meets missing data where the wind isn't known, and only leaves the map by a link that
+// does. All the rest is in the squares that it came from.
+pub spec fn Air.leads_to(self, later: Air, weather: Weather) -> Bool {
+  (hour, held) = (later.hour, later.shares.entry_list())
+  Int(@hour) == Int(hour) - 1
+    and @missing_data - later.missing_data
+      == held.sum(each => weather.windless(hour, each.key, each.value))
+    and @left_map - later.left_map
+      == held.sum(each => weather.from_outside(hour, each.key, each.value))
+    and every source: Square {
+      @share_in(source) == held.sum(each => weather.carried(hour, each.key, each.value, source))
+    }
 }
 
 pub fn Air.hour_before(self, weather: Weather) -> Air {
   claim result.hour == @hour - 1
+  claim result.leads_to(self, weather)
 
   // Air is only ever in a square that's upwind of one where it was an hour later.
   claim every source, _ in result.shares {
@@ -60,11 +121,23 @@ pub fn Air.hour_before(self, weather: Weather) -> Air {
     result.shares.is_empty() and result.left_map == @left_map
   }
 
+  spec held = @shares.entry_list()
   var shares = Map<Square, Int>(), left_map = @left_map, missing_data = @missing_data
   for square, share in @shares {
     spec waiting = _rest.entry_list().sum(entry => entry.value)
 
     invariant shares.values().sum() + left_map + missing_data + waiting == whole
+    invariant missing_data
+        + _rest.entry_list().sum(each => weather.windless(@hour, each.key, each.value))
+      == @missing_data + held.sum(each => weather.windless(@hour, each.key, each.value))
+    invariant left_map
+        + _rest.entry_list().sum(each => weather.from_outside(@hour, each.key, each.value))
+      == @left_map + held.sum(each => weather.from_outside(@hour, each.key, each.value))
+    invariant every source: Square {
+      (shares.get(source) else 0)
+          + _rest.entry_list().sum(each => weather.carried(@hour, each.key, each.value, source))
+        == held.sum(each => weather.carried(@hour, each.key, each.value, source))
+    }
 
     sources = weather.links(@hour, square, share) else {
       missing_data += share
@@ -72,8 +145,19 @@ pub fn Air.hour_before(self, weather: Weather) -> Air {
     }
 
     spec before = shares.values().sum() + left_map
+    spec (earlier, lost) = (shares, left_map)
     for done, link in sources {
       invariant shares.values().sum() + left_map == before + sources[..done].sum(each => each.share)
+      invariant left_map == lost + off_map(sources[..done], weather.ground.grid)
+      invariant every source: Square {
+        (shares.get(source) else 0)
+          == (earlier.get(source) else 0)
+            + if weather.ground.grid.has(source) {
+              links.drawn_from(sources[..done], source.row, source.column)
+            } else {
+              0
+            }
+      }
 
       if link.share == 0 { continue }
       if weather.ground.grid.square(link.row, link.column) is some(source) {
