@@ -173,6 +173,21 @@ pub fn Air.hour_before(self, weather: Weather) -> Air {
 
 pub type HoursBack = Int where 1 <= it <= 120
 
+// Nothing is lost yet at the first step, and each of the others leads to the one before it.
+pub spec fn is_trace(steps: [Air], weather: Weather) -> Bool {
+  steps.size >= 1
+    and steps[0].left_map + steps[0].missing_data == 0
+    and every back in 1..steps.size { steps[back].leads_to(steps[back - 1], weather) }
+}
+
+// The air that arrived in this hour, so many hours earlier. It's none if following it would panic.
+pub spec fn traced(weather: Weather, home: Square, arrival: Hour, back: Int) -> Air? {
+  if back <= 0 { return Air.arriving(home, arrival) }
+  later = try traced(weather, home, arrival, back - 1)
+  if later.hour_before(weather) returns earlier { return earlier }
+  none
+}
+
 // Returns the air at each step back, beginning with the hour that it arrived in.
 pub fn follow_back(
   weather: Weather,
@@ -182,6 +197,16 @@ pub fn follow_back(
 ) -> List<Air> {
   claim result.size == hours_back + 1
   claim every back, step in result { Int(step.hour) == Int(arrival) - back }
+  claim result[0].is_all_in(home) and is_trace(result, weather)
+  claim every back, step in result { identical(traced(weather, home, arrival, back), some(step)) }
+
+  // Air is only ever in a square that's upwind of one where it was an hour later.
+  claim every back in 1..result.size {
+    later = result[back - 1]
+    every source, _ in result[back].shares {
+      any square, _ in later.shares { weather.is_upwind(later.hour, square, source) }
+    }
+  }
 
   var steps: List<Air> = [Air.arriving(home, arrival)]
   for back in 0..hours_back { steps.push(steps[back].hour_before(weather)) }
