@@ -20,22 +20,63 @@ const max_paths = 5
 // Trails are grouped if they end within this many squares of the largest one.
 const group_reach = 2
 
-// The air was in each square at its hour, and each square is upwind of the one before it.
+// `source` is upwind of `square`, and some of this step's air there really came from it.
+pub spec fn came_from(step: Air, weather: Weather, square: Square, source: Square) -> Bool {
+  weather.is_upwind(step.hour, square, source)
+    and weather.carried(step.hour, square, step.share_in(square), source) > 0
+}
+
+// The air was in each square at its hour, and some of it came from the next.
 pub spec fn was_taken(squares: [Square], weather: Weather, steps: [Air]) -> Bool {
   1 <= squares.size <= steps.size
     and (every back in 0..squares.size { steps[back].shares.has(squares[back]) })
     and every back in 1..squares.size {
-      weather.is_upwind(steps[back - 1].hour, squares[back - 1], squares[back])
+      came_from(steps[back - 1], weather, squares[back - 1], squares[back])
     }
+}
+
+// Some of the air in this square, this many hours back, can be followed no further for this reason.
+pub spec fn ends_for(
+  reason: Reason,
+  back: Int,
+  square: Square,
+  weather: Weather,
+  steps: [Air],
+) -> Bool {
+  if not 0 <= back < steps.size { return false }
+  (step, is_last) = (steps[back], back == steps.size - 1)
+  step.shares.has(square) and match reason {
+    :hours_ran_out => is_last
+    :left_map => not is_last and weather.from_outside(step.hour, square, step.share_in(square)) > 0
+    :missing_data => not is_last and weather.wind_in(step.hour, square) is none
+  }
+}
+
+// Some of the air took this path, and its trail ends there for the reason given.
+pub spec fn Path.is_true(self, weather: Weather, steps: [Air]) -> Bool {
+  last = @squares.size - 1
+  was_taken(@squares, weather, steps) and ends_for(@ends, last, @squares[last], weather, steps)
 }
 
 // Takes the steps that `air.follow_back` returned for this weather. The largest share comes first.
 pub fn likely(weather: Weather, steps: [Air]) -> List<Path> {
-  claim every path in result { was_taken(path.squares, weather, steps) }
+  proved require air.is_trace(steps, weather)
+  claim every path in result { path.is_true(weather, steps) and path.share > 0 }
+
+  // The shares never come to more than the whole, and only to less if there's no room for a path.
+  claim 1 <= result.size <= 5
+  claim result.sum(path => path.share) <= 1_000_000
+  claim result.size == 5 or result.sum(path => path.share) == 1_000_000
+  claim every i in 1..result.size { result[i - 1].share >= result[i].share }
 
   scores = path_scores(weather, steps)
   var endings = endings_of(weather, steps), paths = List<Path>()
   while paths.size < max_paths {
+    invariant paths.size <= max_paths
+    invariant every path in paths { path.is_true(weather, steps) and path.share > 0 }
+    invariant every ending in endings { ending.is_true(weather, steps) }
+    invariant paths.sum(path => path.share) + endings.sum(ending => ending.share) == 1_000_000
+
     largest = copy (endings.max_by(ending => ending.share) else break)
     share = endings.sum(ending => if ending.is_near(largest) { ending.share } else { 0 })
     endings.retain(ending => not ending.is_near(largest))
@@ -52,10 +93,33 @@ fn Ending.is_near(self, other: Ending) -> Bool {
     and (@square.column - other.square.column).abs() <= group_reach
 }
 
+spec fn Ending.is_true(self, weather: Weather, steps: [Air]) -> Bool {
+  @share > 0 and ends_for(@reason, @back, @square, weather, steps)
+}
+
 fn endings_of(weather: Weather, steps: [Air]) -> List<Ending> {
+  proved require air.is_trace(steps, weather)
+  claim every ending in result { ending.is_true(weather, steps) }
+  claim result.sum(ending => ending.share) == 1_000_000
+
   var endings = List<Ending>()
   for back, step in steps {
+    invariant every ending in endings { ending.is_true(weather, steps) }
+    invariant endings.sum(ending => ending.share)
+      == if back < steps.size { steps[back].left_map + steps[back].missing_data } else { 1_000_000 }
+
     for square, share in step.shares {
+      invariant every ending in endings { ending.is_true(weather, steps) }
+      invariant if back == steps.size - 1 {
+        endings.sum(ending => ending.share) + _rest.entry_list().sum(each => each.value)
+          == 1_000_000
+      } else {
+        endings.sum(ending => ending.share)
+            + _rest.entry_list().sum(each => weather.from_outside(step.hour, each.key, each.value))
+            + _rest.entry_list().sum(each => weather.windless(step.hour, each.key, each.value))
+          == steps[back + 1].left_map + steps[back + 1].missing_data
+      }
+
       if back == steps.size - 1 {
         endings.push(Ending { back, square, reason: :hours_ran_out, share })
       } else if weather.links(step.hour, square, share) is some(sources) {
@@ -63,10 +127,14 @@ fn endings_of(weather: Weather, steps: [Air]) -> List<Ending> {
           if weather.ground.grid.square(link.row, link.column) is none { link.share } else { 0 }
         })
 
+        prove lost == weather.from_outside(step.hour, square, share)
+        prove lost >= 0 and weather.windless(step.hour, square, share) == 0
         if lost > 0 {
           endings.push(Ending { back, square, reason: :left_map, share: lost })
         }
       } else {
+        prove weather.wind_in(step.hour, square) is none
+        prove weather.from_outside(step.hour, square, share) == 0
         endings.push(Ending { back, square, reason: :missing_data, share })
       }
     }
@@ -106,12 +174,13 @@ fn best_path_to(
 ) -> List<Square> {
   require ending.back < steps.size and steps[ending.back].shares.has(ending.square)
   claim was_taken(result, weather, steps)
+  claim result.size == ending.back + 1 and result[ending.back] == ending.square
 
   var squares = List.filled(ending.back + 1, ending.square)
   for back in reverse 0..ending.back {
     invariant every done in back..squares.size { steps[done].shares.has(squares[done]) }
     invariant every done in back + 1..squares.size {
-      weather.is_upwind(steps[done - 1].hour, squares[done - 1], squares[done])
+      came_from(steps[done - 1], weather, squares[done - 1], squares[done])
     }
 
     next = downwind_of(squares[back + 1], weather, steps[back])
@@ -125,7 +194,7 @@ fn best_path_to(
 // The squares of `step` that got some of their air from `source`.
 fn downwind_of(source: Square, weather: Weather, step: Air) -> List<Square> {
   claim every square in result {
-    step.shares.has(square) and weather.is_upwind(step.hour, square, source)
+    step.shares.has(square) and came_from(step, weather, square, source)
   }
 
   var found = List<Square>()
