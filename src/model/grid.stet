@@ -76,6 +76,7 @@ pub fn Grid.square_at(self, point: Point) -> Square? {
 
 pub fn Grid.center(self, square: Square) -> Point {
   require @has(square)
+  claim @covers(square, result)
 
   size = @square_degrees.units
   Point {

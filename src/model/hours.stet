@@ -22,7 +22,15 @@ pub fn hour_of(moment: Moment) -> Hour {
   Hour(moment.micros().floor_div(hour_micros))
 }
 
-pub fn Hour.start(self) -> Moment { Moment.from_seconds(Int(self) * 3600) }
+pub spec fn Hour.starts_at(self, moment: Moment) -> Bool {
+  moment.micros() == Int(self) * 3_600_000_000
+}
+
+pub fn Hour.start(self) -> Moment {
+  claim @starts_at(result)
+
+  Moment.from_seconds(Int(self) * 3600)
+}
 
 // India has no summer time.
 const delhi_offset = 330m

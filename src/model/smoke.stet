@@ -2,7 +2,7 @@
 import json { Json }
 import ./air { Air }
 import ./grid { Grid, Point, Square }
-import ./hours
+import ./hours { Hour }
 
 pub data Sighting { place: Point, seen_at: Moment }
 
@@ -10,22 +10,24 @@ pub data Sighting { place: Point, seen_at: Moment }
 pub data Meeting { back: Size, square: Square, share: Int }
 pub Meeting is Json { back as "hours_back" }
 
+pub spec fn Sighting.is_in(self, layout: Grid, square: Square, hour: Hour) -> Bool {
+  hour.holds(@seen_at) and layout.has(square) and layout.covers(square, @place)
+}
+
 // Some of this step's air was in the square that holds the smoke, in the hour when it was seen.
-spec fn was_there(step: Air, layout: Grid, square: Square, smoke: Sighting) -> Bool {
-  step.hour.holds(smoke.seen_at)
-    and layout.has(square)
-    and layout.covers(square, smoke.place)
-    and step.shares.has(square)
+pub spec fn was_there(step: Air, layout: Grid, square: Square, smoke: Sighting) -> Bool {
+  smoke.is_in(layout, square, step.hour) and step.shares.has(square)
+}
+
+pub spec fn Meeting.is_true(self, steps: [Air], layout: Grid, smoke: Sighting) -> Bool {
+  @back < steps.size
+    and was_there(steps[@back], layout, @square, smoke)
+    and @share == steps[@back].shares[@square]
 }
 
 // Returns none unless the air was in the smoke's square when the smoke was seen.
 pub fn meeting(steps: [Air], layout: Grid, smoke: Sighting) -> Meeting? {
-  claim if result is some(met) {
-    met.back < steps.size
-      and was_there(steps[met.back], layout, met.square, smoke)
-      and met.share == steps[met.back].shares[met.square]
-  }
-
+  claim if result is some(met) { met.is_true(steps, layout, smoke) }
   claim if result is none {
     every step in steps {
       every square: Square { not was_there(step, layout, square, smoke) }

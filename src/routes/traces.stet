@@ -56,6 +56,26 @@ fn show_trace(_: SignedIn<Text>, request: http.Request, query: TraceQuery) -> ht
   http.json(200, body)
 }
 
+spec fn smoke_in(report: Report) -> Sighting {
+  Sighting { place: report.place, seen_at: report.seen_at }
+}
+
+// It has exactly the reports that the air met, each with where, when and how much of it was there.
+spec fn is_smoke_met(shown: [SmokeView], steps: [Air], layout: Grid, seen: [Report]) -> Bool {
+  (every each in shown {
+    seen.has(each.report) and each.met.is_true(steps, layout, smoke_in(each.report))
+  })
+    and every report in seen {
+      every step in steps {
+        every square: Square {
+          if smoke.was_there(step, layout, square, smoke_in(report)) {
+            any each in shown { each.report == report }
+          }
+        }
+      }
+    }
+}
+
 fn trace_of(
   weather: Weather,
   home: Square,
@@ -66,6 +86,16 @@ fn trace_of(
   claim result.steps.size == hours_back + 1
   claim every step in result.steps {
     step.squares.sum(each => each.share) + step.left_map + step.missing_data == result.whole
+  }
+
+  spec traced = air.follow_back(weather, home, arrival, hours_back)
+  claim result.whole == 1_000_000
+  claim every back, step in result.steps { step.shows(traced[back]) }
+  claim is_smoke_met(result.smoke, traced, weather.ground.grid, seen)
+
+  // No report is shown twice.
+  claim every report in seen {
+    result.smoke.count(each => each.report == report) <= seen.count_of(report)
   }
 
   layout = weather.ground.grid
@@ -81,8 +111,18 @@ fn trace_of(
 
 // The smoke that met the most air comes first.
 fn smoke_met(steps: [Air], layout: Grid, seen: [Report]) -> List<SmokeView> {
+  claim is_smoke_met(result, steps, layout, seen)
+  claim every report: Report {
+    result.count(each => each.report == report) <= seen.count_of(report)
+  }
+
   var found = List<SmokeView>()
-  for report in seen {
+  for done, report in seen {
+    invariant is_smoke_met(found, steps, layout, seen[..done])
+    invariant every other: Report {
+      found.count(each => each.report == other) <= seen[..done].count_of(other)
+    }
+
     sighting = Sighting { place: report.place, seen_at: report.seen_at }
     if smoke.meeting(steps, layout, sighting) is some(met) { found.push(SmokeView { report, met }) }
   }

@@ -14,9 +14,24 @@ pub data AirView is Json {
   missing_data: Int,
 }
 
+// It has the step's hour and losses, and each of its squares with the right share.
+pub spec fn AirView.shows(self, step: Air) -> Bool {
+  step.hour.starts_at(@hour)
+    and @left_map == step.left_map
+    and @missing_data == step.missing_data
+    and @squares.size == step.shares.size
+    and (every each in @squares {
+      step.shares.get(Square { row: each.row, column: each.column }) == each.share
+    })
+    and every square, share in step.shares {
+      @squares.has(SquareShare { row: square.row, column: square.column, share })
+    }
+}
+
 pub fn of_air(step: Air) -> AirView {
   claim result.squares.sum(each => each.share) + result.left_map + result.missing_data == 1_000_000
   claim result.left_map == step.left_map and result.missing_data == step.missing_data
+  claim result.shows(step)
 
   var squares = step.shares.map((square, share) => {
     SquareShare { row: square.row, column: square.column, share }
@@ -34,6 +49,10 @@ pub fn of_air(step: Air) -> AirView {
 // A square, with the center to draw it at.
 pub data MapSquare is Json { row: Index, column: Index, center: Point }
 
+pub spec fn MapSquare.on_grid(self) -> Square { Square { row: @row, column: @column } }
+
 pub fn of_square(layout: Grid, square: Square) -> MapSquare {
+  claim result.on_grid() == square and layout.has(square) and layout.covers(square, result.center)
+
   MapSquare { row: square.row, column: square.column, center: layout.center(square) }
 }
