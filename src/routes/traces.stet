@@ -76,6 +76,38 @@ spec fn is_smoke_met(shown: [SmokeView], steps: [Air], layout: Grid, seen: [Repo
     }
 }
 
+// It has the path's share and ending, and a waypoint for each of its squares, at the right hour.
+spec fn PathView.shows(self, path: paths.Path, layout: Grid, arrival: Hour) -> Bool {
+  @share == path.share
+    and @ends == path.ends
+    and @waypoints.size == path.squares.size
+    and every back, waypoint in @waypoints {
+      waypoint.hour.micros() == (Int(arrival) - back) * 3_600_000_000
+        and waypoint.square.on_grid() == path.squares[back]
+        and layout.covers(path.squares[back], waypoint.square.center)
+    }
+}
+
+// The smoke was seen in the waypoint's square, during the hour that begins at its time.
+spec fn Waypoint.meets(self, report: Report, layout: Grid) -> Bool {
+  layout.covers(@square.on_grid(), report.place)
+    and 0 <= report.seen_at.micros() - @hour.micros() < 3_600_000_000
+}
+
+// It has the ids of exactly the reports that one of its waypoints meets.
+spec fn PathView.has_its_smoke(self, layout: Grid, seen: [Report]) -> Bool {
+  (every id in @smoke_report_ids {
+    any report in seen {
+      report.id == id and any waypoint in @waypoints { waypoint.meets(report, layout) }
+    }
+  })
+    and every report in seen {
+      every waypoint in @waypoints {
+        if waypoint.meets(report, layout) { @smoke_report_ids.has(report.id) }
+      }
+    }
+}
+
 fn trace_of(
   weather: Weather,
   home: Square,
@@ -92,6 +124,12 @@ fn trace_of(
   claim result.whole == 1_000_000
   claim every back, step in result.steps { step.shows(traced[back]) }
   claim is_smoke_met(result.smoke, traced, weather.ground.grid, seen)
+
+  spec likely = paths.likely(weather, traced)
+  claim result.paths.size == likely.size
+  claim every i, shown in result.paths { shown.shows(likely[i], weather.ground.grid, arrival) }
+  claim every shown in result.paths { shown.waypoints[0].square.on_grid() == home }
+  claim every shown in result.paths { shown.has_its_smoke(weather.ground.grid, seen) }
 
   // No report is shown twice.
   claim every report in seen {
@@ -132,6 +170,14 @@ fn smoke_met(steps: [Air], layout: Grid, seen: [Report]) -> List<SmokeView> {
 }
 
 fn path_view(path: paths.Path, steps: [Air], layout: Grid, met: [SmokeView]) -> PathView {
+  proved require 1 <= path.squares.size <= steps.size
+  proved require every back, step in steps { Int(step.hour) == Int(steps[0].hour) - back }
+  proved require every back, square in path.squares { steps[back].shares.has(square) }
+  claim result.shows(path, layout, steps[0].hour)
+  claim every seen: List<Report> {
+    if is_smoke_met(met, steps, layout, seen) { result.has_its_smoke(layout, seen) }
+  }
+
   PathView {
     share: path.share,
     ends: path.ends,
