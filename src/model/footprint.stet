@@ -7,18 +7,77 @@ import ./links { whole }
 // `missing_data` is the mean share of an arrival's air that met missing data.
 pub data Footprint { crossed: Set<Square>, missing_data: Int }
 
+// How long one arrival's air spent in a square over its first steps, in millionths of an hour.
+spec fn stay(
+  weather: Weather,
+  home: Square,
+  arrival: Hour,
+  step_count: Int,
+  square: Square,
+) -> Int {
+  range_list(0, step_count).sum(back => {
+    if air.traced(weather, home, arrival, back) is some(step) { step.share_in(square) } else { 0 }
+  })
+}
+
+// The air of these arrivals spent at least a minute in the square, on average.
+pub spec fn was_crossed(
+  square: Square,
+  weather: Weather,
+  home: Square,
+  arrivals: [Hour],
+  hours_back: Int,
+) -> Bool {
+  arrivals.sum(arrival => stay(weather, home, arrival, hours_back + 1, square)) * 60
+    >= 1_000_000 * arrivals.size
+}
+
+// The shares of these arrivals' air that met missing data, added together.
+pub spec fn total_missing(
+  weather: Weather,
+  home: Square,
+  arrivals: [Hour],
+  hours_back: Int,
+) -> Int {
+  arrivals.sum(arrival => air.traced(weather, home, arrival, hours_back)?.missing_data else 0)
+}
+
 // Follows the air that arrived in each of these hours. A square was crossed if that air spent at
 // least a minute in it, on average.
 pub fn of(weather: Weather, home: Square, arrivals: [Hour], hours_back: HoursBack) -> Footprint {
   require not arrivals.is_empty()
+  claim every square: Square {
+    result.crossed.has(square) == was_crossed(square, weather, home, arrivals, hours_back)
+  }
+
+  claim result.missing_data
+    == total_missing(weather, home, arrivals, hours_back).ceil_div(arrivals.size)
+
+  // Home is always crossed, so it's never blamed.
+  claim result.crossed.has(home)
 
   // If all of one arrival's air stays in a square for an hour, that adds `whole`.
   var time_spent = Map<Square, Int>(), missing_data = 0
-  for arrival in arrivals {
+  for done, arrival in arrivals {
+    invariant missing_data == total_missing(weather, home, arrivals[..done], hours_back)
+    invariant (time_spent.get(home) else 0) >= whole * done
+    invariant every square: Square {
+      (time_spent.get(square) else 0)
+        == arrivals[..done].sum(each => stay(weather, home, each, hours_back + 1, square))
+    }
+
+    spec so_far = time_spent
     var step = Air.arriving(home, arrival)
-    for back in 0..=hours_back {
+    for back in 0..hours_back + 1 {
+      invariant identical(air.traced(weather, home, arrival, max(back - 1, 0)), some(step))
+      invariant back == 0 or (time_spent.get(home) else 0) >= whole * (done + 1)
+      invariant every square: Square {
+        (time_spent.get(square) else 0)
+          == (so_far.get(square) else 0) + stay(weather, home, arrival, back, square)
+      }
+
       if back > 0 { step = step.hour_before(weather) }
-      for square, share in step.shares { time_spent.get_or_insert(square, 0) += share }
+      add_time(edit time_spent, step)
     }
 
     missing_data += step.missing_data
@@ -29,6 +88,14 @@ pub fn of(weather: Weather, home: Square, arrivals: [Hour], hours_back: HoursBac
     crossed: Set.of(time_spent.keys()),
     missing_data: missing_data.ceil_div(arrivals.size),
   }
+}
+
+fn add_time(edit time_spent: Map<Square, Int>, step: Air) {
+  claim every square: Square {
+    (time_spent.get(square) else 0) == ((old time_spent).get(square) else 0) + step.share_in(square)
+  }
+
+  for square, share in step.shares { time_spent.get_or_insert(square, 0) += share }
 }
 
 // A day with too little wind data would seem to have avoided every square upwind. If it were clean,
