@@ -26,17 +26,31 @@ fn contrast(tally: Tally, bad_days: Size, clean_days: Size) -> Int {
   tally.bad_days * clean_days - tally.clean_days * bad_days
 }
 
+// It's the difference between the two fractions, to the nearest ten-thousandth.
+pub spec fn is_score(
+  score: Score,
+  on_bad: Int,
+  bad_days: Int,
+  on_clean: Int,
+  clean_days: Int,
+) -> Bool {
+  exact = 10_000 * (on_bad * clean_days - on_clean * bad_days)
+  2 * (score.units * (bad_days * clean_days) - exact).abs() <= bad_days * clean_days
+}
+
 // Takes one of this ranking's tallies.
 pub fn Ranking.score(self, tally: Tally) -> Score {
+  claim is_score(result, tally.bad_days, @bad_days, tally.clean_days, @clean_days)
+
   Score.from_ratio(contrast(tally, @bad_days, @clean_days), @bad_days * @clean_days, :half_even)
     else panic("a square is only ranked if there are days of both kinds")
 }
 
-spec fn bad_crossings(days: [Day], square: Square) -> Int {
+pub spec fn bad_crossings(days: [Day], square: Square) -> Int {
   days.count(day => day.is_bad and day.crossed.has(square))
 }
 
-spec fn clean_crossings(days: [Day], square: Square) -> Int {
+pub spec fn clean_crossings(days: [Day], square: Square) -> Int {
   days.count(day => not day.is_bad and day.crossed.has(square))
 }
 
@@ -45,6 +59,27 @@ spec fn is_well_founded(tally: Tally, days: [Day], min_days: Int) -> Bool {
   tally.bad_days == bad_crossings(days, tally.square)
     and tally.clean_days == clean_crossings(days, tally.square)
     and tally.bad_days + tally.clean_days >= max(min_days, 5)
+}
+
+// It's above 0 if a greater fraction of the bad days than of the clean ones crossed the square, and
+// below 0 if a smaller one did.
+pub spec fn lean(days: [Day], square: Square) -> Int {
+  bad_crossings(days, square) * days.count(day => not day.is_bad)
+    - clean_crossings(days, square) * days.count(day => day.is_bad)
+}
+
+pub spec fn has_enough_days(square: Square, days: [Day], min_days: Int) -> Bool {
+  bad_crossings(days, square) + clean_crossings(days, square) >= max(min_days, 5)
+}
+
+// No square comes twice, or after one that leans less.
+spec fn is_in_order(tallies: [Tally], days: [Day]) -> Bool {
+  every j in 0..tallies.size {
+    every i in 0..j {
+      tallies[i].square != tallies[j].square
+        and lean(days, tallies[i].square).abs() >= lean(days, tallies[j].square).abs()
+    }
+  }
 }
 
 // `dirty` has the squares that go with bad days and `clean` those that go with clean ones, each
@@ -60,18 +95,64 @@ pub fn rank(days: Days, min_days: MinDays) -> Ranking {
     tally.bad_days * result.clean_days > tally.clean_days * result.bad_days
   }
 
+  // Nor is one called clean unless a greater fraction of the clean days did.
+  claim every tally in result.clean {
+    tally.clean_days * result.bad_days > tally.bad_days * result.clean_days
+  }
+
+  // No square is left out if it has enough days, and leans either way.
+  claim every square: Square {
+    if has_enough_days(square, days.values(), min_days) {
+      (lean(days.values(), square) <= 0 or result.dirty.any(tally => tally.square == square))
+        and (lean(days.values(), square) >= 0 or result.clean.any(tally => tally.square == square))
+    }
+  }
+
+  claim is_in_order(result.dirty, days.values()) and is_in_order(result.clean, days.values())
+
   all_days = days.values()
   bad_days = all_days.count(day => day.is_bad)
   clean_days = all_days.count(day => not day.is_bad)
 
   var crossed = Set<Square>()
-  for day in all_days { crossed.add_all(day.crossed) }
+  for done, day in all_days {
+    invariant every square: Square {
+      crossed.has(square)
+        or bad_crossings(all_days[..done], square) + clean_crossings(all_days[..done], square) == 0
+    }
+
+    crossed.add_all(day.crossed)
+  }
 
   var dirty = List<Tally>(), clean = List<Tally>()
   for square in crossed {
+    invariant every tally in dirty {
+      is_well_founded(tally, all_days, min_days)
+        and lean(all_days, tally.square) > 0
+        and not _rest.has(tally.square)
+    }
+
+    invariant every tally in clean {
+      is_well_founded(tally, all_days, min_days)
+        and lean(all_days, tally.square) < 0
+        and not _rest.has(tally.square)
+    }
+
+    invariant dirty.all_distinct(tally => tally.square)
+      and clean.all_distinct(tally => tally.square)
+    invariant every other: Square {
+      if crossed.has(other)
+          and not _rest.has(other)
+          and has_enough_days(other, all_days, min_days) {
+        (lean(all_days, other) <= 0 or dirty.any(tally => tally.square == other))
+          and (lean(all_days, other) >= 0 or clean.any(tally => tally.square == other))
+      }
+    }
+
     tally = tally_of(square, all_days)
     if tally.bad_days + tally.clean_days < min_days { continue }
     leaning = contrast(tally, bad_days, clean_days)
+    prove leaning == lean(all_days, square)
     if leaning > 0 { dirty.push(tally) } else if leaning < 0 { clean.push(tally) }
   }
 
