@@ -7,7 +7,7 @@ import server/http { SignedIn }
 import server/verbs { Verbs }
 import /src/model/air { HoursBack, Weather }
 import /src/model/footprint
-import /src/model/grid { Grid }
+import /src/model/grid { Grid, Square }
 import /src/model/hours { Hour }
 import /src/model/links { Ground }
 import /src/model/pollution { Micrograms, Pm25 }
@@ -105,18 +105,56 @@ fn compare(_: SignedIn<Text>, request: http.Request, asked: Question) -> Compari
   request.compute(() => comparison_of(compared, days, layout, asked))
 }
 
+// Its counts and its score are the true ones, and they rest on enough days.
+spec fn RankedSquare.is_true(self, days: [ranking.Day], layout: Grid, min_days: Int) -> Bool {
+  square = @square.on_grid()
+  (all_bad, all_clean) = (days.count(day => day.is_bad), days.count(day => not day.is_bad))
+  @bad_days == ranking.bad_crossings(days, square)
+    and @clean_days == ranking.clean_crossings(days, square)
+    and @bad_days + @clean_days >= max(min_days, 5)
+    and ranking.is_score(@score, @bad_days, all_bad, @clean_days, all_clean)
+    and layout.covers(square, @square.center)
+}
+
+// The list has this square, or is full of others that lean at least as far.
+spec fn is_listed_or_outranked(
+  square: Square,
+  listed: [RankedSquare],
+  days: [ranking.Day],
+  top: Int,
+) -> Bool {
+  strength = ranking.lean(days, square).abs()
+  listed.any(shown => shown.square.on_grid() == square)
+    or (listed.size == top
+      and listed.all(shown => ranking.lean(days, shown.square.on_grid()).abs() >= strength))
+}
+
 fn comparison_of(
   compared: ranking.Days,
   days: [DayView],
   layout: Grid,
   asked: Question,
 ) -> Comparison {
+  spec counted = compared.values()
+  claim result.bad_days == counted.count(day => day.is_bad)
+  claim result.clean_days == counted.count(day => not day.is_bad)
+  claim result.days == days
   claim every shown in result.dirty_squares {
-    shown.bad_days + shown.clean_days >= max(asked.min_days, 5)
+    shown.is_true(counted, layout, asked.min_days)
+      and ranking.lean(counted, shown.square.on_grid()) > 0
   }
 
   claim every shown in result.clean_squares {
-    shown.bad_days + shown.clean_days >= max(asked.min_days, 5)
+    shown.is_true(counted, layout, asked.min_days)
+      and ranking.lean(counted, shown.square.on_grid()) < 0
+  }
+
+  claim every square: Square {
+    if ranking.has_enough_days(square, counted, asked.min_days) {
+      lean = ranking.lean(counted, square)
+      (lean <= 0 or is_listed_or_outranked(square, result.dirty_squares, counted, asked.top))
+        and (lean >= 0 or is_listed_or_outranked(square, result.clean_squares, counted, asked.top))
+    }
   }
 
   ranked = ranking.rank(compared, asked.min_days)
