@@ -12,6 +12,9 @@ pub type Hour = distinct Int
 
 const hour_micros = 3_600_000_000
 
+// Whether it has a time that a caller may give.
+pub fn Hour.is_allowed(self) -> Bool { hour_of(earliest) <= self <= hour_of(latest) }
+
 pub spec fn Hour.holds(self, moment: Moment) -> Bool {
   Int(self) * 3_600_000_000 <= moment.micros() < (Int(self) + 1) * 3_600_000_000
 }
@@ -36,6 +39,21 @@ pub fn Hour.start(self) -> Moment {
 const delhi_offset = 330m
 
 // Midnight in Delhi falls halfway through an hour, which belongs to the day that it began on.
-pub fn Hour.day_in_delhi(self) -> Date { time.date(@start() + delhi_offset) }
+pub spec fn Hour.begins_on(self, day: Date) -> Bool {
+  minutes_since_midnight = Int(self) * 60 + 5 * 60 + 30 - day.day_number() * 24 * 60
+  0 <= minutes_since_midnight < 24 * 60
+}
 
-pub fn first_hour_of(day: Date) -> Hour { hour_of(day.start_of_day() - delhi_offset) + 1 }
+pub fn Hour.day_in_delhi(self) -> Date {
+  require @is_allowed()
+  claim never panics
+  claim every day: Date { (result == day) == @begins_on(day) }
+
+  time.date(@start() + delhi_offset)
+}
+
+pub fn first_hour_of(day: Date) -> Hour {
+  claim every hour: Hour { hour.begins_on(day) == (0 <= Int(hour) - Int(result) < 24) }
+
+  hour_of(day.start_of_day() - delhi_offset) + 1
+}

@@ -13,14 +13,45 @@ pub fn rounded_pm25(micrograms: F64) -> Pm25? {
 }
 
 // The mean of one hour's readings.
-pub data Measured { hour: Hour, pm25: Pm25 }
+pub data Measured { hour: Hour, pm25: Pm25 } where hour.is_allowed()
 
 // The hours of one day that have readings.
 pub data MeasuredDay { hours: List<Measured> } where not hours.is_empty()
 
 pub fn by_day(measured: [Measured]) -> Map<Date, MeasuredDay> {
+  // Every hour is in its own day, and in no other.
+  claim every date, day in result {
+    every each in day.hours { each.hour.begins_on(date) and measured.has(each) }
+  }
+
+  claim every each in measured {
+    result.get(each.hour.day_in_delhi()) is some(day) and day.hours.has(each)
+  }
+
+  groups = measured.group_by(each => each.hour.day_in_delhi())
+  prove every _, of_day in groups {
+    every each in of_day { measured.has(each) }
+  }
+
+  prove every _, of_day in groups {
+    every each in of_day { each.hour.is_allowed() }
+  }
+
+  prove every date, of_day in groups {
+    every each in of_day { each.hour.day_in_delhi() == date }
+  }
+
+  prove every date, of_day in groups {
+    every each in of_day { each.hour.begins_on(date) }
+  }
+
+  prove every each in measured { groups.has(each.hour.day_in_delhi()) }
+  prove every each in measured { groups[each.hour.day_in_delhi()].has(each) }
   var days = Map<Date, MeasuredDay>()
-  for date, of_day in measured.group_by(each => each.hour.day_in_delhi()) {
+  for date, of_day in groups {
+    invariant every done, day in days { groups.has(done) and identical(day.hours, groups[done]) }
+    invariant every known, _ in groups { days.has(known) or _rest.has(known) }
+
     days[date] = MeasuredDay { hours: of_day }
   }
 
@@ -29,6 +60,8 @@ pub fn by_day(measured: [Measured]) -> Map<Date, MeasuredDay> {
 
 // Each hour counts once, however many readings it had.
 pub fn MeasuredDay.mean(self) -> Micrograms {
+  claim 2 * (result.units * @hours.size - @hours.sum(each => each.pm25.units)).abs() <= @hours.size
+
   Micrograms.units(@hours.sum(each => each.pm25.units)).div(@hours.size, :half_even)
 }
 

@@ -58,7 +58,37 @@ data Comparison is Json {
   days: List<DayView>,
 }
 
+// No date is listed twice. A day is bad if its mean is over the line, and counts unless over half
+// of its air met missing data. No other day counts.
+spec fn is_as_listed(counted: ranking.Days, listed: [DayView], bad_above: Pm25) -> Bool {
+  listed.all_distinct(day => day.date)
+    and counted.size == listed.count(day => day.is_compared)
+    and every day in listed {
+      day.is_bad == (day.mean_pm25 > bad_above)
+        and day.is_compared == (day.missing_data <= 500_000)
+        and counted.has(day.date) == day.is_compared
+        and if counted.get(day.date) is some(same) { same.is_bad == day.is_bad }
+    }
+}
+
+// Each day's squares are from a footprint of that day's hours.
+spec fn is_traced(counted: ranking.Days, hours_back: HoursBack) -> Bool {
+  every date, day in counted {
+    any footprint.of(_, _, arrivals, back) returned passed {
+      day.crossed == passed.crossed
+        and back == hours_back
+        and every arrival in arrivals { arrival.begins_on(date) }
+    }
+  }
+}
+
 fn compare(_: SignedIn<Text>, request: http.Request, asked: Question) -> Comparison {
+  claim before comparison_of(counted, listed, _, question) {
+    question == asked and is_as_listed(counted, listed, asked.bad_above)
+  }
+
+  claim before comparison_of(counted, _, _, _) { is_traced(counted, asked.hours_back) }
+
   error.check(
     0 <= time.days_between(asked.first_day, asked.last_day) < max_days,
     "there must be 1 to {max_days} days from first_day to last_day",
@@ -74,7 +104,13 @@ fn compare(_: SignedIn<Text>, request: http.Request, asked: Question) -> Compari
   var weather = Weather { ground: Ground(layout), fields: Map() }
   var next_unread = first - Hour(asked.hours_back)
   var compared = Map<Date, ranking.Day>(), days = List<DayView>()
-  for date, day in pollution.by_day(measured) {
+  measured_days = pollution.by_day(measured)
+  for date, day in measured_days {
+    invariant every listed in days { not _rest.has(listed.date) }
+    invariant every known, _ in compared { not _rest.has(known) }
+    invariant is_as_listed(compared, days, asked.bad_above)
+    invariant is_traced(compared, asked.hours_back)
+
     // A year of winds may not fit in memory, so we only hold the hours that this day can reach.
     start = hours.first_hour_of(date)
     oldest = start - Hour(asked.hours_back) + 1
@@ -87,6 +123,8 @@ fn compare(_: SignedIn<Text>, request: http.Request, asked: Question) -> Compari
     arrivals = day.hours.map(each => each.hour)
     passed = request.compute(() => footprint.of(weather, home, arrivals, asked.hours_back))
     (is_bad, is_compared) = (day.is_bad(asked.bad_above), passed.is_mostly_known())
+    prove not compared.has(date) and every listed in days { listed.date != date }
+    prove is_compared == (passed.missing_data <= 500_000)
     days.push(DayView {
       date,
       hours_measured: arrivals.size,
