@@ -10,7 +10,7 @@ import pathlib
 import sys
 
 sys.path.insert(0, str(pathlib.Path(__file__).resolve().parent.parent / "test"))
-from service import add_grid_and_monitor, call, running, stamp, timed
+from service import add_grid_and_monitor, call, running, send, stamp, timed
 
 SIDE, DAYS, BACK, PHASES = 120, 366, 120, 211
 
@@ -37,6 +37,11 @@ with running() as server:
             hours = [i / 114 for i in range(start, start + 20_000)]
             readings = [{"taken_at": stamp(h), "pm25": 40 + int(h) % PHASES // 3} for h in hours]
             call("POST", "/monitors/1/readings", {"readings": readings})
+
+    # A new reading is refused now, but one that replaces another isn't.
+    for hour, status in ((-1, 409), (0, 204)):
+        batch = {"readings": [{"taken_at": stamp(hour), "pm25": 40}]}
+        assert send("POST", "/monitors/1/readings", batch)[0] == status
 
     for back in (48, BACK):
         with timed(f"comparing the year, {back} hours back"):

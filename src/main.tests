@@ -188,6 +188,26 @@ test "a reading that's sent again replaces the first, and a stretch can be remov
   })
 }
 
+test "removing a stretch leaves the readings on both sides of it" {
+  with_server(() => {
+    _ = add_monitor(admin())
+    (before, after) = ("2027-02-10T05:59:59.999Z", "2027-02-10T07:00:00.000Z")
+    _ = add_readings([(before, "1"), (six, "2"), ("2027-02-10T06:59:59Z", "3"), (after, "4")])
+    expect admin().delete("/monitors/1/readings?from={six}&until={after}").status() == 204
+    expect saved_readings()
+      == "[\{\"taken_at\":\"{before}\",\"pm25\":1.00},\{\"taken_at\":\"{after}\",\"pm25\":4.00}]"
+  })
+}
+
+test "a reading or a report may be five minutes ahead, and no more" {
+  with_server(() => {
+    _ = add_monitor(admin())
+    (ahead, too_far) = ("{Clock.now() + 5m}", "{Clock.now() + 5m + 10s}")
+    expect add_readings([(ahead, "70")]).status() == 204 and report_smoke(ahead).status() == 201
+    expect add_readings([(too_far, "70")]).status() == 400 and report_smoke(too_far).status() == 400
+  })
+}
+
 test "a volunteer can't change another's readings, and an analyst can" {
   with_server(() => {
     (ann, bo) = (add_account("ann", "volunteer"), add_account("bo", "volunteer"))
@@ -467,6 +487,24 @@ test "a comparison agrees with the traces of its hours, as winds change and days
       expect top.dirty_squares == expected.dirty_squares[..1]
       expect top.clean_squares == expected.clean_squares[..1]
     }
+  })
+}
+
+test "by default, a day is bad over 60, and the air is followed for 48 hours" {
+  with_server(() => {
+    _ = add_grid(admin())
+    _ = add_monitor(admin())
+
+    // The first day has two readings, with 47 and 48 hours of winds behind them. The second has 72.
+    for hour in 7..79 {
+      _ = upload_wind(february(1 + hour / 24, hour % 24), "0", "0")
+    }
+
+    _ = add_readings([(february(3, 5), "60"), (february(3, 6), "60"), (february(4, 6), "60.01")])
+    reply = admin().get("/comparison?grid=1&monitor=1&first_day=2027-02-01&last_day=2027-02-28")
+    expect reply.json_at("days.0.is_bad") == "false" and reply.json_at("days.1.is_bad") == "true"
+    expect reply.int_at("days.0.missing_data") == 500_000
+    expect admin().get("/trace?grid=1&monitor=1&at={february(3)}").int_at("steps.size") == 49
   })
 }
 

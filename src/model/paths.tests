@@ -62,3 +62,28 @@ test "all of the air's trails end once, and no air is in two paths' shares" (see
   shown = found.sum(path => path.share)
   expect if found.size < max_paths { shown == whole } else { shown <= whole }
 }
+
+// A trail that's near two paths' ends may be in either share, but has to be in one of them.
+test "a path's share is of the trails that end within two squares of it, for the same reason" (
+  seed: u64,
+) {
+  weather = gusty(equator(12, 12), 8, seed)
+  steps = air.follow_back(weather, at(6, 6), 8, 8)
+  found = likely(weather, steps)
+  var surely = List.filled(found.size, 0), possibly = List.filled(found.size, 0), covered = 0
+  for ending in endings_of(weather, steps) {
+    var near = List<Int>()
+    for i, path in found {
+      end = path.squares[path.squares.size - 1]
+      distance = max((end.row - ending.square.row).abs(), (end.column - ending.square.column).abs())
+      if distance <= 2 and path.ends == ending.reason { near.push(i) }
+    }
+
+    for i in near { possibly[i] += ending.share }
+    if near.size == 1 { surely[near[0]] += ending.share }
+    if near.size > 0 { covered += ending.share }
+  }
+
+  for i, path in found { expect surely[i] <= path.share <= possibly[i] }
+  expect found.sum(path => path.share) == covered
+}
