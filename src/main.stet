@@ -23,6 +23,11 @@ import ./routes/traces
 import ./routes/winds
 
 fn add_routes(edit router: http.Router<Text>) {
+  // Only the health check is open to a caller who hasn't signed in.
+  claim before http.Router.adds(_, route, _) {
+    route.entry is :credential | :staff or route.text == "GET /healthz"
+  }
+
   accounts.add_routes(edit router)
   grids.add_routes(edit router)
   winds.add_routes(edit router)
