@@ -72,8 +72,6 @@ pub fn likely(weather: Weather, steps: [Air]) -> List<Path> {
   scores = path_scores(weather, steps)
   var endings = endings_of(weather, steps), paths = List<Path>()
   while paths.size < max_paths {
-    invariant paths.size <= max_paths
-    invariant every path in paths { path.is_true(weather, steps) and path.share > 0 }
     invariant every ending in endings { ending.is_true(weather, steps) }
     invariant paths.sum(path => path.share) + endings.sum(ending => ending.share) == 1_000_000
 

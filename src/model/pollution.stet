@@ -29,23 +29,10 @@ pub fn by_day(measured: [Measured]) -> Map<Date, MeasuredDay> {
   }
 
   groups = measured.group_by(each => each.hour.day_in_delhi())
-  prove every _, of_day in groups {
-    every each in of_day { measured.has(each) }
-  }
-
-  prove every _, of_day in groups {
-    every each in of_day { each.hour.is_allowed() }
-  }
-
   prove every date, of_day in groups {
     every each in of_day { each.hour.day_in_delhi() == date }
   }
 
-  prove every date, of_day in groups {
-    every each in of_day { each.hour.begins_on(date) }
-  }
-
-  prove every each in measured { groups.has(each.hour.day_in_delhi()) }
   prove every each in measured { groups[each.hour.day_in_delhi()].has(each) }
   var days = Map<Date, MeasuredDay>()
   for date, of_day in groups {

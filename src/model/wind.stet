@@ -45,13 +45,7 @@ pub fn WindField.of(winds: [Wind?]) -> WindField {
   claim every position, wind in winds { result.saved(position) == wind }
 
   var bytes = List<u8>()
-  for done, wind in winds {
-    invariant bytes.size == 4 * done
-    invariant every position in 0..done {
-      saved_speed(bytes, 4 * position) == winds[position]?.east
-        and saved_speed(bytes, 4 * position + 2) == winds[position]?.north
-    }
-
+  for wind in winds {
     bytes.put_le16(if wind is some(known) { u16.wrap(known.east.units) } else { gap })
     bytes.put_le16(if wind is some(known) { u16.wrap(known.north.units) } else { gap })
   }

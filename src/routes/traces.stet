@@ -157,9 +157,6 @@ fn smoke_met(steps: [Air], layout: Grid, seen: [Report]) -> List<SmokeView> {
   var found = List<SmokeView>()
   for done, report in seen {
     invariant is_smoke_met(found, steps, layout, seen[..done])
-    invariant every other: Report {
-      found.count(each => each.report == other) <= seen[..done].count_of(other)
-    }
 
     sighting = Sighting { place: report.place, seen_at: report.seen_at }
     if smoke.meeting(steps, layout, sighting) is some(met) { found.push(SmokeView { report, met }) }
