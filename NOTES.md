@@ -38,6 +38,7 @@ SPEC.md is a short brief, so these were decided without the owner.
 - Days are Delhi's (UTC+05:30), and an hour belongs to the day that it begins in, so a day runs from
   00:30 to 00:30.
 - A day's PM2.5 is the mean of its hours' means, and one reading is enough. A day with none is left out.
+  Each mean is rounded to 0.01 µg/m³ before the day is judged bad or clean.
 - A day is listed but not compared if over half of its air met missing data within `hours_back`.
 - With no bad days or no clean ones, no square is ranked. Nor is one whose score is exactly 0. Ties go
   to the square that was crossed on more days, and then to the south and the west.

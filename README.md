@@ -66,28 +66,50 @@ so one that's upwind of a source can come first. The winds are one layer, with n
 mixing, and there's no test of significance, so look at how many days each score rests on.
 
 ## What's proved
-- **The shares add up.** At every step of a trace, and in the steps that its reply is written from,
-  the squares' shares, what left the map and what met missing data come to exactly 1,000,000.
-- **Air is only followed upwind.** A square's air is divided by overlap, to within one part, and none
-  is given to a square downwind. Air is only followed from a square whose wind is known.
-- **A report meets the air exactly when** some of the air was in its square during the hour when the
-  smoke was seen.
-- **No square is ranked on fewer than five days,** or than `min_days`. Its counts are the true counts
-  among the days that were compared, and no date counts twice. A square is only called dirty if a
-  greater fraction of the bad days than of the clean ones crossed it.
-- **A path only goes where the air was.** Each of its squares held some of the air at that hour, and
-  is upwind of the one before.
+The proofs take the winds, readings and reports that were loaded as given, and stop at the record
+that a reply is written from. They cover the calls that return, so they don't rule out a panic.
+
+- **The shares add up.** At every step of a trace, the squares' shares, what left the map and what
+  met missing data come to exactly 1,000,000. The reply has each step's true hour and shares.
+- **Air is only followed upwind.** A trace starts with all of the air at home. At every step, each
+  square's air is divided by overlap, to within one part, and none is given to a square downwind.
+- **Air is only lost for the reason given.** `missing_data` grows by exactly the air whose square has
+  no wind that hour, and `left_map` by exactly the air that came from beyond an edge. A wind that's
+  packed for saving reads back as it was, and a gap as a gap.
+- **A trace lists a report exactly when** some of the air was in its square during the hour when the
+  smoke was seen, with the share that was there. A path lists a report exactly when it was seen in
+  one of the path's waypoints, during that waypoint's hour.
+- **A path is one that some of the air took.** It starts at home, some of the air in each waypoint
+  came from the next, and some of the air in the last can't be followed, for the reason in `ends`.
+  There are one to five paths. Their shares never exceed the whole, and equal it if there are under
+  five.
+- **A day's air crossed a square exactly when** the traces of the hours that were followed spent a
+  minute there, on average. Those hours all begin on that day in Delhi.
+- **No square is ranked on fewer than five days,** or than `min_days`. No date counts twice, and a
+  listed day counts exactly when at most half of its air met missing data. It's bad exactly when the
+  mean that's shown is over `bad_above`.
+- **A square's counts and score are the true ones** among those days. A dirty square was crossed on a
+  greater fraction of the bad days than of the clean ones, and a clean square the reverse. One that
+  qualifies is only left out if `top` others lean at least as far.
+- **Every route but `GET /healthz`** is declared to need a signed-in caller. Checking a token is only
+  tested.
 
 ## What's only tested
-- Against plain models: that a step's air all goes to the right square or the right kind of loss,
-  and that a ranking has every square that it should, in order.
-- By examples: the size of a square on the ground, reading a saved wind back, which paths are chosen
-  and their shares, which reports lie on a path, Delhi's days, which days are bad or compared, and
-  which squares a day crossed.
-- Through the server, on Postgres: fetching the right winds, readings and reports, writing the
-  replies, who may change what, quotas, retries, and writes at the same time.
-- Through the built program: a made-up season with a known source, and the largest inputs (test/ and
-  slow/). It hasn't been tried on real winds, or compared with a model such as HYSPLIT.
+- Against plain models: which air is in each path's share, the order of ranked squares in a reply,
+  and how ties are broken.
+- Against the traces of the same hours, through the server: that a comparison follows every measured
+  hour from the monitor's square, and holds the right winds as it moves from day to day.
+- By examples: the size of a square on the ground, which paths are chosen, and a day's worst hour.
+- Through the server, on Postgres: all of the SQL, putting an uploaded wind in the right square, the
+  mean of an hour's readings, writing the replies as JSON, who may change what, quotas, retries, and
+  writes at the same time.
+- Through the built program: a made-up season with a known source, and the largest inputs (test/).
+  slow/year.py has the longest comparison and a monitor's quota of readings, and is run by hand.
 
-The ranges of numbers, places and times are checked as each request is read. NOTES.md has the open
-questions and the smaller rules.
+It hasn't been tried on real winds, or compared with a model such as HYSPLIT.
+
+## What's checked as it runs
+The ranges of numbers, places and times are checked as each request is read. A saved wind that's too
+short or out of range fails the request that reads it.
+
+NOTES.md has the open questions and the smaller rules.
