@@ -49,6 +49,13 @@ test "under a light wind, the main path keeps within a square of the straight li
   }
 }
 
+test "air that came over the map's edge has a path, though little of it crossed in any one hour" {
+  weather = weather_of(equator(40, 12), 48, (_, _) => blowing(1.25, -2.5))
+  steps = air.follow_back(weather, at(0, 11), 48, 48)
+  expect steps[48].left_map > whole / 2
+  expect likely(weather, steps).any(path => path.ends == :left_map and path.share > whole / 5)
+}
+
 test "all of the air's trails end once, and no air is in two paths' shares" (seed: u64) {
   weather = gusty(equator(6, 9), 6, seed)
   steps = air.follow_back(weather, at(3, 4), 6, 6)
