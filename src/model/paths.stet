@@ -58,6 +58,15 @@ pub spec fn Path.is_true(self, weather: Weather, steps: [Air]) -> Bool {
   was_taken(@squares, weather, steps) and ends_for(@ends, last, @squares[last], weather, steps)
 }
 
+// How much air's trail ends in this square for this reason, at any hour.
+spec fn share_ending_in(square: Square, reason: Reason, endings: [Ending]) -> Int {
+  endings.sum(each => if each.square == square and each.reason == reason { each.share } else { 0 })
+}
+
+spec fn are_near(a: Square, b: Square) -> Bool {
+  (a.row - b.row).abs() <= 2 and (a.column - b.column).abs() <= 2
+}
+
 // Takes the steps that `air.follow_back` returned for this weather. The largest share comes first.
 pub fn likely(weather: Weather, steps: [Air]) -> List<Path> {
   proved require air.is_trace(steps, weather)
@@ -68,6 +77,16 @@ pub fn likely(weather: Weather, steps: [Air]) -> List<Path> {
   claim result.sum(path => path.share) <= 1_000_000
   claim result.size == 5 or result.sum(path => path.share) == 1_000_000
   claim every i in 1..result.size { result[i - 1].share >= result[i].share }
+
+  // A place where trails end is only left out if each path has at least as much air as ends there.
+  claim every reason: Reason {
+    every square: Square {
+      ended = share_ending_in(square, reason, endings_of(weather, steps))
+      result.any(
+        path => path.ends == reason and are_near(path.squares[path.squares.size - 1], square)
+      ) or result.all(path => path.share >= ended)
+    }
+  }
 
   scores = path_scores(weather, steps)
   var endings = endings_of(weather, steps), paths = List<Path>()

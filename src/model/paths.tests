@@ -1,6 +1,8 @@
+import random
 import ./hours { Hour }
 import ./links { whole }
 import ./samples { at, blowing, equator, gusty, weather_of }
+import ./wind { Wind }
 
 fn paths_to(home: Square, weather: Weather, hours_back: air.HoursBack) -> List<Path> {
   likely(weather, air.follow_back(weather, home, Hour(hours_back), hours_back))
@@ -54,6 +56,54 @@ test "air that came over the map's edge has a path, though little of it crossed 
   steps = air.follow_back(weather, at(0, 11), 48, 48)
   expect steps[48].left_map > whole / 2
   expect likely(weather, steps).any(path => path.ends == :left_map and path.share > whole / 5)
+}
+
+// What becomes of the air in a lane, which is five columns of a map with one row.
+type Fate = stays | spreads | meets_gap | trickles_into_gap | leaves | trickles_off_map
+
+// The air starts in the lane's first column, and no trickle is left after hour 1.
+fn Fate.wind_at(self, hour: Int, column: Int) -> Wind? {
+  match self {
+    :stays => blowing(0, 0)
+    :spreads => if hour <= 2 { blowing(-2.5, 0) } else { blowing(0, 0) }
+    :meets_gap => none
+    :trickles_into_gap => if column > 0 {
+      none
+    } else {
+      blowing(if hour > 2 { -0.3 } else { -5 }, 0)
+    }
+    :leaves => blowing(0, 5)
+    :trickles_off_map => blowing(0, if hour > 1 { 0.3 } else { 5 })
+  }
+}
+
+// The answer is known without grouping any trails, since the lanes are too far apart to be
+// confused.
+test "of seven ways that the air came, the five largest are shown, however their trails end" (
+  fates: [Fate; 7],
+  seed: u64,
+) {
+  // Six hours spread the air over seven squares, and the next takes each to the start of a lane.
+  var rng = random.new(seed)
+  weather = weather_of(equator(1, 35), 30, (hour, square) => {
+    if hour > 24 {
+      return blowing(wind.Hundredths.units(-100 - rng.below(300)), 0)
+    }
+
+    if hour == 24 {
+      return blowing(wind.Hundredths.units(-2000 * min(square.column, 6)), 0)
+    }
+
+    fates[square.column / 5].wind_at(hour, square.column % 5)
+  })
+
+  steps = air.follow_back(weather, at(0, 0), 30, 30)
+  lanes = List.filled_by(7, lane => steps[7].shares[at(0, 5 * lane)])
+  expect lanes.sum() == whole
+
+  found = likely(weather, steps)
+  expect found.map(path => path.share) == lanes.sorted().reversed()[..5]
+  for path in found { expect path.share == lanes[path.squares[7].column / 5] }
 }
 
 test "all of the air's trails end once, and no air is in two paths' shares" (seed: u64) {
