@@ -22,7 +22,8 @@ SPEC.md is a short brief, so these were decided without the owner.
 3. Smoke counts only if it was seen in a square during an hour when the air was there.
 4. A square that was crossed on too few days is never ranked, and many hours of one day are still one
    day.
-5. A path that is shown is one that some of the air really took.
+5. A path that is shown is one that some of the air really took, and no way that the air came is left
+   out for a smaller one.
 6. Nobody but an analyst can change the winds, or another volunteer's readings and reports.
 
 ## Other rules
@@ -33,6 +34,8 @@ SPEC.md is a short brief, so these were decided without the owner.
 - Air that leaves the map is never followed back onto it.
 - A square with only one of its two speeds has no wind. Uploading an hour again replaces all of it.
 - A place on a border is in the square to its north or east. A grid can't be changed or removed.
+- Trails are grouped by where and why they end: the largest takes all those within two squares of it,
+  and so on. The five groups with the most air get a path, which leads to the group's largest ending.
 - A path's share is all of the air whose trail ends within two squares of the path's end, for the same
   reason, and that isn't in another path's share. Five paths needn't cover all of the air.
 - Days are Delhi's (UTC+05:30), and an hour belongs to the day that it begins in, so a day runs from

@@ -83,6 +83,8 @@ that a reply is written from. They cover the calls that return, so they don't ru
   came from the next, and some of the air in the last can't be followed, for the reason in `ends`.
   There are one to five paths. Their shares never exceed the whole, and equal it if there are under
   five.
+- **A square where trails end is never passed over for less air.** Either a path ends within two
+  squares of it, for the same reason, or every path's share is at least as large as what ends there.
 - **A day's air crossed a square exactly when** the traces of the hours that were followed spent a
   minute there, on average. Those hours all begin on that day in Delhi.
 - **No square is ranked on fewer than five days,** or than `min_days`. No date counts twice, and a
@@ -95,11 +97,13 @@ that a reply is written from. They cover the calls that return, so they don't ru
   tested.
 
 ## What's only tested
-- Against plain models: which air is in each path's share, the order of ranked squares in a reply,
-  and how ties are broken.
+- Against plain models: how much air ends in each square, which of it is in each path's share, that
+  the five largest ways are shown when their trails spread over several squares, the order of ranked
+  squares in a reply, and how ties are broken.
 - Against the traces of the same hours, through the server: that a comparison follows every measured
   hour from the monitor's square, and holds the right winds as it moves from day to day.
-- By examples: the size of a square on the ground, which paths are chosen, and a day's worst hour.
+- By examples: the size of a square on the ground, the route that a path takes to its end, and a
+  day's worst hour.
 - Through the server, on Postgres: all of the SQL, putting an uploaded wind in the right square, the
   mean of an hour's readings, writing the replies as JSON, who may change what, quotas, retries, and
   writes at the same time.
