@@ -88,11 +88,12 @@ that a reply is written from. They cover the calls that return, so they don't ru
 - **A day's air crossed a square exactly when** the traces of the hours that were followed spent a
   minute there, on average. Those hours all begin on that day in Delhi.
 - **No square is ranked on fewer than five days,** or than `min_days`. No date counts twice, and a
-  listed day counts exactly when at most half of its air met missing data. It's bad exactly when the
-  mean that's shown is over `bad_above`.
+  day never counts if over half of its air met missing data. A listed day counts exactly when its
+  `missing_data` is at most half, and is bad exactly when its `mean_pm25` is over `bad_above`.
 - **A square's counts and score are the true ones** among those days. A dirty square was crossed on a
   greater fraction of the bad days than of the clean ones, and a clean square the reverse. One that
-  qualifies is only left out if `top` others lean at least as far.
+  qualifies is only left out if `top` others lean at least as far. A list has no square twice, and
+  no more than `top`.
 - **Every route but `GET /healthz`** is declared to need a signed-in caller. Checking a token is only
   tested.
 

@@ -71,11 +71,13 @@ spec fn is_as_listed(counted: ranking.Days, listed: [DayView], bad_above: Pm25) 
     }
 }
 
-// Each day's squares are from a footprint of that day's hours.
+// Each day's squares are from a footprint of that day's hours, with at most half of its air
+// missing.
 spec fn is_traced(counted: ranking.Days, hours_back: HoursBack) -> Bool {
   every date, day in counted {
     any footprint.of(_, _, arrivals, back) returned passed {
       day.crossed == passed.crossed
+        and passed.missing_data <= 500_000
         and back == hours_back
         and every arrival in arrivals { arrival.begins_on(date) }
     }
@@ -154,6 +156,11 @@ spec fn RankedSquare.is_true(self, days: [ranking.Day], layout: Grid, min_days: 
     and layout.covers(square, @square.center)
 }
 
+// It has no more than `top` squares, and none of them twice.
+spec fn is_within_top(listed: [RankedSquare], top: Int) -> Bool {
+  listed.size <= top and listed.all_distinct(shown => shown.square.on_grid())
+}
+
 // The list has this square, or is full of others that lean at least as far.
 spec fn is_listed_or_outranked(
   square: Square,
@@ -187,6 +194,8 @@ fn comparison_of(
       and ranking.lean(counted, shown.square.on_grid()) < 0
   }
 
+  claim is_within_top(result.dirty_squares, asked.top)
+  claim is_within_top(result.clean_squares, asked.top)
   claim every square: Square {
     if ranking.has_enough_days(square, counted, asked.min_days) {
       lean = ranking.lean(counted, square)
