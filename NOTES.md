@@ -52,6 +52,6 @@ SPEC.md is a short brief, so these were decided without the owner.
 - A reading or a report can't be from more than five minutes in the future.
 - Speeds are kept to 0.01 m/s and can't exceed 150 each way, readings to 0.01 µg/m³ from 0 to 5,000,
   and places to a millionth of a degree.
-- An account can have 1,000 monitors and add 1,000 reports in 24 hours, and a monitor can have a
-  million readings. Past that, a write gets 409.
+- An account can have 1,000 monitors and 1,000 reports that it added in the last 24 hours, and a
+  monitor can have a million readings. Past that, a write gets 409. What's removed no longer counts.
 - Every account can see every monitor's exact place and every report, with the id of who added it.

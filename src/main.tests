@@ -292,6 +292,10 @@ test "an account's reports are limited by the day" {
   test_db.run(main, database.Migrations.steps, inserts: [rows], () => {
     expect tasks.map_index(2, _ => report_smoke(six).status()).sorted() == [201, 409]
     expect report_smoke(six, client: add_account("ann", "volunteer")).status() == 201
+
+    // Removing a report makes room for one more.
+    expect admin().delete("/smoke-reports/1").status() == 204
+    expect report_smoke(six).status() == 201 and report_smoke(six).status() == 409
     wait(10m)
     expect report_smoke(six).status() == 201
   })
