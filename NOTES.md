@@ -13,6 +13,26 @@ SPEC.md is a short brief, so these were decided without the owner.
   Dividing the air leaves a faint trace of it almost everywhere, which shouldn't count.
 - **What is a neighborhood?** The square that holds one monitor. Readings from two monitors are never
   mixed, even in one square.
+- **How complete must a day be to be compared?** One reading and half of its air are enough, and a
+  square that its lost air may have crossed counts as not crossed. So gaps can blame a square. With
+  the same winds on twelve days, and one hour missing on each clean day, five squares scored 1.0. So
+  did four when the clean days had just one reading each. Asking for more, such as 16 hours and nine
+  tenths of the air, would be safer. But one missing hour of winds already drops two days.
+- **Should a score need several days of each kind?** The five days may all be of one kind, so twenty
+  bad days and a single clean one can give a score of 1.0. A smoggy winter may have that few.
+- **Does air cross the squares that it passes over within an hour?** We say no, as SPEC.md links
+  whole hours. On a 0.1° grid, a wind of 5.4 m/s skips every other square, and a fire directly upwind
+  in one of those met only 0.3% of the air. Counting the line between would find it.
+- **Should trails that end at different hours share a path?** They do, if they end near each other. In
+  near calm, a gap that stopped 20% of the air an hour back gave a path of two waypoints a share of
+  94%, though the rest went on for 30 hours. Keeping them apart would split up air that trickles away.
+- **Which day is a reading at midnight in?** The day before, until 00:30. So a monitor that sends one
+  daily mean, stamped 00:00, is compared with the wrong hour and listed under the wrong date.
+- **Should a trace's smoke be limited?** It lists every report that the air met. 45,000 with the
+  longest notes make it fail with 507, and one volunteer can backdate that many in 45 days. They can
+  only be removed one at a time. A limit would have to leave out some true reports.
+- **May every account see where a monitor is?** It sees the exact place, which may be a volunteer's
+  home, and the id of who added it, as it does for every report.
 
 ## Rules that must always hold
 1. At every step back, the shares of air add up exactly to the whole, including what left the map or
@@ -29,8 +49,6 @@ SPEC.md is a short brief, so these were decided without the owner.
 ## Other rules
 - An hour is the sixty minutes from a whole hour of UTC. Its wind is what brought the air to each
   square from where it was in the hour before.
-- A wind that carries air more than a square in an hour passes over the squares between. They don't
-  count as crossed, and nor does their smoke, so use squares about as wide as an hour's travel.
 - Air that leaves the map is never followed back onto it.
 - A square with only one of its two speeds has no wind. Uploading an hour again replaces all of it.
 - A place on a border is in the square to its north or east. A grid can't be changed or removed.
@@ -54,4 +72,5 @@ SPEC.md is a short brief, so these were decided without the owner.
   and places to a millionth of a degree.
 - An account can have 1,000 monitors and 1,000 reports that it added in the last 24 hours, and a
   monitor can have a million readings. Past that, a write gets 409. What's removed no longer counts.
-- Every account can see every monitor's exact place and every report, with the id of who added it.
+- Any analyst can make a token for any account, including the first. That one works beside
+  ADMIN_TOKEN, and changing either doesn't end the other. An account's role can't be changed.

@@ -54,7 +54,8 @@ changes only what they added, and an analyst can change anyone's. A list comes i
 **A trace** has up to five `paths`, each with its waypoints, why it ends, and the ids of the smoke
 reports along it. `smoke` has every report that any of the air met, with the share that was there.
 `steps` has, for each hour back, the share in every square, and what has `left_map` or met
-`missing_data` so far.
+`missing_data` so far. A path's `share` is of all the air whose trail ends near the path's, at any
+hour and by any route. In a query, write a time's `+05:30` as `%2B05:30`.
 
 **A comparison** traces every hour that has a reading. A square's `score` is the fraction of bad days
 whose air crossed it, less the fraction of clean days. `dirty_squares` has the highest scores and
@@ -63,7 +64,11 @@ a year took 8 seconds at 48 hours back, and a minute at 120.
 
 **A high score shows association, and doesn't prove blame.** Squares on the same route score alike,
 so one that's upwind of a source can come first. The winds are one layer, with no rain or vertical
-mixing, and there's no test of significance, so look at how many days each score rests on.
+mixing, and there's no test of significance, so look at how many days each score rests on. Look at
+each day's `missing_data` and `hours_measured` too, since gaps alone can give a square a high score.
+
+**Air is only placed once an hour.** A square that it passes over in between isn't crossed, and its
+smoke isn't listed. So use squares about as wide as an hour's wind, which is 0.25° for 7 m/s.
 
 ## What's proved
 The proofs take the winds, readings and reports that were loaded as given, and stop at the record
@@ -103,8 +108,8 @@ that a reply is written from. They cover the calls that return, so they don't ru
   squares in a reply, and how ties are broken.
 - Against the traces of the same hours, through the server: that a comparison follows every measured
   hour from the monitor's square, and holds the right winds as it moves from day to day.
-- By examples: the size of a square on the ground, the route that a path takes to its end, and a
-  day's worst hour.
+- By examples: the size of a square on the ground and how far a wind slides it, the route that a path
+  takes to its end, and a day's worst hour.
 - Through the server, on Postgres: all of the SQL, putting an uploaded wind in the right square, the
   mean of an hour's readings, writing the replies as JSON, who may change what, quotas, retries, and
   writes at the same time.
