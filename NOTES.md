@@ -3,16 +3,6 @@
 ## Open questions
 SPEC.md is a short brief, so these were decided without the owner.
 
-- **Does "reported when the air was there" mean when the smoke was seen, or when the report was
-  sent?** We take it as when it was seen, so a volunteer can send a report later. A report is of one
-  moment, and counts for the hour that holds it. A fire that burns for hours needs a report for each.
-- **What is a bad day?** One whose mean PM2.5 at the monitor is over 60 µg/m³, India's 24-hour
-  standard. Every other day is clean. Most winter days are bad by that line, so a caller can move it.
-- **How few days are too few?** Under five. A caller can ask for more, but never for fewer.
-- **When has a day's air crossed a square?** When it spent at least a minute there, on average.
-  Dividing the air leaves a faint trace of it almost everywhere, which shouldn't count.
-- **What is a neighborhood?** The square that holds one monitor. Readings from two monitors are never
-  mixed, even in one square.
 - **How complete must a day be to be compared?** One reading and half of its air are enough, and a
   square that its lost air may have crossed counts as not crossed. So gaps can blame a square. With
   the same winds on twelve days, and one hour missing on each clean day, five squares scored 1.0. So
@@ -20,19 +10,9 @@ SPEC.md is a short brief, so these were decided without the owner.
   tenths of the air, would be safer. But one missing hour of winds already drops two days.
 - **Should a score need several days of each kind?** The five days may all be of one kind, so twenty
   bad days and a single clean one can give a score of 1.0. A smoggy winter may have that few.
-- **Does air cross the squares that it passes over within an hour?** We say no, as SPEC.md links
-  whole hours. On a 0.1° grid, a wind of 5.4 m/s skips every other square, and a fire directly upwind
-  in one of those met only 0.3% of the air. Counting the line between would find it.
-- **Should trails that end at different hours share a path?** They do, if they end near each other. In
-  near calm, a gap that stopped 20% of the air an hour back gave a path of two waypoints a share of
-  94%, though the rest went on for 30 hours. Keeping them apart would split up air that trickles away.
-- **Which day is a reading at midnight in?** The day before, until 00:30. So a monitor that sends one
-  daily mean, stamped 00:00, is compared with the wrong hour and listed under the wrong date.
 - **Should a trace's smoke be limited?** It lists every report that the air met. 45,000 with the
   longest notes make it fail with 507, and one volunteer can backdate that many in 45 days. They can
   only be removed one at a time. A limit would have to leave out some true reports.
-- **May every account see where a monitor is?** It sees the exact place, which may be a volunteer's
-  home, and the id of who added it, as it does for every report.
 
 ## Rules that must always hold
 1. At every step back, the shares of air add up exactly to the whole, including what left the map or
@@ -49,17 +29,27 @@ SPEC.md is a short brief, so these were decided without the owner.
 ## Other rules
 - An hour is the sixty minutes from a whole hour of UTC. Its wind is what brought the air to each
   square from where it was in the hour before.
+- Air is placed once an hour. It doesn't cross the squares that it passes over in between.
 - Air that leaves the map is never followed back onto it.
 - A square with only one of its two speeds has no wind. Uploading an hour again replaces all of it.
 - A place on a border is in the square to its north or east. A grid can't be changed or removed.
+- A neighborhood is the square that holds one monitor. Readings from two monitors are never mixed,
+  even in one square.
+- Smoke counts by when it was seen, and not when it was reported, and for that hour alone. A fire that
+  burns for hours needs a report for each.
 - Trails are grouped by where and why they end: the largest takes all those within two squares of it,
   and so on. The five groups with the most air get a path, which leads to the group's largest ending.
+- Trails that end at different hours may share a path, so its share can have air that went on further.
 - A path's share is all of the air whose trail ends within two squares of the path's end, for the same
   reason, and that isn't in another path's share. Five paths needn't cover all of the air.
 - Days are Delhi's (UTC+05:30), and an hour belongs to the day that it begins in, so a day runs from
-  00:30 to 00:30.
+  00:30 to 00:30. A reading at midnight is in the day before.
 - A day's PM2.5 is the mean of its hours' means, and one reading is enough. A day with none is left out.
   Each mean is rounded to 0.01 µg/m³ before the day is judged bad or clean.
+- A day is bad if its PM2.5 is over `bad_above`, which is 60 µg/m³ by default, India's 24-hour standard.
+  Every other day is clean.
+- A day's air crossed a square if it spent at least a minute there, on average.
+- A square is only ranked if it was crossed on five days. A caller can ask for more, but never fewer.
 - A day is listed but not compared if over half of its air met missing data within `hours_back`.
 - With no bad days or no clean ones, no square is ranked. Nor is one whose score is exactly 0. Ties go
   to the square that was crossed on more days, and then to the south and the west.
@@ -72,5 +62,6 @@ SPEC.md is a short brief, so these were decided without the owner.
   and places to a millionth of a degree.
 - An account can have 1,000 monitors and 1,000 reports that it added in the last 24 hours, and a
   monitor can have a million readings. Past that, a write gets 409. What's removed no longer counts.
+- Every account sees the exact place of each monitor and report, and the id of who added it.
 - Any analyst can make a token for any account, including the first. That one works beside
   ADMIN_TOKEN, and changing either doesn't end the other. An account's role can't be changed.

@@ -51,6 +51,9 @@ changes only what they added, and an analyst can change anyone's. A list comes i
 | `GET /trace` | | `grid`, `monitor`, `at`, and `hours_back` (48 by default, up to 120) |
 | `GET /comparison` | | `grid`, `monitor`, `first_day` and `last_day` (up to 366 days), `hours_back`, `bad_above` (60), `min_days` (5 or more) and `top` (20) |
 
+**Volunteers: every account can see your monitor's exact place,** and the id of your account. If it's
+at your home, they can see where you live.
+
 **A trace** has up to five `paths`, each with its waypoints, why it ends, and the ids of the smoke
 reports along it. `smoke` has every report that any of the air met, with the share that was there.
 `steps` has, for each hour back, the share in every square, and what has `left_map` or met
@@ -61,6 +64,9 @@ hour and by any route. In a query, write a time's `+05:30` as `%2B05:30`.
 whose air crossed it, less the fraction of clean days. `dirty_squares` has the highest scores and
 `clean_squares` the lowest. `days` lists each day, with a `worst_hour` to trace. On the largest grid,
 a year took 8 seconds at 48 hours back, and a minute at 120.
+
+**A day runs from 00:30 to 00:30** in Delhi, so a reading stamped at midnight is in the day before. If
+you only have daily means, stamp them at noon.
 
 **A high score shows association, and doesn't prove blame.** Squares on the same route score alike,
 so one that's upwind of a source can come first. The winds are one layer, with no rain or vertical
