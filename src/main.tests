@@ -7,6 +7,7 @@ import server/db { Schema }
 import server/scenarios { Reply, anonymous, wait }
 import server/test_db
 import ./fortnight
+import ./november { expect_no_ranking }
 import ./scene {
   add_account, add_grid, add_monitor, add_readings, admin, report_smoke, small_layout, upload_wind,
 }
@@ -522,6 +523,67 @@ test "a comparison refuses too few days, and a period that's backward or over a 
     expect comparison(first_day: "2026-02-27").status() == 400
     expect comparison(first_day: "1970-01-01", last_day: "1970-01-01").status() == 200
     expect comparison(first_day: "0000-01-01", last_day: "0000-01-01").status() == 400
+  })
+}
+
+// ## Gaps
+
+// Days 1 to 6 are bad and days 7 to 12 are clean. Wherever their winds are known, they're the same.
+fn set_up_twelve_days(clean_winds: november.Winds, has_clean_reading: fn(Int) -> Bool) {
+  november.set_up(day => if 7 <= day <= 12 { clean_winds } else { :windy })
+  november.measure(1, 6, november.bad)
+  november.measure_hours(7, 12, november.clean, has_clean_reading)
+}
+
+fn expect_clean_days(reply: Reply, hours_measured: Int, missing_data: Int, is_compared: Bool) {
+  expect reply.int_at("days.size") == 12
+  for day in 6..12 {
+    expect reply.int_at("days.{day}.hours_measured") == hours_measured
+    expect reply.int_at("days.{day}.missing_data") == missing_data
+    expect reply.json_at("days.{day}.is_compared") == "{is_compared}"
+  }
+}
+
+test "a lost hour of winds on each clean day blames no square, unless the caller lets it in" {
+  with_server(() => {
+    set_up_twelve_days(:gap, _ => true)
+    for (reply, missing_data) in [
+      (november.comparison(), 83_334),
+      (november.comparison(hours_back: 1), 41_667),
+      (november.comparison("&max_missing=83333"), 83_334),
+    ] {
+      expect_no_ranking(reply, 6, 0)
+      expect_clean_days(reply, 24, missing_data, false)
+    }
+
+    lax = november.comparison("&max_missing=83334")
+    expect lax.int_at("bad_days") == 6 and lax.int_at("clean_days") == 6
+    expect lax.json_at("dirty_squares") == november.only_north(6)
+    expect lax.json_at("clean_squares") == "[]"
+  })
+}
+
+test "an hour without a reading still counts toward a day's air, and its missing data" {
+  has_winds = each(true, false)
+  with_server(() => {
+    set_up_twelve_days(if has_winds { :windy } else { :gap }, hour => hour != 6 and hour != 7)
+    reply = november.comparison()
+    expect_no_ranking(reply, 6, if has_winds { 6 } else { 0 })
+    expect_clean_days(reply, 22, if has_winds { 0 } else { 83_334 }, has_winds)
+  })
+}
+
+test "a day needs readings in 16 hours, or in as many as the caller asks for" {
+  with_server(() => {
+    set_up_twelve_days(:windy, hour => hour >= 9)
+    expect_no_ranking(november.comparison(), 6, 0)
+    expect_clean_days(november.comparison(), 15, 0, false)
+    expect_no_ranking(november.comparison("&min_hours=15"), 6, 6)
+
+    november.measure_hours(7, 12, november.clean, hour => hour == 8)
+    expect_no_ranking(november.comparison(), 6, 6)
+    expect_clean_days(november.comparison(), 16, 0, true)
+    expect_no_ranking(november.comparison("&min_hours=24"), 6, 0)
   })
 }
 
