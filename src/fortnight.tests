@@ -1,5 +1,5 @@
 // A made-up fortnight whose winds change with every square and hour, and a plain model of its
-// comparison. The model knows only the readings and what GET /trace says of each of their hours.
+// comparison. The model knows only the readings and what GET /trace says of each hour.
 import json { Json }
 import random
 import time
@@ -16,14 +16,14 @@ const layout: Str =
 
 // Day 0 is 2027-02-01. The gaps are of one, two and three days, so that the winds held for one day
 // overlap those of the next by more or less, or not at all.
-const measured_days: [Int] = [0, 1, 2, 4, 5, 8, 9, 10, 14, 15, 16]
+const measured_days: [Int] = [0, 1, 2, 3, 5, 6, 9, 10, 11, 15, 16, 17, 18, 19]
 
 // Hours count from the first of day 0.
 fn stamp(hour: Int) -> Text {
   time.format((time.parse("2027-02-01T00:30:00+05:30") else panic("not a time")) + 1h * hour)
 }
 
-pub data MeasuredDay { is_bad: Bool, hours: List<Int> }
+pub data MeasuredDay { day: Int, is_bad: Bool, hours_measured: Int }
 
 pub fn upload(seed: u64) -> List<MeasuredDay> {
   _ = add_grid(admin())
@@ -31,7 +31,7 @@ pub fn upload(seed: u64) -> List<MeasuredDay> {
   for _ in 0..3 { _ = add_monitor(admin()) }
 
   var rng = random.new(seed), heading = 0.0
-  for hour in -72..17 * 24 {
+  for hour in -72..20 * 24 {
     heading = 0.9 * heading + 1.5 * (rng.float() - 0.5)  // It swings about the east.
     if hour == 9 * 24 + 5 { continue }                   // One hour is never uploaded.
     east = speeds_near(2.0 * heading.cos(), edit rng)
@@ -44,15 +44,17 @@ pub fn upload(seed: u64) -> List<MeasuredDay> {
 
   var days = List<MeasuredDay>()
   for number, day in measured_days {
-    // The first hour reaches the oldest wind that a day needs, and the last hour the newest.
-    hours: List<Int> = [day * 24, day * 24 + 1 + rng.below(22), day * 24 + 23]
+    // Any of a day's hours may lack a reading, and a few days have very few.
+    var hours = List.filled_by(24, hour => day * 24 + hour)
+    rng.shuffle(edit hours)
+    hours.truncate(if number % 5 == 4 { 1 + rng.below(15) } else { 16 + rng.below(9) })
     is_bad = number % 2 == 0
     readings = hours.map(
       hour => "\{\"taken_at\":\"{stamp(hour)}\",\"pm25\":{if is_bad { 200 } else { 30 }}}"
     )
     expect admin().post("/monitors/3/readings", "\{\"readings\":[{readings.join(",")}]}").status()
       == 204
-    days.push(MeasuredDay { is_bad, hours })
+    days.push(MeasuredDay { day, is_bad, hours_measured: hours.size })
   }
 
   days
@@ -67,35 +69,40 @@ fn speeds_near(mean: F64, edit rng: random.Rng) -> Text {
   }))
 }
 
-data Share { row: Int, column: Int, share: Int }
-data Step { squares: List<Share>, missing_data: Int }
+pub data Share { row: Int, column: Int, share: Int }
+pub data Step { squares: List<Share>, missing_data: Int }
 data Trace is Json { steps: List<Step> }
 
-pub data TracedDay { is_bad: Bool, missing_data: Int, crossed: List<(Int, Int)> }
+// It has the steps of each of the day's 24 hours, for 60 hours back.
+pub data TracedDay { measured: MeasuredDay, traces: List<List<Step>> }
 
-pub fn TracedDay.is_compared(self) -> Bool { @missing_data <= 500_000 }
+pub fn MeasuredDay.traced(self) -> TracedDay {
+  traces = List.filled_by(24, hour => {
+    reply = admin().get("/trace?{grid_and_monitor}&at={stamp(@day * 24 + hour)}&hours_back=60")
+    json.decode<Trace>(reply.body).steps
+  })
 
-pub fn MeasuredDay.traced(self, hours_back: Int) -> TracedDay {
-  var shares = List<Share>(), missing_data = 0
-  for hour in @hours {
-    reply = admin().get("/trace?{grid_and_monitor}&at={stamp(hour)}&hours_back={hours_back}")
-    steps = json.decode<Trace>(reply.body).steps
-    shares.append(steps.flat_map(step => step.squares))
-    missing_data += steps[hours_back].missing_data
-  }
+  TracedDay { measured: self, traces }
+}
 
+fn TracedDay.missing_data(self, hours_back: Int) -> Int {
+  @traces.sum(steps => steps[hours_back].missing_data).ceil_div(24)
+}
+
+fn TracedDay.crossed(self, hours_back: Int) -> List<(Int, Int)> {
+  shares = @traces.flat_map(steps => steps[..hours_back + 1].flat_map(step => step.squares))
   var crossed = List<(Int, Int)>()
   for square, visits in shares.group_by(each => (each.row, each.column)) {
-    millionths_of_a_minute = visits.sum(each => each.share * 60) / @hours.size
+    millionths_of_a_minute = visits.sum(each => each.share * 60) / 24
     if millionths_of_a_minute >= 1_000_000 { crossed.push(square) }
   }
 
-  TracedDay { is_bad: @is_bad, missing_data: missing_data.ceil_div(@hours.size), crossed }
+  crossed
 }
 
 pub data Place { row: Int, column: Int }
 pub data Ranked { square: Place, bad_days: Int, clean_days: Int }
-pub data ListedDay { missing_data: Int, is_bad: Bool, is_compared: Bool }
+pub data ListedDay { hours_measured: Int, missing_data: Int, is_bad: Bool, is_compared: Bool }
 
 // The parts of a comparison's reply that depend on the winds.
 pub data Comparison is Json {
@@ -106,14 +113,32 @@ pub data Comparison is Json {
   days: List<ListedDay>,
 }
 
-pub fn comparison_from(days: [TracedDay]) -> Comparison {
-  bad = days.filter(day => day.is_compared() and day.is_bad)
-  clean = days.filter(day => day.is_compared() and not day.is_bad)
+pub fn comparison_from(
+  traced: [TracedDay],
+  hours_back: Int,
+  min_hours: Int,
+  max_missing: Int,
+) -> Comparison {
+  days = traced.map(day => ListedDay {
+    hours_measured: day.measured.hours_measured,
+    missing_data: day.missing_data(hours_back),
+    is_bad: day.measured.is_bad,
+    is_compared: day.measured.hours_measured >= min_hours
+      and day.missing_data(hours_back) <= max_missing,
+  })
+
+  var bad = List<List<(Int, Int)>>(), clean = List<List<(Int, Int)>>()
+  for i, day in days {
+    if not day.is_compared { continue }
+    crossed = traced[i].crossed(hours_back)
+    if day.is_bad { bad.push(crossed) } else { clean.push(crossed) }
+  }
+
   var leaning = List<(Int, Ranked)>()
   for row in 0..row_count {
     for column in 0..column_count {
-      bad_days = bad.count(day => day.crossed.has((row, column)))
-      clean_days = clean.count(day => day.crossed.has((row, column)))
+      bad_days = bad.count(crossed => crossed.has((row, column)))
+      clean_days = clean.count(crossed => crossed.has((row, column)))
       if bad_days + clean_days < 5 { continue }
       ranked = Ranked { square: Place { row, column }, bad_days, clean_days }
       leaning.push((bad_days * clean.size - clean_days * bad.size, ranked))
@@ -126,10 +151,6 @@ pub fn comparison_from(days: [TracedDay]) -> Comparison {
     clean_days: clean.size,
     dirty_squares: leaning.filter(each => each.0 > 0).map(each => each.1),
     clean_squares: leaning.filter(each => each.0 < 0).map(each => each.1),
-    days: days.map(day => ListedDay {
-      missing_data: day.missing_data,
-      is_bad: day.is_bad,
-      is_compared: day.is_compared(),
-    }),
+    days,
   }
 }

@@ -478,17 +478,20 @@ test "each day reaches the winds of the days before it, and only its own monitor
 test "a comparison agrees with the traces of its hours, as winds change and days are skipped" {
   set_time_limit(2m)
   with_server(() => {
-    days = fortnight.upload(seed: 1)
+    days = fortnight.upload(seed: 1).map(day => day.traced())
     period = "first_day=2027-02-01&last_day=2027-02-28"
     for hours_back in [1, 7, 24, 25, 60] {
-      expected = fortnight.comparison_from(days.map(day => day.traced(hours_back)))
+      asked = "/comparison?{fortnight.grid_and_monitor}&hours_back={hours_back}&{period}"
+      by_default = json.decode<fortnight.Comparison>(admin().get("{asked}&top=99").body)
+      expect by_default == fortnight.comparison_from(days, hours_back, 16, 20_000)
+
+      expected = fortnight.comparison_from(days, hours_back, 1, 500_000)
       expect not expected.dirty_squares.is_empty() and not expected.clean_squares.is_empty()
 
-      asked = "{fortnight.grid_and_monitor}&hours_back={hours_back}&{period}"
-      expect json.decode<fortnight.Comparison>(admin().get("/comparison?{asked}&top=99").body)
-        == expected
+      lax = "{asked}&min_hours=1&max_missing=500000"
+      expect json.decode<fortnight.Comparison>(admin().get("{lax}&top=99").body) == expected
 
-      top = json.decode<fortnight.Comparison>(admin().get("/comparison?{asked}&top=1").body)
+      top = json.decode<fortnight.Comparison>(admin().get("{lax}&top=1").body)
       expect top.dirty_squares == expected.dirty_squares[..1]
       expect top.clean_squares == expected.clean_squares[..1]
     }

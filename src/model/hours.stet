@@ -57,3 +57,9 @@ pub fn first_hour_of(day: Date) -> Hour {
 
   hour_of(day.start_of_day() - delhi_offset) + 1
 }
+
+// These are the day's 24 hours, in order.
+pub spec fn are_all_of(listed: [Hour], day: Date) -> Bool {
+  listed.size == 24
+    and every i, hour in listed { hour.begins_on(day) and Int(hour) == Int(listed[0]) + i }
+}

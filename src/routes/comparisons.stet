@@ -26,6 +26,8 @@ const max_days = 366
 
 type Day = Date where 1970 <= it.year < 2200, "must be between 1970 and 2200"
 type Top = Size where it >= 1
+type MinHours = Int where 1 <= it <= 24
+type MaxMissing = Int where 0 <= it <= 500_000
 
 data Question is http.Query {
   grid: Int,
@@ -35,6 +37,8 @@ data Question is http.Query {
   hours_back: HoursBack = 48,
   bad_above: Pm25 = 60,
   min_days: MinDays = ranking.least_days,
+  min_hours: MinHours = 16,
+  max_missing: MaxMissing = 20_000,  // That's less than one lost hour's air, which is 41,667.
   top: Top = 20,
 }
 
@@ -58,38 +62,38 @@ data Comparison is Json {
   days: List<DayView>,
 }
 
-// No date is listed twice. A day is bad if its mean is over the line, and counts unless over half
-// of its air met missing data. No other day counts.
-spec fn is_as_listed(counted: ranking.Days, listed: [DayView], bad_above: Pm25) -> Bool {
+// No date is listed twice. A day is bad if its mean is over the line, and counts if it has enough
+// readings and enough winds. No other day counts.
+spec fn is_as_listed(counted: ranking.Days, listed: [DayView], asked: Question) -> Bool {
   listed.all_distinct(day => day.date)
     and counted.size == listed.count(day => day.is_compared)
     and every day in listed {
-      day.is_bad == (day.mean_pm25 > bad_above)
-        and day.is_compared == (day.missing_data <= 500_000)
+      day.is_bad == (day.mean_pm25 > asked.bad_above)
+        and day.is_compared
+          == (day.hours_measured >= asked.min_hours and day.missing_data <= asked.max_missing)
         and counted.has(day.date) == day.is_compared
         and if counted.get(day.date) is some(same) { same.is_bad == day.is_bad }
     }
 }
 
-// Each day's squares are from a footprint of that day's hours, with at most half of its air
-// missing.
-spec fn is_traced(counted: ranking.Days, hours_back: HoursBack) -> Bool {
-  every date, day in counted {
+// Each day's missing data and squares are from a footprint of all 24 of its hours, and no others.
+spec fn is_traced(counted: ranking.Days, listed: [DayView], hours_back: HoursBack) -> Bool {
+  every day in listed {
     any footprint.of(_, _, arrivals, back) returned passed {
-      day.crossed == passed.crossed
-        and passed.missing_data <= 500_000
+      hours.are_all_of(arrivals, day.date)
         and back == hours_back
-        and every arrival in arrivals { arrival.begins_on(date) }
+        and day.missing_data == passed.missing_data
+        and if counted.get(day.date) is some(same) { same.crossed == passed.crossed }
     }
   }
 }
 
 fn compare(_: SignedIn<Text>, request: http.Request, asked: Question) -> Comparison {
   claim before comparison_of(counted, listed, _, question) {
-    question == asked and is_as_listed(counted, listed, asked.bad_above)
+    question == asked and is_as_listed(counted, listed, asked)
   }
 
-  claim before comparison_of(counted, _, _, _) { is_traced(counted, asked.hours_back) }
+  claim before comparison_of(counted, listed, _, _) { is_traced(counted, listed, asked.hours_back) }
 
   error.check(
     0 <= time.days_between(asked.first_day, asked.last_day) < max_days,
@@ -110,8 +114,8 @@ fn compare(_: SignedIn<Text>, request: http.Request, asked: Question) -> Compari
   for date, day in measured_days {
     invariant every listed in days { not _rest.has(listed.date) }
     invariant every known, _ in compared { not _rest.has(known) }
-    invariant is_as_listed(compared, days, asked.bad_above)
-    invariant is_traced(compared, asked.hours_back)
+    invariant is_as_listed(compared, days, asked)
+    invariant is_traced(compared, days, asked.hours_back)
 
     // A year of winds may not fit in memory, so we only hold the hours that this day can reach.
     start = hours.first_hour_of(date)
