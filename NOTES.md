@@ -3,11 +3,6 @@
 ## Open questions
 SPEC.md is a short brief, so these were decided without the owner.
 
-- **How complete must a day be to be compared?** One reading and half of its air are enough, and a
-  square that its lost air may have crossed counts as not crossed. So gaps can blame a square. With
-  the same winds on twelve days, and one hour missing on each clean day, five squares scored 1.0. So
-  did four when the clean days had just one reading each. Asking for more, such as 16 hours and nine
-  tenths of the air, would be safer. But one missing hour of winds already drops two days.
 - **Should a score need several days of each kind?** The five days may all be of one kind, so twenty
   bad days and a single clean one can give a score of 1.0. A smoggy winter may have that few.
 - **Should a trace's smoke be limited?** It lists every report that the air met. 45,000 with the
@@ -25,6 +20,8 @@ SPEC.md is a short brief, so these were decided without the owner.
 5. A path that is shown is one that some of the air really took, and no way that the air came is left
    out for a smaller one.
 6. Nobody but an analyst can change the winds, or another volunteer's readings and reports.
+7. Which hours have a reading never changes which squares a day's air crossed.
+8. A day that's short of readings or winds never counts.
 
 ## Other rules
 - An hour is the sixty minutes from a whole hour of UTC. Its wind is what brought the air to each
@@ -44,13 +41,14 @@ SPEC.md is a short brief, so these were decided without the owner.
   reason, and that isn't in another path's share. Five paths needn't cover all of the air.
 - Days are Delhi's (UTC+05:30), and an hour belongs to the day that it begins in, so a day runs from
   00:30 to 00:30. A reading at midnight is in the day before.
-- A day's PM2.5 is the mean of its hours' means, and one reading is enough. A day with none is left out.
+- A day's PM2.5 is the mean of the means of its hours that have readings. A day with none is left out.
   Each mean is rounded to 0.01 µg/m³ before the day is judged bad or clean.
 - A day is bad if its PM2.5 is over `bad_above`, which is 60 µg/m³ by default, India's 24-hour standard.
   Every other day is clean.
 - A day's air crossed a square if it spent at least a minute there, on average.
 - A square is only ranked if it was crossed on five days. A caller can ask for more, but never fewer.
-- A day is listed but not compared if over half of its air met missing data within `hours_back`.
+- A day's `missing_data` is the mean of its 24 hours', rounded up. A square that its lost air may have
+  crossed counts as not crossed.
 - With no bad days or no clean ones, no square is ranked. Nor is one whose score is exactly 0. Ties go
   to the square that was crossed on more days, and then to the south and the west.
 - A comparison reads its winds a day at a time, so one that's corrected meanwhile may be seen for only

@@ -49,7 +49,7 @@ changes only what they added, and an analyst can change anyone's. A list comes i
 | `POST`, `GET` and `DELETE /monitors/:id/readings` | Its volunteer | Up to 1 MiB of `readings`, with PM2.5 in µg/m³. GET and DELETE take `from` and `until` |
 | `POST /smoke-reports`, `GET /smoke-reports`, `DELETE /smoke-reports/:id` | Volunteer | `place`, `seen_at` and an optional `note`. GET takes `from` and `until` |
 | `GET /trace` | | `grid`, `monitor`, `at`, and `hours_back` (48 by default, up to 120) |
-| `GET /comparison` | | `grid`, `monitor`, `first_day` and `last_day` (up to 366 days), `hours_back`, `bad_above` (60), `min_days` (5 or more) and `top` (20) |
+| `GET /comparison` | | `grid`, `monitor`, `first_day` and `last_day` (up to 366 days), `hours_back`, `bad_above` (60), `min_days` (5 or more), `min_hours` (16, from 1 to 24), `max_missing` (20,000, from 0 to 500,000) and `top` (20) |
 
 **Volunteers: every account can see your monitor's exact place,** and the id of your account. If it's
 at your home, they can see where you live.
@@ -60,18 +60,24 @@ reports along it. `smoke` has every report that any of the air met, with the sha
 `missing_data` so far. A path's `share` is of all the air whose trail ends near the path's, at any
 hour and by any route. In a query, write a time's `+05:30` as `%2B05:30`.
 
-**A comparison** traces every hour that has a reading. A square's `score` is the fraction of bad days
-whose air crossed it, less the fraction of clean days. `dirty_squares` has the highest scores and
-`clean_squares` the lowest. `days` lists each day, with a `worst_hour` to trace. On the largest grid,
-a year took 8 seconds at 48 hours back, and a minute at 120.
+**A comparison** traces all 24 hours of every day that has a reading. A square's `score` is the
+fraction of bad days whose air crossed it, less the fraction of clean days. `dirty_squares` has the
+highest scores and `clean_squares` the lowest. `days` lists each day, with a `worst_hour` to trace. On
+the largest grid, a year took 8 seconds at 48 hours back, and a minute at 120.
+
+**A day is only compared** if it has readings in at least `min_hours` of its hours, and at most
+`max_missing` parts per million of its air met missing data. The default is less than one lost hour's
+air. A day that falls short is still listed, with `is_compared` false.
 
 **A day runs from 00:30 to 00:30** in Delhi, so a reading stamped at midnight is in the day before. If
-you only have daily means, stamp them at noon.
+you only have daily means, stamp them at noon and ask for `min_hours=1`.
 
 **A high score shows association, and doesn't prove blame.** Squares on the same route score alike,
 so one that's upwind of a source can come first. The winds are one layer, with no rain or vertical
-mixing, and there's no test of significance, so look at how many days each score rests on. Look at
-each day's `missing_data` and `hours_measured` too, since gaps alone can give a square a high score.
+mixing, and there's no test of significance, so look at how many days each score rests on.
+
+**No line makes gaps in the winds harmless.** Those under `max_missing` can still move a score, and
+raising it lets more in. So look at each day's `missing_data`.
 
 **Air is only placed once an hour.** A square that it passes over in between isn't crossed, and its
 smoke isn't listed. So use squares about as wide as an hour's wind, which is 0.25° for 7 m/s.
@@ -96,11 +102,12 @@ that a reply is written from. They cover the calls that return, so they don't ru
   five.
 - **A square where trails end is never passed over for less air.** Either a path ends within two
   squares of it, for the same reason, or every path's share is at least as large as what ends there.
-- **A day's air crossed a square exactly when** the traces of the hours that were followed spent a
-  minute there, on average. Those hours all begin on that day in Delhi.
-- **No square is ranked on fewer than five days,** or than `min_days`. No date counts twice, and a
-  day never counts if over half of its air met missing data. A listed day counts exactly when its
-  `missing_data` is at most half, and is bad exactly when its `mean_pm25` is over `bad_above`.
+- **A day's air crossed a square exactly when** the traces of all 24 of its hours spent a minute
+  there, on average, whichever of them have readings. Its `missing_data` is over the same 24.
+- **No square is ranked on fewer than five days,** or than `min_days`. No date counts twice.
+- **A day that's short of readings or winds never counts.** A listed day counts exactly when its
+  `hours_measured` is at least `min_hours` and its `missing_data` is at most `max_missing`, and no
+  other day does. It's bad exactly when its `mean_pm25` is over `bad_above`.
 - **A square's counts and score are the true ones** among those days. A dirty square was crossed on a
   greater fraction of the bad days than of the clean ones, and a clean square the reverse. One that
   qualifies is only left out if `top` others lean at least as far. A list has no square twice, and
@@ -112,8 +119,9 @@ that a reply is written from. They cover the calls that return, so they don't ru
 - Against plain models: how much air ends in each square, which of it is in each path's share, that
   the five largest ways are shown when their trails spread over several squares, the order of ranked
   squares in a reply, and how ties are broken.
-- Against the traces of the same hours, through the server: that a comparison follows every measured
-  hour from the monitor's square, and holds the right winds as it moves from day to day.
+- Against the traces of the same hours, through the server: that a comparison lists every day that
+  has a reading, counts its measured hours, follows its air from the monitor's square, and holds the
+  right winds as it moves from day to day.
 - By examples: the size of a square on the ground and how far a wind slides it, the route that a path
   takes to its end, and a day's worst hour.
 - Through the server, on Postgres: all of the SQL, putting an uploaded wind in the right square, the

@@ -2,6 +2,7 @@
 import json
 import sql
 import tasks
+import time
 import server/access_test { Customer }
 import server/db { Schema }
 import server/scenarios { Reply, anonymous, wait }
@@ -380,14 +381,24 @@ fn february(day: Int, hour: Int = 6) -> Text {
   "2027-02-{day.zero_pad(2)}T{hour.zero_pad(2)}:00:00Z"
 }
 
+// These tests give a day only a few readings, so one is enough.
 fn comparison(
   more: Str = "",
   first_day: Str = "2027-02-01",
   last_day: Str = "2027-02-28",
 ) -> Reply {
-  admin().get(
-    "/comparison?grid=1&monitor=1&hours_back=1&first_day={first_day}&last_day={last_day}{more}"
-  )
+  period = "first_day={first_day}&last_day={last_day}"
+  admin().get("/comparison?grid=1&monitor=1&hours_back=1&min_hours=1&{period}{more}")
+}
+
+// The day is calm, except in the hour of its one reading.
+fn add_day(day: Int, east: Str, pm25: Str) {
+  measured = time.parse(february(day)) else panic("not a time")
+  for later in -11..=12 {
+    _ = upload_wind(time.format(measured + 1h * later), if later == 0 { east } else { "0" }, "0")
+  }
+
+  _ = add_readings([(february(day), pm25)])
 }
 
 // On the first five days, dirty air comes from the next square west. On the next five, clean air
@@ -395,10 +406,8 @@ fn comparison(
 fn set_up_ten_days() {
   _ = add_grid(admin())
   _ = add_monitor(admin())
-  for day in 1..=10 {
-    _ = upload_wind(february(day), if day <= 5 { "6.78" } else { "-6.78" }, "0")
-    _ = add_readings([(february(day), if day <= 5 { "250" } else { "40" })])
-  }
+  for day in 1..=5 { add_day(day, "6.78", "250") }
+  for day in 6..=10 { add_day(day, "-6.78", "40") }
 }
 
 test "a comparison finds where the dirty and the clean air had been" {
@@ -469,7 +478,7 @@ test "each day reaches the winds of the days before it, and only its own monitor
     expect within.int_at("days.0.missing_data") == 0 and within.int_at("days.1.missing_data") == 0
     beyond = admin().get("/comparison?{period}&monitor=1&hours_back=45")
     expect beyond.int_at("days.0.missing_data") == 1_000_000
-    expect beyond.int_at("days.1.missing_data") == 500_000
+    expect beyond.int_at("days.1.missing_data") == 41_667  // Only its first hour reaches too far.
     expect admin().get("/comparison?{period}&monitor=2").json_at("days") == "[]"
   })
 }
@@ -503,7 +512,7 @@ test "by default, a day is bad over 60, and the air is followed for 48 hours" {
     _ = add_grid(admin())
     _ = add_monitor(admin())
 
-    // The first day has two readings, with 47 and 48 hours of winds behind them. The second has 72.
+    // The first day's first 11 hours have under 48 hours of winds behind them.
     for hour in 7..79 {
       _ = upload_wind(february(1 + hour / 24, hour % 24), "0", "0")
     }
@@ -511,7 +520,7 @@ test "by default, a day is bad over 60, and the air is followed for 48 hours" {
     _ = add_readings([(february(3, 5), "60"), (february(3, 6), "60"), (february(4, 6), "60.01")])
     reply = admin().get("/comparison?grid=1&monitor=1&first_day=2027-02-01&last_day=2027-02-28")
     expect reply.json_at("days.0.is_bad") == "false" and reply.json_at("days.1.is_bad") == "true"
-    expect reply.int_at("days.0.missing_data") == 500_000
+    expect reply.int_at("days.0.missing_data") == 458_334
     expect admin().get("/trace?grid=1&monitor=1&at={february(3)}").int_at("steps.size") == 49
   })
 }
@@ -587,6 +596,42 @@ test "a day needs readings in 16 hours, or in as many as the caller asks for" {
     expect_no_ranking(november.comparison(), 6, 6)
     expect_clean_days(november.comparison(), 16, 0, true)
     expect_no_ranking(november.comparison("&min_hours=24"), 6, 0)
+  })
+}
+
+test "by default, a day may lose 20,000 parts of its air, and no more" {
+  with_server(() => {
+    november.set_up(_ => :calm)
+    november.measure(1, 2, november.clean)
+
+    // The air of 06:00 comes partly from the north, where the wind of 05:00 is a gap.
+    for (day, north) in [(1, "-3.71"), (2, "-3.72")] {
+      november.upload(day, 6, november.everywhere(north))
+      november.upload(day, 5, "[[0,0,0],[0,0,0],[0,null,0]]")
+    }
+
+    reply = november.comparison()
+    expect reply.int_at("days.0.missing_data") == 20_000
+      and reply.int_at("days.1.missing_data") == 20_042
+    expect reply.json_at("days.0.is_compared") == "true"
+    expect reply.json_at("days.1.is_compared") == "false"
+  })
+}
+
+test "min_hours is from 1 to 24, and max_missing from 0 to 500,000" {
+  with_server(() => {
+    november.set_up(_ => :calm)
+    for good in ["min_hours=1", "min_hours=24", "max_missing=0", "max_missing=500000"] {
+      expect november.comparison("&{good}").status() == 200
+    }
+
+    for bad in ["0", "25", "", "16.5", "all"] {
+      expect november.comparison("&min_hours={bad}").status() == 400
+    }
+
+    for bad in ["-1", "500001", "", "0.02", "none"] {
+      expect november.comparison("&max_missing={bad}").status() == 400
+    }
   })
 }
 

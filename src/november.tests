@@ -20,9 +20,14 @@ fn stamp(day: Int, hour: Int) -> Text {
   "2025-{date}T{hour.zero_pad(2)}:00:00Z"
 }
 
-fn everywhere(speed: Str) -> Text {
+pub fn everywhere(speed: Str) -> Text {
   row = "[{speed},{speed},{speed}]"
   "[{row},{row},{row}]"
+}
+
+pub fn upload(day: Int, hour: Int, north: Str) {
+  body = "\{\"east\":{everywhere("0")},\"north\":{north}}"
+  expect admin().put("/grids/1/winds/{stamp(day, hour)}", body).status() == 204
 }
 
 // On a day with a gap, the winds of 06:00 are never uploaded.
@@ -39,8 +44,7 @@ pub fn set_up(winds_on: fn(Int) -> Winds) {
         :gap => continue
       }
 
-      body = "\{\"east\":{everywhere("0")},\"north\":{everywhere(north)}}"
-      expect admin().put("/grids/1/winds/{stamp(day, hour)}", body).status() == 204
+      upload(day, hour, everywhere(north))
     }
   }
 }

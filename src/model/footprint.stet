@@ -97,7 +97,3 @@ fn add_time(edit time_spent: Map<Square, Int>, step: Air) {
 
   for square, share in step.shares { time_spent.get_or_insert(square, 0) += share }
 }
-
-// A day with too little wind data would seem to have avoided every square upwind. If it were clean,
-// comparing it would put the blame on all of them.
-pub fn Footprint.is_mostly_known(self) -> Bool { @missing_data * 2 <= whole }

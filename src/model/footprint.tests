@@ -18,9 +18,9 @@ test "a square is crossed once the air has spent a minute there, on average" {
   expect not is_next_square_crossed(0.16, [8, 9]) and is_next_square_crossed(0.17, [8, 9])
 }
 
-test "a day is known well enough until over half of its air meets missing data" {
+test "a day's missing data is the mean of its arrivals', rounded up" {
   weather = weather_of(equator(1, 2), 9, (_, _) => blowing(5, 0))
   expect of(weather, at(0, 1), [9], 3).missing_data == 0  // It left the map, which isn't a gap.
-  expect of(weather, at(0, 1), [9, 10], 3).is_mostly_known()
-  expect not of(weather, at(0, 1), [9, 10, 11], 3).is_mostly_known()
+  expect of(weather, at(0, 1), [9, 10], 3).missing_data == 500_000
+  expect of(weather, at(0, 1), [9, 10, 11], 3).missing_data == 666_667
 }

@@ -63,3 +63,10 @@ pub spec fn are_all_of(listed: [Hour], day: Date) -> Bool {
   listed.size == 24
     and every i, hour in listed { hour.begins_on(day) and Int(hour) == Int(listed[0]) + i }
 }
+
+pub fn all_of(day: Date) -> List<Hour> {
+  claim are_all_of(result, day)
+
+  first = first_hour_of(day)
+  List.filled_by(24, i => first + Hour(i))
+}

@@ -126,14 +126,18 @@ fn compare(_: SignedIn<Text>, request: http.Request, asked: Question) -> Compari
     for hour, field in take fields { weather.fields[hour] = field }
     next_unread = start + 24
 
-    arrivals = day.hours.map(each => each.hour)
+    // An hour without a reading is followed too, or the day would seem to have avoided its squares.
+    arrivals = hours.all_of(date)
     passed = request.compute(() => footprint.of(weather, home, arrivals, asked.hours_back))
-    (is_bad, is_compared) = (day.is_bad(asked.bad_above), passed.is_mostly_known())
+    is_bad = day.is_bad(asked.bad_above)
+
+    // Lost air seems to have avoided every square upwind, so on a clean day it would blame them
+    // all.
+    is_compared = day.hours.size >= asked.min_hours and passed.missing_data <= asked.max_missing
     prove not compared.has(date) and every listed in days { listed.date != date }
-    prove is_compared == (passed.missing_data <= 500_000)
     days.push(DayView {
       date,
-      hours_measured: arrivals.size,
+      hours_measured: day.hours.size,
       mean_pm25: day.mean(),
       is_bad,
       worst_hour: day.worst_hour().start(),
