@@ -635,6 +635,46 @@ test "min_hours is from 1 to 24, and max_missing from 0 to 500,000" {
   })
 }
 
+// ## Thin evidence
+
+test "one clean day isn't enough to blame a square" {
+  with_server(() => {
+    november.set_up(day => if day <= 20 { :windy } else { :calm })
+    november.measure(1, 20, november.bad)
+    november.measure(21, 21, november.clean)
+    reply = november.comparison()
+    expect_no_ranking(reply, 20, 1)
+    expect reply.int_at("days.size") == 21
+  })
+}
+
+test "four bad days aren't enough to call a square clean" {
+  with_server(() => {
+    november.set_up(day => if day <= 4 { :calm } else { :windy })
+    november.measure(1, 4, november.bad)
+    november.measure(5, 12, november.clean)
+    expect_no_ranking(november.comparison(), 4, 8)
+  })
+}
+
+test "squares are ranked once five days of each kind have been compared" {
+  with_server(() => {
+    november.set_up(day => if day <= 5 { :windy } else { :calm })
+    november.measure(1, 5, november.bad)
+    november.measure(6, 9, november.clean)
+    expect_no_ranking(november.comparison(), 5, 4)
+
+    // A day that's only listed doesn't make up the five.
+    november.measure_hours(10, 10, november.clean, hour => hour == 6)
+    expect_no_ranking(november.comparison(), 5, 4)
+
+    november.measure(10, 10, november.clean)
+    reply = november.comparison()
+    expect reply.json_at("dirty_squares") == november.only_north(5)
+    expect reply.json_at("clean_squares") == "[]"
+  })
+}
+
 // ## Roles
 
 fn set_up_team(name: Str) -> Customer {
