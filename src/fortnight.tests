@@ -139,7 +139,7 @@ pub fn comparison_from(
     for column in 0..column_count {
       bad_days = bad.count(crossed => crossed.has((row, column)))
       clean_days = clean.count(crossed => crossed.has((row, column)))
-      if bad_days + clean_days < 5 { continue }
+      if bad_days + clean_days < 5 or bad.size < 5 or clean.size < 5 { continue }
       ranked = Ranked { square: Place { row, column }, bad_days, clean_days }
       leaning.push((bad_days * clean.size - clean_days * bad.size, ranked))
     }

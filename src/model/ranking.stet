@@ -68,8 +68,13 @@ pub spec fn lean(days: [Day], square: Square) -> Int {
     - clean_crossings(days, square) * days.count(day => day.is_bad)
 }
 
+pub spec fn has_five_of_each_kind(days: [Day]) -> Bool {
+  days.count(day => day.is_bad) >= 5 and days.count(day => not day.is_bad) >= 5
+}
+
 pub spec fn has_enough_days(square: Square, days: [Day], min_days: Int) -> Bool {
-  bad_crossings(days, square) + clean_crossings(days, square) >= max(min_days, 5)
+  has_five_of_each_kind(days)
+    and bad_crossings(days, square) + clean_crossings(days, square) >= max(min_days, 5)
 }
 
 // No square comes twice, or after one that leans less.
@@ -89,6 +94,9 @@ pub fn rank(days: Days, min_days: MinDays) -> Ranking {
   claim result.clean_days == days.values().count(day => not day.is_bad)
   claim every tally in result.dirty { is_well_founded(tally, days.values(), min_days) }
   claim every tally in result.clean { is_well_founded(tally, days.values(), min_days) }
+
+  claim has_five_of_each_kind(days.values())
+    or (result.dirty.is_empty() and result.clean.is_empty())
 
   // No place is blamed unless a greater fraction of the bad days than of the clean ones crossed it.
   claim every tally in result.dirty {

@@ -42,7 +42,7 @@ test "with days of only one kind, there's nothing to compare" {
 
 test "the ranking agrees with a plain model" (seed: u64) {
   var rng = random.new(seed), season = List<(Bool, List<grid.Index>)>()
-  for _ in 0..rng.below(20) {
+  for _ in 0..rng.below(40) {
     var columns = List<grid.Index>()
     for column in 0..6 {
       if rng.below(2) == 0 { columns.push(column) }
@@ -56,7 +56,7 @@ test "the ranking agrees with a plain model" (seed: u64) {
   for column in 0..6 {
     (on_bad, on_clean) =
       (bad.count(day => day.1.has(column)), clean.count(day => day.1.has(column)))
-    if on_bad + on_clean < 5 or bad.is_empty() or clean.is_empty() { continue }
+    if on_bad + on_clean < 5 or bad.size < 5 or clean.size < 5 { continue }
     score = F64(on_bad) / F64(bad.size) - F64(on_clean) / F64(clean.size)
     scored.push(((score * 1e6).round(), on_bad + on_clean, column))
   }

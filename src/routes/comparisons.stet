@@ -192,6 +192,12 @@ fn comparison_of(
   claim result.bad_days == counted.count(day => day.is_bad)
   claim result.clean_days == counted.count(day => not day.is_bad)
   claim result.days == days
+
+  // Whatever the caller asks, no square is named on thin evidence.
+  claim if result.bad_days < 5 or result.clean_days < 5 {
+    result.dirty_squares.is_empty() and result.clean_squares.is_empty()
+  }
+
   claim every shown in result.dirty_squares {
     shown.is_true(counted, layout, asked.min_days)
       and ranking.lean(counted, shown.square.on_grid()) > 0
