@@ -3,8 +3,6 @@
 ## Open questions
 SPEC.md is a short brief, so these were decided without the owner.
 
-- **Should a score need several days of each kind?** The five days may all be of one kind, so twenty
-  bad days and a single clean one can give a score of 1.0. A smoggy winter may have that few.
 - **Should a trace's smoke be limited?** It lists every report that the air met. 45,000 with the
   longest notes make it fail with 507, and one volunteer can backdate that many in 45 days. They can
   only be removed one at a time. A limit would have to leave out some true reports.
@@ -21,7 +19,8 @@ SPEC.md is a short brief, so these were decided without the owner.
    out for a smaller one.
 6. Nobody but an analyst can change the winds, or another volunteer's readings and reports.
 7. Which hours have a reading never changes which squares a day's air crossed.
-8. A day that's short of readings or winds never counts.
+8. No square is ranked on fewer than five compared days of each kind, and a day that's short of
+   readings or winds never counts.
 
 ## Other rules
 - An hour is the sixty minutes from a whole hour of UTC. Its wind is what brought the air to each
@@ -49,8 +48,8 @@ SPEC.md is a short brief, so these were decided without the owner.
 - A square is only ranked if it was crossed on five days. A caller can ask for more, but never fewer.
 - A day's `missing_data` is the mean of its 24 hours', rounded up. A square that its lost air may have
   crossed counts as not crossed.
-- With no bad days or no clean ones, no square is ranked. Nor is one whose score is exactly 0. Ties go
-  to the square that was crossed on more days, and then to the south and the west.
+- A square whose score is exactly 0 isn't ranked. Ties go to the square that was crossed on more days,
+  and then to the south and the west.
 - A comparison reads its winds a day at a time, so one that's corrected meanwhile may be seen for only
   some days. It gives up after ten minutes.
 - A reading that's sent again for the same moment replaces the first. One bad reading refuses its

@@ -67,7 +67,8 @@ the largest grid, a year took 8 seconds at 48 hours back, and a minute at 120.
 
 **A day is only compared** if it has readings in at least `min_hours` of its hours, and at most
 `max_missing` parts per million of its air met missing data. The default is less than one lost hour's
-air. A day that falls short is still listed, with `is_compared` false.
+air. A day that falls short is still listed, with `is_compared` false. **Both lists are empty unless
+five bad days and five clean days were compared,** and no caller can lower that.
 
 **A day runs from 00:30 to 00:30** in Delhi, so a reading stamped at midnight is in the day before. If
 you only have daily means, stamp them at noon and ask for `min_hours=1`.
@@ -104,7 +105,8 @@ that a reply is written from. They cover the calls that return, so they don't ru
   squares of it, for the same reason, or every path's share is at least as large as what ends there.
 - **A day's air crossed a square exactly when** the traces of all 24 of its hours spent a minute
   there, on average, whichever of them have readings. Its `missing_data` is over the same 24.
-- **No square is ranked on fewer than five days,** or than `min_days`. No date counts twice.
+- **No square is ranked unless five bad days and five clean days were compared,** and it was crossed
+  on five days, and on `min_days`. No date counts twice.
 - **A day that's short of readings or winds never counts.** A listed day counts exactly when its
   `hours_measured` is at least `min_hours` and its `missing_data` is at most `max_missing`, and no
   other day does. It's bad exactly when its `mean_pm25` is over `bad_above`.

@@ -434,8 +434,10 @@ test "many hours of four days aren't five days" {
       _ = add_readings([(february(2, hour), "250")])
     }
 
+    add_day(11, "0", "250")  // It's the fifth bad day, but its air stays at home.
     reply = comparison(first_day: "2027-02-02")
-    expect reply.int_at("days.0.hours_measured") == 6 and reply.int_at("bad_days") == 4
+    expect reply.int_at("days.0.hours_measured") == 6 and reply.int_at("bad_days") == 5
+    expect reply.int_at("clean_squares.size") == 1
     expect reply.json_at("dirty_squares") == "[]"
   })
 }

@@ -11,6 +11,9 @@ pub type Days = Map<Date, Day>
 pub const least_days = 5
 pub type MinDays = Int where it >= least_days
 
+// With fewer bad days or fewer clean ones, no square is ranked: one day's wind may be chance.
+const least_of_each_kind = 5
+
 // A square, and how many days' air crossed it.
 pub data Tally { square: Square, bad_days: Size, clean_days: Size }
 
@@ -121,6 +124,9 @@ pub fn rank(days: Days, min_days: MinDays) -> Ranking {
   all_days = days.values()
   bad_days = all_days.count(day => day.is_bad)
   clean_days = all_days.count(day => not day.is_bad)
+  if min(bad_days, clean_days) < least_of_each_kind {
+    return Ranking { bad_days, clean_days, dirty: [], clean: [] }
+  }
 
   var crossed = Set<Square>()
   for done, day in all_days {

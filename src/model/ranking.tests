@@ -31,7 +31,7 @@ test "a square on four bad days isn't ranked, one on five is, and home is on nei
 }
 
 test "in a season of mostly bad days, a square isn't blamed just for having more of them" {
-  days = days_of(repeated(6, true, [1]) + repeated(14, true, [2]) + repeated(2, false, [1]))
+  days = days_of(repeated(6, true, [1]) + repeated(14, true, [2]) + repeated(5, false, [1]))
   expect rank(days, 5).dirty.map(tally => tally.square) == [at(0, 2)]
 }
 
