@@ -1,8 +1,10 @@
 """Starts the built program for a script, and calls it."""
 
 import contextlib
+import csv
 import datetime
 import http.client
+import io
 import json
 import os
 import secrets
@@ -81,6 +83,23 @@ def add_grid_and_monitor(side):
     call("POST", "/grids", {"name": "north India", "layout": layout})
     place = {"latitude": 28.674, "longitude": 77.131}
     call("POST", "/monitors", {"name": "Punjabi Bagh", "place": place})
+
+
+def add_reports(reports, note):
+    """Puts reports straight in the database, which is much quicker than a request for each.
+
+    Each is (added_by, seen_at, latitude, longitude), and they get their ids in order.
+    """
+    rows = io.StringIO()
+    csv.writer(rows, lineterminator="\n").writerows(reports)
+    script = f"""
+        create temp table sent (n serial, who bigint, seen timestamptz, lat numeric, long numeric);
+        copy sent (who, seen, lat, long) from stdin csv;\n{rows.getvalue()}\\.
+        insert into smoke_report (added_by, seen_at, latitude, longitude, note)
+        select who, seen, lat, long, :'note' from sent order by n;
+        """
+    psql = ["psql", "-Xq", "-v", "ON_ERROR_STOP=1", "-v", f"note={note}", os.environ["DATABASE_URL"]]
+    subprocess.run(psql, input=script.encode(), env={**os.environ, "PGCLIENTENCODING": "UTF8"}, check=True)
 
 
 def check_adds_up(trace):
