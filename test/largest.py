@@ -5,7 +5,7 @@ import concurrent.futures
 import json
 import random
 
-from service import add_grid_and_monitor, call, check_adds_up, running, send, stamp, timed
+from service import add_grid_and_monitor, add_reports, call, check_adds_up, running, send, stamp, timed
 
 SIDE, BACK = 120, 120
 rng = random.Random(1)
@@ -40,6 +40,12 @@ with running():
     check_adds_up(trace)
     assert len(trace["smoke"]) == 1000 and len(trace["paths"][0]["smoke_report_ids"]) == 1000
     assert max(len(step["squares"]) for step in trace["steps"]) > SIDE * SIDE / 2
+
+    # JSON takes six bytes for each of these characters, so no listed report can be longer.
+    add_reports([(1, stamp(23), 28.6, 77.1)] * 100_000, "\x01" * 500)
+    with timed("the longest trace, with the most smoke that it can list"):
+        trace = call("GET", f"/trace?grid=1&monitor=1&at={stamp(23)}&hours_back={BACK}")
+    assert len(trace["smoke"]) == 10_000 and trace["smoke_count"] == 101_000
 
     path = f"/comparison?grid=1&monitor=1&first_day=2024-10-01&last_day=2024-10-01&hours_back={BACK}"
     with timed("four comparisons at once"), concurrent.futures.ThreadPoolExecutor() as pool:

@@ -131,6 +131,9 @@ fn trace_of(
   claim every shown in result.paths { shown.waypoints[0].square.on_grid() == home }
   claim every shown in result.paths { shown.has_its_smoke(weather.ground.grid, seen) }
 
+  // However many reports there are, the reply has the text of a bounded number.
+  claim result.smoke.size <= 10_000
+
   // No report is shown twice.
   claim every report in seen {
     result.smoke.count(each => each.report == report) <= seen.count_of(report)
