@@ -1,11 +1,7 @@
 # Notes
 
 ## Open questions
-SPEC.md is a short brief, so these were decided without the owner.
-
-- **Should a trace's smoke be limited?** It lists every report that the air met. 45,000 with the
-  longest notes make it fail with 507, and one volunteer can backdate that many in 45 days. They can
-  only be removed one at a time. A limit would have to leave out some true reports.
+None.
 
 ## Rules that must always hold
 1. At every step back, the shares of air add up exactly to the whole, including what left the map or
@@ -21,6 +17,8 @@ SPEC.md is a short brief, so these were decided without the owner.
 7. Which hours have a reading never changes which squares a day's air crossed.
 8. No square is ranked on fewer than five compared days of each kind, and a day that's short of
    readings or winds never counts.
+9. Every report that a trace lists is one that the air met, and none is left out for one that met less
+   air.
 
 ## Other rules
 - An hour is the sixty minutes from a whole hour of UTC. Its wind is what brought the air to each
@@ -33,6 +31,8 @@ SPEC.md is a short brief, so these were decided without the owner.
   even in one square.
 - Smoke counts by when it was seen, and not when it was reported, and for that hour alone. A fire that
   burns for hours needs a report for each.
+- A path's `smoke_report_ids` are in the same order as `smoke`. A trace reads its winds at one moment,
+  and all of its reports at a slightly later one.
 - Trails are grouped by where and why they end: the largest takes all those within two squares of it,
   and so on. The five groups with the most air get a path, which leads to the group's largest ending.
 - Trails that end at different hours may share a path, so its share can have air that went on further.

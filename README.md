@@ -54,11 +54,17 @@ changes only what they added, and an analyst can change anyone's. A list comes i
 **Volunteers: every account can see your monitor's exact place,** and the id of your account. If it's
 at your home, they can see where you live.
 
-**A trace** has up to five `paths`, each with its waypoints, why it ends, and the ids of the smoke
-reports along it. `smoke` has every report that any of the air met, with the share that was there.
-`steps` has, for each hour back, the share in every square, and what has `left_map` or met
-`missing_data` so far. A path's `share` is of all the air whose trail ends near the path's, at any
-hour and by any route. In a query, write a time's `+05:30` as `%2B05:30`.
+**A trace** has up to five `paths`, each with its waypoints, why it ends, and the ids of all of the
+smoke reports along it. `steps` has, for each hour back, the share in every square, and what has
+`left_map` or met `missing_data` so far. A path's `share` is of all the air whose trail ends near the
+path's, at any hour and by any route. In a query, write a time's `+05:30` as `%2B05:30`.
+
+**`smoke` lists the first 10,000 reports** that any of the air met, with the share that was there.
+Those that met the most air come first, then the earliest seen, then the lowest id. `smoke_count` says
+how many it met in all, and a path has the ids of those that aren't listed too. The longest trace
+took 4 seconds when its air met 1,000,000 reports with the longest notes, and held up other requests
+for part of a second. The most that were tried is 2,000,000, which got 507. Every report from a
+trace's hours counts toward that, wherever it was seen.
 
 **A comparison** traces all 24 hours of every day that has a reading. A square's `score` is the
 fraction of bad days whose air crossed it, less the fraction of clean days. `dirty_squares` has the
@@ -94,9 +100,10 @@ that a reply is written from. They cover the calls that return, so they don't ru
 - **Air is only lost for the reason given.** `missing_data` grows by exactly the air whose square has
   no wind that hour, and `left_map` by exactly the air that came from beyond an edge. A wind that's
   packed for saving reads back as it was, and a gap as a gap.
-- **A trace lists a report exactly when** some of the air was in its square during the hour when the
-  smoke was seen, with the share that was there. A path lists a report exactly when it was seen in
-  one of the path's waypoints, during that waypoint's hour.
+- **A trace counts a report exactly when** some of the air was in its square during the hour when the
+  smoke was seen. It lists the first 10,000 of those, in the order above, each with the share that was
+  there, so none is left out for one that met less air. A path has a report's id exactly when it was
+  seen in one of the path's waypoints, during that waypoint's hour.
 - **A path is one that some of the air took.** It starts at home, some of the air in each waypoint
   came from the next, and some of the air in the last can't be followed, for the reason in `ends`.
   There are one to five paths. Their shares never exceed the whole, and equal it if there are under
@@ -130,12 +137,15 @@ that a reply is written from. They cover the calls that return, so they don't ru
   mean of an hour's readings, writing the replies as JSON, who may change what, quotas, retries, and
   writes at the same time.
 - Through the built program: a made-up season with a known source, and the largest inputs (test/).
-  slow/year.py has the longest comparison and a monitor's quota of readings, and is run by hand.
+  That includes the memory for a trace among 200,000 reports. Two scripts are run by hand: slow/year.py
+  has the longest comparison and a monitor's quota of readings, and slow/million.py the most reports.
+  The scripts need `psql`.
 
 It hasn't been tried on real winds, or compared with a model such as HYSPLIT.
 
 ## What's checked as it runs
 The ranges of numbers, places and times are checked as each request is read. A saved wind that's too
-short or out of range fails the request that reads it.
+short or out of range fails the request that reads it. A trace reads its listed reports a second time,
+for their notes, and checks that they're the ones that it chose.
 
 NOTES.md has the open questions and the smaller rules.

@@ -361,6 +361,44 @@ test "a trace has only the smoke that was seen while the air was there" {
   })
 }
 
+test "smoke is listed by the air that it met, then by when it was seen, and then by id" {
+  with_server(() => {
+    set_up_westerly()
+    expect trace_at_six(2).int_at("smoke_count") == 0
+    for (seen_at, longitude) in [
+      ("2027-02-10T04:00:00Z", 76.6),
+      ("2027-02-10T06:10:00Z", 77.2),
+      ("2027-02-10T05:30:00Z", 76.8),
+      ("2027-02-10T04:30:00Z", 76.8),
+      ("2027-02-10T05:30:00Z", 76.9),
+      ("2027-02-10T05:30:00Z", 76.6),
+    ] {
+      _ = report_smoke(seen_at, longitude)
+    }
+
+    reply = trace_at_six(2)
+    expect reply.int_at("smoke_count") == 5 and reply.int_at("smoke.size") == 5
+    expect List.filled_by(5, i => reply.int_at("smoke.{i}.report.id")) == [3, 5, 2, 4, 1]
+  })
+}
+
+test "a trace sees a report whole or not at all, while it's being removed" {
+  with_server(() => {
+    set_up_westerly()
+    for _ in 0..3 { _ = report_smoke("2027-02-10T05:30:00Z", 76.8) }
+    replies = simulate(only: [], () => tasks.map_index(4, i => {
+      if i % 2 == 0 { trace_at_six(2) } else { admin().delete("/smoke-reports/{i}") }
+    }))
+
+    expect replies.map(reply => reply.status()) == [200, 204, 200, 204]
+    for reply in [replies[0], replies[2]] {
+      ids = List.filled_by(reply.int_at("smoke.size"), i => reply.int_at("smoke.{i}.report.id"))
+      expect ids.has(2) and reply.int_at("smoke_count") == ids.size
+      expect reply.json_at("paths.0.smoke_report_ids") == json.encode(ids)
+    }
+  })
+}
+
 test "a trace needs a grid that has the monitor, and uses only that grid's winds" {
   with_server(() => {
     expect trace_at_six(2).status() == 404

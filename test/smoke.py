@@ -37,7 +37,7 @@ def check_reports_at_home():
 
 def check_scattered_reports():
     """Reports are drawn from hours and squares that held much of the air, little of it, or none."""
-    for hour, east, north in ((11, -1, 2.5), (12, 2, -3)):
+    for hour, east, north in ((11, -1, 2.5), (12, 3.2, -0.3)):
         upload(f"2025-11-02T{hour}:00:00Z", east, north)
 
     # A row of -1 is off the map. With few minutes to choose from, many reports tie.

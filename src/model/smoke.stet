@@ -1,10 +1,11 @@
 // Decides which reports of smoke the air met.
 import json { Json }
+import sql { Row }
 import ./air { Air }
 import ./grid { Grid, Point, Square }
 import ./hours { Hour }
 
-pub data Sighting { place: Point, seen_at: Moment }
+pub data Sighting is Row { place: Point, seen_at: Moment }
 
 // `share` of the air was in the smoke's square, `back` hours before it arrived.
 pub data Meeting { back: Size, square: Square, share: Int }

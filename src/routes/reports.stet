@@ -11,6 +11,7 @@ import server/verbs { Verbs }
 import /src/access { Contributor, SmokeReports }
 import /src/model/grid { Point }
 import /src/model/hours { Hour, Time }
+import /src/model/smoke { Sighting }
 import ./inputs { Period, SentPlace }
 
 pub fn add_routes(edit router: http.Router<Text>) {
@@ -62,10 +63,27 @@ fn remove_report(by: Contributor, edit tx: Tx, id: Int) {
   }
 }
 
-// Returns the reports of smoke that was seen in the hours from `first` to `last`, earliest first.
-pub fn load(edit tx: Tx, first: Hour, last: Hour) -> List<Report> {
+// All that it takes to tell whether the air met a report. It's small, where a note may be 2 KB.
+pub data Sighted is Row { id: Id<SmokeReports>, sighting: Sighting }
+
+// Returns the smoke that was seen in the hours from `first` to `last`.
+pub fn load_sighted(edit tx: Tx, first: Hour, last: Hour) -> List<Sighted> {
+  tx.all<Sighted>("""
+    select id, seen_at, latitude, longitude from {access.smoke_reports()}
+    where seen_at >= {first.start()} and seen_at < {(last + 1).start()}
+    """)
+}
+
+pub fn Report.sighted(self) -> Sighted {
+  Sighted { id: @id, sighting: Sighting { place: @place, seen_at: @seen_at } }
+}
+
+// Returns the whole reports, in the same order. Read `wanted` in the same snapshot.
+pub fn load(edit tx: Tx, wanted: [Sighted]) -> List<Report> {
+  ids = wanted.map(each => each.id)
   tx.all<Report>("""
-    select * from {access.smoke_reports()}
-    where seen_at >= {first.start()} and seen_at < {(last + 1).start()} order by seen_at, id
+    select smoke_report.* from {access.smoke_reports()}
+    join unnest({ids}::bigint[]) with ordinality as wanted (id, position) using (id)
+    order by position
     """)
 }

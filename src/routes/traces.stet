@@ -10,16 +10,23 @@ import /src/model/grid { Grid, Square }
 import /src/model/hours { Hour, Time }
 import /src/model/links { Ground }
 import /src/model/paths
-import /src/model/smoke { Meeting, Sighting }
+import /src/model/smoke { Meeting }
 import ./grids
 import ./monitors
-import ./reports { Report }
+import ./reports { Report, Sighted }
 import ./views { AirView, MapSquare }
 import ./winds
 
 pub fn add_routes(edit router: http.Router<Text>) {
-  router.with(http.Options { time_limit: 1m }, group => group.read("GET /trace", show_trace))
+  // The reports are sorted inside a snapshot, which can't wait its turn for `compute`. A million
+  // take over half a second.
+  router.with(
+    http.Options { time_limit: 1m, cpu: 2s },
+    group => group.read("GET /trace", show_trace),
+  )
 }
+
+const max_listed_reports = 10_000
 
 data TraceQuery is http.Query { grid: Int, monitor: Int, at: Time, hours_back: HoursBack = 48 }
 
@@ -34,41 +41,66 @@ data PathView {
 
 data SmokeView { report: Report, met: Meeting }
 
+// A report that the air met, whether or not it's listed.
+data MetSmoke { report: Sighted, met: Meeting }
+
 data Trace is Json {
   whole: Int,
   paths: List<PathView>,
   smoke: List<SmokeView>,
+  smoke_count: Int,
   steps: List<AirView>,
 }
 
 fn show_trace(_: SignedIn<Text>, request: http.Request, query: TraceQuery) -> http.Response {
+  // The reply is made from this hour's air, and from the smoke that it met among all that was seen.
+  claim before trace_of(weather, steps, _, _) {
+    any air.follow_back(followed, _, hour, back) returned traced {
+      identical(followed, weather)
+        and identical(traced, steps)
+        and hour.holds(query.at)
+        and back == query.hours_back
+    }
+  }
+
+  claim before trace_of(weather, steps, met, _) {
+    any reports.load_sighted(_, _, _) returned seen {
+      is_smoke_met(met, steps, weather.ground.grid, seen) and has_no_repeats(met, seen)
+    }
+  }
+
   arrival = hours.hour_of(query.at)
   first = arrival - Hour(query.hours_back)
-  (weather, home, seen) = db.snapshot(tx => {
+  (weather, home) = db.snapshot(tx => {
     layout = grids.layout_of(edit tx, query.grid)
     square = monitors.find(edit tx, query.monitor).square_on(layout)
     fields = winds.load(edit tx, query.grid, first + 1, arrival)
-    (Weather { ground: Ground(layout), fields }, square, reports.load(edit tx, first, arrival))
+    (Weather { ground: Ground(layout), fields }, square)
   })
 
-  body =
-    request.compute(() => json.encode(trace_of(weather, home, arrival, query.hours_back, seen)))
-  http.json(200, body)
-}
+  steps =
+    request.compute(() => Frozen.of(air.follow_back(weather, home, arrival, query.hours_back)))
 
-spec fn smoke_in(report: Report) -> Sighting {
-  Sighting { place: report.place, seen_at: report.seen_at }
+  // All of the notes may not fit in memory, so we only read those that will be listed. In one
+  // snapshot, no report can be removed between the two reads.
+  (met, listed) = db.snapshot(tx => {
+    found = smoke_met(steps, weather.ground.grid, reports.load_sighted(edit tx, first, arrival))
+    whole = reports.load(edit tx, to_list(found))
+    (found, whole)
+  })
+
+  http.json(200, request.compute(() => json.encode(trace_of(weather, steps, met, listed))))
 }
 
 // It has exactly the reports that the air met, each with where, when and how much of it was there.
-spec fn is_smoke_met(shown: [SmokeView], steps: [Air], layout: Grid, seen: [Report]) -> Bool {
+spec fn is_smoke_met(shown: [MetSmoke], steps: [Air], layout: Grid, seen: [Sighted]) -> Bool {
   (every each in shown {
-    seen.has(each.report) and each.met.is_true(steps, layout, smoke_in(each.report))
+    seen.has(each.report) and each.met.is_true(steps, layout, each.report.sighting)
   })
     and every report in seen {
       every step in steps {
         every square: Square {
-          if smoke.was_there(step, layout, square, smoke_in(report)) {
+          if smoke.was_there(step, layout, square, report.sighting) {
             any each in shown { each.report == report }
           }
         }
@@ -89,13 +121,13 @@ spec fn PathView.shows(self, path: paths.Path, layout: Grid, arrival: Hour) -> B
 }
 
 // The smoke was seen in the waypoint's square, during the hour that begins at its time.
-spec fn Waypoint.meets(self, report: Report, layout: Grid) -> Bool {
-  layout.covers(@square.on_grid(), report.place)
-    and 0 <= report.seen_at.micros() - @hour.micros() < 3_600_000_000
+spec fn Waypoint.meets(self, report: Sighted, layout: Grid) -> Bool {
+  layout.covers(@square.on_grid(), report.sighting.place)
+    and 0 <= report.sighting.seen_at.micros() - @hour.micros() < 3_600_000_000
 }
 
 // It has the ids of exactly the reports that one of its waypoints meets.
-spec fn PathView.has_its_smoke(self, layout: Grid, seen: [Report]) -> Bool {
+spec fn PathView.has_its_smoke(self, layout: Grid, seen: [Sighted]) -> Bool {
   (every id in @smoke_report_ids {
     any report in seen {
       report.id == id and any waypoint in @waypoints { waypoint.meets(report, layout) }
@@ -108,73 +140,103 @@ spec fn PathView.has_its_smoke(self, layout: Grid, seen: [Report]) -> Bool {
     }
 }
 
-fn trace_of(
-  weather: Weather,
-  home: Square,
-  arrival: Hour,
-  hours_back: HoursBack,
-  seen: [Report],
-) -> Trace {
-  claim result.steps.size == hours_back + 1
+spec fn has_no_repeats(met: [MetSmoke], seen: [Sighted]) -> Bool {
+  every report: Sighted {
+    met.count(each => each.report == report) <= seen.count_of(report)
+  }
+}
+
+// Those that met the most air come first, then the earliest seen, then the lowest id.
+spec fn is_in_order(met: [MetSmoke]) -> Bool {
+  every j in 0..met.size {
+    every i in 0..j {
+      (a, b) = (met[i].report, met[j].report)
+      met[i].met.share > met[j].met.share
+        or (met[i].met.share == met[j].met.share
+          and (a.sighting.seen_at < b.sighting.seen_at
+            or (a.sighting.seen_at == b.sighting.seen_at and a.id <= b.id)))
+    }
+  }
+}
+
+fn to_list(met: [MetSmoke]) -> List<Sighted> {
+  met.first_items(max_listed_reports).map(each => each.report)
+}
+
+fn trace_of(weather: Weather, steps: [Air], met: [MetSmoke], listed: [Report]) -> Trace {
+  require listed.map(report => report.sighted()) == to_list(met)
+  proved require air.is_trace(steps, weather)
+  proved require every back, step in steps { Int(step.hour) == Int(steps[0].hour) - back }
+  proved require is_in_order(met)
+  claim result.steps.size == steps.size
   claim every step in result.steps {
     step.squares.sum(each => each.share) + step.left_map + step.missing_data == result.whole
   }
 
-  spec traced = air.follow_back(weather, home, arrival, hours_back)
   claim result.whole == 1_000_000
-  claim every back, step in result.steps { step.shows(traced[back]) }
-  claim is_smoke_met(result.smoke, traced, weather.ground.grid, seen)
+  claim every back, step in result.steps { step.shows(steps[back]) }
 
-  spec likely = paths.likely(weather, traced)
+  spec likely = paths.likely(weather, steps)
   claim result.paths.size == likely.size
-  claim every i, shown in result.paths { shown.shows(likely[i], weather.ground.grid, arrival) }
-  claim every shown in result.paths { shown.waypoints[0].square.on_grid() == home }
-  claim every shown in result.paths { shown.has_its_smoke(weather.ground.grid, seen) }
+  claim every i, shown in result.paths {
+    shown.shows(likely[i], weather.ground.grid, steps[0].hour)
+  }
 
-  // However many reports there are, the reply has the text of a bounded number.
-  claim result.smoke.size <= 10_000
+  claim every shown in result.paths { steps[0].shares.has(shown.waypoints[0].square.on_grid()) }
+  claim every seen: List<Sighted> {
+    if is_smoke_met(met, steps, weather.ground.grid, seen) {
+      every shown in result.paths { shown.has_its_smoke(weather.ground.grid, seen) }
+    }
+  }
 
-  // No report is shown twice.
-  claim every report in seen {
-    result.smoke.count(each => each.report == report) <= seen.count_of(report)
+  // It counts all of the smoke that the air met, and lists the first 10,000.
+  claim result.smoke_count == met.size and result.smoke.size == min(met.size, 10_000)
+  claim every i, shown in result.smoke {
+    shown.report.id == met[i].report.id
+      and shown.report.place == met[i].report.sighting.place
+      and shown.report.seen_at == met[i].report.sighting.seen_at
+      and shown.met == met[i].met
+  }
+
+  // No report is left out for one that met less air.
+  claim every shown in result.smoke {
+    every i in result.smoke.size..met.size { met[i].met.share <= shown.met.share }
   }
 
   layout = weather.ground.grid
-  steps = air.follow_back(weather, home, arrival, hours_back)
-  met = smoke_met(steps, layout, seen)
   Trace {
     whole: links.whole,
     paths: paths.likely(weather, steps).map(path => path_view(path, steps, layout, met)),
-    smoke: met,
+    smoke: List.filled_by(listed.size, i => SmokeView { report: listed[i], met: met[i].met }),
+    smoke_count: met.size,
     steps: steps.map(step => views.of_air(step)),
   }
 }
 
-// The smoke that met the most air comes first.
-fn smoke_met(steps: [Air], layout: Grid, seen: [Report]) -> List<SmokeView> {
+fn smoke_met(steps: [Air], layout: Grid, seen: [Sighted]) -> List<MetSmoke> {
   claim is_smoke_met(result, steps, layout, seen)
-  claim every report: Report {
-    result.count(each => each.report == report) <= seen.count_of(report)
-  }
+  claim has_no_repeats(result, seen)
+  claim is_in_order(result)
 
-  var found = List<SmokeView>()
+  var found = List<MetSmoke>()
   for done, report in seen {
     invariant is_smoke_met(found, steps, layout, seen[..done])
 
-    sighting = Sighting { place: report.place, seen_at: report.seen_at }
-    if smoke.meeting(steps, layout, sighting) is some(met) { found.push(SmokeView { report, met }) }
+    if smoke.meeting(steps, layout, report.sighting) is some(met) {
+      found.push(MetSmoke { report, met })
+    }
   }
 
-  found.sort_by(each => -each.met.share)
+  found.sort_by(each => (-each.met.share, each.report.sighting.seen_at, each.report.id))
   found
 }
 
-fn path_view(path: paths.Path, steps: [Air], layout: Grid, met: [SmokeView]) -> PathView {
+fn path_view(path: paths.Path, steps: [Air], layout: Grid, met: [MetSmoke]) -> PathView {
   proved require 1 <= path.squares.size <= steps.size
   proved require every back, step in steps { Int(step.hour) == Int(steps[0].hour) - back }
   proved require every back, square in path.squares { steps[back].shares.has(square) }
   claim result.shows(path, layout, steps[0].hour)
-  claim every seen: List<Report> {
+  claim every seen: List<Sighted> {
     if is_smoke_met(met, steps, layout, seen) { result.has_its_smoke(layout, seen) }
   }
 
