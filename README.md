@@ -114,9 +114,9 @@ that a reply is written from. They cover the calls that return, so they don't ru
   there, on average, whichever of them have readings. Its `missing_data` is over the same 24.
 - **No square is ranked unless five bad days and five clean days were compared,** and it was crossed
   on five days, and on `min_days`. No date counts twice.
-- **A day that's short of readings or winds never counts.** A listed day counts exactly when its
-  `hours_measured` is at least `min_hours` and its `missing_data` is at most `max_missing`, and no
-  other day does. It's bad exactly when its `mean_pm25` is over `bad_above`.
+- **A day that's short of readings or winds never counts.** A listed day counts exactly when at least
+  `min_hours` of its hours have readings and its `missing_data` is at most `max_missing`, and no other
+  day does. It's bad exactly when its `mean_pm25` is over `bad_above`.
 - **A square's counts and score are the true ones** among those days. A dirty square was crossed on a
   greater fraction of the bad days than of the clean ones, and a clean square the reverse. One that
   qualifies is only left out if `top` others lean at least as far. A list has no square twice, and
@@ -129,8 +129,8 @@ that a reply is written from. They cover the calls that return, so they don't ru
   the five largest ways are shown when their trails spread over several squares, the order of ranked
   squares in a reply, and how ties are broken.
 - Against the traces of the same hours, through the server: that a comparison lists every day that
-  has a reading, counts its measured hours, follows its air from the monitor's square, and holds the
-  right winds as it moves from day to day.
+  has a reading, follows its air from the monitor's square, and holds the right winds as it moves from
+  day to day.
 - By examples: the size of a square on the ground and how far a wind slides it, the route that a path
   takes to its end, and a day's worst hour.
 - Through the server, on Postgres: all of the SQL, putting an uploaded wind in the right square, the

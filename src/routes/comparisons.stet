@@ -88,12 +88,22 @@ spec fn is_traced(counted: ranking.Days, listed: [DayView], hours_back: HoursBac
   }
 }
 
+// Each day shows how many of its hours have readings.
+spec fn is_as_measured(listed: [DayView], measured: Map<Date, pollution.MeasuredDay>) -> Bool {
+  every day in listed {
+    measured.get(day.date) is some(same) and day.hours_measured == same.hours.size
+  }
+}
+
 fn compare(_: SignedIn<Text>, request: http.Request, asked: Question) -> Comparison {
   claim before comparison_of(counted, listed, _, question) {
     question == asked and is_as_listed(counted, listed, asked)
   }
 
   claim before comparison_of(counted, listed, _, _) { is_traced(counted, listed, asked.hours_back) }
+  claim before comparison_of(_, listed, _, _) {
+    any pollution.by_day(_) returned measured { is_as_measured(listed, measured) }
+  }
 
   error.check(
     0 <= time.days_between(asked.first_day, asked.last_day) < max_days,
@@ -115,6 +125,7 @@ fn compare(_: SignedIn<Text>, request: http.Request, asked: Question) -> Compari
     invariant every listed in days { not _rest.has(listed.date) }
     invariant every known, _ in compared { not _rest.has(known) }
     invariant is_as_listed(compared, days, asked)
+    invariant is_as_measured(days, measured_days)
     invariant is_traced(compared, days, asked.hours_back)
 
     // A year of winds may not fit in memory, so we only hold the hours that this day can reach.

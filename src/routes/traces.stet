@@ -55,17 +55,21 @@ data Trace is Json {
 fn show_trace(_: SignedIn<Text>, request: http.Request, query: TraceQuery) -> http.Response {
   // The reply is made from this hour's air, and from the smoke that it met among all that was seen.
   claim before trace_of(weather, steps, _, _) {
-    any air.follow_back(followed, _, hour, back) returned traced {
+    any air.follow_back(followed, home, hour, back) returned traced {
       identical(followed, weather)
         and identical(traced, steps)
         and hour.holds(query.at)
+        and steps.size == query.hours_back + 1
         and back == query.hours_back
+        and steps[0].is_all_in(home)
     }
   }
 
   claim before trace_of(weather, steps, met, _) {
-    any reports.load_sighted(_, _, _) returned seen {
-      is_smoke_met(met, steps, weather.ground.grid, seen) and has_no_repeats(met, seen)
+    any reports.load_sighted(_, oldest, newest) returned seen {
+      (every step in steps { oldest <= step.hour <= newest })
+        and is_smoke_met(met, steps, weather.ground.grid, seen)
+        and has_no_repeats(met, seen)
     }
   }
 
@@ -80,6 +84,9 @@ fn show_trace(_: SignedIn<Text>, request: http.Request, query: TraceQuery) -> ht
 
   steps =
     request.compute(() => Frozen.of(air.follow_back(weather, home, arrival, query.hours_back)))
+
+  prove steps.size >= 1
+  prove air.is_trace(steps, weather)
 
   // All of the notes may not fit in memory, so we only read those that will be listed. In one
   // snapshot, no report can be removed between the two reads.
