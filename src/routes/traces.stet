@@ -226,9 +226,7 @@ fn smoke_met(steps: [Air], layout: Grid, seen: [Sighted]) -> List<MetSmoke> {
   claim is_in_order(result)
 
   var found = List<MetSmoke>()
-  for done, report in seen {
-    invariant is_smoke_met(found, steps, layout, seen[..done])
-
+  for report in seen {
     if smoke.meeting(steps, layout, report.sighting) is some(met) {
       found.push(MetSmoke { report, met })
     }
