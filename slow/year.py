@@ -34,7 +34,7 @@ with running() as server:
     # The most that a monitor can have.
     with timed("sending a million readings"):
         for start in range(0, 1_000_000, 20_000):
-            hours = [i / 114 for i in range(start, start + 20_000)]
+            hours = [i * DAYS * 24 / 1_000_000 for i in range(start, start + 20_000)]
             readings = [{"taken_at": stamp(h), "pm25": 40 + int(h) % PHASES // 3} for h in hours]
             call("POST", "/monitors/1/readings", {"readings": readings})
 
