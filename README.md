@@ -61,10 +61,11 @@ path's, at any hour and by any route. In a query, write a time's `+05:30` as `%2
 
 **`smoke` lists the first 10,000 reports** that any of the air met, with the share that was there.
 Those that met the most air come first, then the earliest seen, then the lowest id. `smoke_count` says
-how many it met in all, and a path has the ids of those that aren't listed too. The longest trace
-took 4 seconds when its air met 1,000,000 reports with the longest notes, and held up other requests
-for part of a second. The most that were tried is 2,000,000, which got 507. Every report from a
-trace's hours counts toward that, wherever it was seen.
+how many it met in all, and a path has the ids of those that aren't listed too.
+
+**A trace has been tried with 1,000,000 reports,** all met and with the longest notes. The longest
+trace then took 4 seconds, and held up other requests for part of one. With 2,000,000 a trace got 507.
+Every report from a trace's hours counts toward that, wherever it was seen.
 
 **A comparison** traces all 24 hours of every day that has a reading. A square's `score` is the
 fraction of bad days whose air crossed it, less the fraction of clean days. `dirty_squares` has the

@@ -18,8 +18,8 @@ import ./views { AirView, MapSquare }
 import ./winds
 
 pub fn add_routes(edit router: http.Router<Text>) {
-  // The reports are sorted inside a snapshot, which can't wait its turn for `compute`. A million
-  // take over half a second.
+  // The reports are sorted between two reads of a snapshot, where a wait for `compute` could time
+  // it out. A million of them take more than the usual 250 ms.
   router.with(
     http.Options { time_limit: 1m, cpu: 2s },
     group => group.read("GET /trace", show_trace),
@@ -92,7 +92,7 @@ fn show_trace(_: SignedIn<Text>, request: http.Request, query: TraceQuery) -> ht
   // snapshot, no report can be removed between the two reads.
   (met, listed) = db.snapshot(tx => {
     found = smoke_met(steps, weather.ground.grid, reports.load_sighted(edit tx, first, arrival))
-    whole = reports.load(edit tx, to_list(found))
+    whole = reports.load(edit tx, first_reports(found))
     (found, whole)
   })
 
@@ -166,12 +166,13 @@ spec fn is_in_order(met: [MetSmoke]) -> Bool {
   }
 }
 
-fn to_list(met: [MetSmoke]) -> List<Sighted> {
+// The reports that a trace lists.
+fn first_reports(met: [MetSmoke]) -> List<Sighted> {
   met.first_items(max_listed_reports).map(each => each.report)
 }
 
 fn trace_of(weather: Weather, steps: [Air], met: [MetSmoke], listed: [Report]) -> Trace {
-  require listed.map(report => report.sighted()) == to_list(met)
+  require listed.map(report => report.sighted()) == first_reports(met)
   proved require air.is_trace(steps, weather)
   proved require every back, step in steps { Int(step.hour) == Int(steps[0].hour) - back }
   proved require is_in_order(met)
