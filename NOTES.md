@@ -19,6 +19,10 @@ None.
    readings or winds never counts.
 9. Every report that a trace lists is one that the air met, and none is left out for one that met less
    air.
+10. No square is ever in two regions of a grid, so no air or smoke counts twice.
+11. `chance` is never under 1/n, for n compared days. Among squares, or among regions, a score farther
+    from 0 never has a greater `chance`.
+12. No region is scored on fewer days than a square needs.
 
 ## Other rules
 - An hour is the sixty minutes from a whole hour of UTC. Its wind is what brought the air to each
@@ -50,8 +54,18 @@ None.
   crossed counts as not crossed.
 - A square whose score is exactly 0 isn't ranked. Ties go to the square that was crossed on more days,
   and then to the south and the west.
-- A comparison reads its winds a day at a time, so one that's corrected meanwhile may be seen for only
-  some days. It gives up after ten minutes.
+- A square is in a region if a line due east from its center crosses an odd number of the outline's
+  edges. An edge includes its southern end but not its northern, and one through the center isn't
+  crossed. An outline may cross itself. Only its squares are kept, and a region can't be changed.
+- A region's name has 1 to 100 characters, and is compared exactly, so "North" and "north" differ.
+  An outline with no square gets 400 even if its name is taken.
+- A report is in a region if its square is, even where the place itself is outside the outline.
+- Regions are ordered by `score` as it's shown, so two that round alike go by id. A region whose score
+  is 0 is still scored, with a `chance` of 1.
+- For `chance`, a day that wasn't compared takes no place in the order, and a square with enough days
+  counts in every shift, even if its real score is 0 or it's past `top`.
+- A comparison reads its regions once, at the start. It reads its winds and reports a day at a time, so
+  one that changes meanwhile may be seen for only some days. It gives up after ten minutes.
 - A reading that's sent again for the same moment replaces the first. One bad reading refuses its
   whole batch. Removing a monitor removes its readings.
 - A reading or a report can't be from more than five minutes in the future.
