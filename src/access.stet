@@ -83,6 +83,26 @@ Winds is tables.Shared { name = "wind" }
 pub fn winds() -> sql.Rows<Winds> { Winds.rows().read_only() }
 pub fn winds_for_analyst(_: Staff<Text>) -> sql.Writable<Winds, sql.Everyone> { Winds.rows() }
 
+pub type Regions {}
+Regions is tables.Shared { name = "region" }
+
+pub Regions is row_ids.Table {
+  Key = Int
+  fn column() -> row_ids.Column { Regions.whole().ids_in("id") }
+}
+
+pub fn regions() -> sql.Rows<Regions> { Regions.rows().read_only() }
+pub fn regions_for_analyst(_: Staff<Text>) -> sql.Writable<Regions, sql.Everyone> { Regions.rows() }
+
+pub type RegionSquares {}
+RegionSquares is tables.Shared { name = "region_square" }
+
+pub fn region_squares() -> sql.Rows<RegionSquares> { RegionSquares.rows().read_only() }
+
+pub fn region_squares_for_analyst(_: Staff<Text>) -> sql.Writable<RegionSquares, sql.Everyone> {
+  RegionSquares.rows()
+}
+
 pub type Monitors {}
 
 Monitors is tables.Shared {

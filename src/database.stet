@@ -85,5 +85,25 @@ pub Migrations is db.Schema {
         create index smoke_report_by_account on smoke_report (added_by, added_at)
         """,
     ),
+    // The key of region_square keeps a square out of a second region of its grid.
+    db.step(
+      "create_region",
+      """
+        create table region (
+          id bigserial primary key,
+          grid_id bigint not null references grid,
+          name text not null,
+          unique (grid_id, name),
+          unique (grid_id, id));
+        create table region_square (
+          grid_id bigint not null,
+          region_id bigint not null,
+          square_row integer not null,
+          square_column integer not null,
+          primary key (grid_id, square_row, square_column),
+          foreign key (grid_id, region_id) references region (grid_id, id) on delete cascade);
+        create index region_square_by_region on region_square (region_id)
+        """,
+    ),
   ]
 }

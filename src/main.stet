@@ -18,6 +18,7 @@ import ./routes/comparisons
 import ./routes/grids
 import ./routes/monitors
 import ./routes/readings
+import ./routes/regions
 import ./routes/reports
 import ./routes/traces
 import ./routes/winds
@@ -31,6 +32,7 @@ fn add_routes(edit router: http.Router<Text>) {
   accounts.add_routes(edit router)
   grids.add_routes(edit router)
   winds.add_routes(edit router)
+  regions.add_routes(edit router)
   monitors.add_routes(edit router)
   readings.add_routes(edit router)
   reports.add_routes(edit router)

@@ -9,9 +9,9 @@ pub type Name = Text where 1 <= it.char_count() <= 100
 
 pub data SentPlace is Json { latitude: F64, longitude: F64 }
 
-pub fn SentPlace.checked(self) -> Point {
+pub fn SentPlace.checked(self, field: Str = "place") -> Point {
   error.check_field(
-    "place",
+    field,
     Point.rounded(@latitude, @longitude),
     "must have a latitude from -90 to 90, and a longitude from -180 to 180",
   )
