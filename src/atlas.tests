@@ -1,5 +1,7 @@
-// A grid of three squares by three, with a monitor in the middle, and three regions.
+// A grid of three squares by three, with a monitor in the middle, and three regions. Its days are
+// those of november.tests, which can compare them.
 import server/scenarios { Reply, TestClient }
+import ./november
 import ./scene { add_grid, add_monitor, admin }
 
 pub const layout: Str =
@@ -39,4 +41,33 @@ pub fn add_regions() -> List<Reply> {
   ]
   expect replies.all(reply => reply.status() == 201)
   replies
+}
+
+// Every hour is calm but 06:00 UTC. On a day with a gap, that hour's winds are never uploaded.
+pub type Winds = calm | windy | light | southerly | gap
+
+// The first is of 1 November. The days before and after these are calm.
+pub fn add_days(days: [Winds]) {
+  for day in 0..=14 {
+    for hour in 0..24 {
+      north_speed = match if hour == 6 { days.get(day - 1) else :calm } else { Winds.calm } {
+        :calm => "0"
+        :windy => "-6.18"
+        :light => "-3.09"
+        :southerly => "6.18"
+        :gap => continue
+      }
+
+      november.upload(day, hour, november.everywhere(north_speed))
+    }
+  }
+}
+
+// Days 1 to 5 are windy and bad. The clean days follow them.
+pub fn set_up(clean_winds: Winds, clean_days: Size = 5) {
+  add_map()
+  _ = add_regions()
+  add_days(List.filled(5, Winds.windy) + List.filled(clean_days, clean_winds))
+  november.measure(1, 5, november.bad)
+  if clean_days > 0 { november.measure(6, 5 + clean_days, november.clean) }
 }

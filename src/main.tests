@@ -813,6 +813,26 @@ fn add_column(name: Str, column: Int) -> Int {
   add_region(name, [(0.0, west), (0.0, west + 0.5), (1.0, west + 0.25)]).status()
 }
 
+// ## Comparing regions
+
+test "each day says how long its air spent in every region" {
+  with_server(() => {
+    atlas.set_up(:calm)
+    reply = november.comparison()
+    expect reply.json_at("days.0.regions")
+      == `[{"id":1,"minutes":7},{"id":2,"minutes":172},{"id":3,"minutes":0}]`
+    expect reply.json_at("days.5.regions")
+      == `[{"id":1,"minutes":0},{"id":2,"minutes":180},{"id":3,"minutes":0}]`
+
+    // Neither a region that was removed nor another grid's is listed.
+    _ = admin().delete("/regions/1")
+    _ = add_grid(admin(), "another", atlas.layout)
+    _ = add_region("North", atlas.north, grid_id: 2)
+    expect november.comparison().json_at("days.0.regions")
+      == `[{"id":2,"minutes":172},{"id":3,"minutes":0}]`
+  })
+}
+
 // ## Roles
 
 fn set_up_team(name: Str) -> Customer {

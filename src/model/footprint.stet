@@ -4,8 +4,12 @@ import ./grid { Square }
 import ./hours { Hour }
 import ./links { whole }
 
-// `missing_data` is the mean share of an arrival's air that met missing data.
-pub data Footprint { crossed: Set<Square>, missing_data: Int }
+// `missing_data` is the mean share of an arrival's air that met missing data. `visits` has one for
+// each region that was asked about, in the same order.
+pub data Footprint { crossed: Set<Square>, missing_data: Int, visits: List<Visit> }
+
+// `minutes` is the mean time that an arrival's air spent in a region, rounded down.
+pub data Visit { minutes: Int }
 
 // How long one arrival's air spent in a square over its first steps, in millionths of an hour.
 spec fn stay(
@@ -43,8 +47,14 @@ pub spec fn total_missing(
 }
 
 // Follows the air that arrived in each of these hours. A square was crossed if that air spent at
-// least a minute in it, on average.
-pub fn of(weather: Weather, home: Square, arrivals: [Hour], hours_back: HoursBack) -> Footprint {
+// least a minute in it, on average. A region is given as its squares.
+pub fn of(
+  weather: Weather,
+  home: Square,
+  arrivals: [Hour],
+  hours_back: HoursBack,
+  regions: [List<Square>],
+) -> Footprint {
   require not arrivals.is_empty()
   claim every square: Square {
     result.crossed.has(square) == was_crossed(square, weather, home, arrivals, hours_back)
@@ -83,11 +93,20 @@ pub fn of(weather: Weather, home: Square, arrivals: [Hour], hours_back: HoursBac
     missing_data += step.missing_data
   }
 
+  visits = regions.map(squares => Visit {
+    minutes: total_in(squares, time_spent) * 60 / (whole * arrivals.size),
+  })
+
   time_spent.retain((_, spent) => spent * 60 >= whole * arrivals.size)
   Footprint {
     crossed: Set.of(time_spent.keys()),
     missing_data: missing_data.ceil_div(arrivals.size),
+    visits,
   }
+}
+
+fn total_in(squares: [Square], amounts: Map<Square, Int>) -> Int {
+  squares.sum(square => amounts.get(square) else 0)
 }
 
 fn add_time(edit time_spent: Map<Square, Int>, step: Air) {

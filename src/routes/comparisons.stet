@@ -4,7 +4,9 @@ import json { Json }
 import time { Date }
 import server/db
 import server/http { SignedIn }
+import server/row_ids { Id }
 import server/verbs { Verbs }
+import /src/access { Regions }
 import /src/model/air { HoursBack, Weather }
 import /src/model/footprint
 import /src/model/grid { Grid, Square }
@@ -15,6 +17,7 @@ import /src/model/ranking { MinDays, Ranking, Tally }
 import ./grids
 import ./monitors
 import ./readings
+import ./regions { Region }
 import ./views { MapSquare }
 import ./winds
 
@@ -42,6 +45,8 @@ data Question is http.Query {
   top: Top = 20,
 }
 
+data TimeInRegion { id: Id<Regions>, minutes: Int }
+
 data DayView {
   date: Date,
   hours_measured: Int,
@@ -50,6 +55,7 @@ data DayView {
   worst_hour: Moment,
   missing_data: Int,
   is_compared: Bool,
+  regions: List<TimeInRegion>,
 }
 
 data RankedSquare { square: MapSquare, score: ranking.Score, bad_days: Int, clean_days: Int }
@@ -79,7 +85,7 @@ spec fn is_as_listed(counted: ranking.Days, listed: [DayView], asked: Question) 
 // Each day's missing data and squares are from a footprint of all 24 of its hours, and no others.
 spec fn is_traced(counted: ranking.Days, listed: [DayView], hours_back: HoursBack) -> Bool {
   every day in listed {
-    any footprint.of(_, _, arrivals, back) returned passed {
+    any footprint.of(_, _, arrivals, back, _) returned passed {
       hours.are_all_of(arrivals, day.date)
         and back == hours_back
         and day.missing_data == passed.missing_data
@@ -111,12 +117,14 @@ fn compare(_: SignedIn<Text>, request: http.Request, asked: Question) -> Compari
   )
 
   (first, last) = (hours.first_hour_of(asked.first_day), hours.first_hour_of(asked.last_day) + 23)
-  (layout, home, measured) = db.snapshot(tx => {
+  (layout, home, measured, named) = db.snapshot(tx => {
     found = grids.layout_of(edit tx, asked.grid)
     square = monitors.find(edit tx, asked.monitor).square_on(found)
-    (found, square, readings.load_hourly(edit tx, asked.monitor, first, last))
+    hourly = readings.load_hourly(edit tx, asked.monitor, first, last)
+    (found, square, hourly, regions.load(edit tx, asked.grid))
   })
 
+  areas = named.map(region => region.squares)
   var weather = Weather { ground: Ground(layout), fields: Map() }
   var next_unread = first - Hour(asked.hours_back)
   var compared = Map<Date, ranking.Day>(), days = List<DayView>()
@@ -139,7 +147,7 @@ fn compare(_: SignedIn<Text>, request: http.Request, asked: Question) -> Compari
 
     // An hour without a reading is followed too, or the day would seem to have avoided its squares.
     arrivals = hours.all_of(date)
-    passed = request.compute(() => footprint.of(weather, home, arrivals, asked.hours_back))
+    passed = request.compute(() => footprint.of(weather, home, arrivals, asked.hours_back, areas))
     is_bad = day.is_bad(asked.bad_above)
 
     // Lost air seems to have avoided every square upwind, so on a clean day it would blame them
@@ -154,6 +162,9 @@ fn compare(_: SignedIn<Text>, request: http.Request, asked: Question) -> Compari
       worst_hour: day.worst_hour().start(),
       missing_data: passed.missing_data,
       is_compared,
+      regions: List.filled_by(named.size, i => {
+        TimeInRegion { id: named[i].id, minutes: passed.visits[i].minutes }
+      }),
     })
 
     if is_compared {

@@ -83,6 +83,13 @@ fn remove_region(analyst: Staff<Text>, edit tx: Tx, id: Int) {
   tx.must_change("delete from {access.regions_for_analyst(analyst)} where id = {id}")
 }
 
+// Returns all of the grid's regions, by id.
+pub fn load(edit tx: Tx, grid_id: Int) -> List<Region> {
+  saved =
+    tx.all<SavedRegion>("select * from {access.regions()} where grid_id = {grid_id} order by id")
+  with_squares(edit tx, saved)
+}
+
 fn with_squares(edit tx: Tx, saved: [SavedRegion]) -> List<Region> {
   saved.map(region => {
     squares = tx.all<SavedSquare>("""
