@@ -71,3 +71,14 @@ pub fn set_up(clean_winds: Winds, clean_days: Size = 5) {
   november.measure(1, 5, november.bad)
   if clean_days > 0 { november.measure(6, 5 + clean_days, november.clean) }
 }
+
+// Days 1 to 6 are bad and 7 to 13 are clean, with winds of every kind.
+pub fn set_up_mixed() {
+  add_map()
+  _ = add_regions()
+  bad: List<Winds> = [:windy, :windy, :windy, :light, :windy, :southerly]
+  clean: List<Winds> = [:gap, :southerly, :light, :southerly, :southerly, :calm, :southerly]
+  add_days(bad + clean)
+  november.measure(1, 6, november.bad)
+  november.measure(7, 13, november.clean)
+}

@@ -833,6 +833,63 @@ test "each day says how long its air spent in every region" {
   })
 }
 
+// For each region, in the reply's order, these fields of it.
+fn region_fields(
+  reply: Reply,
+  fields: Str = "name bad_days clean_days bad_minutes clean_minutes score",
+) -> List<Text> {
+  List.filled_by(reply.int_at("regions.size"), i => {
+    fields.words().map(field => reply.json_at("regions.{i}.{field}").replace(`"`, "")).join(" ")
+  })
+}
+
+test "regions are listed by score, and one without enough days has none" {
+  with_server(() => {
+    atlas.set_up(:calm)
+    expect region_fields(november.comparison("&top=1"))
+      == ["North 5 0 7 0 1.0000", "Home 5 5 172 180 -1.0000", "Corner 0 0 0 0 null"]
+    expect region_fields(november.comparison("&min_days=6"), "id name score")
+      == ["2 Home -1.0000", "1 North null", "3 Corner null"]
+
+    for id in 1..=3 { _ = admin().delete("/regions/{id}") }
+    reply = november.comparison()
+    expect reply.json_at("regions") == "[]" and reply.json_at("days.0.regions") == "[]"
+  })
+}
+
+test "a region that every day crossed is scored by how long the air stayed" {
+  with_server(() => {
+    atlas.set_up(:light)
+    reply = november.comparison()
+    expect_no_ranking(reply, 5, 5)
+    expect region_fields(reply)[0] == "North 5 5 7 3 1.0000"
+  })
+}
+
+test "no region is scored on four clean days, and there's no mean of none" {
+  clean_days = each(4, 0)
+  with_server(() => {
+    atlas.set_up(:calm, clean_days)
+    expect region_fields(november.comparison())
+      == if clean_days == 4 {
+        ["North 5 0 7 0 null", "Home 5 4 172 180 null", "Corner 0 0 0 0 null"]
+      } else {
+        ["North 5 0 7 null null", "Home 5 0 172 null null", "Corner 0 0 0 null null"]
+      }
+  })
+}
+
+test "a day that isn't compared shows its minutes, but they count toward no region" {
+  with_server(() => {
+    atlas.set_up_mixed()
+    reply = november.comparison()
+    expect reply.json_at("days.6.is_compared") == "false"
+    expect reply.int_at("days.6.regions.1.minutes") == 172
+    expect region_fields(reply)
+      == ["North 5 1 5 0 0.7778", "Home 6 6 172 174 -0.1944", "Corner 0 0 0 0 null"]
+  })
+}
+
 // ## Roles
 
 fn set_up_team(name: Str) -> Customer {

@@ -1,8 +1,9 @@
 // Compares the squares that the air crossed on bad days with those that it crossed on clean ones.
 import time { Date }
+import ./footprint { Visit }
 import ./grid { Square }
 
-pub data Day { is_bad: Bool, crossed: Set<Square> }
+pub data Day { is_bad: Bool, crossed: Set<Square>, visits: List<Visit> }
 
 // A date is a key, so no day can be counted twice.
 pub type Days = Map<Date, Day>
@@ -11,8 +12,8 @@ pub type Days = Map<Date, Day>
 pub const least_days = 5
 pub type MinDays = Int where it >= least_days
 
-// With fewer bad days or fewer clean ones, no square is ranked: one day's wind may be chance.
-const least_of_each_kind = 5
+// With fewer bad days or fewer clean ones, nothing is scored: one day's wind may be chance.
+pub const least_of_each_kind = 5
 
 // A square, and how many days' air crossed it.
 pub data Tally { square: Square, bad_days: Size, clean_days: Size }
@@ -45,8 +46,13 @@ pub spec fn is_score(
 pub fn Ranking.score(self, tally: Tally) -> Score {
   claim is_score(result, tally.bad_days, @bad_days, tally.clean_days, @clean_days)
 
-  Score.from_ratio(contrast(tally, @bad_days, @clean_days), @bad_days * @clean_days, :half_even)
-    else panic("a square is only ranked if there are days of both kinds")
+  score_of(contrast(tally, @bad_days, @clean_days), @bad_days, @clean_days)
+}
+
+// Takes a score that's been multiplied by both totals.
+pub fn score_of(leaning: Int, bad_days: Size, clean_days: Size) -> Score {
+  Score.from_ratio(leaning, bad_days * clean_days, :half_even)
+    else panic("a place is only scored if there are days of both kinds")
 }
 
 pub spec fn bad_crossings(days: [Day], square: Square) -> Int {

@@ -14,6 +14,7 @@ import /src/model/hours { Hour }
 import /src/model/links { Ground }
 import /src/model/pollution { Micrograms, Pm25 }
 import /src/model/ranking { MinDays, Ranking, Tally }
+import /src/model/standings { Standing }
 import ./grids
 import ./monitors
 import ./readings
@@ -60,11 +61,24 @@ data DayView {
 
 data RankedSquare { square: MapSquare, score: ranking.Score, bad_days: Int, clean_days: Int }
 
+data RegionView {
+  id: Id<Regions>,
+  name: Text,
+  bad_days: Int,
+  clean_days: Int,
+  bad_minutes: Int?,
+  clean_minutes: Int?,
+  score: ranking.Score?,
+}
+
+RegionView is Json { writes_null = true }
+
 data Comparison is Json {
   bad_days: Int,
   clean_days: Int,
   dirty_squares: List<RankedSquare>,
   clean_squares: List<RankedSquare>,
+  regions: List<RegionView>,
   days: List<DayView>,
 }
 
@@ -102,12 +116,15 @@ spec fn is_as_measured(listed: [DayView], measured: Map<Date, pollution.Measured
 }
 
 fn compare(_: SignedIn<Text>, request: http.Request, asked: Question) -> Comparison {
-  claim before comparison_of(counted, listed, _, question) {
+  claim before comparison_of(counted, listed, _, _, question) {
     question == asked and is_as_listed(counted, listed, asked)
   }
 
-  claim before comparison_of(counted, listed, _, _) { is_traced(counted, listed, asked.hours_back) }
-  claim before comparison_of(_, listed, _, _) {
+  claim before comparison_of(counted, listed, _, _, _) {
+    is_traced(counted, listed, asked.hours_back)
+  }
+
+  claim before comparison_of(_, listed, _, _, _) {
     any pollution.by_day(_) returned measured { is_as_measured(listed, measured) }
   }
 
@@ -168,11 +185,11 @@ fn compare(_: SignedIn<Text>, request: http.Request, asked: Question) -> Compari
     })
 
     if is_compared {
-      compared[date] = ranking.Day { is_bad, crossed: passed.crossed }
+      compared[date] = ranking.Day { is_bad, crossed: passed.crossed, visits: passed.visits }
     }
   }
 
-  request.compute(() => comparison_of(compared, days, layout, asked))
+  request.compute(() => comparison_of(compared, days, layout, named, asked))
 }
 
 // Its counts and its score are the true ones, and they rest on enough days.
@@ -208,6 +225,7 @@ fn comparison_of(
   compared: ranking.Days,
   days: [DayView],
   layout: Grid,
+  named: [Region],
   asked: Question,
 ) -> Comparison {
   spec counted = compared.values()
@@ -246,6 +264,7 @@ fn comparison_of(
     clean_days: ranked.clean_days,
     dirty_squares: ranked.dirty.first_items(asked.top).map(tally => view_of(tally, ranked, layout)),
     clean_squares: ranked.clean.first_items(asked.top).map(tally => view_of(tally, ranked, layout)),
+    regions: region_views(named, standings.of(compared, named.size, asked.min_days)),
     days,
   }
 }
@@ -257,4 +276,20 @@ fn view_of(tally: Tally, ranked: Ranking, layout: Grid) -> RankedSquare {
     bad_days: tally.bad_days,
     clean_days: tally.clean_days,
   }
+}
+
+// The highest score comes first, those without one come last, and ties go to the lowest id.
+fn region_views(named: [Region], found: [Standing]) -> List<RegionView> {
+  var shown = List.filled_by(named.size, i => RegionView {
+    id: named[i].id,
+    name: named[i].name,
+    bad_days: found[i].bad.days,
+    clean_days: found[i].clean.days,
+    bad_minutes: found[i].bad.minutes,
+    clean_minutes: found[i].clean.minutes,
+    score: found[i].score,
+  })
+
+  shown.sort_by(region => (region.score is none, -(region.score?.units else 0), region.id))
+  shown
 }

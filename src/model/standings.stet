@@ -1,0 +1,54 @@
+// Compares the time that the air spent in each region on bad days with that on clean ones.
+import ./footprint { Visit }
+import ./ranking { Day, Days, MinDays, Score }
+
+// What the bad days say of a region, or the clean ones. `days` counts those with a minute there.
+// The mean is of them all, rounded down, and is none if there's no day of that kind.
+pub data Summary { days: Size, minutes: Int? }
+
+// A region without enough days has no score.
+pub data Standing { bad: Summary, clean: Summary, score: Score? }
+
+// Every day has a visit to each of the regions, and the result is in the same order.
+pub fn of(days: Days, region_count: Size, min_days: MinDays) -> List<Standing> {
+  all_days = days.values()
+  labels = all_days.map(day => day.is_bad)
+  (bad_days, clean_days) =
+    (all_days.count(day => day.is_bad), all_days.count(day => not day.is_bad))
+  List.filled_by(region_count, region => {
+    (bad, clean) = (summary(all_days, region, true), summary(all_days, region, false))
+    if min(bad_days, clean_days) < ranking.least_of_each_kind or bad.days + clean.days < min_days {
+      return Standing { bad, clean, score: none }
+    }
+
+    lean = lean_of(margins(all_days, region), labels)
+    Standing { bad, clean, score: ranking.score_of(lean, bad_days, clean_days) }
+  })
+}
+
+fn summary(days: [Day], region: Size, is_bad: Bool) -> Summary {
+  visits = days.filter_map(day => if day.is_bad == is_bad { day.visits[region] } else { none })
+  if visits.is_empty() { return Summary { days: 0, minutes: none } }
+  Summary {
+    days: visits.count(visit => visit.minutes >= 1),
+    minutes: visits.sum(visit => visit.minutes) / visits.size,
+  }
+}
+
+// For each day, the days with fewer minutes in the region, less those with more.
+fn margins(days: [Day], region: Size) -> List<Int> {
+  minutes = days.map(day => day.visits[region].minutes)
+  minutes.map(own => minutes.sum(other => (own - other).sign()))
+}
+
+// The pairs of a bad day and a clean one where the bad day has more minutes, less those where it
+// has fewer. A margin also counts pairs of two bad days, but what one of those gains, the other
+// loses.
+fn lean_of(day_margins: [Int], labels: [Bool]) -> Int {
+  var lean = 0
+  for i, is_bad in labels {
+    if is_bad { lean += day_margins[i] }
+  }
+
+  lean
+}
