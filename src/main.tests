@@ -456,7 +456,7 @@ test "a comparison finds where the dirty and the clean air had been" {
     expect reply.int_at("bad_days") == 5 and reply.int_at("clean_days") == 5
     west = `{"row":1,"column":3,"center":{"latitude":28.625000,"longitude":76.875000}}`
     expect reply.json_at("dirty_squares")
-      == "[\{\"square\":{west},\"score\":1.0000,\"bad_days\":5,\"clean_days\":0}]"
+      == "[\{\"square\":{west},\"score\":1.0000,\"chance\":0.2000,\"bad_days\":5,\"clean_days\":0}]"
     expect reply.int_at("clean_squares.size") == 1
       and reply.int_at("clean_squares.0.square.column") == 5
 
@@ -611,7 +611,7 @@ test "a lost hour of winds on each clean day blames no square, unless the caller
 
     lax = november.comparison("&max_missing=83334")
     expect lax.int_at("bad_days") == 6 and lax.int_at("clean_days") == 6
-    expect lax.json_at("dirty_squares") == november.only_north(6)
+    expect lax.json_at("dirty_squares") == november.only_north(6, "0.1667")
     expect lax.json_at("clean_squares") == "[]"
   })
 }
@@ -711,7 +711,7 @@ test "squares are ranked once five days of each kind have been compared" {
 
     november.measure(10, 10, november.clean)
     reply = november.comparison()
-    expect reply.json_at("dirty_squares") == november.only_north(5)
+    expect reply.json_at("dirty_squares") == november.only_north(5, "0.2000")
     expect reply.json_at("clean_squares") == "[]"
   })
 }
@@ -833,27 +833,41 @@ test "each day says how long its air spent in every region" {
   })
 }
 
-// For each region, in the reply's order, these fields of it.
+// Returns a line for each item of one of the reply's lists, with these of its fields.
+fn lines_of(reply: Reply, list: Str, fields: Str) -> List<Text> {
+  List.filled_by(reply.int_at("{list}.size"), i => {
+    fields.words().map(field => reply.json_at("{list}.{i}.{field}").replace(`"`, "")).join(" ")
+  })
+}
+
 fn region_fields(
   reply: Reply,
-  fields: Str = "name bad_days clean_days bad_minutes clean_minutes score",
+  fields: Str = "name bad_days clean_days bad_minutes clean_minutes score chance",
 ) -> List<Text> {
-  List.filled_by(reply.int_at("regions.size"), i => {
-    fields.words().map(field => reply.json_at("regions.{i}.{field}").replace(`"`, "")).join(" ")
-  })
+  lines_of(reply, "regions", fields)
+}
+
+fn ranked_squares(reply: Reply) -> List<Text> {
+  fields = "square.row square.column score chance"
+  lines_of(reply, "dirty_squares", fields) + lines_of(reply, "clean_squares", fields)
 }
 
 test "regions are listed by score, and one without enough days has none" {
   with_server(() => {
     atlas.set_up(:calm)
-    expect region_fields(november.comparison("&top=1"))
-      == ["North 5 0 7 0 1.0000", "Home 5 5 172 180 -1.0000", "Corner 0 0 0 0 null"]
-    expect region_fields(november.comparison("&min_days=6"), "id name score")
-      == ["2 Home -1.0000", "1 North null", "3 Corner null"]
+    expect region_fields(november.comparison("&top=1")) == [
+      "North 5 0 7 0 1.0000 0.2000",
+      "Home 5 5 172 180 -1.0000 0.2000",
+      "Corner 0 0 0 0 null null",
+    ]
+    expect region_fields(november.comparison("&min_days=6"), "id name score chance")
+      == ["2 Home -1.0000 0.2000", "1 North null null", "3 Corner null null"]
+    expect ranked_squares(november.comparison()) == ["2 1 1.0000 0.2000"]
 
     for id in 1..=3 { _ = admin().delete("/regions/{id}") }
     reply = november.comparison()
     expect reply.json_at("regions") == "[]" and reply.json_at("days.0.regions") == "[]"
+    expect ranked_squares(reply) == ["2 1 1.0000 0.2000"]
   })
 }
 
@@ -862,7 +876,7 @@ test "a region that every day crossed is scored by how long the air stayed" {
     atlas.set_up(:light)
     reply = november.comparison()
     expect_no_ranking(reply, 5, 5)
-    expect region_fields(reply)[0] == "North 5 5 7 3 1.0000"
+    expect region_fields(reply)[0] == "North 5 5 7 3 1.0000 0.2000"
   })
 }
 
@@ -872,21 +886,40 @@ test "no region is scored on four clean days, and there's no mean of none" {
     atlas.set_up(:calm, clean_days)
     expect region_fields(november.comparison())
       == if clean_days == 4 {
-        ["North 5 0 7 0 null", "Home 5 4 172 180 null", "Corner 0 0 0 0 null"]
+        ["North 5 0 7 0 null null", "Home 5 4 172 180 null null", "Corner 0 0 0 0 null null"]
       } else {
-        ["North 5 0 7 null null", "Home 5 0 172 null null", "Corner 0 0 0 null null"]
+        ["North 5 0 7 null null null", "Home 5 0 172 null null null", "Corner 0 0 0 null null null"]
       }
   })
 }
 
-test "a day that isn't compared shows its minutes, but they count toward no region" {
+test "a day that isn't compared shows its minutes, but counts toward no score or chance" {
   with_server(() => {
     atlas.set_up_mixed()
     reply = november.comparison()
     expect reply.json_at("days.6.is_compared") == "false"
     expect reply.int_at("days.6.regions.1.minutes") == 172
-    expect region_fields(reply)
-      == ["North 5 1 5 0 0.7778", "Home 6 6 172 174 -0.1944", "Corner 0 0 0 0 null"]
+    expect region_fields(reply) == [
+      "North 5 1 5 0 0.7778 0.3334",
+      "Home 6 6 172 174 -0.1944 0.8334",
+      "Corner 0 0 0 0 null null",
+    ]
+    expect ranked_squares(reply) == ["2 1 0.6667 0.3334", "0 1 -0.5000 0.5000"]
+  })
+}
+
+test "if bad days and clean ones alternate, even a perfect score may be chance" {
+  with_server(() => {
+    atlas.add_map()
+    _ = atlas.add_regions()
+    atlas.add_days(List.filled_by(10, i => if i % 2 == 0 { atlas.Winds.windy } else { :calm }))
+    for day in 1..=10 {
+      november.measure(day, day, if day % 2 == 1 { november.bad } else { november.clean })
+    }
+
+    reply = november.comparison()
+    expect region_fields(reply, "name score chance")[0] == "North 1.0000 1.0000"
+    expect ranked_squares(reply) == ["2 1 1.0000 1.0000"]
   })
 }
 

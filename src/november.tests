@@ -9,9 +9,9 @@ const layout: Str =
 const place: Str = `{"latitude":28.875,"longitude":76.875}`
 
 // What `dirty_squares` is when the square to the north was crossed on every bad day and no other.
-pub fn only_north(bad_days: Int) -> Text {
+pub fn only_north(bad_days: Int, chance: Str) -> Text {
   north = `{"row":2,"column":1,"center":{"latitude":29.125000,"longitude":76.875000}}`
-  "[\{\"square\":{north},\"score\":1.0000,\"bad_days\":{bad_days},\"clean_days\":0}]"
+  "[\{\"square\":{north},\"score\":1.0000,\"chance\":{chance},\"bad_days\":{bad_days},\"clean_days\":0}]"
 }
 
 // Day 0 is 31 October, and the hour is of UTC.

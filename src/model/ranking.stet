@@ -1,5 +1,6 @@
 // Compares the squares that the air crossed on bad days with those that it crossed on clean ones.
 import time { Date }
+import ./chance { Chance }
 import ./footprint { Visit }
 import ./grid { Square }
 
@@ -18,8 +19,15 @@ pub const least_of_each_kind = 5
 // A square, and how many days' air crossed it.
 pub data Tally { square: Square, bad_days: Size, clean_days: Size }
 
-// `bad_days` and `clean_days` count all of the days that were compared.
-pub data Ranking { bad_days: Size, clean_days: Size, dirty: List<Tally>, clean: List<Tally> }
+// `bad_days` and `clean_days` count all of the days that were compared. `strongest` has the
+// greatest contrast, either way, for each shift of their labels.
+pub data Ranking {
+  bad_days: Size,
+  clean_days: Size,
+  dirty: List<Tally>,
+  clean: List<Tally>,
+  strongest: List<Int>,
+}
 
 pub type Score = Decimal(4)
 
@@ -47,6 +55,18 @@ pub fn Ranking.score(self, tally: Tally) -> Score {
   claim is_score(result, tally.bad_days, @bad_days, tally.clean_days, @clean_days)
 
   score_of(contrast(tally, @bad_days, @clean_days), @bad_days, @clean_days)
+}
+
+// Takes one of this ranking's tallies.
+pub fn Ranking.chance(self, tally: Tally) -> Chance {
+  chance.of(contrast(tally, @bad_days, @clean_days), @strongest)
+}
+
+// Whether each day was bad, in date order.
+pub fn labels_of(days: Days) -> List<Bool> {
+  require days.keys().is_sorted()
+
+  days.values().map(day => day.is_bad)
 }
 
 // Takes a score that's been multiplied by both totals.
@@ -131,7 +151,7 @@ pub fn rank(days: Days, min_days: MinDays) -> Ranking {
   bad_days = all_days.count(day => day.is_bad)
   clean_days = all_days.count(day => not day.is_bad)
   if min(bad_days, clean_days) < least_of_each_kind {
-    return Ranking { bad_days, clean_days, dirty: [], clean: [] }
+    return Ranking { bad_days, clean_days, dirty: [], clean: [], strongest: [] }
   }
 
   var crossed = Set<Square>()
@@ -178,7 +198,33 @@ pub fn rank(days: Days, min_days: MinDays) -> Ranking {
 
   dirty.sort_by(tally => place_in_order(tally, bad_days, clean_days))
   clean.sort_by(tally => place_in_order(tally, bad_days, clean_days))
-  Ranking { bad_days, clean_days, dirty, clean }
+  strongest = strongest_by_shift(days, crossed.keys(), min_days)
+  Ranking { bad_days, clean_days, dirty, clean, strongest }
+}
+
+// Every square with enough days takes part, even one whose real score is 0.
+fn strongest_by_shift(days: Days, squares: [Square], min_days: MinDays) -> List<Int> {
+  (all_days, labels) = (days.values(), labels_of(days))
+  bad_days = labels.count(is_bad => is_bad)
+  rivals = squares.filter_map(square => {
+    crossings = days_crossing(square, all_days)
+    if crossings.size >= min_days { crossings } else { none }
+  })
+
+  chance.strongest_by_shift(labels, rivals, (crossings, moved) => {
+    on_bad = crossings.count(day => moved[day])
+    on_bad * (labels.size - bad_days) - (crossings.size - on_bad) * bad_days
+  })
+}
+
+// Returns their positions.
+fn days_crossing(square: Square, days: [Day]) -> List<Size> {
+  var positions = List<Size>()
+  for position, day in days {
+    if day.crossed.has(square) { positions.push(position) }
+  }
+
+  positions
 }
 
 fn tally_of(square: Square, days: [Day]) -> Tally {

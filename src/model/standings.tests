@@ -56,3 +56,23 @@ test "scores agree with a plain model that pairs every bad day with every clean 
     }
   }
 }
+
+test "chances agree with a plain model that scores every shift" (seed: u64) {
+  season = random_season(seed)
+  shifts = List.filled_by(season.size, shift => {
+    moved = List.filled_by(season.size, i => (season[i].0, season[(i + shift) % season.size].1))
+    List.filled_by(4, region => plain_score(moved, region))
+  })
+
+  for region, standing in of(days_of(season), 4, 5) {
+    expected = plain_score(season, region).map(real => {
+      as_strong = shifts.count(scores => {
+        scores.any(score => score is some(other) and other.abs() >= real.abs())
+      })
+
+      (10_000 * as_strong).ceil_div(season.size)
+    })
+
+    expect standing.chance?.units == expected
+  }
+}

@@ -8,6 +8,7 @@ import server/row_ids { Id }
 import server/verbs { Verbs }
 import /src/access { Regions }
 import /src/model/air { HoursBack, Weather }
+import /src/model/chance { Chance }
 import /src/model/footprint
 import /src/model/grid { Grid, Square }
 import /src/model/hours { Hour }
@@ -59,7 +60,13 @@ data DayView {
   regions: List<TimeInRegion>,
 }
 
-data RankedSquare { square: MapSquare, score: ranking.Score, bad_days: Int, clean_days: Int }
+data RankedSquare {
+  square: MapSquare,
+  score: ranking.Score,
+  chance: Chance,
+  bad_days: Int,
+  clean_days: Int,
+}
 
 data RegionView {
   id: Id<Regions>,
@@ -69,6 +76,7 @@ data RegionView {
   bad_minutes: Int?,
   clean_minutes: Int?,
   score: ranking.Score?,
+  chance: Chance?,
 }
 
 RegionView is Json { writes_null = true }
@@ -273,6 +281,7 @@ fn view_of(tally: Tally, ranked: Ranking, layout: Grid) -> RankedSquare {
   RankedSquare {
     square: views.of_square(layout, tally.square),
     score: ranked.score(tally),
+    chance: ranked.chance(tally),
     bad_days: tally.bad_days,
     clean_days: tally.clean_days,
   }
@@ -288,6 +297,7 @@ fn region_views(named: [Region], found: [Standing]) -> List<RegionView> {
     bad_minutes: found[i].bad.minutes,
     clean_minutes: found[i].clean.minutes,
     score: found[i].score,
+    chance: found[i].chance,
   })
 
   shown.sort_by(region => (region.score is none, -(region.score?.units else 0), region.id))
