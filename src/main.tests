@@ -880,6 +880,19 @@ test "a region that every day crossed is scored by how long the air stayed" {
   })
 }
 
+test "a region's smoke is the mean, over a kind of day's traces, of the air that met its reports" {
+  with_server(() => {
+    atlas.set_up(:light)
+    for seen_at in ["2025-11-01T05:30:00Z", "2025-11-01T06:30:00Z", "2025-11-06T04:30:00Z"] {
+      body = "\{\"place\":\{\"latitude\":29.0,\"longitude\":76.8},\"seen_at\":\"{seen_at}\"}"
+      expect admin().post("/smoke-reports", body).status() == 201
+    }
+
+    expect region_fields(november.comparison(), "name bad_smoke clean_smoke")
+      == ["North 16666 4166", "Home 0 0", "Corner 0 0"]
+  })
+}
+
 test "no region is scored on four clean days, and there's no mean of none" {
   clean_days = each(4, 0)
   with_server(() => {
@@ -890,6 +903,9 @@ test "no region is scored on four clean days, and there's no mean of none" {
       } else {
         ["North 5 0 7 null null null", "Home 5 0 172 null null null", "Corner 0 0 0 null null null"]
       }
+
+    expect region_fields(november.comparison(), "bad_smoke clean_smoke")
+      == List.filled(3, if clean_days == 4 { "0 0" } else { "0 null" })
   })
 }
 

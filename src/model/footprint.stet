@@ -3,13 +3,15 @@ import ./air { Air, HoursBack, Weather }
 import ./grid { Square }
 import ./hours { Hour }
 import ./links { whole }
+import ./smoke { Counts }
 
 // `missing_data` is the mean share of an arrival's air that met missing data. `visits` has one for
 // each region that was asked about, in the same order.
 pub data Footprint { crossed: Set<Square>, missing_data: Int, visits: List<Visit> }
 
-// `minutes` is the mean time that an arrival's air spent in a region, rounded down.
-pub data Visit { minutes: Int }
+// `minutes` is the mean time that an arrival's air spent in a region, rounded down. `smoke` adds
+// up, over all of the arrivals, the share of air that met each report there.
+pub data Visit { minutes: Int, smoke: Int }
 
 // How long one arrival's air spent in a square over its first steps, in millionths of an hour.
 spec fn stay(
@@ -54,6 +56,7 @@ pub fn of(
   arrivals: [Hour],
   hours_back: HoursBack,
   regions: [List<Square>],
+  reports: Counts,
 ) -> Footprint {
   require not arrivals.is_empty()
   claim every square: Square {
@@ -67,7 +70,7 @@ pub fn of(
   claim result.crossed.has(home)
 
   // If all of one arrival's air stays in a square for an hour, that adds `whole`.
-  var time_spent = Map<Square, Int>(), missing_data = 0
+  var time_spent = Map<Square, Int>(), smoke_met = Map<Square, Int>(), missing_data = 0
   for done, arrival in arrivals {
     invariant missing_data == total_missing(weather, home, arrivals[..done], hours_back)
     invariant (time_spent.get(home) else 0) >= whole * done
@@ -88,6 +91,7 @@ pub fn of(
 
       if back > 0 { step = step.hour_before(weather) }
       add_time(edit time_spent, step)
+      add_smoke(edit smoke_met, step, reports)
     }
 
     missing_data += step.missing_data
@@ -95,6 +99,7 @@ pub fn of(
 
   visits = regions.map(squares => Visit {
     minutes: total_in(squares, time_spent) * 60 / (whole * arrivals.size),
+    smoke: total_in(squares, smoke_met),
   })
 
   time_spent.retain((_, spent) => spent * 60 >= whole * arrivals.size)
@@ -115,4 +120,13 @@ fn add_time(edit time_spent: Map<Square, Int>, step: Air) {
   }
 
   for square, share in step.shares { time_spent.get_or_insert(square, 0) += share }
+}
+
+fn add_smoke(edit smoke_met: Map<Square, Int>, step: Air, reports: Counts) {
+  seen = reports.by_hour.get(step.hour) else return
+  for square, count in seen {
+    if step.shares.get(square) is some(share) {
+      smoke_met.get_or_insert(square, 0) += share * count
+    }
+  }
 }

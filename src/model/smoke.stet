@@ -43,3 +43,13 @@ pub fn meeting(steps: [Air], layout: Grid, smoke: Sighting) -> Meeting? {
 
 // Whether a path was in the smoke's square at that hour.
 pub fn Meeting.is_on(self, path: [Square]) -> Bool { path.get(@back) == @square }
+
+// How many reports were seen in each square, hour by hour. Its size is bounded by the grid and the
+// hours, however many reports there are.
+pub data Counts { by_hour: Map<Hour, Map<Square, Int>> = Map() }
+
+// A report from off the map isn't counted.
+pub fn Counts.add(edit self, layout: Grid, smoke: Sighting) {
+  square = layout.square_at(smoke.place) else return
+  @by_hour.get_or_insert(hours.hour_of(smoke.seen_at), Map()).increment(square)
+}

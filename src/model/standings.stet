@@ -4,8 +4,11 @@ import ./footprint { Visit }
 import ./ranking { Day, Days, MinDays, Score }
 
 // What the bad days say of a region, or the clean ones. `days` counts those with a minute there.
-// The mean is of them all, rounded down, and is none if there's no day of that kind.
-pub data Summary { days: Size, minutes: Int? }
+// `minutes` is the mean of all of the days, and `smoke` that of all of their traces. Both are
+// rounded down, and are none if there's no day of that kind.
+pub data Summary { days: Size, minutes: Int?, smoke: Int? }
+
+const traces_per_day = 24
 
 // A region without enough days has neither a score nor a chance.
 pub data Standing { bad: Summary, clean: Summary, score: Score?, chance: Chance? }
@@ -43,10 +46,11 @@ pub fn of(days: Days, region_count: Size, min_days: MinDays) -> List<Standing> {
 
 fn summary(days: [Day], region: Size, is_bad: Bool) -> Summary {
   visits = days.filter_map(day => if day.is_bad == is_bad { day.visits[region] } else { none })
-  if visits.is_empty() { return Summary { days: 0, minutes: none } }
+  if visits.is_empty() { return Summary { days: 0, minutes: none, smoke: none } }
   Summary {
     days: visits.count(visit => visit.minutes >= 1),
     minutes: visits.sum(visit => visit.minutes) / visits.size,
+    smoke: visits.sum(visit => visit.smoke) / (visits.size * traces_per_day),
   }
 }
 

@@ -5,7 +5,7 @@ import time { Date }
 fn days_of(made_up: [(Bool, List<Int>)]) -> Days {
   var days = Map<Date, Day>()
   for number, (is_bad, minutes) in made_up {
-    visits = minutes.map(each => Visit { minutes: each })
+    visits = minutes.map(each => Visit { minutes: each, smoke: 0 })
     days[Date.from_day_number(number)] = Day { is_bad, crossed: Set(), visits }
   }
 

@@ -15,11 +15,13 @@ import /src/model/hours { Hour }
 import /src/model/links { Ground }
 import /src/model/pollution { Micrograms, Pm25 }
 import /src/model/ranking { MinDays, Ranking, Tally }
+import /src/model/smoke
 import /src/model/standings { Standing }
 import ./grids
 import ./monitors
 import ./readings
 import ./regions { Region }
+import ./reports
 import ./views { MapSquare }
 import ./winds
 
@@ -75,6 +77,8 @@ data RegionView {
   clean_days: Int,
   bad_minutes: Int?,
   clean_minutes: Int?,
+  bad_smoke: Int?,
+  clean_smoke: Int?,
   score: ranking.Score?,
   chance: Chance?,
 }
@@ -107,7 +111,7 @@ spec fn is_as_listed(counted: ranking.Days, listed: [DayView], asked: Question) 
 // Each day's missing data and squares are from a footprint of all 24 of its hours, and no others.
 spec fn is_traced(counted: ranking.Days, listed: [DayView], hours_back: HoursBack) -> Bool {
   every day in listed {
-    any footprint.of(_, _, arrivals, back, _) returned passed {
+    any footprint.of(_, _, arrivals, back, _, _) returned passed {
       hours.are_all_of(arrivals, day.date)
         and back == hours_back
         and day.missing_data == passed.missing_data
@@ -151,6 +155,7 @@ fn compare(_: SignedIn<Text>, request: http.Request, asked: Question) -> Compari
 
   areas = named.map(region => region.squares)
   var weather = Weather { ground: Ground(layout), fields: Map() }
+  var seen = smoke.Counts {}
   var next_unread = first - Hour(asked.hours_back)
   var compared = Map<Date, ranking.Day>(), days = List<DayView>()
   measured_days = pollution.by_day(measured)
@@ -168,11 +173,19 @@ fn compare(_: SignedIn<Text>, request: http.Request, asked: Question) -> Compari
     fields =
       db.snapshot(tx => winds.load(edit tx, asked.grid, max(oldest, next_unread), start + 23))
     for hour, field in take fields { weather.fields[hour] = field }
+
+    // The oldest wind leads to the hour before it, so the smoke goes an hour further back.
+    seen.by_hour.retain((hour, _) => hour >= oldest - 1)
+    if not named.is_empty() {
+      reports.count_sighted(edit seen, layout, max(oldest - 1, next_unread), start + 23)
+    }
+
     next_unread = start + 24
 
     // An hour without a reading is followed too, or the day would seem to have avoided its squares.
     arrivals = hours.all_of(date)
-    passed = request.compute(() => footprint.of(weather, home, arrivals, asked.hours_back, areas))
+    passed =
+      request.compute(() => footprint.of(weather, home, arrivals, asked.hours_back, areas, seen))
     is_bad = day.is_bad(asked.bad_above)
 
     // Lost air seems to have avoided every square upwind, so on a clean day it would blame them
@@ -296,6 +309,8 @@ fn region_views(named: [Region], found: [Standing]) -> List<RegionView> {
     clean_days: found[i].clean.days,
     bad_minutes: found[i].bad.minutes,
     clean_minutes: found[i].clean.minutes,
+    bad_smoke: found[i].bad.smoke,
+    clean_smoke: found[i].clean.smoke,
     score: found[i].score,
     chance: found[i].chance,
   })

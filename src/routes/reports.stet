@@ -9,9 +9,9 @@ import server/row
 import server/row_ids { Id }
 import server/verbs { Verbs }
 import /src/access { Contributor, SmokeReports }
-import /src/model/grid { Point }
+import /src/model/grid { Grid, Point }
 import /src/model/hours { Hour, Time }
-import /src/model/smoke { Sighting }
+import /src/model/smoke { Counts, Sighting }
 import ./inputs { Period, SentPlace }
 
 pub fn add_routes(edit router: http.Router<Text>) {
@@ -72,6 +72,20 @@ pub fn load_sighted(edit tx: Tx, first: Hour, last: Hour) -> List<Sighted> {
     select id, seen_at, latitude, longitude from {access.smoke_reports()}
     where seen_at >= {first.start()} and seen_at < {(last + 1).start()}
     """)
+}
+
+// Adds the smoke that was seen in the hours from `first` to `last`. It's read in batches, so there
+// may be any amount.
+pub fn count_sighted(edit counts: Counts, layout: Grid, first: Hour, last: Hour) {
+  db.each_batch<Sighting>(
+    """
+      select seen_at, latitude, longitude from {access.smoke_reports()}
+      where seen_at >= {first.start()} and seen_at < {(last + 1).start()}
+      """,
+    batch => {
+      for sighting in batch { counts.add(layout, sighting) }
+    },
+  )
 }
 
 pub fn Report.sighted(self) -> Sighted {
