@@ -3,6 +3,7 @@
 import json { Json }
 import random
 import time
+import ./atlas
 import ./scene { add_grid, add_monitor, admin }
 
 // The ids differ from 1 and from each other, so that a handler can't mix them up unnoticed.
@@ -153,4 +154,117 @@ pub fn comparison_from(
     clean_squares: leaning.filter(each => each.0 < 0).map(each => each.1),
     days,
   }
+}
+
+// ## Regions
+
+// Each region is a block of squares: its first row and column, and its last. The first has home.
+const blocks: [(Int, Int, Int, Int)] = [
+  (4, 4, 4, 6),
+  (5, 0, 8, 5),
+  (0, 0, 3, 4),
+  (4, 0, 4, 3),
+  (0, 9, 8, 10),
+]
+
+fn is_in_block(region: Int, row: Int, column: Int) -> Bool {
+  (south, west, north, east) = blocks[region]
+  south <= row <= north and west <= column <= east
+}
+
+// The southwest corner of a square.
+fn corner(row: Int, column: Int) -> (F64, F64) {
+  (27.5 + F64(row) / 4.0, 75.75 + F64(column) / 4.0)
+}
+
+pub fn add_regions() {
+  for region, (south, west, north, east) in blocks {
+    outline = [
+      corner(south, west),
+      corner(south, east + 1),
+      corner(north + 1, east + 1),
+      corner(north + 1, west),
+    ]
+    expect atlas.add_region("block {region}", outline, grid_id: 2).int_at("id") == region + 1
+  }
+}
+
+pub data Fire { hour: Int, row: Int, column: Int }
+
+// Every hour has a report near home or upwind of it, on the very edge of its square and its hour.
+pub fn add_fires(seed: u64) -> List<Fire> {
+  var rng = random.new(seed)
+  List.filled_by(23 * 24, i => {
+    fire = Fire { hour: i - 72, row: 3 + rng.below(3), column: 2 + rng.below(4) }
+    (latitude, longitude) = corner(fire.row, fire.column)
+    place = "\{\"latitude\":{latitude},\"longitude\":{longitude}}"
+    body = "\{\"place\":{place},\"seen_at\":\"{stamp(fire.hour)}\"}"
+    expect admin().post("/smoke-reports", body).status() == 201
+    fire
+  })
+}
+
+fn TracedDay.minutes(self, region: Int, hours_back: Int) -> Int {
+  shares = @traces.flat_map(steps => steps[..hours_back + 1].flat_map(step => step.squares))
+  inside = shares.filter(each => is_in_block(region, each.row, each.column))
+  inside.sum(each => each.share * 60) / 24 / 1_000_000
+}
+
+// For each of the day's traces, the air that met the region's fires.
+fn TracedDay.smoke(self, region: Int, hours_back: Int, fires: [Fire]) -> List<Int> {
+  List.filled_by(24, hour => fires.sum(fire => {
+    back = @measured.day * 24 + hour - fire.hour
+    if not 0 <= back <= hours_back or not is_in_block(region, fire.row, fire.column) { return 0 }
+    squares = @traces[hour][back].squares
+    squares.first_where(each => each.row == fire.row and each.column == fire.column)?.share else 0
+  }))
+}
+
+pub data Stay { id: Int, minutes: Int }
+pub data DayInRegions { is_bad: Bool, is_compared: Bool, regions: List<Stay> }
+
+pub data RegionMeans {
+  id: Int,
+  bad_days: Int,
+  clean_days: Int,
+  bad_minutes: Int?,
+  clean_minutes: Int?,
+  bad_smoke: Int?,
+  clean_smoke: Int?,
+}
+
+data InRegions is Json { days: List<DayInRegions>, regions: List<RegionMeans> }
+
+fn mean(amounts: [Int]) -> Int? {
+  if amounts.is_empty() { none } else { amounts.sum() / amounts.size }
+}
+
+// Which days are bad and which were compared is taken from the reply.
+pub fn expect_regions(reply: Str, traced: [TracedDay], fires: [Fire], hours_back: Int) {
+  found = json.decode<InRegions>(reply)
+  var bad = List<Int>(), clean = List<Int>()
+  for i, day in found.days {
+    expect day.regions == List.filled_by(blocks.size, region => {
+      Stay { id: region + 1, minutes: traced[i].minutes(region, hours_back) }
+    })
+
+    // No air counts twice.
+    expect day.regions.sum(stay => stay.minutes) <= 60 * (hours_back + 1)
+    if not day.is_compared { continue }
+    if day.is_bad { bad.push(i) } else { clean.push(i) }
+  }
+
+  expect found.regions.sorted_by(region => region.id) == List.filled_by(blocks.size, region => {
+    bad_minutes = bad.map(i => found.days[i].regions[region].minutes)
+    clean_minutes = clean.map(i => found.days[i].regions[region].minutes)
+    RegionMeans {
+      id: region + 1,
+      bad_days: bad_minutes.count(minutes => minutes > 0),
+      clean_days: clean_minutes.count(minutes => minutes > 0),
+      bad_minutes: mean(bad_minutes),
+      clean_minutes: mean(clean_minutes),
+      bad_smoke: mean(bad.flat_map(i => traced[i].smoke(region, hours_back, fires))),
+      clean_smoke: mean(clean.flat_map(i => traced[i].smoke(region, hours_back, fires))),
+    }
+  })
 }

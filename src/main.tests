@@ -524,15 +524,19 @@ test "each day reaches the winds of the days before it, and only its own monitor
   })
 }
 
-// A comparison holds a moving window of winds, while a trace loads its own afresh.
+// A comparison holds a moving window of winds and of reports, while a trace loads its own afresh.
 test "a comparison agrees with the traces of its hours, as winds change and days are skipped" {
   set_time_limit(2m)
   with_server(() => {
     days = fortnight.upload(seed: 1).map(day => day.traced())
+    fortnight.add_regions()
+    fires = fortnight.add_fires(seed: 2)
     period = "first_day=2027-02-01&last_day=2027-02-28"
     for hours_back in [1, 7, 24, 25, 60] {
       asked = "/comparison?{fortnight.grid_and_monitor}&hours_back={hours_back}&{period}"
-      by_default = json.decode<fortnight.Comparison>(admin().get("{asked}&top=99").body)
+      strict = admin().get("{asked}&top=99").body
+      fortnight.expect_regions(strict, days, fires, hours_back)
+      by_default = json.decode<fortnight.Comparison>(strict)
       expect by_default == fortnight.comparison_from(days, hours_back, 16, 20_000)
 
       expected = fortnight.comparison_from(days, hours_back, 1, 500_000)
@@ -541,7 +545,9 @@ test "a comparison agrees with the traces of its hours, as winds change and days
       lax = "{asked}&min_hours=1&max_missing=500000"
       expect json.decode<fortnight.Comparison>(admin().get("{lax}&top=99").body) == expected
 
-      top = json.decode<fortnight.Comparison>(admin().get("{lax}&top=1").body)
+      first_only = admin().get("{lax}&top=1").body
+      fortnight.expect_regions(first_only, days, fires, hours_back)
+      top = json.decode<fortnight.Comparison>(first_only)
       expect top.dirty_squares == expected.dirty_squares[..1]
       expect top.clean_squares == expected.clean_squares[..1]
     }
@@ -936,6 +942,24 @@ test "if bad days and clean ones alternate, even a perfect score may be chance" 
     reply = november.comparison()
     expect region_fields(reply, "name score chance")[0] == "North 1.0000 1.0000"
     expect ranked_squares(reply) == ["2 1 1.0000 1.0000"]
+  })
+}
+
+test "a comparison sees a region whole or not at all, while regions are added and removed" {
+  with_server(() => {
+    atlas.set_up(:calm)
+    replies = simulate(only: [], () => tasks.map_index(4, i => match i {
+      1 => admin().delete("/regions/1")
+      3 => add_region("East", atlas.southeast)
+      else => november.comparison()
+    }))
+
+    expect replies.map(reply => reply.status()) == [200, 204, 200, 201]
+    for reply in [replies[0], replies[2]] {
+      shown = region_fields(reply, "id bad_minutes").sorted()
+      expect shown.all(line => ["1 7", "2 172", "3 0", "4 0"].has(line))
+      expect lines_of(reply, "days.4.regions", "id minutes") == shown
+    }
   })
 }
 
