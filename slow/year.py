@@ -1,5 +1,6 @@
 #!/usr/bin/env python3
-"""Compares a whole year on the largest grid, as far back as is allowed. It takes a few minutes.
+"""Compares a whole year on the largest grid, as far back as is allowed, and then again with 100 regions
+and a million reports. It takes a few minutes.
 
 Set PROGRAM to the built program, PORT to a free port, and DATABASE_URL to an empty database.
 """
@@ -7,10 +8,11 @@ Set PROGRAM to the built program, PORT to a free port, and DATABASE_URL to an em
 import json
 import math
 import pathlib
+import random
 import sys
 
 sys.path.insert(0, str(pathlib.Path(__file__).resolve().parent.parent / "test"))
-from service import add_grid_and_monitor, call, running, send, stamp, timed
+from service import add_grid_and_monitor, add_reports, block_region, call, running, send, stamp, timed
 
 SIDE, DAYS, BACK, PHASES = 120, 366, 120, 211
 
@@ -48,5 +50,17 @@ with running() as server:
             period = "first_day=2024-10-01&last_day=2025-10-01"
             found = call("GET", f"/comparison?grid=1&monitor=1&{period}&hours_back={back}")
         assert found["bad_days"] + found["clean_days"] == DAYS and found["dirty_squares"]
+
+    rng = random.Random(1)
+    for number in range(100):
+        call("POST", "/grids/1/regions", block_region(number))
+    add_reports(
+        [(1, stamp(rng.uniform(-BACK, DAYS * 24)), rng.uniform(13.5, 43.5), rng.uniform(62, 92)) for _ in range(10**6)],
+        "🔥" * 500,
+    )
+    with timed(f"comparing the year, {BACK} hours back, with 100 regions and a million reports"):
+        with_regions = call("GET", f"/comparison?grid=1&monitor=1&{period}&hours_back={BACK}")
+    assert with_regions["dirty_squares"] == found["dirty_squares"] and len(with_regions["regions"]) == 100
+    assert with_regions["regions"][0]["bad_smoke"] and with_regions["regions"][0]["chance"] >= 1 / DAYS
 
     print([line for line in open(f"/proc/{server.pid}/status") if "VmHWM" in line][0])

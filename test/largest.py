@@ -5,7 +5,7 @@ import concurrent.futures
 import json
 import random
 
-from service import add_grid_and_monitor, add_reports, call, check_adds_up, running, send, stamp, timed
+from service import add_grid_and_monitor, add_reports, block_region, call, check_adds_up, running, send, stamp, timed
 
 SIDE, BACK = 120, 120
 rng = random.Random(1)
@@ -51,3 +51,26 @@ with running():
     with timed("four comparisons at once"), concurrent.futures.ThreadPoolExecutor() as pool:
         answers = list(pool.map(lambda _: call("GET", path), range(4)))
     assert answers == [answers[0]] * 4 and answers[0]["days"][0]["hours_measured"] == 24
+
+    # Nearly every edge spans all of the rows, east of the grid, so each center's line crosses them all.
+    teeth = [(10 + 40 * (i % 2) + rng.random(), 100 + i / 100 + rng.random() / 1000) for i in range(998)]
+    outline = [{"latitude": y, "longitude": x} for y, x in [(50, 50), (10, 50)] + teeth]
+    everything = json.dumps({"name": "ध" * 100, "outline": outline}, indent=2)
+    assert len(everything) > 1 << 16
+    with timed("ten of the largest regions at once"), concurrent.futures.ThreadPoolExecutor(10) as pool:
+        replies = sorted(pool.map(lambda _: send("POST", "/grids/1/regions", everything), range(10)))
+    assert [status for status, _ in replies] == [201] + [409] * 9
+    region = json.loads(replies[0][1])
+    assert region["squares"] == [{"row": row, "column": column} for row in range(SIDE) for column in range(SIDE)]
+    assert call("GET", "/grids/1/regions")["items"] == [region]
+    call("DELETE", f"/regions/{region['id']}")
+
+    with timed("a hundred regions, ten at a time"), concurrent.futures.ThreadPoolExecutor(10) as pool:
+        blocks = list(pool.map(lambda n: call("POST", "/grids/1/regions", block_region(n)), range(100)))
+    assert call("GET", "/grids/1/regions")["items"] == sorted(blocks, key=lambda block: block["id"])
+
+    # All of the last hour's air met the 101,000 reports at home, which is in block 55.
+    with timed("a comparison of a hundred regions"):
+        found = call("GET", path)
+    smoky = [(each["name"], each["bad_smoke"]) for each in found["regions"] if each["bad_smoke"]]
+    assert len(found["regions"]) == 100 and smoky == [("block 55", 101_000 * 1_000_000 // 24)]

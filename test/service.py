@@ -85,6 +85,13 @@ def add_grid_and_monitor(side):
     call("POST", "/monitors", {"name": "Punjabi Bagh", "place": place})
 
 
+def block_region(number):
+    """One of the 100 blocks of 12 by 12 squares that cover the largest grid."""
+    south, west = 13.5 + 3 * (number // 10), 62 + 3 * (number % 10)
+    corners = [(south, west), (south, west + 3), (south + 3, west + 3), (south + 3, west)]
+    return {"name": f"block {number}", "outline": [{"latitude": y, "longitude": x} for y, x in corners]}
+
+
 def add_reports(reports, note):
     """Puts reports straight in the database, which is much quicker than a request for each.
 
