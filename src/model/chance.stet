@@ -6,30 +6,55 @@
 
 pub type Chance = Decimal(4)
 
-// Moves the labels so many places on, wrapping round.
-fn shifted(labels: [Bool], shift: Int) -> List<Bool> {
-  List.filled_by(
-    labels.size,
-    i => labels[if i >= shift { i - shift } else { i - shift + labels.size }],
-  )
+// The labels once they've moved so many places on, wrapping round.
+pub spec fn moved(labels: [Bool], shift: Int) -> [Bool] {
+  claim result.size == labels.size
+  claim result.count(is_bad => is_bad) == labels.count(is_bad => is_bad)
+  claim if shift == 0 { result == labels }
+
+  if not 0 <= shift <= labels.size { return labels }
+  labels[labels.size - shift..] + labels[..labels.size - shift]
 }
 
-// For each shift of the labels, how far from 0 the strongest of the places leans.
-pub fn strongest_by_shift<T>(
-  labels: [Bool],
-  places: [T],
-  lean_of: fn(T, [Bool]) -> Int,
-) -> List<Int> {
-  List.filled_by(labels.size, shift => {
-    moved = shifted(labels, shift)
-    var strongest = 0
-    for place in places { strongest = max(strongest, lean_of(place, moved).abs()) }
-    strongest
-  })
+fn shifted(labels: [Bool], shift: Int) -> List<Bool> {
+  claim identical(result[..], moved(labels, shift))
+
+  var rotated = copy labels[labels.size - shift..]
+  rotated.extend(labels[..labels.size - shift])
+  rotated
+}
+
+pub fn all_shifts(labels: [Bool]) -> List<List<Bool>> {
+  claim result.size == labels.size
+  claim every shift, each in result { identical(each[..], moved(labels, shift)) }
+
+  List.filled_by(labels.size, shift => shifted(labels, shift))
+}
+
+// `strongest` says, for each shift, how far from 0 any of the places leans. This adds a place.
+pub fn add_place(edit strongest: List<Int>, leans: [Int]) {
+  claim strongest.size == (old strongest).size
+  claim every shift, farthest in strongest {
+    farthest == max((old strongest)[shift], leans[shift].abs())
+  }
+
+  for shift, edit farthest in strongest { farthest = max(farthest, leans[shift].abs()) }
+}
+
+// It's `count` out of `total`, rounded up to a ten-thousandth.
+pub spec fn is_fraction(chance: Chance, count: Int, total: Int) -> Bool {
+  (chance.units - 1) * total < 10_000 * count <= chance.units * total
+}
+
+pub proof fn fractions_keep_order(low: Chance, high: Chance, fewer: Int, more: Int, total: Int) {
+  require is_fraction(low, fewer, total), is_fraction(high, more, total), fewer <= more
+  claim low <= high
 }
 
 // The fraction of the shifts in which some place leans at least this far, rounded up.
 pub fn of(lean: Int, strongest: [Int]) -> Chance {
+  claim is_fraction(result, strongest.count(other => other >= lean.abs()), strongest.size)
+
   Chance.from_ratio(strongest.count(other => other >= lean.abs()), strongest.size, :ceiling)
     else panic("a place is only scored if there are days")
 }

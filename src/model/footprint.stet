@@ -26,6 +26,28 @@ spec fn stay(
   })
 }
 
+// The shares of one arrival's air that met each of a square's reports, over its first steps.
+spec fn exposure(
+  weather: Weather,
+  home: Square,
+  arrival: Hour,
+  step_count: Int,
+  square: Square,
+  reports: Counts,
+) -> Int {
+  range_list(0, step_count).sum(back => {
+    if air.traced(weather, home, arrival, back) is some(step) {
+      met_in(square, step, reports)
+    } else {
+      0
+    }
+  })
+}
+
+spec fn met_in(square: Square, step: Air, reports: Counts) -> Int {
+  step.share_in(square) * reports.at(square, step.hour)
+}
+
 // The air of these arrivals spent at least a minute in the square, on average.
 pub spec fn was_crossed(
   square: Square,
@@ -48,6 +70,31 @@ pub spec fn total_missing(
   arrivals.sum(arrival => air.traced(weather, home, arrival, hours_back)?.missing_data else 0)
 }
 
+// How long these arrivals' air spent in all of the squares, added together.
+spec fn time_in(
+  squares: [Square],
+  weather: Weather,
+  home: Square,
+  arrivals: [Hour],
+  hours_back: Int,
+) -> Int {
+  squares.sum(square => arrivals.sum(each => stay(weather, home, each, hours_back + 1, square)))
+}
+
+// The shares of these arrivals' air that met each report in the squares, added together.
+spec fn smoke_in(
+  squares: [Square],
+  weather: Weather,
+  home: Square,
+  arrivals: [Hour],
+  hours_back: Int,
+  reports: Counts,
+) -> Int {
+  squares.sum(
+    square => arrivals.sum(each => exposure(weather, home, each, hours_back + 1, square, reports))
+  )
+}
+
 // Follows the air that arrived in each of these hours. A square was crossed if that air spent at
 // least a minute in it, on average. A region is given as its squares.
 pub fn of(
@@ -66,6 +113,13 @@ pub fn of(
   claim result.missing_data
     == total_missing(weather, home, arrivals, hours_back).ceil_div(arrivals.size)
 
+  claim result.visits.size == regions.size
+  claim every i, squares in regions {
+    result.visits[i].minutes
+        == time_in(squares, weather, home, arrivals, hours_back) * 60 / (1_000_000 * arrivals.size)
+      and result.visits[i].smoke == smoke_in(squares, weather, home, arrivals, hours_back, reports)
+  }
+
   // Home is always crossed, so it's never blamed.
   claim result.crossed.has(home)
 
@@ -79,7 +133,13 @@ pub fn of(
         == arrivals[..done].sum(each => stay(weather, home, each, hours_back + 1, square))
     }
 
-    spec so_far = time_spent
+    invariant every square: Square {
+      (smoke_met.get(square) else 0) == arrivals[..done].sum(
+        each => exposure(weather, home, each, hours_back + 1, square, reports)
+      )
+    }
+
+    spec (so_far, met_so_far) = (time_spent, smoke_met)
     var step = Air.arriving(home, arrival)
     for back in 0..hours_back + 1 {
       invariant identical(air.traced(weather, home, arrival, max(back - 1, 0)), some(step))
@@ -89,12 +149,28 @@ pub fn of(
           == (so_far.get(square) else 0) + stay(weather, home, arrival, back, square)
       }
 
+      invariant every square: Square {
+        (smoke_met.get(square) else 0)
+          == (met_so_far.get(square) else 0)
+            + exposure(weather, home, arrival, back, square, reports)
+      }
+
       if back > 0 { step = step.hour_before(weather) }
       add_time(edit time_spent, step)
       add_smoke(edit smoke_met, step, reports)
     }
 
     missing_data += step.missing_data
+  }
+
+  prove every squares in regions {
+    squares.sum(square => time_spent.get(square) else 0)
+      == time_in(squares, weather, home, arrivals, hours_back)
+  }
+
+  prove every squares in regions {
+    squares.sum(square => smoke_met.get(square) else 0)
+      == smoke_in(squares, weather, home, arrivals, hours_back, reports)
   }
 
   visits = regions.map(squares => Visit {
@@ -123,6 +199,11 @@ fn add_time(edit time_spent: Map<Square, Int>, step: Air) {
 }
 
 fn add_smoke(edit smoke_met: Map<Square, Int>, step: Air, reports: Counts) {
+  claim every square: Square {
+    (smoke_met.get(square) else 0)
+      == ((old smoke_met).get(square) else 0) + met_in(square, step, reports)
+  }
+
   seen = reports.by_hour.get(step.hour) else return
   for square, count in seen {
     if step.shares.get(square) is some(share) {

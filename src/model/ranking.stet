@@ -4,6 +4,8 @@ import ./chance { Chance }
 import ./footprint { Visit }
 import ./grid { Square }
 
+part proofs/ranking
+
 pub data Day { is_bad: Bool, crossed: Set<Square>, visits: List<Visit> }
 
 // A date is a key, so no day can be counted twice.
@@ -14,7 +16,7 @@ pub const least_days = 5
 pub type MinDays = Int where it >= least_days
 
 // With fewer bad days or fewer clean ones, nothing is scored: one day's wind may be chance.
-pub const least_of_each_kind = 5
+const least_of_each_kind = 5
 
 // A square, and how many days' air crossed it.
 pub data Tally { square: Square, bad_days: Size, clean_days: Size }
@@ -46,8 +48,17 @@ pub spec fn is_score(
   on_clean: Int,
   clean_days: Int,
 ) -> Bool {
-  exact = 10_000 * (on_bad * clean_days - on_clean * bad_days)
-  2 * (score.units * (bad_days * clean_days) - exact).abs() <= bad_days * clean_days
+  is_rounded(score, on_bad * clean_days - on_clean * bad_days, bad_days * clean_days)
+}
+
+// It's `leaning` out of `pairs`, to the nearest ten-thousandth.
+pub spec fn is_rounded(score: Score, leaning: Int, pairs: Int) -> Bool {
+  2 * (score.units * pairs - 10_000 * leaning).abs() <= pairs
+}
+
+// The pairs of a bad day and a clean one.
+pub spec fn pair_count(days: [Day]) -> Int {
+  days.count(day => day.is_bad) * days.count(day => not day.is_bad)
 }
 
 // Takes one of this ranking's tallies.
@@ -57,20 +68,37 @@ pub fn Ranking.score(self, tally: Tally) -> Score {
   score_of(contrast(tally, @bad_days, @clean_days), @bad_days, @clean_days)
 }
 
+// The tally's square leans, and this ranking knows how many shifts are as strong.
+pub spec fn Ranking.can_judge(self, tally: Tally, days: [Day], min_days: Int) -> Bool {
+  opaque
+  counts_shifts(@strongest, days, min_days)
+    and tally.bad_days * @clean_days - tally.clean_days * @bad_days == lean(days, tally.square)
+    and lean(days, tally.square) != 0
+}
+
 // Takes one of this ranking's tallies.
 pub fn Ranking.chance(self, tally: Tally) -> Chance {
+  claim every days: List<Day> {
+    every min_days: Int {
+      if @can_judge(tally, days, min_days) { is_chance(result, tally.square, days, min_days) }
+    }
+  }
+
   chance.of(contrast(tally, @bad_days, @clean_days), @strongest)
 }
 
 // Whether each day was bad, in date order.
 pub fn labels_of(days: Days) -> List<Bool> {
   require days.keys().is_sorted()
+  claim identical(result[..], days.values().map(day => day.is_bad)[..])
 
   days.values().map(day => day.is_bad)
 }
 
 // Takes a score that's been multiplied by both totals.
 pub fn score_of(leaning: Int, bad_days: Size, clean_days: Size) -> Score {
+  claim is_rounded(result, leaning, bad_days * clean_days)
+
   Score.from_ratio(leaning, bad_days * clean_days, :half_even)
     else panic("a place is only scored if there are days of both kinds")
 }
@@ -104,6 +132,34 @@ pub spec fn has_five_of_each_kind(days: [Day]) -> Bool {
 pub spec fn has_enough_days(square: Square, days: [Day], min_days: Int) -> Bool {
   has_five_of_each_kind(days)
     and bad_crossings(days, square) + clean_crossings(days, square) >= max(min_days, 5)
+}
+
+// A square's lean once the labels have moved.
+spec fn lean_after(shift: Int, days: [Day], square: Square) -> Int {
+  labels = chance.moved(days.map(day => day.is_bad), shift)
+  crossed = range_list(0, days.size).filter(i => days[i].crossed.has(square))
+  crossed.count(i => labels[i]) * days.count(day => not day.is_bad)
+    - crossed.count(i => not labels[i]) * days.count(day => day.is_bad)
+}
+
+spec fn is_often_crossed(square: Square, days: [Day], min_days: Int) -> Bool {
+  bad_crossings(days, square) + clean_crossings(days, square) >= min_days
+}
+
+// The shifts in which some square with enough days leans at least this far.
+spec fn shifts_reaching(strength: Int, days: [Day], min_days: Int) -> Int {
+  range_list(0, days.size).count(shift => is_reached(strength, shift, days, min_days))
+}
+
+spec fn is_reached(strength: Int, shift: Int, days: [Day], min_days: Int) -> Bool {
+  any square: Square {
+    is_often_crossed(square, days, min_days) and lean_after(shift, days, square).abs() >= strength
+  }
+}
+
+pub spec fn is_chance(luck: Chance, square: Square, days: [Day], min_days: Int) -> Bool {
+  opaque
+  chance.is_fraction(luck, shifts_reaching(lean(days, square).abs(), days, min_days), days.size)
 }
 
 // No square comes twice, or after one that leans less.
@@ -147,10 +203,13 @@ pub fn rank(days: Days, min_days: MinDays) -> Ranking {
 
   claim is_in_order(result.dirty, days.values()) and is_in_order(result.clean, days.values())
 
+  claim every tally in result.dirty { result.can_judge(tally, days.values(), min_days) }
+  claim every tally in result.clean { result.can_judge(tally, days.values(), min_days) }
+
   all_days = days.values()
   bad_days = all_days.count(day => day.is_bad)
   clean_days = all_days.count(day => not day.is_bad)
-  if min(bad_days, clean_days) < least_of_each_kind {
+  if not has_both_kinds(all_days) {
     return Ranking { bad_days, clean_days, dirty: [], clean: [], strongest: [] }
   }
 
@@ -198,27 +257,82 @@ pub fn rank(days: Days, min_days: MinDays) -> Ranking {
 
   dirty.sort_by(tally => place_in_order(tally, bad_days, clean_days))
   clean.sort_by(tally => place_in_order(tally, bad_days, clean_days))
-  strongest = strongest_by_shift(days, crossed.keys(), min_days)
+  strongest = strongest_by_shift(all_days, labels_of(days), crossed.keys(), min_days)
   Ranking { bad_days, clean_days, dirty, clean, strongest }
 }
 
-// Every square with enough days takes part, even one whose real score is 0.
-fn strongest_by_shift(days: Days, squares: [Square], min_days: MinDays) -> List<Int> {
-  (all_days, labels) = (days.values(), labels_of(days))
-  bad_days = labels.count(is_bad => is_bad)
-  rivals = squares.filter_map(square => {
-    crossings = days_crossing(square, all_days)
-    if crossings.size >= min_days { crossings } else { none }
-  })
+// Whether there are enough bad days and enough clean ones to score anything.
+pub fn has_both_kinds(days: [Day]) -> Bool {
+  claim result == has_five_of_each_kind(days)
 
-  chance.strongest_by_shift(labels, rivals, (crossings, moved) => {
-    on_bad = crossings.count(day => moved[day])
-    on_bad * (labels.size - bad_days) - (crossings.size - on_bad) * bad_days
-  })
+  min(days.count(day => day.is_bad), days.count(day => not day.is_bad)) >= least_of_each_kind
+}
+
+// Every square with enough days takes part, even one whose real score is 0.
+fn strongest_by_shift(
+  days: [Day],
+  labels: [Bool],
+  squares: [Square],
+  min_days: MinDays,
+) -> List<Int> {
+  proved require identical(labels, days.map(day => day.is_bad)[..])
+  proved require every square: Square {
+    squares.has(square) or not is_often_crossed(square, days, min_days)
+  }
+
+  claim counts_shifts(result, days, min_days)
+
+  (bad_days, clean_days) = (days.count(day => day.is_bad), days.count(day => not day.is_bad))
+  shifts = chance.all_shifts(labels)
+  var strongest = List.filled(days.size, 0)
+  for done, square in squares {
+    invariant strongest.size == days.size
+    invariant every shift, farthest in strongest {
+      every other in squares[..done] {
+        if is_often_crossed(other, days, min_days) {
+          lean_after(shift, days, other).abs() <= farthest
+        }
+      }
+    }
+
+    invariant every shift, farthest in strongest {
+      farthest == 0 or some_square_leans(farthest, shift, days, min_days)
+    }
+
+    crossings = days_crossing(square, days)
+    if crossings.size < min_days { continue }
+    leans = shifts.map(moved => contrast_on(crossings, moved, bad_days, clean_days))
+    prove every shift, leaning in leans { leaning == lean_after(shift, days, square) }
+    prove every shift, leaning in leans { some_square_leans(leaning.abs(), shift, days, min_days) }
+    chance.add_place(edit strongest, leans)
+  }
+
+  prove is_strongest(strongest, days, min_days)
+  prove every square: Square {
+    strength = lean(days, square).abs()
+    strength == 0
+      or strongest.count(other => other >= strength) == shifts_reaching(strength, days, min_days)
+  } by {
+    counts_agree(strongest, days, min_days, lean(days, square).abs())
+  }
+
+  strongest
+}
+
+// The contrast of a square that was crossed on the days at these positions.
+fn contrast_on(crossings: [Size], labels: [Bool], bad_days: Size, clean_days: Size) -> Int {
+  claim result
+    == crossings.count(i => labels[i]) * clean_days - crossings.count(i => not labels[i]) * bad_days
+
+  on_bad = crossings.count(i => labels[i])
+  on_bad * clean_days - (crossings.size - on_bad) * bad_days
 }
 
 // Returns their positions.
 fn days_crossing(square: Square, days: [Day]) -> List<Size> {
+  claim result == range_list(0, days.size).filter(i => days[i].crossed.has(square))
+  claim result.size == bad_crossings(days, square) + clean_crossings(days, square)
+
   var positions = List<Size>()
   for position, day in days {
     if day.crossed.has(square) { positions.push(position) }

@@ -48,8 +48,19 @@ pub fn Meeting.is_on(self, path: [Square]) -> Bool { path.get(@back) == @square 
 // hours, however many reports there are.
 pub data Counts { by_hour: Map<Hour, Map<Square, Int>> = Map() }
 
-// A report from off the map isn't counted.
+pub spec fn Counts.at(self, square: Square, hour: Hour) -> Int {
+  seen = @by_hour.get(hour) else return 0
+  seen.get(square) else 0
+}
+
 pub fn Counts.add(edit self, layout: Grid, smoke: Sighting) {
+  // A report counts once, in its own square and hour, and not at all if it's off the map.
+  claim every hour: Hour {
+    every square: Square {
+      @at(square, hour) == (old self).at(square, hour) + Int(smoke.is_in(layout, square, hour))
+    }
+  }
+
   square = layout.square_at(smoke.place) else return
-  @by_hour.get_or_insert(hours.hour_of(smoke.seen_at), Map()).increment(square)
+  @by_hour.get_or_insert(hours.hour_of(smoke.seen_at), Map()).get_or_insert(square, 0) += 1
 }

@@ -3,6 +3,8 @@ import ./chance { Chance }
 import ./footprint { Visit }
 import ./ranking { Day, Days, MinDays, Score }
 
+part proofs/standings
+
 // What the bad days say of a region, or the clean ones. `days` counts those with a minute there.
 // `minutes` is the mean of all of the days, and `smoke` that of all of their traces. Both are
 // rounded down, and are none if there's no day of that kind.
@@ -13,64 +15,192 @@ const traces_per_day = 24
 // A region without enough days has neither a score nor a chance.
 pub data Standing { bad: Summary, clean: Summary, score: Score?, chance: Chance? }
 
+spec fn visit(day: Day, region: Int) -> Visit {
+  day.visits.get(region) else Visit { minutes: 0, smoke: 0 }
+}
+
+// It's of the days of this kind, and of no others.
+spec fn Summary.is_true(self, days: [Day], region: Int, is_bad: Bool) -> Bool {
+  of_kind = days.filter(day => day.is_bad == is_bad)
+  @days == of_kind.count(day => visit(day, region).minutes >= 1)
+    and if of_kind.is_empty() {
+      @minutes is none and @smoke is none
+    } else {
+      @minutes is some(minutes)
+        and minutes == of_kind.sum(day => visit(day, region).minutes) / of_kind.size
+        and @smoke is some(smoke)
+        and smoke == of_kind.sum(day => visit(day, region).smoke) / (24 * of_kind.size)
+    }
+}
+
+spec fn has_enough_days(region: Int, days: [Day], min_days: Int) -> Bool {
+  ranking.has_five_of_each_kind(days)
+    and days.count(day => visit(day, region).minutes >= 1) >= max(min_days, 5)
+}
+
+// It's 1 if the first day has more minutes in the region, and -1 if it has fewer.
+spec fn outcome(day: Day, other: Day, region: Int) -> Int {
+  (own, theirs) = (visit(day, region).minutes, visit(other, region).minutes)
+  if own > theirs { 1 } else if own < theirs { -1 } else { 0 }
+}
+
+// Pairs every day that's labeled bad with every day that's labeled clean.
+spec fn paired(days: [Day], labels: [Bool], region: Int) -> Int {
+  range_list(0, days.size).sum(i => against_clean(i, days, labels, region))
+}
+
+spec fn against_clean(i: Int, days: [Day], labels: [Bool], region: Int) -> Int {
+  day = days.get(i) else return 0
+  range_list(0, days.size).sum(j => {
+    if labels.get(i) == true and labels.get(j) == false { outcome(day, days[j], region) } else { 0 }
+  })
+}
+
+// A region's score, times the number of pairs, once the labels have moved.
+spec fn lean_after(shift: Int, days: [Day], region: Int) -> Int {
+  paired(days, chance.moved(days.map(day => day.is_bad), shift), region)
+}
+
+// The shifts in which some region with enough days leans at least this far.
+spec fn shifts_reaching(strength: Int, days: [Day], region_count: Int, min_days: Int) -> Int {
+  range_list(0, days.size).count(shift => is_reached(strength, shift, days, region_count, min_days))
+}
+
+spec fn is_reached(
+  strength: Int,
+  shift: Int,
+  days: [Day],
+  region_count: Int,
+  min_days: Int,
+) -> Bool {
+  any region in 0..region_count {
+    has_enough_days(region, days, min_days) and lean_after(shift, days, region).abs() >= strength
+  }
+}
+
+pub spec fn Standing.is_true(
+  self,
+  region: Int,
+  days: [Day],
+  region_count: Int,
+  min_days: Int,
+) -> Bool {
+  lean = lean_after(0, days, region)
+  @bad.is_true(days, region, true)
+    and @clean.is_true(days, region, false)
+    and if has_enough_days(region, days, min_days) {
+      @score is some(score)
+        and ranking.is_rounded(score, lean, ranking.pair_count(days))
+        and @chance is some(luck)
+        and chance.is_fraction(
+          luck,
+          shifts_reaching(lean.abs(), days, region_count, min_days),
+          days.size,
+        )
+    } else {
+      @score is none and @chance is none
+    }
+}
+
 // Every day has a visit to each of the regions, and the result is in the same order.
 pub fn of(days: Days, region_count: Size, min_days: MinDays) -> List<Standing> {
-  (all_days, labels) = (days.values(), ranking.labels_of(days))
-  (bad_days, clean_days) =
-    (all_days.count(day => day.is_bad), all_days.count(day => not day.is_bad))
-  var found = List.filled_by(region_count, region => Standing {
-    bad: summary(all_days, region, true),
-    clean: summary(all_days, region, false),
-    score: none,
-    chance: none,
-  })
-
-  if min(bad_days, clean_days) < ranking.least_of_each_kind { return found }
-
-  var rivals = List<Rival>()
-  for region, standing in found {
-    if standing.bad.days + standing.clean.days >= min_days {
-      rivals.push(Rival { region, margins: margins(all_days, region) })
+  claim result.size == region_count
+  claim every standing in result {
+    if standing.score is not none or standing.chance is not none {
+      ranking.has_five_of_each_kind(days.values())
+        and standing.bad.days + standing.clean.days >= max(min_days, 5)
     }
   }
 
-  strongest = chance.strongest_by_shift(labels, rivals, (rival, moved) => rival.lean(moved))
-  for rival in rivals {
-    lean = rival.lean(labels)
-    found[rival.region].score = ranking.score_of(lean, bad_days, clean_days)
-    found[rival.region].chance = chance.of(lean, strongest)
+  claim every region, standing in result {
+    standing.is_true(region, days.values(), region_count, min_days)
   }
 
-  found
+  (all_days, shifts) = (days.values(), chance.all_shifts(ranking.labels_of(days)))
+  (bad_days, clean_days) =
+    (all_days.count(day => day.is_bad), all_days.count(day => not day.is_bad))
+  leans = List.filled_by(region_count, region => leans_of(region, all_days, shifts, min_days))
+  prove are_leans(leans, all_days, min_days)
+  strongest = strongest_by_shift(leans, all_days.size)
+  prove every region in 0..region_count {
+    if leans[region] is some(by_shift) {
+      strongest.count(other => other >= by_shift[0].abs())
+        == shifts_reaching(by_shift[0].abs(), all_days, region_count, min_days)
+    }
+  } by {
+    counts_agree(strongest, leans, all_days, min_days, region)
+  }
+
+  List.filled_by(region_count, region => {
+    lean = leans[region].map(by_shift => by_shift[0])
+    Standing {
+      bad: summary(all_days, region, true),
+      clean: summary(all_days, region, false),
+      score: lean.map(real => ranking.score_of(real, bad_days, clean_days)),
+      chance: lean.map(real => chance.of(real, strongest)),
+    }
+  })
+}
+
+fn strongest_by_shift(leans: [List<Int>?], day_count: Size) -> List<Int> {
+  claim result.size == day_count and is_strongest(result, leans)
+
+  var strongest = List.filled(day_count, 0)
+  for done, each in leans {
+    invariant strongest.size == day_count and is_strongest(strongest, leans[..done])
+
+    if each is some(by_shift) { chance.add_place(edit strongest, by_shift) }
+  }
+
+  strongest
 }
 
 fn summary(days: [Day], region: Size, is_bad: Bool) -> Summary {
+  claim result.is_true(days, region, is_bad)
+  claim result.days == days.count(day => day.is_bad == is_bad and visit(day, region).minutes >= 1)
+
   visits = days.filter_map(day => if day.is_bad == is_bad { day.visits[region] } else { none })
   if visits.is_empty() { return Summary { days: 0, minutes: none, smoke: none } }
   Summary {
-    days: visits.count(visit => visit.minutes >= 1),
-    minutes: visits.sum(visit => visit.minutes) / visits.size,
-    smoke: visits.sum(visit => visit.smoke) / (visits.size * traces_per_day),
+    days: visits.count(each => each.minutes >= 1),
+    minutes: visits.sum(each => each.minutes) / visits.size,
+    smoke: visits.sum(each => each.smoke) / (visits.size * traces_per_day),
   }
 }
 
-// A region that has enough days to be scored.
-data Rival { region: Size, margins: List<Int> }
+// Returns the region's lean for each shift, or none if it hasn't enough days to be scored.
+fn leans_of(region: Size, days: [Day], shifts: [List<Bool>], min_days: MinDays) -> List<Int>? {
+  proved require every labels in shifts { labels.size == days.size }
+  claim (result is not none) == has_enough_days(region, days, min_days)
+  claim if result is some(leans) {
+    leans.size == shifts.size
+      and every shift, lean in leans { lean == paired(days, shifts[shift], region) }
+  }
 
-// For each day, the days with fewer minutes in the region, less those with more.
-fn margins(days: [Day], region: Size) -> List<Int> {
   minutes = days.map(day => day.visits[region].minutes)
-  minutes.map(own => minutes.sum(other => (own - other).sign()))
-}
+  if not ranking.has_both_kinds(days) or minutes.count(each => each >= 1) < min_days { return none }
 
-// The pairs of a bad day and a clean one where the bad day has more minutes, less those where it
-// has fewer. A margin also counts pairs of two bad days, but what one of those gains, the other
-// loses.
-fn Rival.lean(self, labels: [Bool]) -> Int {
-  var lean = 0
-  for i, is_bad in labels {
-    if is_bad { lean += @margins[i] }
+  // A day's margin counts the days with fewer minutes, less those with more. The bad days' margins
+  // add up to the lean, since in a pair of two bad days, what one gains the other loses.
+  margins = minutes.map(own => minutes.sum(other => (own - other).sign()))
+  prove every i, margin in margins { margin == margin_of(i, days, region) }
+  prove every labels in shifts {
+    margins_add_up(days, labels, region) == paired(days, labels, region)
+  } by {
+    bad_pairs_cancel(days, labels, region)
   }
 
-  lean
+  shifts.map(labels => total_on_bad_days(margins, labels))
+}
+
+fn total_on_bad_days(amounts: [Int], labels: [Bool]) -> Int {
+  claim result
+    == range_list(0, labels.size).sum(i => if labels[i] { amounts.get(i) else 0 } else { 0 })
+
+  var total = 0
+  for i, is_bad in labels {
+    if is_bad { total += amounts[i] }
+  }
+
+  total
 }

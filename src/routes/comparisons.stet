@@ -16,7 +16,7 @@ import /src/model/links { Ground }
 import /src/model/pollution { Micrograms, Pm25 }
 import /src/model/ranking { MinDays, Ranking, Tally }
 import /src/model/smoke
-import /src/model/standings { Standing }
+import /src/model/standings { Standing, Summary }
 import ./grids
 import ./monitors
 import ./readings
@@ -73,8 +73,8 @@ data RankedSquare {
 data RegionView {
   id: Id<Regions>,
   name: Text,
-  bad_days: Int,
-  clean_days: Int,
+  bad_days: Size,
+  clean_days: Size,
   bad_minutes: Int?,
   clean_minutes: Int?,
   bad_smoke: Int?,
@@ -108,15 +108,35 @@ spec fn is_as_listed(counted: ranking.Days, listed: [DayView], asked: Question) 
     }
 }
 
-// Each day's missing data and squares are from a footprint of all 24 of its hours, and no others.
-spec fn is_traced(counted: ranking.Days, listed: [DayView], hours_back: HoursBack) -> Bool {
+// Each day's missing data, squares and regions are from a footprint of all 24 of its hours, and no
+// others.
+spec fn is_traced(
+  counted: ranking.Days,
+  listed: [DayView],
+  named: [Region],
+  hours_back: HoursBack,
+) -> Bool {
   every day in listed {
-    any footprint.of(_, _, arrivals, back, _, _) returned passed {
+    any footprint.of(_, _, arrivals, back, areas, _) returned passed {
       hours.are_all_of(arrivals, day.date)
         and back == hours_back
         and day.missing_data == passed.missing_data
-        and if counted.get(day.date) is some(same) { same.crossed == passed.crossed }
+        and are_areas_of(areas, named)
+        and day.has_minutes_of(passed.visits, named)
+        and if counted.get(day.date) is some(same) {
+          same.crossed == passed.crossed and same.visits == passed.visits
+        }
     }
+  }
+}
+
+spec fn are_areas_of(areas: [List<Square>], named: [Region]) -> Bool {
+  areas.size == named.size and every i, region in named { areas[i] == region.squares }
+}
+
+spec fn DayView.has_minutes_of(self, visits: [footprint.Visit], named: [Region]) -> Bool {
+  @regions.size == named.size and visits.size == named.size and every i, shown in @regions {
+    shown.id == named[i].id and shown.minutes == visits[i].minutes
   }
 }
 
@@ -132,8 +152,8 @@ fn compare(_: SignedIn<Text>, request: http.Request, asked: Question) -> Compari
     question == asked and is_as_listed(counted, listed, asked)
   }
 
-  claim before comparison_of(counted, listed, _, _, _) {
-    is_traced(counted, listed, asked.hours_back)
+  claim before comparison_of(counted, listed, _, of_grid, _) {
+    is_traced(counted, listed, of_grid, asked.hours_back)
   }
 
   claim before comparison_of(_, listed, _, _, _) {
@@ -164,7 +184,7 @@ fn compare(_: SignedIn<Text>, request: http.Request, asked: Question) -> Compari
     invariant every known, _ in compared { not _rest.has(known) }
     invariant is_as_listed(compared, days, asked)
     invariant is_as_measured(days, measured_days)
-    invariant is_traced(compared, days, asked.hours_back)
+    invariant is_traced(compared, days, named, asked.hours_back)
 
     // A year of winds may not fit in memory, so we only hold the hours that this day can reach.
     start = hours.first_hour_of(date)
@@ -221,6 +241,7 @@ spec fn RankedSquare.is_true(self, days: [ranking.Day], layout: Grid, min_days: 
     and @clean_days == ranking.clean_crossings(days, square)
     and @bad_days + @clean_days >= max(min_days, 5)
     and ranking.is_score(@score, @bad_days, all_bad, @clean_days, all_clean)
+    and ranking.is_chance(@chance, square, days, min_days)
     and layout.covers(square, @square.center)
 }
 
@@ -240,6 +261,33 @@ spec fn is_listed_or_outranked(
   listed.any(shown => shown.square.on_grid() == square)
     or (listed.size == top
       and listed.all(shown => ranking.lean(days, shown.square.on_grid()).abs() >= strength))
+}
+
+spec fn RegionView.standing(self) -> Standing {
+  Standing {
+    bad: Summary { days: @bad_days, minutes: @bad_minutes, smoke: @bad_smoke },
+    clean: Summary { days: @clean_days, minutes: @clean_minutes, smoke: @clean_smoke },
+    score: @score,
+    chance: @chance,
+  }
+}
+
+spec fn RegionView.shows(self, region: Region, standing: Standing) -> Bool {
+  @id == region.id and @name == region.name and @standing() == standing
+}
+
+// The highest score comes first, those without one come last, and ties go to the lowest id.
+spec fn is_in_order(listed: [RegionView]) -> Bool {
+  every j in 0..listed.size {
+    every i in 0..j {
+      (a, b) = (listed[i], listed[j])
+      if a.score == b.score {
+        a.id <= b.id
+      } else {
+        a.score is some(high) and if b.score is some(low) { high > low }
+      }
+    }
+  }
 }
 
 fn comparison_of(
@@ -279,6 +327,25 @@ fn comparison_of(
     }
   }
 
+  // Every region is listed, with its true counts, means, score and chance.
+  claim result.regions.size == named.size and is_in_order(result.regions)
+  claim every i, region in named {
+    any shown in result.regions {
+      shown.id == region.id
+        and shown.name == region.name
+        and shown.standing().is_true(i, counted, named.size, asked.min_days)
+    }
+  }
+
+  // Whatever the caller asks, no region is scored on thin evidence.
+  claim every shown in result.regions {
+    if shown.score is not none or shown.chance is not none {
+      result.bad_days >= 5
+        and result.clean_days >= 5
+        and shown.bad_days + shown.clean_days >= max(asked.min_days, 5)
+    }
+  }
+
   ranked = ranking.rank(compared, asked.min_days)
   Comparison {
     bad_days: ranked.bad_days,
@@ -300,8 +367,17 @@ fn view_of(tally: Tally, ranked: Ranking, layout: Grid) -> RankedSquare {
   }
 }
 
-// The highest score comes first, those without one come last, and ties go to the lowest id.
 fn region_views(named: [Region], found: [Standing]) -> List<RegionView> {
+  require found.size == named.size
+  claim result.size == named.size and is_in_order(result)
+  claim every i, region in named {
+    any shown in result { shown.shows(region, found[i]) }
+  }
+
+  claim every shown in result {
+    any i, region in named { shown.shows(region, found[i]) }
+  }
+
   var shown = List.filled_by(named.size, i => RegionView {
     id: named[i].id,
     name: named[i].name,
