@@ -27,7 +27,6 @@ pub proof fn stronger_is_never_likelier(
   reach_a = shifts_reaching(lean(days, a.0).abs(), days, min_days)
   reach_b = shifts_reaching(lean(days, b.0).abs(), days, min_days)
   prove reach_a <= reach_b
-  chance.fractions_keep_order(a.2, b.2, reach_a, reach_b, days.size)
 }
 
 proof fn shift_0_is_real(days: [Day], square: Square) {
@@ -35,7 +34,6 @@ proof fn shift_0_is_real(days: [Day], square: Square) {
 
   labels = chance.moved(days.map(day => day.is_bad), 0)
   crossed = range_list(0, days.size).filter(i => days[i].crossed.has(square))
-  prove every i in 0..days.size { labels[i] == days[i].is_bad }
   prove crossed.count(i => labels[i])
     == range_list(0, days.size).count(i => days[i].is_bad and days[i].crossed.has(square))
   prove crossed.count(i => not labels[i])
@@ -49,8 +47,6 @@ pub proof fn rounding_keeps_order(far: Score, near: Score, more: Int, less: Int,
     is_rounded(near, less, pairs),
     far.units.abs() > near.units.abs()
   claim more.abs() >= less.abs()
-
-  scaling_keeps_order(near.units.abs(), far.units.abs(), pairs)
 }
 
 spec fn some_square_leans(strength: Int, shift: Int, days: [Day], min_days: Int) -> Bool {
@@ -83,13 +79,4 @@ proof fn counts_agree(strongest: [Int], days: [Day], min_days: Int, strength: In
   require is_strongest(strongest, days, min_days)
   claim strength <= 0
     or strongest.count(other => other >= strength) == shifts_reaching(strength, days, min_days)
-
-  if strength > 0 {
-    prove every shift in 0..days.size {
-      (strongest[shift] >= strength) == is_reached(strength, shift, days, min_days)
-    }
-
-    prove strongest.count(other => other >= strength)
-      == range_list(0, days.size).count(shift => strongest[shift] >= strength)
-  }
 }

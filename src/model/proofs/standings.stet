@@ -81,9 +81,6 @@ proof fn counts_agree(
     prove every shift in 0..days.size {
       (strongest[shift] >= strength) == is_reached(strength, shift, days, leans.size, min_days)
     }
-
-    prove strongest.count(other => other >= strength)
-      == range_list(0, days.size).count(shift => strongest[shift] >= strength)
   }
 }
 
