@@ -28,6 +28,8 @@ This follows the air of one hour back to a fire:
     api /monitors/1/readings --json '{"readings": [{"taken_at": "2026-11-05T12:00:00+05:30", "pm25": 312}]}'
     api /smoke-reports --json '{"place": {"latitude": 28.9, "longitude": 76.8},
       "seen_at": "2026-11-05T05:20:00Z", "note": "stubble fire"}'
+    api /grids/1/regions --json '{"name": "Northwest", "outline": [{"latitude": 28.75, "longitude": 76},
+      {"latitude": 28.75, "longitude": 77}, {"latitude": 30.5, "longitude": 77}]}'
     api '/trace?grid=1&monitor=1&at=2026-11-05T06:30:00Z&hours_back=1'
     api '/comparison?grid=1&monitor=1&first_day=2026-11-01&last_day=2026-11-30&hours_back=1'
 
@@ -45,6 +47,7 @@ changes only what they added, and an analyst can change anyone's. A list comes i
 | `POST /grids`, `GET /grids` | Analyst | `name` and `layout`, with up to 120 squares a side, each of 0.01° to 2° |
 | `PUT /grids/:id/winds/:hour` | Analyst | `east` and `north` (a model's u and v) in m/s, for a whole hour of UTC. **Rows run from south to north**, and null is a gap |
 | `GET /grids/:id/links` | | `hour`, `row` and `column`. It shows where that square's air was an hour earlier |
+| `POST` and `GET /grids/:id/regions`, `DELETE /regions/:id` | Analyst | `name`, and an `outline` of 3 to 1,000 places, which may leave the grid. The region is the squares whose centers are inside. A grid can have 100, and no two share a square or a name |
 | `POST /monitors`, `GET /monitors`, `DELETE /monitors/:id` | Volunteer | `name` and `place` |
 | `POST`, `GET` and `DELETE /monitors/:id/readings` | Its volunteer | Up to 1 MiB of `readings`, with PM2.5 in µg/m³. GET and DELETE take `from` and `until` |
 | `POST /smoke-reports`, `GET /smoke-reports`, `DELETE /smoke-reports/:id` | Volunteer | `place`, `seen_at` and an optional `note`. GET takes `from` and `until` |
@@ -70,7 +73,36 @@ Every report from a trace's hours counts toward that, wherever it was seen.
 **A comparison** traces all 24 hours of every day that has a reading. A square's `score` is the
 fraction of bad days whose air crossed it, less the fraction of clean days. `dirty_squares` has the
 highest scores and `clean_squares` the lowest. `days` lists each day, with a `worst_hour` to trace. On
-the largest grid, a year took 8 seconds at 48 hours back, and a minute at 120.
+the largest grid, a year took 8 seconds at 48 hours back, and a minute and a half at 120, or two minutes
+with 100 regions and a million reports.
+
+**A comparison lists every region of the grid,** highest `score` first, and each day has its `minutes`
+in each. With five bad days and five clean ones, a region might be:
+
+    {"id": 1, "name": "North", "bad_days": 5, "clean_days": 5, "bad_minutes": 7, "clean_minutes": 3,
+     "bad_smoke": 16666, "clean_smoke": 4166, "score": 1.0000, "chance": 0.2000}
+
+That says: on bad days our air spent 7 minutes over North, against 3 on clean days, and met four times
+as much smoke there. Every bad day had more minutes than every clean one, but ten days are too few to
+rule out luck.
+
+- `bad_days` and `clean_days` count the compared days with at least a minute there.
+- The minutes and the smoke are means over all compared days of that kind, rounded down, and null if
+  there are none. A smoke of 1,000,000 is like all of the air always passing one fire. Every report
+  counts, so two volunteers who report one fire count it twice.
+- `score` pairs every bad day with every clean one. It's the fraction of pairs where the bad day has
+  more minutes, less the fraction where it has fewer. A region needs as many days as a square does, or
+  its `score` and `chance` are null.
+
+**`chance` says how easily luck gives a score as strong.** Put the n compared days in date order, move
+the labels "bad" and "clean" on by 0 to n − 1 places, wrapping round, and score again. A square's
+`chance` is the fraction of those shifts in which *any* square with enough days scores at least as far
+from 0 as it really did, rounded up. So it allows for having looked at many squares, and for bad days
+coming in spells. A region's is the same among the regions, so adding a region can raise the others'.
+It's never under 1/n, so it takes at least 20 days to reach 0.05.
+
+**A low `chance` doesn't prove blame.** A region on the way to a source can earn it too, and so can a
+season's trend, as when the winds turn and the air worsens in the same weeks.
 
 **A day is only compared** if it has readings in at least `min_hours` of its hours, and at most
 `max_missing` parts per million of its air met missing data. The default is less than one lost hour's
@@ -82,7 +114,7 @@ you only have daily means, stamp them at noon and ask for `min_hours=1`.
 
 **A high score shows association, and doesn't prove blame.** Squares on the same route score alike,
 so one that's upwind of a source can come first. The winds are one layer, with no rain or vertical
-mixing, and there's no test of significance, so look at how many days each score rests on.
+mixing. Look at each score's `chance`, and at how many days it rests on.
 
 **No line makes gaps in the winds harmless.** Those under `max_missing` can still move a score, and
 raising it lets more in. So look at each day's `missing_data`.
@@ -122,6 +154,16 @@ that a reply is written from. They cover the calls that return, so they don't ru
   greater fraction of the bad days than of the clean ones, and a clean square the reverse. One that
   qualifies is only left out if `top` others lean at least as far. A list has no square twice, and
   no more than `top`.
+- **An outline gives exactly the squares whose centers are inside it,** in order. Saving and reading
+  them is only tested.
+- **A day's minutes and smoke in a region are the true ones** over the traces of its 24 hours, given how
+  many reports each square had in each hour. Adding a report to those counts puts it in its own square
+  and hour alone. That every report is added once is only tested.
+- **Every region is listed, in order, with its true counts, means and score** among the compared days.
+  It has a score and a chance exactly when five bad days and five clean days were compared, and the air
+  spent a minute there on five days, and on `min_days`.
+- **Every `chance` is the true fraction of shifts, rounded up,** and is never under 1/n. Among squares,
+  or among regions, a score farther from 0 never has a greater one.
 - **Every route but `GET /healthz`** is declared to need a signed-in caller. Checking a token is only
   tested.
 
@@ -130,8 +172,8 @@ that a reply is written from. They cover the calls that return, so they don't ru
   the five largest ways are shown when their trails spread over several squares, the order of ranked
   squares in a reply, and how ties are broken.
 - Against the traces of the same hours, through the server: that a comparison lists every day that
-  has a reading, follows its air from the monitor's square, and holds the right winds as it moves from
-  day to day.
+  has a reading, follows its air from the monitor's square, and holds the right winds and reports as it
+  moves from day to day. Also that a day's minutes in all regions never exceed the time traced.
 - By examples: the size of a square on the ground and how far a wind slides it, the route that a path
   takes to its end, and a day's worst hour.
 - Through the server, on Postgres: all of the SQL, putting an uploaded wind in the right square, the
@@ -139,14 +181,18 @@ that a reply is written from. They cover the calls that return, so they don't ru
   writes at the same time.
 - Through the built program: a made-up season with a known source, and the largest inputs (test/).
   That includes the memory for a trace among 200,000 reports. Two scripts are run by hand: slow/year.py
-  has the longest comparison and a monitor's quota of readings, and slow/million.py the most reports.
-  The scripts need `psql`.
+  has the longest comparison, with 100 regions and a million reports, and a monitor's quota of readings.
+  slow/million.py has the most reports. The scripts need `psql`.
 
 It hasn't been tried on real winds, or compared with a model such as HYSPLIT.
 
 ## What's checked as it runs
 The ranges of numbers, places and times are checked as each request is read. A saved wind that's too
 short or out of range fails the request that reads it. A trace reads its listed reports a second time,
-for their notes, and checks that they're the ones that it chose.
+for their notes, and checks that they're the ones that it chose. A comparison checks that its days are
+in date order before it shifts their labels.
+
+**No square is in two regions of a grid,** since the database has a key that refuses it. Tests send
+many requests for one square at once.
 
 NOTES.md has the open questions and the smaller rules.
