@@ -5,7 +5,7 @@ None.
 
 ## Rules that must always hold
 1. At every step back, the shares of air add up exactly to the whole, including what left the map or
-   met missing data.
+   met missing data. That goes for its percents too, which add up to exactly 100.
 2. Air is only followed to the squares that were upwind an hour earlier. A missing wind is never
    guessed at, or taken for a calm.
 3. Smoke counts only if it was seen in a square during an hour when the air was there.
@@ -23,6 +23,9 @@ None.
 11. `chance` is never under 1/n, for n compared days. Among squares, or among regions, a score farther
     from 0 never has a greater `chance`.
 12. No region is scored on fewer days than a square needs.
+13. Every percent is less than one away from the exact figure, so a region that holds none of the air
+    shows 0.
+14. Adding or removing a region never changes a trace's paths, its smoke or its squares' shares.
 
 ## Other rules
 - An hour is the sixty minutes from a whole hour of UTC. Its wind is what brought the air to each
@@ -35,8 +38,11 @@ None.
   even in one square.
 - Smoke counts by when it was seen, and not when it was reported, and for that hour alone. A fire that
   burns for hours needs a report for each.
-- A path's `smoke_report_ids` are in the same order as `smoke`. A trace reads its winds at one moment,
-  and all of its reports at a slightly later one.
+- A path's `smoke_report_ids` are in the same order as `smoke`. A trace reads its winds and regions at
+  one moment, and all of its reports at a slightly later one.
+- A step's percents are rounded down, and the points that are left go to those that lost the most by
+  it, one each. Ties go to the region with the lowest id, then `elsewhere`, `left_map` and
+  `missing_data`.
 - Trails are grouped by where and why they end: the largest takes all those within two squares of it,
   and so on. The five groups with the most air get a path, which leads to the group's largest ending.
 - Trails that end at different hours may share a path, so its share can have air that went on further.
