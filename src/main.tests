@@ -5,7 +5,7 @@ import tasks
 import time
 import server/access_test { Customer }
 import server/db { Schema }
-import server/scenarios { Reply, anonymous, wait }
+import server/scenarios { Reply, TestClient, anonymous, wait }
 import server/test_db
 import ./fortnight
 import ./november { expect_no_ranking }
@@ -328,7 +328,7 @@ test "a trace accounts for all of the air at each step, and shows its path" {
     expect reply.json_at("steps.2.squares")
       == `[{"row":1,"column":3,"share":750000},{"row":1,"column":2,"share":250000}]`
     expect reply.json_at("steps.3")
-      == `{"hour":"2027-02-10T03:00:00.000Z","squares":[],"left_map":0,"missing_data":1000000}`
+      == `{"hour":"2027-02-10T03:00:00.000Z","squares":[],"left_map":0,"missing_data":1000000,"percents":{"regions":[],"elsewhere":0,"left_map":0,"missing_data":100}}`
 
     expect reply.int_at("paths.size") == 1 and reply.text_at("paths.0.ends") == "missing_data"
     expect reply.text_at("paths.0.waypoints.2.hour") == "2027-02-10T04:00:00.000Z"
@@ -960,6 +960,142 @@ test "a comparison sees a region whole or not at all, while regions are added an
       expect shown.all(line => ["1 7", "2 172", "3 0", "4 0"].has(line))
       expect lines_of(reply, "days.4.regions", "id minutes") == shown
     }
+  })
+}
+
+// ## Percents
+
+fn set_up_north_and_home() {
+  atlas.add_map()
+  expect add_region("North", atlas.north).int_at("id") == 1
+  expect add_region("Home", [(28.7, 76.7), (28.7, 76.9), (28.9, 76.9), (28.9, 76.7)]).int_at("id")
+    == 2
+}
+
+// Gives every square the same wind, for an hour of 1 November.
+fn blow(hour: Int, north: Str, east: Str = "0") {
+  body = "\{\"east\":{november.everywhere(east)},\"north\":{november.everywhere(north)}}"
+  expect admin().put("/grids/1/winds/2025-11-01T0{hour}:00:00Z", body).status() == 204
+}
+
+fn november_trace(client: TestClient = admin()) -> Reply {
+  client.get("/trace?grid=1&monitor=1&at=2025-11-01T06:00:00Z&hours_back=2")
+}
+
+// Each region is an id and its percent.
+fn percents_json(
+  in_regions: [(Int, Int)],
+  elsewhere: Int = 0,
+  left_map: Int = 0,
+  missing_data: Int = 0,
+) -> Text {
+  items = in_regions.map(((id, percent)) => "\{\"id\":{id},\"percent\":{percent}}")
+  lost = "\"left_map\":{left_map},\"missing_data\":{missing_data}"
+  "\{\"regions\":[{items.join(",")}],\"elsewhere\":{elsewhere},{lost}}"
+}
+
+test "a campaigner's trace names every region, and calm air stays in one" {
+  with_server(() => {
+    set_up_north_and_home()
+    for hour in [5, 6] { blow(hour, "0") }
+    reply = november_trace(add_account("cy", "campaigner"))
+    expect reply.json_at("regions") == `[{"id":1,"name":"North"},{"id":2,"name":"Home"}]`
+    for back in 0..3 {
+      expect reply.json_at("steps.{back}.percents")
+        == `{"regions":[{"id":1,"percent":0},{"id":2,"percent":100}],"elsewhere":0,"left_map":0,"missing_data":0}`
+    }
+  })
+}
+
+test "each step says what percent of the air was in each region" {
+  with_server(() => {
+    set_up_north_and_home()
+    blow(6, "-1.55")
+    blow(5, "0")
+    reply = november_trace()
+    expect reply.json_at("steps.0.percents") == percents_json([(1, 0), (2, 100)])
+    expect reply.json_at("steps.1.percents") == percents_json([(1, 25), (2, 75)])
+    expect reply.json_at("steps.2.percents") == percents_json([(1, 25), (2, 75)])
+  })
+}
+
+test "air that has left the map is in no region" {
+  with_server(() => {
+    set_up_north_and_home()
+    for hour in [5, 6] { blow(hour, "-3.09") }
+    reply = november_trace()
+    expect reply.json_at("steps.1.percents") == percents_json([(1, 50), (2, 50)])
+    expect reply.json_at("steps.2.percents") == percents_json([(1, 50), (2, 25)], left_map: 25)
+  })
+}
+
+test "a region's percent is of all of its squares, and each still has its share" {
+  with_server(() => {
+    set_up_north_and_home()
+    blow(6, "-6.18", east: "2.71")
+    blow(5, "0")
+    reply = november_trace()
+    expect reply.json_at("steps.1.squares")
+      == `[{"row":2,"column":0,"share":500000},{"row":2,"column":1,"share":500000}]`
+    expect reply.json_at("steps.1.percents") == percents_json([(1, 100), (2, 0)])
+  })
+}
+
+test "air outside the regions is elsewhere, until an hour without winds stops it" {
+  with_server(() => {
+    set_up_north_and_home()
+    blow(6, "3.09")
+    reply = november_trace()
+    expect reply.json_at("steps.1.percents") == percents_json([(1, 0), (2, 50)], elsewhere: 50)
+    expect reply.json_at("steps.2.percents") == percents_json([(1, 0), (2, 0)], missing_data: 100)
+  })
+}
+
+test "air that meets a gap in a region is no longer in it" {
+  with_server(() => {
+    set_up_north_and_home()
+    blow(6, "-3.09")
+    november.upload(1, 5, "[[0.62,0.62,0.62],[0.62,0.62,0.62],[null,null,null]]")
+    expect november_trace().json_at("steps.2.percents")
+      == percents_json([(1, 0), (2, 45)], elsewhere: 5, missing_data: 50)
+  })
+}
+
+fn expect_same_but_for_regions(reply: Reply, other: Reply) {
+  for field in ["paths", "smoke", "smoke_count"] {
+    expect reply.json_at(field) == other.json_at(field)
+  }
+
+  for back in 0..3 {
+    for field in ["hour", "squares", "left_map", "missing_data"] {
+      expect reply.json_at("steps.{back}.{field}") == other.json_at("steps.{back}.{field}")
+    }
+  }
+}
+
+test "a removed region's air is elsewhere, and the rest of the trace stays as it was" {
+  with_server(() => {
+    set_up_north_and_home()
+    for hour in [5, 6] { blow(hour, "-3.09") }
+    _ = admin().post(
+      "/smoke-reports",
+      `{"place":{"latitude":29,"longitude":76.8},"seen_at":"2025-11-01T05:30:00Z"}`,
+    )
+
+    with_both = november_trace()
+    expect with_both.int_at("smoke_count") == 1
+
+    _ = admin().delete("/regions/1")
+    with_home = november_trace()
+    expect with_home.json_at("regions") == `[{"id":2,"name":"Home"}]`
+    expect with_home.json_at("steps.2.percents") == percents_json([(2, 25)], 50, left_map: 25)
+    expect_same_but_for_regions(with_home, with_both)
+
+    _ = admin().delete("/regions/2")
+    with_none = november_trace()
+    expect with_none.json_at("regions") == "[]"
+    expect with_none.json_at("steps.2.percents") == percents_json([], 75, left_map: 25)
+    expect_same_but_for_regions(with_none, with_both)
   })
 }
 

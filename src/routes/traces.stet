@@ -1,18 +1,22 @@
 // Where one hour's air came from: its likely paths, the smoke that it met, and every step back.
+import format { Flat }
 import json { Json }
 import server/db
 import server/http { SignedIn }
 import server/row_ids { Id }
 import server/verbs { Verbs }
-import /src/access { SmokeReports }
+import /src/access { Regions, SmokeReports }
 import /src/model/air { Air, HoursBack, Weather }
 import /src/model/grid { Grid, Square }
 import /src/model/hours { Hour, Time }
 import /src/model/links { Ground }
 import /src/model/paths
+import /src/model/percents
 import /src/model/smoke { Meeting }
+import /src/model/territory { Territory }
 import ./grids
 import ./monitors
+import ./regions { Region }
 import ./reports { Report, Sighted }
 import ./views { AirView, MapSquare }
 import ./winds
@@ -44,17 +48,23 @@ data SmokeView { report: Report, met: Meeting }
 // A report that the air met, whether or not it's listed.
 data MetSmoke { report: Sighted, met: Meeting }
 
+data RegionName { id: Id<Regions>, name: Text }
+data RegionPercent { id: Id<Regions>, percent: Int }
+data Percents { regions: List<RegionPercent>, elsewhere: Int, left_map: Int, missing_data: Int }
+data StepView { air: Flat<AirView>, percents: Percents }
+
 data Trace is Json {
   whole: Int,
   paths: List<PathView>,
   smoke: List<SmokeView>,
   smoke_count: Int,
-  steps: List<AirView>,
+  regions: List<RegionName>,
+  steps: List<StepView>,
 }
 
 fn show_trace(_: SignedIn<Text>, request: http.Request, query: TraceQuery) -> http.Response {
   // The reply is made from this hour's air, and from the smoke that it met among all that was seen.
-  claim before trace_of(weather, steps, _, _) {
+  claim before trace_of(weather, steps, _, _, _) {
     any air.follow_back(followed, home, hour, back) returned traced {
       identical(followed, weather)
         and identical(traced, steps)
@@ -65,7 +75,7 @@ fn show_trace(_: SignedIn<Text>, request: http.Request, query: TraceQuery) -> ht
     }
   }
 
-  claim before trace_of(weather, steps, met, _) {
+  claim before trace_of(weather, steps, met, _, _) {
     any reports.load_sighted(_, oldest, newest) returned seen {
       (every step in steps { oldest <= step.hour <= newest })
         and is_smoke_met(met, steps, weather.ground.grid, seen)
@@ -75,11 +85,11 @@ fn show_trace(_: SignedIn<Text>, request: http.Request, query: TraceQuery) -> ht
 
   arrival = hours.hour_of(query.at)
   first = arrival - Hour(query.hours_back)
-  (weather, home) = db.snapshot(tx => {
+  (weather, home, named) = db.snapshot(tx => {
     layout = grids.layout_of(edit tx, query.grid)
     square = monitors.find(edit tx, query.monitor).square_on(layout)
     fields = winds.load(edit tx, query.grid, first + 1, arrival)
-    (Weather { ground: Ground(layout), fields }, square)
+    (Weather { ground: Ground(layout), fields }, square, regions.load(edit tx, query.grid))
   })
 
   steps =
@@ -96,7 +106,7 @@ fn show_trace(_: SignedIn<Text>, request: http.Request, query: TraceQuery) -> ht
     (found, whole)
   })
 
-  http.json(200, request.compute(() => json.encode(trace_of(weather, steps, met, listed))))
+  http.json(200, request.compute(() => json.encode(trace_of(weather, steps, met, listed, named))))
 }
 
 // It has exactly the reports that the air met, each with where, when and how much of it was there.
@@ -171,18 +181,25 @@ fn first_reports(met: [MetSmoke]) -> List<Sighted> {
   met.first_items(max_listed_reports).map(each => each.report)
 }
 
-fn trace_of(weather: Weather, steps: [Air], met: [MetSmoke], listed: [Report]) -> Trace {
+fn trace_of(
+  weather: Weather,
+  steps: [Air],
+  met: [MetSmoke],
+  listed: [Report],
+  named: [Region],
+) -> Trace {
   require listed.map(report => report.sighted()) == first_reports(met)
   proved require air.is_trace(steps, weather)
   proved require every back, step in steps { Int(step.hour) == Int(steps[0].hour) - back }
   proved require is_in_order(met)
   claim result.steps.size == steps.size
   claim every step in result.steps {
-    step.squares.sum(each => each.share) + step.left_map + step.missing_data == result.whole
+    shown = step.air.value
+    shown.squares.sum(each => each.share) + shown.left_map + shown.missing_data == result.whole
   }
 
   claim result.whole == 1_000_000
-  claim every back, step in result.steps { step.shows(steps[back]) }
+  claim every back, step in result.steps { step.air.value.shows(steps[back]) }
 
   spec likely = paths.likely(weather, steps)
   claim result.paths.size == likely.size
@@ -212,12 +229,29 @@ fn trace_of(weather: Weather, steps: [Air], met: [MetSmoke], listed: [Report]) -
   }
 
   layout = weather.ground.grid
+  areas = Territory(named.map(region => region.squares))
   Trace {
     whole: links.whole,
     paths: paths.likely(weather, steps).map(path => path_view(path, steps, layout, met)),
     smoke: List.filled_by(listed.size, i => SmokeView { report: listed[i], met: met[i].met }),
     smoke_count: met.size,
-    steps: steps.map(step => views.of_air(step)),
+    regions: named.map(region => RegionName { id: region.id, name: region.name }),
+    steps: steps.map(step => {
+      StepView { air: Flat(views.of_air(step)), percents: percents_of(step, named, areas) }
+    }),
+  }
+}
+
+fn percents_of(step: Air, named: [Region], areas: Territory) -> Percents {
+  rounded = percents.of(areas.divide(step) + [step.left_map, step.missing_data])
+  Percents {
+    regions: List.filled_by(named.size, i => RegionPercent {
+      id: named[i].id,
+      percent: rounded[i],
+    }),
+    elsewhere: rounded[named.size],
+    left_map: rounded[named.size + 1],
+    missing_data: rounded[named.size + 2],
   }
 }
 
