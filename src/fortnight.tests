@@ -268,3 +268,30 @@ pub fn expect_regions(reply: Str, traced: [TracedDay], fires: [Fire], hours_back
     }
   })
 }
+
+// ## Percents
+
+pub data InRegion { id: Int, percent: Int }
+pub data Percents { regions: List<InRegion>, elsewhere: Int, left_map: Int, missing_data: Int }
+pub data StepByRegion { squares: List<Share>, left_map: Int, missing_data: Int, percents: Percents }
+data TraceByRegion is Json { steps: List<StepByRegion> }
+
+// At each step, the percents add up to 100, and each is less than one from what the shares give.
+pub fn expect_percents(reply: Str) {
+  for step in json.decode<TraceByRegion>(reply).steps {
+    in_blocks = List.filled_by(blocks.size, region => {
+      step.squares
+        .filter(each => is_in_block(region, each.row, each.column))
+        .sum(each => each.share)
+    })
+
+    on_map = step.squares.sum(each => each.share)
+    exact = in_blocks + [on_map - in_blocks.sum(), step.left_map, step.missing_data]
+    found = step.percents
+    expect found.regions.map(region => region.id) == [1, 2, 3, 4, 5]
+    shown = found.regions.map(region => region.percent)
+      + [found.elsewhere, found.left_map, found.missing_data]
+    expect shown.sum() == 100
+    for i, percent in shown { expect (percent * 10_000 - exact[i]).abs() < 10_000 }
+  }
+}

@@ -1099,6 +1099,58 @@ test "a removed region's air is elsewhere, and the rest of the trace stays as it
   })
 }
 
+test "percents add up to 100, and a tie goes to the lowest id, and to a region before the rest" {
+  with_server(() => {
+    set_up_north_and_home()
+    blow(6, "-0.28")
+    reply = november_trace()
+    expect reply.json_at("steps.1.squares")
+      == `[{"row":1,"column":1,"share":955000},{"row":2,"column":1,"share":45000}]`
+    expect reply.json_at("steps.1.percents") == percents_json([(1, 5), (2, 95)])
+
+    _ = admin().delete("/regions/1")
+    expect november_trace().json_at("steps.1.percents") == percents_json([(2, 96)], elsewhere: 4)
+  })
+}
+
+test "percents agree with the squares' shares as winds change, and use only their grid's regions" {
+  with_server(() => {
+    _ = fortnight.upload(seed: 1)
+    fortnight.add_regions()
+    expect add_region("on the other grid", atlas.home).status() == 201
+    for day in [2, 6, 10, 12, 18] {
+      asked = "/trace?{fortnight.grid_and_monitor}&at={february(day)}&hours_back=60"
+      fortnight.expect_percents(admin().get(asked).body)
+    }
+  })
+}
+
+test "a trace sees the regions of one moment, while one takes another's place" {
+  with_server(() => {
+    set_up_north_and_home()
+    for hour in [5, 6] { blow(hour, "-3.09") }
+    before = november_trace()
+    replies = simulate(only: [], () => tasks.map_index(3, i => {
+      if i != 1 { return november_trace() }
+      expect admin().delete("/regions/1").status() == 204
+      add_region("Hills", atlas.north)
+    }))
+
+    expect replies.map(reply => reply.status()) == [200, 201, 200]
+    for reply in [replies[0], replies[2]] {
+      names = lines_of(reply, "regions", "id name")
+      expect reply.json_at("steps.2.percents") == match names.join(", ") {
+        "1 North, 2 Home" => percents_json([(1, 50), (2, 25)], left_map: 25)
+        "2 Home" => percents_json([(2, 25)], elsewhere: 50, left_map: 25)
+        "2 Home, 3 Hills" => percents_json([(2, 25), (3, 50)], left_map: 25)
+        else => panic("the grid never had those regions")
+      }
+
+      expect_same_but_for_regions(reply, before)
+    }
+  })
+}
+
 // ## Roles
 
 fn set_up_team(name: Str) -> Customer {
