@@ -35,13 +35,13 @@ with running() as server:
         for square in step["squares"]
     ]
     add_reports(rng.choices(visits, k=REPORTS), "🔥" * 500)
-
-    with timed("the longest trace, with a million reports"):
-        trace = call("GET", path)
-    assert trace["smoke_count"] == REPORTS and len(trace["smoke"]) == 10_000
-
     for number in range(100):
         call("POST", "/grids/1/regions", block_region(number))
+
+    with timed("the longest trace, with a million reports and a hundred regions"):
+        trace = call("GET", path)
+    assert trace["smoke_count"] == REPORTS and len(trace["smoke"]) == 10_000 and len(trace["regions"]) == 100
+
     call("POST", "/monitors/1/readings", {"readings": [{"taken_at": stamp(0), "pm25": 99}]})
     for hour in range(-BACK, 24):
         add_reports([(1, stamp(hour), 13.6 + i // SIDE / 4, 62.1 + i % SIDE / 4) for i in range(SIDE * SIDE)], "")

@@ -1,6 +1,7 @@
 #!/usr/bin/env python3
 """Sends each route its largest input. slow/year.py has the longest comparison."""
 
+import collections
 import concurrent.futures
 import json
 import random
@@ -14,6 +15,26 @@ rng = random.Random(1)
 def noise():
     """Winds that scatter the air over the whole map, which is far more work than any real weather."""
     return [[rng.uniform(-30, 30) for _ in range(SIDE)] for _ in range(SIDE)]
+
+
+def check_percents(trace, regions):
+    assert trace["regions"] == [{"id": region["id"], "name": region["name"]} for region in regions]
+    owners = {(each["row"], each["column"]): region["id"] for region in regions for each in region["squares"]}
+    for step in trace["steps"]:
+        exact = collections.Counter(left_map=step["left_map"], missing_data=step["missing_data"])
+        for each in step["squares"]:
+            exact[owners.get((each["row"], each["column"]), "elsewhere")] += each["share"]
+
+        found = step["percents"]
+        assert [each["id"] for each in found["regions"]] == [region["id"] for region in regions]
+        shown = {each["id"]: each["percent"] for each in found["regions"]}
+        shown.update((name, found[name]) for name in ("elsewhere", "left_map", "missing_data"))
+        assert sum(shown.values()) == 100
+        assert all(type(percent) is int and abs(percent * 10_000 - exact[key]) < 10_000 for key, percent in shown.items())
+
+
+def without_regions(trace):
+    return {**trace, "regions": None, "steps": [{**step, "percents": None} for step in trace["steps"]]}
 
 
 with running():
@@ -68,6 +89,12 @@ with running():
     with timed("a hundred regions, ten at a time"), concurrent.futures.ThreadPoolExecutor(10) as pool:
         blocks = list(pool.map(lambda n: call("POST", "/grids/1/regions", block_region(n)), range(100)))
     assert call("GET", "/grids/1/regions")["items"] == sorted(blocks, key=lambda block: block["id"])
+
+    with timed("the longest trace, with that smoke and a hundred regions"):
+        by_region = call("GET", f"/trace?grid=1&monitor=1&at={stamp(23)}&hours_back={BACK}")
+    check_percents(trace, [])
+    check_percents(by_region, sorted(blocks, key=lambda block: block["id"]))
+    assert without_regions(by_region) == without_regions(trace)
 
     # All of the last hour's air met the 101,000 reports at home, which is in block 55.
     with timed("a comparison of a hundred regions"):
