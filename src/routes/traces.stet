@@ -83,6 +83,10 @@ fn show_trace(_: SignedIn<Text>, request: http.Request, query: TraceQuery) -> ht
     }
   }
 
+  claim before trace_of(_, _, _, _, of_grid) {
+    any regions.load(_, grid_id) returned loaded { grid_id == query.grid and loaded == of_grid }
+  }
+
   arrival = hours.hour_of(query.at)
   first = arrival - Hour(query.hours_back)
   (weather, home, named) = db.snapshot(tx => {
@@ -176,6 +180,20 @@ spec fn is_in_order(met: [MetSmoke]) -> Bool {
   }
 }
 
+// Each percent is less than one away from the exact figure, and they add up to 100.
+spec fn Percents.shows(self, step: Air, named: [Region]) -> Bool {
+  held = step.shares.entry_list()
+  @regions.size == named.size
+    and (every i, shown in @regions {
+      shown.id == named[i].id
+        and percents.is_near(shown.percent, territory.share_inside(named[i].squares, held))
+    })
+    and percents.is_near(@elsewhere, territory.share_outside(named.map(each => each.squares), held))
+    and percents.is_near(@left_map, step.left_map)
+    and percents.is_near(@missing_data, step.missing_data)
+    and @regions.sum(each => each.percent) + @elsewhere + @left_map + @missing_data == 100
+}
+
 // The reports that a trace lists.
 fn first_reports(met: [MetSmoke]) -> List<Sighted> {
   met.first_items(max_listed_reports).map(each => each.report)
@@ -200,6 +218,9 @@ fn trace_of(
 
   claim result.whole == 1_000_000
   claim every back, step in result.steps { step.air.value.shows(steps[back]) }
+  claim every back, step in result.steps { step.percents.shows(steps[back], named) }
+  claim result.regions.size == named.size
+  claim every i, shown in result.regions { shown.id == named[i].id and shown.name == named[i].name }
 
   spec likely = paths.likely(weather, steps)
   claim result.paths.size == likely.size
@@ -243,12 +264,25 @@ fn trace_of(
 }
 
 fn percents_of(step: Air, named: [Region], areas: Territory) -> Percents {
+  proved require areas.regions == named.map(region => region.squares)
+  claim result.shows(step, named)
+
+  // No air is ever shown in a region where there was none.
+  claim every i, region in named {
+    if every square in region.squares { not step.shares.has(square) } {
+      result.regions[i].percent == 0
+    }
+  }
+
   rounded = percents.of(areas.divide(step) + [step.left_map, step.missing_data])
+  in_regions =
+    List.filled_by(named.size, i => RegionPercent { id: named[i].id, percent: rounded[i] })
+  prove in_regions.map(each => each.percent) == rounded[..named.size]
+  prove rounded
+    == rounded[..named.size]
+      + [rounded[named.size], rounded[named.size + 1], rounded[named.size + 2]]
   Percents {
-    regions: List.filled_by(named.size, i => RegionPercent {
-      id: named[i].id,
-      percent: rounded[i],
-    }),
+    regions: in_regions,
     elsewhere: rounded[named.size],
     left_map: rounded[named.size + 1],
     missing_data: rounded[named.size + 2],
