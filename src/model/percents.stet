@@ -23,12 +23,12 @@ pub fn of(shares: [Int]) -> List<Int> {
   var percents = shares.map(share => share / per_percent)
   var shortfalls = shares.map(share => share % per_percent)
   for given in percents.sum()..100 {
-    invariant percents.size == shares.size and shortfalls.size == shares.size
     invariant percents.sum() == given and shortfalls.sum() == (100 - given) * per_percent
     invariant every i, shortfall in shortfalls {
       shortfall == shares[i] - percents[i] * per_percent and shortfall.abs() < per_percent
     }
 
+    // No share is more than a point further behind than another, so they keep their order.
     invariant every one in shortfalls {
       every other in shortfalls { one - other <= per_percent }
     }

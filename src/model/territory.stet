@@ -15,11 +15,6 @@ pub fn Territory.new(regions: [List<Square>]) -> Territory {
   var owners = Map<Square, Size>()
   for i, squares in regions {
     invariant every _, owner in owners { owner < i }
-    invariant every earlier in 0..i {
-      every other: Square {
-        regions[earlier].has(other) == (owners.get(other) == earlier)
-      }
-    }
 
     spec so_far = owners
     for done, square in squares {

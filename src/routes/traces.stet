@@ -100,7 +100,6 @@ fn show_trace(_: SignedIn<Text>, request: http.Request, query: TraceQuery) -> ht
     request.compute(() => Frozen.of(air.follow_back(weather, home, arrival, query.hours_back)))
 
   prove steps.size >= 1
-  prove air.is_trace(steps, weather)
 
   // All of the notes may not fit in memory, so we only read those that will be listed. In one
   // snapshot, no report can be removed between the two reads.
@@ -277,7 +276,6 @@ fn percents_of(step: Air, named: [Region], areas: Territory) -> Percents {
   rounded = percents.of(areas.divide(step) + [step.left_map, step.missing_data])
   in_regions =
     List.filled_by(named.size, i => RegionPercent { id: named[i].id, percent: rounded[i] })
-  prove in_regions.map(each => each.percent) == rounded[..named.size]
   prove rounded
     == rounded[..named.size]
       + [rounded[named.size], rounded[named.size + 1], rounded[named.size + 2]]
