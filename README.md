@@ -62,6 +62,21 @@ smoke reports along it. `steps` has, for each hour back, the share in every squa
 `left_map` or met `missing_data` so far. A path's `share` is of all the air whose trail ends near the
 path's, at any hour and by any route. In a query, write a time's `+05:30` as `%2B05:30`.
 
+**Each step has `percents`,** which says where the air was by region, for a chart. The trace's `regions`
+has the `id` and `name` of every region of the grid, by id, and each step lists them in that order. If
+North is region 1 and Home is 2, a step might have:
+
+    "percents": {"regions": [{"id": 1, "percent": 50}, {"id": 2, "percent": 25}],
+                 "elsewhere": 0, "left_map": 25, "missing_data": 0}
+
+That says: in that hour, half of the air was over North and a quarter over Home, and the rest had been
+followed off the map. `elsewhere` is the air that's on the map and in no region.
+
+**A step's percents are whole numbers that add up to exactly 100.** Each is less than one away from the
+exact figure, but isn't always the nearest: three equal thirds show as 34, 33 and 33. So 0 can mean under
+1%, and 100 over 99%. Adding or removing a region can move the other percents by one, and `left_map` or
+`missing_data` can show one less than it did a step before, though lost air never comes back.
+
 **`smoke` lists the first 10,000 reports** that any of the air met, with the share that was there.
 Those that met the most air come first, then the earliest seen, then the lowest id. `smoke_count` says
 how many it met in all, and a path has the ids of those that aren't listed too.
@@ -123,11 +138,15 @@ raising it lets more in. So look at each day's `missing_data`.
 smoke isn't listed. So use squares about as wide as an hour's wind, which is 0.25° for 7 m/s.
 
 ## What's proved
-The proofs take the winds, readings and reports that were loaded as given, and stop at the record
+The proofs take the winds, regions, readings and reports that were loaded as given, and stop at the record
 that a reply is written from. They cover the calls that return, so they don't rule out a panic.
 
 - **The shares add up.** At every step of a trace, the squares' shares, what left the map and what
   met missing data come to exactly 1,000,000. The reply has each step's true hour and shares.
+- **A step's percents add up to exactly 100, and each is less than one away from the exact figure.** A
+  region's is of the air in its squares, so one that holds none shows 0. The trace and each of its steps
+  list every region that was loaded for its grid, in the same order. What's proved here of a trace's
+  shares, smoke and paths holds whatever the regions are.
 - **Air is only followed upwind.** A trace starts with all of the air at home. At every step, each
   square's air is divided by overlap, to within one part, and none is given to a square downwind.
 - **Air is only lost for the reason given.** `missing_data` grows by exactly the air whose square has
@@ -170,7 +189,7 @@ that a reply is written from. They cover the calls that return, so they don't ru
 ## What's only tested
 - Against plain models: how much air ends in each square, which of it is in each path's share, that
   the five largest ways are shown when their trails spread over several squares, the order of ranked
-  squares in a reply, and how ties are broken.
+  squares in a reply, which percents are rounded up, and how ties are broken.
 - Against the traces of the same hours, through the server: that a comparison lists every day that
   has a reading, follows its air from the monitor's square, and holds the right winds and reports as it
   moves from day to day. Also that a day's minutes in all regions never exceed the time traced.
@@ -178,7 +197,8 @@ that a reply is written from. They cover the calls that return, so they don't ru
   takes to its end, and a day's worst hour.
 - Through the server, on Postgres: all of the SQL, putting an uploaded wind in the right square, the
   mean of an hour's readings, writing the replies as JSON, who may change what, quotas, retries, and
-  writes at the same time.
+  writes at the same time. Also that a trace has the regions of one moment, by id, and that the rest of
+  it is exactly the same with them as without.
 - Through the built program: a made-up season with a known source, and the largest inputs (test/).
   That includes the memory for a trace among 200,000 reports. Two scripts are run by hand: slow/year.py
   has the longest comparison, with 100 regions and a million reports, and a monitor's quota of readings.
@@ -193,6 +213,6 @@ for their notes, and checks that they're the ones that it chose. A comparison ch
 in date order before it shifts their labels.
 
 **No square is in two regions of a grid,** since the database has a key that refuses it. Tests send
-many requests for one square at once.
+many requests for one square at once, and a trace checks it again of the regions that it reads.
 
 NOTES.md has the open questions and the smaller rules.
