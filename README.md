@@ -138,46 +138,55 @@ raising it lets more in. So look at each day's `missing_data`.
 smoke isn't listed. So use squares about as wide as an hour's wind, which is 0.25° for 7 m/s.
 
 ## What's proved
-The proofs take the winds, regions, readings and reports that were loaded as given, and stop at the record
-that a reply is written from. They cover the calls that return, so they don't rule out a panic.
+The proofs are about the calculations, and don't rule out a request failing. These rules all rely on some
+jobs that are only tested:
+
+- Starting from the monitor's square, and fetching the right winds, regions, readings and reports.
+- Working out where a square's center is, and how far a wind moves the air in an hour.
+- Writing the answer as JSON.
+
+Given those, this is proved:
 
 - **The shares add up.** At every step of a trace, the squares' shares, what left the map and what
   met missing data come to exactly 1,000,000. The reply has each step's true hour and shares.
 - **A step's percents add up to exactly 100, and each is less than one away from the exact figure.** A
   region's is of the air in its squares, so one that holds none shows 0. The trace and each of its steps
-  list every region that was loaded for its grid, in the same order. What's proved here of a trace's
-  shares, smoke and paths holds whatever the regions are.
-- **Air is only followed upwind.** A trace starts with all of the air at home. At every step, each
-  square's air is divided by overlap, to within one part, and none is given to a square downwind.
+  list every region of its grid, in the same order. The other rules for a trace hold whatever its
+  regions are.
+- **Air is only followed upwind.** A trace starts with all of the air in one square. At every step, each
+  square's air is divided among the squares that it came from, by area, to within one part per million.
+  None is given to a square downwind.
 - **Air is only lost for the reason given.** `missing_data` grows by exactly the air whose square has
-  no wind that hour, and `left_map` by exactly the air that came from beyond an edge. A wind that's
-  packed for saving reads back as it was, and a gap as a gap.
+  no wind that hour, and `left_map` by exactly the air that came from beyond an edge. The form that
+  winds are saved in keeps every speed and every gap.
 - **A trace counts a report exactly when** some of the air was in its square during the hour when the
   smoke was seen. It lists the first 10,000 of those, in the order above, each with the share that was
   there, so none is left out for one that met less air. A path has a report's id exactly when it was
   seen in one of the path's waypoints, during that waypoint's hour.
-- **A path is one that some of the air took.** It starts at home, some of the air in each waypoint
-  came from the next, and some of the air in the last can't be followed, for the reason in `ends`.
-  There are one to five paths. Their shares never exceed the whole, and equal it if there are under
-  five.
-- **A square where trails end is never passed over for less air.** Either a path ends within two
-  squares of it, for the same reason, or every path's share is at least as large as what ends there.
+- **A path is one that some of the air took.** It starts where the trace does, some of the air in each
+  waypoint came from the next, and some of the air in the last can't be followed, for the reason in `ends`.
+  It isn't proved to be a likely route: **it can be one that almost none of its `share` took,** and then
+  it has that route's smoke. REVIEWS.md has an example.
+- **There are one to five paths.** Their shares never exceed the whole, and equal it if there are under
+  five. If trails end in a square, either a path ends within two squares of it, for the same reason, or
+  every path's share is at least the air that ends there. How much air ends in each square, and which of
+  it is in each path's share, are only tested.
 - **A day's air crossed a square exactly when** the traces of all 24 of its hours spent a minute
   there, on average, whichever of them have readings. Its `missing_data` is over the same 24.
 - **No square is ranked unless five bad days and five clean days were compared,** and it was crossed
   on five days, and on `min_days`. No date counts twice.
-- **A day that's short of readings or winds never counts.** A listed day counts exactly when at least
-  `min_hours` of its hours have readings and its `missing_data` is at most `max_missing`, and no other
-  day does. It's bad exactly when its `mean_pm25` is over `bad_above`.
+- **A day that's short of readings or winds never counts.** A listed day counts exactly when its
+  `hours_measured` is at least `min_hours` and its `missing_data` is at most `max_missing`, and no other
+  day does. It's bad exactly when its `mean_pm25` is over `bad_above`. That `hours_measured` and
+  `mean_pm25` match the day's readings is only tested.
 - **A square's counts and score are the true ones** among those days. A dirty square was crossed on a
   greater fraction of the bad days than of the clean ones, and a clean square the reverse. One that
-  qualifies is only left out if `top` others lean at least as far. A list has no square twice, and
+  qualifies is only left out if `top` others score at least as far from 0. A list has no square twice, and
   no more than `top`.
-- **An outline gives exactly the squares whose centers are inside it,** in order. Saving and reading
-  them is only tested.
-- **A day's minutes and smoke in a region are the true ones** over the traces of its 24 hours, given how
-  many reports each square had in each hour. Adding a report to those counts puts it in its own square
-  and hour alone. That every report is added once is only tested.
+- **An outline gives exactly the squares whose centers are inside it,** in order. Saving them is
+  only tested.
+- **A day's minutes and smoke in a region are the true ones** over the traces of its 24 hours. A report
+  counts only in its own square and hour. That every report is counted, and just once, is only tested.
 - **Every region is listed, in order, with its true counts, means and score** among the compared days.
   It has a score and a chance exactly when five bad days and five clean days were compared, and the air
   spent a minute there on five days, and on `min_days`.
@@ -188,13 +197,13 @@ that a reply is written from. They cover the calls that return, so they don't ru
 
 ## What's only tested
 - Against plain models: how much air ends in each square, which of it is in each path's share, that
-  the five largest ways are shown when their trails spread over several squares, the order of ranked
+  the five largest groups of trails get a path when they end in several squares, the order of ranked
   squares in a reply, which percents are rounded up, and how ties are broken.
 - Against the traces of the same hours, through the server: that a comparison lists every day that
   has a reading, follows its air from the monitor's square, and holds the right winds and reports as it
   moves from day to day. Also that a day's minutes in all regions never exceed the time traced.
 - By examples: the size of a square on the ground and how far a wind slides it, the route that a path
-  takes to its end, and a day's worst hour.
+  takes to its end (which can be wrong, as above), and a day's worst hour.
 - Through the server, on Postgres: all of the SQL, putting an uploaded wind in the right square, the
   mean of an hour's readings, writing the replies as JSON, who may change what, quotas, retries, and
   writes at the same time. Also that a trace has the regions of one moment, by id, and that the rest of
@@ -215,4 +224,4 @@ in date order before it shifts their labels.
 **No square is in two regions of a grid,** since the database has a key that refuses it. Tests send
 many requests for one square at once, and a trace checks it again of the regions that it reads.
 
-NOTES.md has the open questions and the smaller rules.
+NOTES.md has the open questions and the smaller rules, and REVIEWS.md has what a review found.
