@@ -71,3 +71,61 @@ The first three use the 3 by 3 grid, monitor and regions of the percents ticket,
   3,200 reports that were retried with their keys lost none and doubled none.
 - Traces with air in nearly every square, with 100 regions or a million reports, eight at once. Outlines
   of 1,000 places that cross themselves. The scripts in slow/ weren't run.
+
+## 2027-01-09, of aed06a2
+A second look at the same code, where the review above didn't go. One more bug was found. It's the
+smaller of the two, and the one above is still in.
+
+### Bug: a speck of air stands still in a steady wind, and meets smoke from days before
+**Input.** A grid with south 28.5, west 76.5, and 3 rows and 3 columns of 0.2°. The monitor is at 28.8, 76.8,
+in [1, 1]. For the 48 hours up to and including 06:00Z on 2025-11-01, `east` is 0 and `north` is -3 in
+every square. One fire is seen at 28.8, 76.8 at 06:00Z on 2025-10-30. Trace 06:00Z on 2025-11-01, with the
+default 48 hours back.
+
+**The right answer.** `smoke` is empty, `smoke_count` is 0, and there's one path, which leaves the map.
+The wind blows 518 km in those two days, over a map 67 km long. Each hour, 51.5% of the monitor's square's
+air stays in it, so 48 hours back it holds about 0.00000001 of a part per million, which is 0 in whole
+parts. SPEC.md says that "smoke counts only if reported when the air was there", and so does rule 3 of
+NOTES.md. Rule 5 says that a path is one that some of the air really took.
+
+**What the program did.** `smoke_count` is 1, and `smoke` lists the fire with a `share` of 1. A second path,
+with a `share` of 2, stays in [1, 1] for all 49 waypoints and has the fire's id. From step 26 on, [1, 1]
+and [2, 1] each hold 1 part, and never lose it. With 120 hours of that wind, they still meet fires from
+five days before. With `north` -3.1, the answer is right.
+
+The shares are tiny, but `smoke_count` counts each report in full. With a report at the monitor in each
+of the 49 hours, it's 49, where 22 of those hours had at least half a part there.
+
+**It happens under ordinary winds too.** On a 48 by 48 grid of 0.25°, with `east` 3 and `north` -1, a trace
+of 120 hours met all 121 of the hourly reports at the monitor. Under slow/year.py's winds, 1% of the
+squares listed in `steps` had an exact share under 0.001 of a part at 48 hours back, and 4% did at 120.
+No share there was out by more than about 7 parts.
+
+### For the owner to decide
+README.md or NOTES.md names both of these, so they aren't counted as bugs. Each was tried.
+
+1. **Should the map's edge be able to give a perfect score, with no warning?** Take the bug's grid, but with
+   south 28.7, so that the monitor is in [0, 1]. On each of twenty days, one hour's air had been over
+   [0, 2], and the other hours were calm. On the ten clean days (as in question 1 above), it had come from
+   there by way of the square south of the monitor, which is off the map. With `hours_back=6`, [0, 2] scored
+   1.0, with a `chance` of 0.05. With one more row to the south, no square was ranked. A clean day showed a
+   `missing_data` of 0, and a comparison doesn't say how much air left the map.
+2. **Should one volunteer be able to multiply a region's smoke?** One sent the same report, with the same
+   place and time and no idempotency key, 1,000 times. The region's `bad_smoke` went from 25,000 for one
+   to 25,000,000. A comparison doesn't show how many reports or people are behind that figure, and an
+   analyst can only remove them one at a time.
+
+### What else was tried, and held
+- Two copies of the server on one database: a key retried on the other copy with a 330 KB reply, a key
+  reused on another path or query, 16 new tokens for one account at once, and 1,100 reports at once
+  against the quota. A replaced token stopped working on the other copy straight away.
+- A database set to Kathmandu's time, and to other formats for dates and bytes. Readings a microsecond
+  either side of 00:30, times with nanoseconds or odd offsets, winds with NaN, a repeated field or a body
+  cut short, repeated query names, and one list's `next` given to another.
+- Database connections cut during comparisons: each gave the same answer as before, or 503. Forty
+  comparisons at once all agreed, and a trace still took 0.1 s. Those whose caller left stopped working.
+- 16 volunteers each sending batches of 20,000 readings at once, and removing a million readings.
+- A year on the largest grid, 120 hours back, under gusty winds, took 84 seconds. The longest trace took
+  under a second with gaps scattered over 1% or 5% of the squares. The scripts in slow/ weren't run.
+- Smoke seen later in the hour of arrival, trails of different hours sharing a path, and daily means
+  stamped at midnight all behave as the owner settled in the ticket on gaps.
