@@ -11,7 +11,8 @@ import ./fortnight
 import ./november { expect_no_ranking }
 import ./atlas { add_region }
 import ./scene {
-  add_account, add_grid, add_monitor, add_readings, admin, report_smoke, small_layout, upload_wind,
+  add_account, add_grid, add_monitor, add_readings, admin, report_fire, report_smoke, small_layout,
+  upload_wind,
 }
 
 with scenarios
@@ -411,6 +412,63 @@ test "a trace needs a grid that has the monitor, and uses only that grid's winds
     _ = add_grid(admin(), "another")
     expect admin().get("/trace?grid=2&monitor=1&at={six}").int_at("steps.1.missing_data")
       == 1_000_000
+  })
+}
+
+// ## Paths
+
+// So many hours before 06:00 UTC on 1 November 2025.
+fn hours_ago(back: Int) -> Text {
+  time.format((time.parse("2025-11-01T06:00:00Z") else panic("not a time")) - 1h * back)
+}
+
+fn trace_back(hours_back: Int, arrival: Str = hours_ago(0)) -> Reply {
+  admin().get("/trace?grid=1&monitor=1&at={arrival}&hours_back={hours_back}")
+}
+
+// It has nine rows and one column.
+fn add_tall_grid(monitor_latitude: Str) {
+  layout = `{"south":28,"west":76.7,"square_degrees":0.2,"row_count":9,"column_count":1}`
+  expect add_grid(admin(), "tall", layout).status() == 201
+  expect add_monitor(admin(), "\{\"latitude\":{monitor_latitude},\"longitude\":76.8}").status()
+    == 201
+}
+
+// The first speed is for rows 0 to 4, and the second for the rest.
+fn blow_on_tall_grid(back: Int, below: Str, above: Str) {
+  east = List.filled(9, "[0]").join(",")
+  north = List.filled_by(9, row => "[{if row <= 4 { below } else { above }}]").join(",")
+  body = "\{\"east\":[{east}],\"north\":[{north}]}"
+  expect admin().put("/grids/1/winds/{hours_ago(back)}", body).status() == 204
+}
+
+fn rows_of_path(reply: Reply, path: Int) -> Text {
+  lines_of(reply, "paths.{path}.waypoints", "square.row").join(" ")
+}
+
+test "a path has its own air's route and smoke, though a trickle joins it from a larger one" {
+  with_server(() => {
+    add_tall_grid("28.9")
+    blow_on_tall_grid(0, "-2.47", "-2.47")
+    for back in [1, 3] { blow_on_tall_grid(back, "12.36", "-12.36") }
+    blow_on_tall_grid(2, "-12.37", "12.36")
+    south = report_fire("28.5", "76.8", hours_ago(2)).int_at("id")
+    north = report_fire("29.5", "76.8", hours_ago(2)).int_at("id")
+
+    reply = trace_back(4)
+    expect lines_of(reply, "paths", "share smoke_report_ids")
+      == ["599798 [{south}]", "400202 [{north}]"]
+    expect rows_of_path(reply, 0) == "4 4 2 4 2" and rows_of_path(reply, 1) == "4 5 7 5 7"
+  })
+}
+
+test "in a steady wind, a far path sets out at once, and doesn't linger with the rest of the air" {
+  with_server(() => {
+    add_tall_grid("28.1")
+    for back in 0..7 { blow_on_tall_grid(back, "-1.55", "-1.55") }
+    reply = trace_back(7)
+    expect rows_of_path(reply, 0) == "0 0 0 0 1 1 1 1"
+    expect rows_of_path(reply, 1) == "0 1 1 2 2 3 3 4"
   })
 }
 

@@ -65,3 +65,17 @@ pub fn report_smoke(seen_at: Str, longitude: F64 = 76.875, client: TestClient = 
     "\{\"place\":{place},\"seen_at\":\"{seen_at}\",\"note\":\"stubble\"}",
   )
 }
+
+pub fn report_fire(
+  latitude: Str,
+  longitude: Str,
+  seen_at: Str,
+  client: TestClient = admin(),
+  note: Str = "",
+) -> Reply {
+  place = "\{\"latitude\":{latitude},\"longitude\":{longitude}}"
+  client.post(
+    "/smoke-reports",
+    "\{\"place\":{place},\"seen_at\":\"{seen_at}\",\"note\":\"{note}\"}",
+  )
+}
