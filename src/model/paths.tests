@@ -144,3 +144,62 @@ test "a path's share is of the trails that end within two squares of it, for the
   for i, path in found { expect surely[i] <= path.share <= possibly[i] }
   expect found.sum(path => path.share) == covered
 }
+
+// So many parts of the air took exactly this route, and their trail ends there for this reason.
+data Trail { squares: List<Square>, ends: Reason, parts: F64 }
+
+// A plain model, which lists every route that begins with `so_far`, one by one.
+fn trails_from(so_far: [Square], parts: F64, weather: Weather, steps: [Air]) -> List<Trail> {
+  (step, square) = (steps[so_far.size - 1], so_far[so_far.size - 1])
+  if so_far.size == steps.size {
+    return [Trail { squares: so_far, ends: :hours_ran_out, parts }]
+  }
+
+  share = step.shares[square]
+  sources = weather.links(step.hour, square, share)
+    else return [Trail { squares: so_far, ends: :missing_data, parts }]
+
+  sources.filter(link => link.share > 0).flat_map(link => {
+    followed = parts * F64(link.share) / F64(share)
+    source = weather.ground.grid.square(link.row, link.column)
+      else return [Trail { squares: so_far, ends: :left_map, parts: followed }]
+
+    trails_from(so_far + [source], followed, weather, steps)
+  })
+}
+
+fn expect_best_routes(weather: Weather, home: Square, hours_back: air.HoursBack) {
+  steps = air.follow_back(weather, home, Hour(hours_back), hours_back)
+  trails = trails_from([home], 1e6, weather, steps)
+  for path in likely(weather, steps) {
+    own = trails.filter(trail => {
+      trail.squares.size == path.squares.size
+        and trail.squares.last() == path.squares.last()
+        and trail.ends == path.ends
+    })
+
+    var held = List.filled(path.squares.size, Map<Square, F64>())
+    for trail in own {
+      for back, square in trail.squares { held[back].get_or_insert(square, 0.0) += trail.parts }
+    }
+
+    expect own.any(trail => trail.squares == path.squares)
+    most = held_along(path.squares, held)
+    for trail in own { expect held_along(trail.squares, held) <= most * 1.000001 }
+  }
+}
+
+fn held_along(squares: [Square], held: [Map<Square, F64>]) -> F64 {
+  List.filled_by(squares.size, back => held[back][squares[back]]).sum()
+}
+
+test "in gusty winds, no other route to a path's end holds more of its own air" (seed: u64) {
+  expect_best_routes(gusty(equator(8, 12), 6, seed), at(4, 6), 6)
+}
+
+test "in a steady wind, no other route to a path's end holds more of its own air" (seed: u64) {
+  var rng = random.new(seed)
+  (east, north) = (rng.below(1001) - 500, rng.below(1001) - 500)
+  steady = blowing(wind.Hundredths.units(east), wind.Hundredths.units(north))
+  expect_best_routes(weather_of(equator(9, 9), 6, (_, _) => steady), at(4, 4), 6)
+}
