@@ -26,6 +26,7 @@ None.
 13. Every percent is less than one away from the exact figure, so a region that holds none of the air
     shows 0.
 14. Adding or removing a region never changes a trace's paths, its smoke or its squares' shares.
+15. No other route to a path's end holds more of its own air, but for rounding.
 
 ## Other rules
 - An hour is the sixty minutes from a whole hour of UTC. Its wind is what brought the air to each

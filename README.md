@@ -62,6 +62,10 @@ smoke reports along it. `steps` has, for each hour back, the share in every squa
 `left_map` or met `missing_data` so far. A path's `share` is of all the air whose trail ends near the
 path's, at any hour and by any route. In a query, write a time's `+05:30` as `%2B05:30`.
 
+**A path keeps to the thick of its own air,** which is the air whose trail ends exactly where the path's
+does: in the same square and hour, for the same reason. Of the routes that some air took to that end, it's
+the one whose waypoints hold the most of that air, summed over its hours.
+
 **Each step has `percents`,** which says where the air was by region, for a chart. The trace's `regions`
 has the `id` and `name` of every region of the grid, by id, and each step lists them in that order. If
 North is region 1 and Home is 2, a step might have:
@@ -165,8 +169,6 @@ Given those, this is proved:
   seen in one of the path's waypoints, during that waypoint's hour.
 - **A path is one that some of the air took.** It starts where the trace does, some of the air in each
   waypoint came from the next, and some of the air in the last can't be followed, for the reason in `ends`.
-  It isn't proved to be a likely route: **it can be one that almost none of its `share` took,** and then
-  it has that route's smoke. REVIEWS.md has an example.
 - **There are one to five paths.** Their shares never exceed the whole, and equal it if there are under
   five. If trails end in a square, either a path ends within two squares of it, for the same reason, or
   every path's share is at least the air that ends there. How much air ends in each square, and which of
@@ -197,13 +199,12 @@ Given those, this is proved:
 
 ## What's only tested
 - Against plain models: how much air ends in each square, which of it is in each path's share, that
-  the five largest groups of trails get a path when they end in several squares, the order of ranked
-  squares in a reply, which percents are rounded up, and how ties are broken.
+  the five largest groups of trails get a path when they end in several squares, that no other route to
+  a path's end holds more of its own air, the order of ranked squares in a reply, which percents are rounded up, and how ties are broken.
 - Against the traces of the same hours, through the server: that a comparison lists every day that
   has a reading, follows its air from the monitor's square, and holds the right winds and reports as it
   moves from day to day. Also that a day's minutes in all regions never exceed the time traced.
-- By examples: the size of a square on the ground and how far a wind slides it, the route that a path
-  takes to its end (which can be wrong, as above), and a day's worst hour.
+- By examples: the size of a square on the ground and how far a wind slides it, and a day's worst hour.
 - Through the server, on Postgres: all of the SQL, putting an uploaded wind in the right square, the
   mean of an hour's readings, writing the replies as JSON, who may change what, quotas, retries, and
   writes at the same time. Also that a trace has the regions of one moment, by id, and that the rest of

@@ -93,10 +93,9 @@ pub fn likely(weather: Weather, steps: [Air]) -> List<Path> {
     }
   }
 
-  scores = path_scores(weather, steps)
   shown = largest_of(groups_of(endings_of(weather, steps)))
   shown.map(group => Path {
-    squares: best_path_to(group.end, weather, steps, scores),
+    squares: best_route_to(group.end, weather, steps),
     ends: group.end.reason,
     share: group.share,
   })
@@ -248,68 +247,54 @@ fn endings_of(weather: Weather, steps: [Air]) -> List<Ending> {
   endings
 }
 
-// A path scores the shares of all the squares on it, so the best one keeps to the thick of the air.
-// Choosing the heaviest link each hour wouldn't: under a light wind, it would never leave home.
-// Returns the best score of any path to each square, for each step.
-fn path_scores(weather: Weather, steps: [Air]) -> List<Map<Square, Int>> {
-  var scores: List<Map<Square, Int>> = [steps[0].shares]
-  for back in 1..steps.size {
-    later = steps[back - 1]
-    var reached = Map<Square, Int>()
-    for square, share in later.shares {
-      for link in weather.links(later.hour, square, share) else continue {
-        if link.share == 0 { continue }
-        source = weather.ground.grid.square(link.row, link.column) else continue
-        edit best = reached.get_or_insert(source, 0)
-        best = max(best, scores[back - 1][square] + steps[back].shares[source])
-      }
-    }
+// A fraction of a square's air is counted in trillionths, since a path's own air may be one part.
+const all_of_it = 1_000_000_000_000
 
-    scores.push(reached)
-  }
+// Some of a square's air goes on to a path's end, and `own_fraction` says how much. The best route
+// from there goes to `source` next, and its waypoints hold `held` millionths of a part of that air.
+data Lead { own_fraction: Int, held: Int, source: Square }
 
-  scores
-}
-
-fn best_path_to(
-  ending: Ending,
-  weather: Weather,
-  steps: [Air],
-  scores: [Map<Square, Int>],
-) -> List<Square> {
-  require ending.back < steps.size and steps[ending.back].shares.has(ending.square)
+// A path's own air is the air whose trail ends exactly where the path's does. Returns the route
+// whose waypoints hold the most of it. Choosing the heaviest link each hour wouldn't: under a light
+// wind, it would never leave home.
+//
+// A square's air is well mixed, so the air that ends there for one reason came by the same routes
+// as the rest, and we can follow all of it.
+fn best_route_to(end: Ending, weather: Weather, steps: [Air]) -> List<Square> {
+  require end.back < steps.size and steps[end.back].shares.has(end.square)
   claim was_taken(result, weather, steps)
-  claim result.size == ending.back + 1 and result[ending.back] == ending.square
+  claim result.size == end.back + 1 and result[end.back] == end.square
 
-  var squares = List.filled(ending.back + 1, ending.square)
-  for back in reverse 0..ending.back {
-    invariant every done in back..squares.size { steps[done].shares.has(squares[done]) }
-    invariant every done in back + 1..squares.size {
-      came_from(steps[done - 1], weather, squares[done - 1], squares[done])
-    }
-
-    next = downwind_of(squares[back + 1], weather, steps[back])
-    squares[back] =
-      next.max_by(square => scores[back][square]) else panic("air always goes somewhere")
+  var leads = List.filled(end.back + 1, Map<Square, Lead>())
+  leads[end.back][end.square] = Lead { own_fraction: all_of_it, held: 0, source: end.square }
+  for back in reverse 0..end.back {
+    leads[back] = leads_of(steps[back], weather, leads[back + 1])
   }
 
+  home = leads[0].keys().first() else panic("all of the air arrives somewhere")
+  var squares: List<Square> = [home]
+  for back in 0..end.back { squares.push(leads[back][squares[back]].source) }
   squares
 }
 
-// The squares of `step` that got some of their air from `source`.
-fn downwind_of(source: Square, weather: Weather, step: Air) -> List<Square> {
-  claim every square in result {
-    step.shares.has(square) and came_from(step, weather, square, source)
-  }
-
-  var found = List<Square>()
+// Takes the leads of the step an hour earlier.
+fn leads_of(step: Air, weather: Weather, earlier: Map<Square, Lead>) -> Map<Square, Lead> {
+  var leads = Map<Square, Lead>()
   for square, share in step.shares {
+    var own = 0, best: (Square, Int)? = none
     for link in weather.links(step.hour, square, share) else continue {
-      if link.share > 0 and weather.ground.grid.square(link.row, link.column) == source {
-        found.push(square)
+      if link.share == 0 { continue }
+      source = weather.ground.grid.square(link.row, link.column) else continue
+      lead = earlier.get(source) else continue
+      own += link.share * lead.own_fraction
+      if best is none or (best is some((_, most)) and lead.held > most) {
+        best = (source, lead.held)
       }
     }
+
+    (source, held) = best else continue
+    leads[square] = Lead { own_fraction: own / share, held: held + own / 1_000_000, source }
   }
 
-  found
+  leads
 }
