@@ -63,6 +63,25 @@ pub fn add_days(days: [Winds]) {
   }
 }
 
+pub fn is_clean(day: Int) -> Bool { day is 4 | 5 | 8 | 9 | 13..=17 | 20 }
+
+pub fn no_wind(_day: Int) -> (Text, Text) { ("0", "0") }
+
+// Ten of the first twenty days are bad, and ten are clean. Every hour is calm but 06:00 UTC, whose
+// `east` and `north` are given for each of those days.
+pub fn add_twenty_days(wind_on: fn(Int) -> (Text, Text) = no_wind) {
+  for day in 0..=21 {
+    for hour in 0..24 {
+      (east_speed, north_speed) = if hour == 6 and 1 <= day <= 20 { wind_on(day) } else { ("0", "0") }
+      november.upload(day, hour, november.everywhere(north_speed), november.everywhere(east_speed))
+    }
+  }
+
+  for day in 1..=20 {
+    november.measure(day, day, if is_clean(day) { november.clean } else { november.bad })
+  }
+}
+
 // Days 1 to 5 are windy and bad. The clean days follow them.
 pub fn set_up(clean_winds: Winds, clean_days: Size = 5) {
   add_map()

@@ -1209,6 +1209,50 @@ test "a trace sees the regions of one moment, while one takes another's place" {
   })
 }
 
+// ## Query names
+
+fn expect_refused_name(reply: Reply, name: Str) {
+  expect reply.status() == 400 and reply.text_at("field") == name
+}
+
+test "a mistyped query name is refused, and not taken for one that was left out" {
+  with_server(() => {
+    atlas.add_map()
+    atlas.add_twenty_days()
+    compare = "/comparison?grid=1&monitor=1&first_day=2025-11-01&last_day=2025-11-30&hours_back=6"
+    trace = "/trace?grid=1&monitor=1&at=2025-11-01T06:00:00Z"
+    for (target, name) in [
+      ("{compare}&badabove=250", "badabove"),
+      ("{compare}&bad_above=250&badabove=250", "badabove"),
+      ("{trace}&hoursback=3", "hoursback"),
+      ("{trace}&Hours_back=3", "Hours_back"),
+      ("/smoke-reports?form=2025-11-01T00:00:00Z", "form"),
+    ] {
+      expect_refused_name(admin().get(target), name)
+      expect anonymous().get(target).status() == 401
+    }
+
+    for name in ["bad_above", "bad%5Fabove"] {
+      expect_no_ranking(admin().get("{compare}&{name}=250"), 0, 20)
+    }
+
+    expect admin().get("/grids?limit=1").status() == 200
+    expect anonymous().get("/healthz?probe=1").status() == 200
+  })
+}
+
+test "a request to remove an hour's readings doesn't remove the monitor, if its path is cut short" {
+  with_server(() => {
+    atlas.add_map()
+    november.measure(1, 20, november.bad)
+    one_hour = "from=2025-11-05T00:00:00Z&until=2025-11-05T01:00:00Z"
+    expect admin().delete("/monitors/1?{one_hour}").status() == 400
+    expect admin().get("/monitors/1/readings").int_at("items.size") == 480
+    expect admin().delete("/monitors/1/readings?{one_hour}").status() == 204
+    expect admin().get("/monitors/1/readings").int_at("items.size") == 479
+  })
+}
+
 // ## Roles
 
 fn set_up_team(name: Str) -> Customer {

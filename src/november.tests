@@ -25,8 +25,8 @@ pub fn everywhere(speed: Str) -> Text {
   "[{row},{row},{row}]"
 }
 
-pub fn upload(day: Int, hour: Int, north: Str) {
-  body = "\{\"east\":{everywhere("0")},\"north\":{north}}"
+pub fn upload(day: Int, hour: Int, north: Str, east: Str = "[[0,0,0],[0,0,0],[0,0,0]]") {
+  body = "\{\"east\":{east},\"north\":{north}}"
   expect admin().put("/grids/1/winds/{stamp(day, hour)}", body).status() == 204
 }
 
