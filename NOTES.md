@@ -27,6 +27,7 @@ None.
     shows 0.
 14. Adding or removing a region never changes a trace's paths, its smoke or its squares' shares.
 15. No other route to a path's end holds more of its own air, but for rounding.
+16. A request with a query name that its route doesn't take changes nothing.
 
 ## Other rules
 - An hour is the sixty minutes from a whole hour of UTC. Its wind is what brought the air to each
@@ -83,3 +84,5 @@ None.
 - Every account sees the exact place of each monitor and report, and the id of who added it.
 - Any analyst can make a token for any account, including the first. That one works beside
   ADMIN_TOKEN, and changing either doesn't end the other. An account's role can't be changed.
+- A caller whose role may not use a route gets 403, whatever the query. A query's value with no name,
+  as in `?=1`, gets 400 with no `field`.

@@ -40,6 +40,10 @@ Every route but `GET /healthz` needs a bearer token, and any account may use eve
 changes only what they added, and an analyst can change anyone's. A list comes in pages: pass its
 `next` as `after`. Send an `idempotency-key` header to retry a report without adding it twice.
 
+**A query name that a route doesn't take gets 400,** with that name in `field`, and nothing is changed.
+Names are compared exactly, after percent-decoding. A list also takes `limit` and `after`, and only
+`GET /healthz` ignores its query.
+
 | Route | Who writes | Takes |
 |-|-|-|
 | `POST /accounts` | Analyst | `name`, and a `role` of `campaigner`, `volunteer` or `analyst` |
@@ -206,8 +210,8 @@ Given those, this is proved:
   moves from day to day. Also that a day's minutes in all regions never exceed the time traced.
 - By examples: the size of a square on the ground and how far a wind slides it, and a day's worst hour.
 - Through the server, on Postgres: all of the SQL, putting an uploaded wind in the right square, the
-  mean of an hour's readings, writing the replies as JSON, who may change what, quotas, retries, and
-  writes at the same time. Also that a trace has the regions of one moment, by id, and that the rest of
+  mean of an hour's readings, writing the replies as JSON, who may change what, which query names
+  each route takes, quotas, retries, and writes at the same time. Also that a trace has the regions of one moment, by id, and that the rest of
   it is exactly the same with them as without.
 - Through the built program: a made-up season with a known source, and the largest inputs (test/).
   That includes the memory for a trace among 200,000 reports. Two scripts are run by hand: slow/year.py

@@ -17,6 +17,7 @@ import ./routes/accounts
 import ./routes/comparisons
 import ./routes/grids
 import ./routes/monitors
+import ./routes/query_names
 import ./routes/readings
 import ./routes/regions
 import ./routes/reports
@@ -72,6 +73,7 @@ fn main() {
         request => access.sign_in(request, admin_token),
         http.json_errors,
         add_routes,
+        order: query_names.Strict {},
       )
     }
   })

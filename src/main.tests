@@ -1349,6 +1349,10 @@ test "every route refuses each name that it doesn't take, and changes nothing" {
       expect sample.send(anonymous(), "&x=1").status() == 401
       expect all_rows() == before
       expect 200 <= sample.send(admin()).status() <= 204
+      if sample.method == "GET" {
+        head = Sample { ..sample, method: "HEAD" }
+        expect head.send(admin()).status() == 200 and head.send(admin(), "&x=1").status() == 400
+      }
     }
   })
 }

@@ -36,7 +36,7 @@ type Top = Size where it >= 1
 type MinHours = Int where 1 <= it <= 24
 type MaxMissing = Int where 0 <= it <= 500_000
 
-data Question is http.Query {
+pub data Question is http.Query {
   grid: Int,
   monitor: Int,
   first_day: Day,

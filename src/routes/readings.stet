@@ -74,7 +74,7 @@ fn list_readings(
 }
 
 // Both ends are required, so that a slip can't remove every reading.
-data Stretch is http.Query { from: Time, until: Time }
+pub data Stretch is http.Query { from: Time, until: Time }
 
 fn remove_readings(by: Contributor, edit tx: Tx, id: Int, stretch: Stretch) {
   monitors.check_may_change(by, edit tx, id)

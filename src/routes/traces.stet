@@ -32,7 +32,7 @@ pub fn add_routes(edit router: http.Router<Text>) {
 
 const max_listed_reports = 10_000
 
-data TraceQuery is http.Query { grid: Int, monitor: Int, at: Time, hours_back: HoursBack = 48 }
+pub data TraceQuery is http.Query { grid: Int, monitor: Int, at: Time, hours_back: HoursBack = 48 }
 
 data Waypoint { hour: Moment, square: MapSquare }
 

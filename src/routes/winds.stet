@@ -83,7 +83,7 @@ pub fn load(edit tx: Tx, grid_id: Int, first: Hour, last: Hour) -> Map<Hour, Win
   fields
 }
 
-data LinksQuery is http.Query { hour: Time, row: Index, column: Index }
+pub data LinksQuery is http.Query { hour: Time, row: Index, column: Index }
 
 // Shows where a square's air was an hour earlier.
 fn show_links(_: SignedIn<Text>, edit tx: Tx, id: Int, query: LinksQuery) -> AirView {
