@@ -17,8 +17,8 @@ pub const corner: Places = [(28.5, 76.5), (28.5, 77.1), (28.7, 76.5)]
 // None of those three has its one square.
 pub const southeast: Places = [(28.5, 76.9), (28.5, 77.1), (28.7, 77.1), (28.7, 76.9)]
 
-pub fn add_map() {
-  expect add_grid(admin(), "atlas", layout).status() == 201
+pub fn add_map(laid_out: Str = layout) {
+  expect add_grid(admin(), "atlas", laid_out).status() == 201
   expect add_monitor(admin(), `{"latitude":28.8,"longitude":76.8}`).status() == 201
 }
 

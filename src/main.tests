@@ -741,6 +741,24 @@ test "min_hours is from 1 to 24, and max_missing from 0 to 500,000" {
   })
 }
 
+// ## The map's edge
+
+test "when the clean days' air steps off the map, each of them says how much, and still counts" {
+  with_server(() => {
+    atlas.add_map(atlas.layout.replace("28.5", "28.7"))
+    atlas.add_twenty_days(day => if atlas.is_clean(day) { ("0", "6.18") } else { ("-5.41", "0") })
+    for (hours_back, lost) in [(6, 250_000), (1, 41_667)] {
+      expect lines_of(
+        november.comparison(hours_back: hours_back),
+        "days",
+        "left_map missing_data is_compared",
+      ) == List.filled_by(20, i => "{if atlas.is_clean(i + 1) { lost } else { 0 }} 0 true")
+    }
+
+    expect ranked_squares(november.comparison(hours_back: 6)) == ["0 2 1.0000 0.0500"]
+  })
+}
+
 // ## Thin evidence
 
 test "one clean day isn't enough to blame a square" {
