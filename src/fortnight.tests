@@ -90,6 +90,12 @@ fn TracedDay.missing_data(self, hours_back: Int) -> Int {
   @traces.sum(steps => steps[hours_back].missing_data).ceil_div(24)
 }
 
+// All of the air that isn't in a square and hasn't met missing data, so that no loss goes unshown.
+fn TracedDay.left_map(self, hours_back: Int) -> Int {
+  last = @traces.map(steps => steps[hours_back])
+  last.sum(step => 1_000_000 - step.squares.sum(each => each.share) - step.missing_data).ceil_div(24)
+}
+
 fn TracedDay.crossed(self, hours_back: Int) -> List<(Int, Int)> {
   shares = @traces.flat_map(steps => steps[..hours_back + 1].flat_map(step => step.squares))
   var crossed = List<(Int, Int)>()
@@ -103,7 +109,7 @@ fn TracedDay.crossed(self, hours_back: Int) -> List<(Int, Int)> {
 
 pub data Place { row: Int, column: Int }
 pub data Ranked { square: Place, bad_days: Int, clean_days: Int }
-pub data ListedDay { hours_measured: Int, missing_data: Int, is_bad: Bool, is_compared: Bool }
+pub data ListedDay { hours_measured: Int, left_map: Int, missing_data: Int, is_bad: Bool, is_compared: Bool }
 
 // The parts of a comparison's reply that depend on the winds.
 pub data Comparison is Json {
@@ -122,6 +128,7 @@ pub fn comparison_from(
 ) -> Comparison {
   days = traced.map(day => ListedDay {
     hours_measured: day.measured.hours_measured,
+    left_map: day.left_map(hours_back),
     missing_data: day.missing_data(hours_back),
     is_bad: day.measured.is_bad,
     is_compared: day.measured.hours_measured >= min_hours

@@ -600,6 +600,9 @@ test "a comparison agrees with the traces of its hours, as winds change and days
 
       expected = fortnight.comparison_from(days, hours_back, 1, 500_000)
       expect not expected.dirty_squares.is_empty() and not expected.clean_squares.is_empty()
+      if hours_back >= 24 {
+        expect expected.days.any(day => day.is_compared and day.left_map > 0)
+      }
 
       lax = "{asked}&min_hours=1&max_missing=500000"
       expect json.decode<fortnight.Comparison>(admin().get("{lax}&top=99").body) == expected
