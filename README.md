@@ -142,6 +142,11 @@ mixing. Look at each score's `chance`, and at how many days it rests on.
 **No line makes gaps in the winds harmless.** Those under `max_missing` can still move a score, and
 raising it lets more in. So look at each day's `missing_data`.
 
+**The map's edge can make or hide a score.** Air that leaves the map is never followed back onto it, so
+it seems to have avoided every square from then on. Each day's `left_map` is the share of its air that
+had left by the last step back, as a mean over its 24 hours, rounded up. It doesn't affect which days
+are compared, or any score. If bad days and clean days lose different amounts, try a wider grid.
+
 **Air is only placed once an hour.** A square that it passes over in between isn't crossed, and its
 smoke isn't listed. So use squares about as wide as an hour's wind, which is 0.25° for 7 m/s.
 
@@ -178,7 +183,8 @@ Given those, this is proved:
   every path's share is at least the air that ends there. How much air ends in each square, and which of
   it is in each path's share, are only tested.
 - **A day's air crossed a square exactly when** the traces of all 24 of its hours spent a minute
-  there, on average, whichever of them have readings. Its `missing_data` is over the same 24.
+  there, on average, whichever of them have readings. Its `left_map` and `missing_data` are the
+  means of the same 24, rounded up.
 - **No square is ranked unless five bad days and five clean days were compared,** and it was crossed
   on five days, and on `min_days`. No date counts twice.
 - **A day that's short of readings or winds never counts.** A listed day counts exactly when its

@@ -72,7 +72,12 @@ pub fn no_wind(_day: Int) -> (Text, Text) { ("0", "0") }
 pub fn add_twenty_days(wind_on: fn(Int) -> (Text, Text) = no_wind) {
   for day in 0..=21 {
     for hour in 0..24 {
-      (east_speed, north_speed) = if hour == 6 and 1 <= day <= 20 { wind_on(day) } else { ("0", "0") }
+      (east_speed, north_speed) = if hour == 6 and 1 <= day <= 20 {
+        wind_on(day)
+      } else {
+        ("0", "0")
+      }
+
       november.upload(day, hour, november.everywhere(north_speed), november.everywhere(east_speed))
     }
   }

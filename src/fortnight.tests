@@ -93,7 +93,9 @@ fn TracedDay.missing_data(self, hours_back: Int) -> Int {
 // All of the air that isn't in a square and hasn't met missing data, so that no loss goes unshown.
 fn TracedDay.left_map(self, hours_back: Int) -> Int {
   last = @traces.map(steps => steps[hours_back])
-  last.sum(step => 1_000_000 - step.squares.sum(each => each.share) - step.missing_data).ceil_div(24)
+  last
+    .sum(step => 1_000_000 - step.squares.sum(each => each.share) - step.missing_data)
+    .ceil_div(24)
 }
 
 fn TracedDay.crossed(self, hours_back: Int) -> List<(Int, Int)> {
@@ -109,7 +111,14 @@ fn TracedDay.crossed(self, hours_back: Int) -> List<(Int, Int)> {
 
 pub data Place { row: Int, column: Int }
 pub data Ranked { square: Place, bad_days: Int, clean_days: Int }
-pub data ListedDay { hours_measured: Int, left_map: Int, missing_data: Int, is_bad: Bool, is_compared: Bool }
+
+pub data ListedDay {
+  hours_measured: Int,
+  left_map: Int,
+  missing_data: Int,
+  is_bad: Bool,
+  is_compared: Bool,
+}
 
 // The parts of a comparison's reply that depend on the winds.
 pub data Comparison is Json {

@@ -5,9 +5,9 @@ import ./hours { Hour }
 import ./links { whole }
 import ./smoke { Counts }
 
-// `missing_data` is the mean share of an arrival's air that met missing data. `visits` has one for
-// each region that was asked about, in the same order.
-pub data Footprint { crossed: Set<Square>, missing_data: Int, visits: List<Visit> }
+// `left_map` and `missing_data` are the mean shares of an arrival's air that were lost in those
+// ways, rounded up. `visits` has one for each region that was asked about, in the same order.
+pub data Footprint { crossed: Set<Square>, left_map: Int, missing_data: Int, visits: List<Visit> }
 
 // `minutes` is the mean time that an arrival's air spent in a region, rounded down. `smoke` adds
 // up, over all of the arrivals, the share of air that met each report there.
@@ -60,6 +60,11 @@ pub spec fn was_crossed(
     >= 1_000_000 * arrivals.size
 }
 
+// The shares of these arrivals' air that left the map, added together.
+spec fn total_left(weather: Weather, home: Square, arrivals: [Hour], hours_back: Int) -> Int {
+  arrivals.sum(arrival => air.traced(weather, home, arrival, hours_back)?.left_map else 0)
+}
+
 // The shares of these arrivals' air that met missing data, added together.
 pub spec fn total_missing(
   weather: Weather,
@@ -110,6 +115,7 @@ pub fn of(
     result.crossed.has(square) == was_crossed(square, weather, home, arrivals, hours_back)
   }
 
+  claim result.left_map == total_left(weather, home, arrivals, hours_back).ceil_div(arrivals.size)
   claim result.missing_data
     == total_missing(weather, home, arrivals, hours_back).ceil_div(arrivals.size)
 
@@ -124,8 +130,10 @@ pub fn of(
   claim result.crossed.has(home)
 
   // If all of one arrival's air stays in a square for an hour, that adds `whole`.
-  var time_spent = Map<Square, Int>(), smoke_met = Map<Square, Int>(), missing_data = 0
+  var time_spent = Map<Square, Int>(), smoke_met = Map<Square, Int>()
+  var left_map = 0, missing_data = 0
   for done, arrival in arrivals {
+    invariant left_map == total_left(weather, home, arrivals[..done], hours_back)
     invariant missing_data == total_missing(weather, home, arrivals[..done], hours_back)
     invariant (time_spent.get(home) else 0) >= whole * done
     invariant every square: Square {
@@ -160,6 +168,7 @@ pub fn of(
       add_smoke(edit smoke_met, step, reports)
     }
 
+    left_map += step.left_map
     missing_data += step.missing_data
   }
 
@@ -181,6 +190,7 @@ pub fn of(
   time_spent.retain((_, spent) => spent * 60 >= whole * arrivals.size)
   Footprint {
     crossed: Set.of(time_spent.keys()),
+    left_map: left_map.ceil_div(arrivals.size),
     missing_data: missing_data.ceil_div(arrivals.size),
     visits,
   }

@@ -57,6 +57,7 @@ data DayView {
   mean_pm25: Micrograms,
   is_bad: Bool,
   worst_hour: Moment,
+  left_map: Int,
   missing_data: Int,
   is_compared: Bool,
   regions: List<TimeInRegion>,
@@ -108,7 +109,7 @@ spec fn is_as_listed(counted: ranking.Days, listed: [DayView], asked: Question) 
     }
 }
 
-// Each day's missing data, squares and regions are from a footprint of all 24 of its hours, and no
+// Each day's lost air, squares and regions are from a footprint of all 24 of its hours, and no
 // others.
 spec fn is_traced(
   counted: ranking.Days,
@@ -120,6 +121,7 @@ spec fn is_traced(
     any footprint.of(_, _, arrivals, back, areas, _) returned passed {
       hours.are_all_of(arrivals, day.date)
         and back == hours_back
+        and day.left_map == passed.left_map
         and day.missing_data == passed.missing_data
         and are_areas_of(areas, named)
         and day.has_minutes_of(passed.visits, named)
@@ -218,6 +220,7 @@ fn compare(_: SignedIn<Text>, request: http.Request, asked: Question) -> Compari
       mean_pm25: day.mean(),
       is_bad,
       worst_hour: day.worst_hour().start(),
+      left_map: passed.left_map,
       missing_data: passed.missing_data,
       is_compared,
       regions: List.filled_by(named.size, i => {

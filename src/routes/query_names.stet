@@ -1,5 +1,5 @@
-// Refuses a query name that its route doesn't take. The server library would ignore it, and so answer
-// another question than the one that was meant.
+// Refuses a query name that its route doesn't take. The server library would ignore it, and so
+// answer another question than the one that was meant.
 import error
 import format
 import url
