@@ -744,6 +744,38 @@ test "min_hours is from 1 to 24, and max_missing from 0 to 500,000" {
   })
 }
 
+// ## Repeated reports
+
+fn smoke_at_home() -> Int {
+  november.comparison(hours_back: 6).int_at("regions.0.bad_smoke")
+}
+
+test "a volunteer's report counts once, however often it's sent and however it's written" {
+  with_server(() => {
+    atlas.add_map()
+    _ = add_region("Home", atlas.home)
+    atlas.add_twenty_days()
+    (ann, seen_at) = (add_account("ann", "volunteer"), "2025-11-01T06:00:00Z")
+    replies = tasks.map_index(32, _ => report_fire("28.8", "76.8", seen_at, ann))
+    expect replies.map(reply => reply.status()).sorted() == [201] + List.filled(31, 409)
+    expect smoke_at_home() == 29_166
+    expect report_fire("28.8", "76.8", seen_at, ann, note: "still burning").status() == 409
+    expect report_fire("28.8000001", "76.8", seen_at, ann).status() == 409
+    expect report_fire("28.8", "76.8", "2025-11-01T11:30:00+05:30", ann).status() == 409
+
+    bo = add_account("bo", "volunteer").with_header("idempotency-key", "k")
+    first = report_fire("28.8", "76.8", seen_at, bo)
+    retry = report_fire("28.8", "76.8", seen_at, bo)
+    expect first.status() == 201 and retry.status() == 201 and retry.body == first.body
+    expect smoke_at_home() == 58_333
+
+    id = replies.filter(reply => reply.status() == 201)[0].int_at("id")
+    expect ann.delete("/smoke-reports/{id}").status() == 204
+    expect report_fire("28.8", "76.8", seen_at, ann).status() == 201
+    expect report_fire("28.8", "76.8", "2025-11-01T06:00:01Z", ann).status() == 201
+  })
+}
+
 // ## The map's edge
 
 test "when the clean days' air steps off the map, each of them says how much, and still counts" {
