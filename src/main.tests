@@ -1,5 +1,6 @@
 // These tests run the real server. scene.tests has their helpers.
 import json
+import random
 import sql
 import tasks
 import time
@@ -773,6 +774,41 @@ test "a volunteer's report counts once, however often it's sent and however it's
     expect ann.delete("/smoke-reports/{id}").status() == 204
     expect report_fire("28.8", "76.8", seen_at, ann).status() == 201
     expect report_fire("28.8", "76.8", "2025-11-01T06:00:01Z", ann).status() == 201
+  })
+}
+
+// Each field has two values, as close together as they can be kept.
+data Fire { account: Int, north: Int, east: Int, later: Int }
+
+fn Fire.report(self, clients: [TestClient], note: Str) -> Reply {
+  seen_at = "2027-02-10T06:00:00.00000{@later}Z"
+  report_fire("28.80000{@north}", "76.80000{@east}", seen_at, clients[@account], note)
+}
+
+test "of any reports sent at once, an account adds just those that it doesn't have" {
+  var rng = random.new(each(1, 2, 3))
+  with_server(() => {
+    clients = [admin(), add_account("ann", "volunteer")]
+    var saved = Map<Fire, Int>()
+    for _ in 0..10 {
+      fires = List.filled_by(8, _ => {
+        Fire { account: rng.below(2), north: rng.below(2), east: rng.below(2), later: rng.below(2) }
+      })
+
+      for i, reply in tasks.map_index(fires.size, i => fires[i].report(clients, "note {i}")) {
+        if reply.status() == 409 { continue }
+        expect reply.status() == 201 and not saved.has(fires[i])
+        saved[fires[i]] = reply.int_at("id")
+      }
+
+      expect fires.all(fire => saved.has(fire))
+      expect admin().get("/smoke-reports").int_at("items.size") == saved.size
+      for fire in saved.keys() {
+        if rng.below(3) > 0 { continue }
+        expect admin().delete("/smoke-reports/{saved[fire]}").status() == 204
+        _ = saved.swap_remove(fire)
+      }
+    }
   })
 }
 
