@@ -28,6 +28,7 @@ None.
 14. Adding or removing a region never changes a trace's paths, its smoke or its squares' shares.
 15. No other route to a path's end holds more of its own air, but for rounding.
 16. A request with a query name that its route doesn't take changes nothing.
+17. No account can add a report that it already has, even by sending many at once.
 
 ## Other rules
 - An hour is the sixty minutes from a whole hour of UTC. Its wind is what brought the air to each

@@ -38,7 +38,7 @@ That comparison ranks nothing, since it has only one day. test/season.py loads a
 ## Routes
 Every route but `GET /healthz` needs a bearer token, and any account may use every GET. A volunteer
 changes only what they added, and an analyst can change anyone's. A list comes in pages: pass its
-`next` as `after`. Send an `idempotency-key` header to retry a report without adding it twice.
+`next` as `after`. Send an `idempotency-key` header to retry a write and get its first reply.
 
 **A query name that a route doesn't take gets 400,** with that name in `field`, and nothing is changed.
 Names are compared exactly, after percent-decoding. A list also takes `limit` and `after`, and only
@@ -57,6 +57,11 @@ Names are compared exactly, after percent-decoding. A list also takes `limit` an
 | `POST /smoke-reports`, `GET /smoke-reports`, `DELETE /smoke-reports/:id` | Volunteer | `place`, `seen_at` and an optional `note`. GET takes `from` and `until` |
 | `GET /trace` | | `grid`, `monitor`, `at`, and `hours_back` (48 by default, up to 120) |
 | `GET /comparison` | | `grid`, `monitor`, `first_day` and `last_day` (up to 366 days), `hours_back`, `bad_above` (60), `min_days` (5 or more), `min_hours` (16, from 1 to 24), `max_missing` (20,000, from 0 to 500,000) and `top` (20) |
+
+**An account can't add the same report twice.** It gets 409 if it already has one with the same place, to
+a millionth of a degree, and the same moment in `seen_at`, whatever its note. A retry with its
+`idempotency-key` still gets the first reply, and a removed report can be sent again. **Reports from
+another account, place or moment all still count,** and so do repeats that an older version saved.
 
 **Volunteers: every account can see your monitor's exact place,** and the id of your account. If it's
 at your home, they can see where you live.
@@ -234,5 +239,8 @@ in date order before it shifts their labels.
 
 **No square is in two regions of a grid,** since the database has a key that refuses it. Tests send
 many requests for one square at once, and a trace checks it again of the regions that it reads.
+
+**No account adds a report that it already has,** since the database checks each new one before it
+commits. Tests send many copies at once.
 
 NOTES.md has the open questions and the smaller rules, and REVIEWS.md has what a review found.

@@ -1,5 +1,6 @@
 // The tables. Every statement in the program is checked against them when it's tested.
 import server/db
+import server/db_rules
 import server/idempotency_sql
 
 pub type Migrations {}
@@ -104,6 +105,26 @@ pub Migrations is db.Schema {
           foreign key (grid_id, region_id) references region (grid_id, id) on delete cascade);
         create index region_square_by_region on region_square (region_id)
         """,
+    ),
+    db.step(
+      "index_smoke_report_by_sighting",
+      """
+        create index concurrently if not exists smoke_report_by_sighting
+        on smoke_report (added_by, seen_at, latitude, longitude)
+        """,
+    ),
+    // A unique index won't do, since older databases have repeats, and those still count.
+    db_rules.on_insert(
+      "smoke_report_is_new",
+      "smoke_report",
+      """
+        not exists (
+          select 1 from smoke_report other
+          where other.added_by = new.added_by and other.seen_at = new.seen_at
+            and other.latitude = new.latitude and other.longitude = new.longitude
+            and other.id <> new.id)
+        """,
+      message: "this account already has a report of that place and moment",
     ),
   ]
 }

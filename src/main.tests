@@ -292,18 +292,21 @@ test "a retry doesn't report the same smoke twice, even if a reply is lost" {
 test "an account's reports are limited by the day" {
   rows: Sql = """
     insert into smoke_report (added_by, added_at, seen_at, latitude, longitude, note)
-    select 1, now() - interval '22 hours 55 minutes', now(), 28, 77, '' from generate_series(1, 999)
+    select 1, now() - interval '22 hours 55 minutes', now(), 28, n / 10.0, ''
+    from generate_series(1, 999) n
     """
 
   test_db.run(main, database.Migrations.steps, inserts: [rows], () => {
-    expect tasks.map_index(2, _ => report_smoke(six).status()).sorted() == [201, 409]
+    expect tasks.map_index(2, i => report_smoke(february(1 + i)).status()).sorted() == [201, 409]
     expect report_smoke(six, client: add_account("ann", "volunteer")).status() == 201
 
     // Removing a report makes room for one more.
     expect admin().delete("/smoke-reports/1").status() == 204
-    expect report_smoke(six).status() == 201 and report_smoke(six).status() == 409
+    expect report_smoke(february(3)).status() == 201
+    refused = report_smoke(february(4))
+    expect refused.status() == 409 and refused.text_at("code") == "over_quota"
     wait(10m)
-    expect report_smoke(six).status() == 201
+    expect report_smoke(february(4)).status() == 201
   })
 }
 
@@ -389,7 +392,7 @@ test "smoke is listed by the air that it met, then by when it was seen, and then
 test "a trace sees a report whole or not at all, while it's being removed" {
   with_server(() => {
     set_up_westerly()
-    for _ in 0..3 { _ = report_smoke("2027-02-10T05:30:00Z", 76.8) }
+    for second in 0..3 { _ = report_smoke("2027-02-10T05:30:0{second}Z", 76.8) }
     replies = simulate(only: [], () => tasks.map_index(4, i => {
       if i % 2 == 0 { trace_at_six(2) } else { admin().delete("/smoke-reports/{i}") }
     }))
@@ -809,6 +812,24 @@ test "of any reports sent at once, an account adds just those that it doesn't ha
         _ = saved.swap_remove(fire)
       }
     }
+  })
+}
+
+test "repeats that an older version saved still count, and none can be added while one is left" {
+  rows: Sql = """
+    insert into smoke_report (added_by, seen_at, latitude, longitude, note)
+    select 1, '2025-11-01T06:00:00Z', 28.8, 76.8, '' from generate_series(1, 3)
+    """
+
+  test_db.run(main, database.Migrations.steps[..9], inserts: [rows], () => {
+    atlas.add_map()
+    for id in 1..=3 {
+      expect trace_back(1).int_at("smoke_count") == 4 - id
+      expect report_fire("28.8", "76.8", hours_ago(0)).status() == 409
+      expect admin().delete("/smoke-reports/{id}").status() == 204
+    }
+
+    expect report_fire("28.8", "76.8", hours_ago(0)).status() == 201
   })
 }
 

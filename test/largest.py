@@ -51,10 +51,15 @@ with running():
             call("POST", "/monitors/1/readings", {"readings": readings})
     assert len(call("GET", "/monitors/1/readings")["items"]) == 1000
 
-    report = {"place": {"latitude": 28.6, "longitude": 77.1}, "seen_at": stamp(23), "note": "ध" * 500}
-    for _ in range(1000):
-        call("POST", "/smoke-reports", report)
-    assert send("POST", "/smoke-reports", report)[0] == 409
+    def report(number):
+        return {"place": {"latitude": 28.55, "longitude": 77.1 + number / 1e6}, "seen_at": stamp(23), "note": "ध" * 500}
+
+    with timed("the same report 32 times at once"), concurrent.futures.ThreadPoolExecutor(32) as pool:
+        statuses = sorted(pool.map(lambda _: send("POST", "/smoke-reports", report(0))[0], range(32)))
+    assert statuses == [201] + [409] * 31
+    for number in range(1, 1000):
+        call("POST", "/smoke-reports", report(number))
+    assert send("POST", "/smoke-reports", report(1000))[0] == 409
 
     with timed("the longest trace"):
         trace = call("GET", f"/trace?grid=1&monitor=1&at={stamp(23)}&hours_back={BACK}")

@@ -95,7 +95,8 @@ def block_region(number):
 def add_reports(reports, note):
     """Puts reports straight in the database, which is much quicker than a request for each.
 
-    Each is (added_by, seen_at, latitude, longitude), and they get their ids in order.
+    Each is (added_by, seen_at, latitude, longitude), and they get their ids in order. An account can't
+    have the same report twice, so each is moved north and east by a different few thousandths of a degree.
     """
     rows = io.StringIO()
     csv.writer(rows, lineterminator="\n").writerows(reports)
@@ -103,7 +104,8 @@ def add_reports(reports, note):
         create temp table sent (n serial, who bigint, seen timestamptz, lat numeric, long numeric);
         copy sent (who, seen, lat, long) from stdin csv;\n{rows.getvalue()}\\.
         insert into smoke_report (added_by, seen_at, latitude, longitude, note)
-        select who, seen, lat, long, :'note' from sent order by n;
+        select who, seen, lat + (n + saved) % 1000 * 1e-6, long + (n + saved) / 1000 * 1e-6, :'note'
+        from sent, (select count(*) as saved from smoke_report) earlier order by n;
         """
     psql = ["psql", "-Xq", "-v", "ON_ERROR_STOP=1", "-v", f"note={note}", os.environ["DATABASE_URL"]]
     subprocess.run(psql, input=script.encode(), env={**os.environ, "PGCLIENTENCODING": "UTF8"}, check=True)
