@@ -477,6 +477,47 @@ test "in a steady wind, a far path sets out at once, and doesn't linger with the
   })
 }
 
+// ## Specks
+
+// Gives every square the same wind, in the hours that a trace of `hours_ago(0)` or of the next day
+// reaches.
+fn blow_steadily(north: Str, hours_back: Int) {
+  body = "\{\"east\":{november.everywhere("0")},\"north\":{november.everywhere(north)}}"
+  for back in -24..hours_back {
+    expect admin().put("/grids/1/winds/{hours_ago(back)}", body).status() == 204
+  }
+}
+
+test "no speck of air stands still in a steady wind, to meet a fire from days before" {
+  (north, hours_back) = each(("-3", 48), ("3", 48), ("-1.5", 120))
+  with_server(() => {
+    atlas.add_map()
+    blow_steadily(north, hours_back)
+    expect report_fire("28.8", "76.8", hours_ago(48)).status() == 201
+    reply = trace_back(hours_back)
+    expect reply.json_at("smoke") == "[]" and reply.int_at("smoke_count") == 0
+    expect reply.json_at("steps.{hours_back}.squares") == "[]"
+    expect lines_of(reply, "paths", "ends share") == ["left_map 1000000"]
+  })
+}
+
+test "the last of the air leaves home about when it should, and alike on any date" {
+  with_server(() => {
+    atlas.add_map()
+    blow_steadily("-3", 48)
+    for back in 0..=48 {
+      expect report_fire("28.8", "76.8", hours_ago(back)).status() == 201
+    }
+
+    (reply, next_day) = (trace_back(48), trace_back(48, hours_ago(-24)))
+    expect 19 <= reply.int_at("smoke_count") <= 25
+    expect lines_of(next_day, "steps", "squares left_map")
+      == lines_of(reply, "steps", "squares left_map")
+    expect lines_of(next_day, "paths", "ends share") == lines_of(reply, "paths", "ends share")
+    expect rows_of_path(next_day, 0) == rows_of_path(reply, 0)
+  })
+}
+
 // ## Comparisons
 
 fn february(day: Int, hour: Int = 6) -> Text {
