@@ -1,3 +1,4 @@
+import random
 import ./samples { at, blowing, equator, gusty, weather_of }
 
 test "a steady wind leads back in a line, and then off the map" {
@@ -64,5 +65,56 @@ test "the shares agree with a plain model" (seed: u64) {
     // Misplaced air is counted twice: where it is, and where it should be.
     expect error <= 0.004 * F64(back)
     shares = earlier
+  }
+}
+
+// Where the middle of so many parts is after 100 hours, as a row and a column.
+fn middle_of(share: links.Share, start: Square, weather: Weather) -> (F64, F64) {
+  var step = Air { hour: 100, shares: Map.of_pairs([(start, Int(share))]), left_map: whole - share }
+  for _ in 0..100 { step = step.hour_before(weather) }
+  expect step.left_map == whole - share
+  held = step.shares.entry_list()
+  (
+    F64(held.sum(each => each.key.row * each.value)) / F64(share),
+    F64(held.sum(each => each.key.column * each.value)) / F64(share),
+  )
+}
+
+// The wind crosses up to 0.9 of a square each way, in every hour or in one of every few.
+test "over the hours, a small share moves with the wind as a large one does" (seed: u64) {
+  var rng = random.new(seed)
+  (east, north) = (rng.below(901) - 450, rng.below(901) - 450)
+  period = [1, 1, 1, 2, 3, 4, 6, 8, 12, 24][rng.below(10)]
+  windy = WindField.of(
+    List.filled(120 * 120, blowing(wind.Hundredths.units(east), wind.Hundredths.units(north)))
+  )
+  calm = WindField.of(List.filled(120 * 120, blowing(0, 0)))
+  first = rng.below(period)
+  var weather = Weather { ground: Ground(equator(120, 120)), fields: Map() }
+  for hour in 1..=100 {
+    weather.fields[Hour(hour)] = if hour % period == first { windy } else { calm }
+  }
+
+  start = at(if north > 0 { 119 } else { 0 }, if east > 0 { 119 } else { 0 })
+  (row, column) = middle_of(whole, start, weather)
+  for share in [1, 2, 3 + rng.below(20)] {
+    (its_row, its_column) = middle_of(share, start, weather)
+    expect (its_row - row).abs() <= 4.0 and (its_column - column).abs() <= 4.0
+  }
+}
+
+// Each of these winds crosses an exact number of thousandths of a square, so the model needs no
+// rounding. Air that's held back or hurried on soon reaches squares where the model has next to
+// none.
+test "in a steady wind, no square holds air whose exact share is under a thousandth of a part" {
+  east = each(1..500)
+  weather = weather_of(equator(1, 60), 120, (_, _) => blowing(wind.Hundredths.units(-east), 0))
+  moving = F64(east) / 500.0
+  var exact = List.filled_by(60, column => if column == 0 { 1e6 } else { 0.0 })
+  for step in follow_back(weather, at(0, 0), 120, 120) {
+    for square, _ in step.shares { expect exact[square.column] >= 0.001 }
+    for column in reverse 0..60 {
+      exact[column] = exact[column] * (1.0 - moving) + (exact.get(column - 1) else 0.0) * moving
+    }
   }
 }
