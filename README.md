@@ -75,6 +75,10 @@ path's, at any hour and by any route. In a query, write a time's `+05:30` as `%2
 does: in the same square and hour, for the same reason. Of the routes that some air took to that end, it's
 the one whose waypoints hold the most of that air, summed over its hours.
 
+**A share of a few parts may be only rounding.** Over the hours, the smallest share moves with the wind
+as a large one does, but in any one hour it can be a few squares ahead or behind. So don't rest a case on
+smoke that met only a few parts, though `smoke_count` counts it in full.
+
 **Each step has `percents`,** which says where the air was by region, for a chart. The trace's `regions`
 has the `id` and `name` of every region of the grid, by id, and each step lists them in that order. If
 North is region 1 and Home is 2, a step might have:
@@ -216,6 +220,9 @@ Given those, this is proved:
 - Against plain models: how much air ends in each square, which of it is in each path's share, that
   the five largest groups of trails get a path when they end in several squares, that no other route to
   a path's end holds more of its own air, the order of ranked squares in a reply, which percents are rounded up, and how ties are broken.
+- Under drawn winds that blow steadily, or in one hour of every few: that a share of a few parts keeps
+  within four squares of the middle of a large one. Winds that kept time with the rounding's own pattern
+  could part them further. That the date makes no difference is tested on one example.
 - Against the traces of the same hours, through the server: that a comparison lists every day that
   has a reading, follows its air from the monitor's square, and holds the right winds and reports as it
   moves from day to day. Also that a day's minutes in all regions never exceed the time traced.

@@ -1,7 +1,7 @@
 // Follows the air backward, an hour at a time.
 import ./grid { Grid, Square }
 import ./hours { Hour }
-import ./links { Ground, Link, whole }
+import ./links { Ground, Link, Nudge, whole }
 import ./wind { Wind, WindField }
 
 // The winds over a grid, for the hours that have been uploaded.
@@ -14,6 +14,7 @@ pub type Air {
   pub readonly shares: Map<Square, Int>,
   pub readonly left_map: Int = 0,
   pub readonly missing_data: Int = 0,
+  nudge: Nudge = 0,  // It depends only on how far back this is, so the date makes no difference.
 }
   claim @shares.values().sum() + @left_map + @missing_data == 1_000_000
   claim @left_map >= 0 and @missing_data >= 0
@@ -36,19 +37,19 @@ pub fn Air.arriving(square: Square, hour: Hour) -> Air {
   Air { hour, shares }
 }
 
-// Where one square's air was an hour earlier. It's none if the wind there isn't known.
-pub fn Weather.links(self, hour: Hour, square: Square, share: links.Share) -> [Link; 4]? {
-  claim result == @links_of(hour, square, share)
+// Where one square's air was an hour before this step. It's none if the wind there isn't known.
+pub fn Weather.links(self, step: Air, square: Square, share: links.Share) -> [Link; 4]? {
+  claim result == @links_of(step, square, share)
   claim if result is some(found) {
     every link in found {
       if link.share > 0 and @ground.grid.square(link.row, link.column) is some(source) {
-        @is_upwind(hour, square, source)
+        @is_upwind(step.hour, square, source)
       }
     }
   }
 
-  field = try @fields.get(hour)
-  @ground.links(square, try field.at(@ground.grid, square), share)
+  field = try @fields.get(step.hour)
+  @ground.links(square, try field.at(@ground.grid, square), share, step.nudge)
 }
 
 // It's none if the hour wasn't uploaded, or has a gap there.
@@ -63,20 +64,20 @@ pub spec fn Weather.is_upwind(self, hour: Hour, square: Square, source: Square) 
     and @ground.upwind(square, blowing).overlap(source.row, source.column) > 0
 }
 
-spec fn Weather.links_of(self, hour: Hour, square: Square, share: Int) -> [Link; 4]? {
+spec fn Weather.links_of(self, step: Air, square: Square, share: Int) -> [Link; 4]? {
   if not 0 <= share <= whole { return none }
-  @ground.links(square, try @wind_in(hour, square), share)
+  @ground.links(square, try @wind_in(step.hour, square), share, step.nudge)
 }
 
 // Of `share` in `square`, how much came from `source`.
-pub spec fn Weather.carried(self, hour: Hour, square: Square, share: Int, source: Square) -> Int {
-  found = @links_of(hour, square, share) else return 0
+pub spec fn Weather.carried(self, step: Air, square: Square, share: Int, source: Square) -> Int {
+  found = @links_of(step, square, share) else return 0
   if @ground.grid.has(source) { links.drawn_from(found, source.row, source.column) } else { 0 }
 }
 
 // Of `share` in `square`, how much came from beyond the map's edges.
-pub spec fn Weather.from_outside(self, hour: Hour, square: Square, share: Int) -> Int {
-  found = @links_of(hour, square, share) else return 0
+pub spec fn Weather.from_outside(self, step: Air, square: Square, share: Int) -> Int {
+  found = @links_of(step, square, share) else return 0
   off_map(found, @ground.grid)
 }
 
@@ -100,9 +101,9 @@ pub spec fn Air.leads_to(self, later: Air, weather: Weather) -> Bool {
     and @missing_data - later.missing_data
       == held.sum(each => weather.windless(hour, each.key, each.value))
     and @left_map - later.left_map
-      == held.sum(each => weather.from_outside(hour, each.key, each.value))
+      == held.sum(each => weather.from_outside(later, each.key, each.value))
     and every source: Square {
-      @share_in(source) == held.sum(each => weather.carried(hour, each.key, each.value, source))
+      @share_in(source) == held.sum(each => weather.carried(later, each.key, each.value, source))
     }
 }
 
@@ -131,15 +132,15 @@ pub fn Air.hour_before(self, weather: Weather) -> Air {
         + _rest.entry_list().sum(each => weather.windless(@hour, each.key, each.value))
       == @missing_data + held.sum(each => weather.windless(@hour, each.key, each.value))
     invariant left_map
-        + _rest.entry_list().sum(each => weather.from_outside(@hour, each.key, each.value))
-      == @left_map + held.sum(each => weather.from_outside(@hour, each.key, each.value))
+        + _rest.entry_list().sum(each => weather.from_outside(self, each.key, each.value))
+      == @left_map + held.sum(each => weather.from_outside(self, each.key, each.value))
     invariant every source: Square {
       (shares.get(source) else 0)
-          + _rest.entry_list().sum(each => weather.carried(@hour, each.key, each.value, source))
-        == held.sum(each => weather.carried(@hour, each.key, each.value, source))
+          + _rest.entry_list().sum(each => weather.carried(self, each.key, each.value, source))
+        == held.sum(each => weather.carried(self, each.key, each.value, source))
     }
 
-    sources = weather.links(@hour, square, share) else {
+    sources = weather.links(self, square, share) else {
       missing_data += share
       continue
     }
@@ -168,7 +169,7 @@ pub fn Air.hour_before(self, weather: Weather) -> Air {
     }
   }
 
-  Air { hour: @hour - 1, shares, left_map, missing_data }
+  Air { hour: @hour - 1, shares, left_map, missing_data, nudge: links.nudge_after(@nudge) }
 }
 
 pub type HoursBack = Int where 1 <= it <= 120

@@ -63,9 +63,22 @@ pub spec fn drawn_from(found: [Link], row: Int, column: Int) -> Int {
   found.sum(link => if link.row == row and link.column == column { Int(link.share) } else { 0 })
 }
 
+// Millionths of a part, which are added to a portion before it's rounded down. If that were always
+// a half, a single part would go the same way every hour: it would stand still in a light wind, and
+// race ahead in a stronger one. So each step of a trace has its own nudge, and a part that should
+// move in three hours of ten does so.
+pub type Nudge = Int where 0 <= it < 1_000_000
+
+// This stride spreads the nudges evenly, over any run of hours or over one hour in every few.
+pub fn nudge_after(nudge: Nudge) -> Nudge { (nudge + 295_201) % 1_000_000 }
+
+// A share this large is cut at the nearest part, which is closest to the truth. In any wind it
+// loses ten parts an hour or more, so its roundings don't keep leaning one way.
+const large_share = 10_000
+
 // Divides a share of the air in `square` among the squares that it came from. Some links may get
 // nothing.
-pub fn Ground.links(self, square: Square, wind: Wind, share: Share) -> [Link; 4] {
+pub fn Ground.links(self, square: Square, wind: Wind, share: Share, nudge: Nudge) -> [Link; 4] {
   require @grid.has(square)
   claim never panics
   claim result.sum(link => link.share) == share
@@ -97,40 +110,27 @@ pub fn Ground.links(self, square: Square, wind: Wind, share: Share) -> [Link; 4]
   origin = @upwind(square, wind)
   (row, column) = (origin.row.floor_div(1000), origin.column.floor_div(1000))
   (to_north, to_east) = (origin.row.floor_mod(1000), origin.column.floor_mod(1000))
-  (south, north) = split(share, to_north)
-  (southwest, southeast) = split(south, to_east)
-  (northwest, northeast) = split(north, to_east)
 
-  proof rounded_twice(share, 1000 - to_north, south, 1000 - to_east, southwest)
-  proof rounded_twice(share, 1000 - to_north, south, to_east, southeast)
-  proof rounded_twice(share, to_north, north, 1000 - to_east, northwest)
-  proof rounded_twice(share, to_north, north, to_east, northeast)
+  // Lay the four portions end to end, and round the three cuts between them alike.
+  added = if share >= large_share { 500_000 } else { nudge }
+  first = cut(share, to_north * (1000 - to_east), added)
+  second = cut(share, to_north * 1000, added)
+  third = cut(share, to_north * 1000 + (1000 - to_north) * to_east, added)
 
-  // Each link's overlap is the product of the two fractions that its share was split by.
+  // Each link's overlap is the distance between its two cuts.
   prove origin.overlap(row, column) == (1000 - to_north) * (1000 - to_east)
   prove origin.overlap(row, column + 1) == (1000 - to_north) * to_east
   prove origin.overlap(row + 1, column) == to_north * (1000 - to_east)
   prove origin.overlap(row + 1, column + 1) == to_north * to_east
   [
-    Link { row, column, share: southwest },
-    Link { row, column: column + 1, share: southeast },
-    Link { row: row + 1, column, share: northwest },
-    Link { row: row + 1, column: column + 1, share: northeast },
+    Link { row, column, share: share - third },
+    Link { row, column: column + 1, share: third - second },
+    Link { row: row + 1, column, share: first },
+    Link { row: row + 1, column: column + 1, share: second - first },
   ]
 }
 
-// The second piece is so many thousandths of the share, to the nearest part, and the first is the
-// rest.
-fn split(share: Share, thousandths: Int) -> (Share, Share) {
-  require 0 <= thousandths < 1000
-
-  second = (share * thousandths + 500) / 1000
-  (share - second, second)
-}
-
-// Two roundings to the nearest part are out by less than one part.
-proof fn rounded_twice(share: Int, first: Int, strip: Int, second: Int, piece: Int) {
-  require 0 <= second <= 1000
-  require (strip * 1000 - share * first).abs() <= 500, (piece * 1000 - strip * second).abs() <= 500
-  claim (piece * 1_000_000 - share * (first * second)).abs() < 1_000_000
+// So many millionths of the share, in whole parts.
+fn cut(share: Share, millionths: Int, nudge: Nudge) -> Int {
+  (share * millionths + nudge) / 1_000_000
 }

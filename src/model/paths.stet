@@ -28,7 +28,7 @@ const group_reach = 2
 // `source` is upwind of `square`, and some of this step's air there really came from it.
 pub spec fn came_from(step: Air, weather: Weather, square: Square, source: Square) -> Bool {
   weather.is_upwind(step.hour, square, source)
-    and weather.carried(step.hour, square, step.share_in(square), source) > 0
+    and weather.carried(step, square, step.share_in(square), source) > 0
 }
 
 // The air was in each square at its hour, and some of it came from the next.
@@ -52,7 +52,7 @@ pub spec fn ends_for(
   (step, is_last) = (steps[back], back == steps.size - 1)
   step.shares.has(square) and match reason {
     :hours_ran_out => is_last
-    :left_map => not is_last and weather.from_outside(step.hour, square, step.share_in(square)) > 0
+    :left_map => not is_last and weather.from_outside(step, square, step.share_in(square)) > 0
     :missing_data => not is_last and weather.wind_in(step.hour, square) is none
   }
 }
@@ -219,26 +219,26 @@ fn endings_of(weather: Weather, steps: [Air]) -> List<Ending> {
           == 1_000_000
       } else {
         endings.sum(ending => ending.share)
-            + _rest.entry_list().sum(each => weather.from_outside(step.hour, each.key, each.value))
+            + _rest.entry_list().sum(each => weather.from_outside(step, each.key, each.value))
             + _rest.entry_list().sum(each => weather.windless(step.hour, each.key, each.value))
           == steps[back + 1].left_map + steps[back + 1].missing_data
       }
 
       if back == steps.size - 1 {
         endings.push(Ending { back, square, reason: :hours_ran_out, share })
-      } else if weather.links(step.hour, square, share) is some(sources) {
+      } else if weather.links(step, square, share) is some(sources) {
         lost = sources.sum(link => {
           if weather.ground.grid.square(link.row, link.column) is none { link.share } else { 0 }
         })
 
-        prove lost == weather.from_outside(step.hour, square, share)
+        prove lost == weather.from_outside(step, square, share)
         prove lost >= 0 and weather.windless(step.hour, square, share) == 0
         if lost > 0 {
           endings.push(Ending { back, square, reason: :left_map, share: lost })
         }
       } else {
         prove weather.wind_in(step.hour, square) is none
-        prove weather.from_outside(step.hour, square, share) == 0
+        prove weather.from_outside(step, square, share) == 0
         endings.push(Ending { back, square, reason: :missing_data, share })
       }
     }
@@ -282,7 +282,7 @@ fn leads_of(step: Air, weather: Weather, earlier: Map<Square, Lead>) -> Map<Squa
   var leads = Map<Square, Lead>()
   for square, share in step.shares {
     var own = 0, best: (Square, Int)? = none
-    for link in weather.links(step.hour, square, share) else continue {
+    for link in weather.links(step, square, share) else continue {
       if link.share == 0 { continue }
       source = weather.ground.grid.square(link.row, link.column) else continue
       lead = earlier.get(source) else continue

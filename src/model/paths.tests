@@ -156,7 +156,7 @@ fn trails_from(so_far: [Square], parts: F64, weather: Weather, steps: [Air]) -> 
   }
 
   share = step.shares[square]
-  sources = weather.links(step.hour, square, share)
+  sources = weather.links(step, square, share)
     else return [Trail { squares: so_far, ends: :missing_data, parts }]
 
   sources.filter(link => link.share > 0).flat_map(link => {
