@@ -187,6 +187,9 @@ Given those, this is proved:
   seen in one of the path's waypoints, during that waypoint's hour.
 - **A path is one that some of the air took.** It starts where the trace does, some of the air in each
   waypoint came from the next, and some of the air in the last can't be followed, for the reason in `ends`.
+- **No other route to a path's end holds more of its own air,** but for rounding. The proof weighs routes
+  by all of the air that reaches the end's square in that hour, of which the path's own air is a fixed
+  fraction. It rounds each waypoint's amount down, by under a thousandth of a part.
 - **There are one to five paths.** Their shares never exceed the whole, and equal it if there are under
   five. If trails end in a square, either a path ends within two squares of it, for the same reason, or
   every path's share is at least the air that ends there. How much air ends in each square, and which of
@@ -218,8 +221,8 @@ Given those, this is proved:
 
 ## What's only tested
 - Against plain models: how much air ends in each square, which of it is in each path's share, that
-  the five largest groups of trails get a path when they end in several squares, that no other route to
-  a path's end holds more of its own air, the order of ranked squares in a reply, which percents are rounded up, and how ties are broken.
+  the five largest groups of trails get a path when they end in several squares, that rounding doesn't
+  change a path's route but in a near tie, the order of ranked squares in a reply, which percents are rounded up, and how ties are broken.
 - Under drawn winds that blow steadily, or in one hour of every few: that a share of a few parts keeps
   within four squares of the middle of a large one. Winds that kept time with the rounding's own pattern
   could part them further. That the date makes no difference is tested on one example.

@@ -64,7 +64,7 @@ pub spec fn Weather.is_upwind(self, hour: Hour, square: Square, source: Square) 
     and @ground.upwind(square, blowing).overlap(source.row, source.column) > 0
 }
 
-spec fn Weather.links_of(self, step: Air, square: Square, share: Int) -> [Link; 4]? {
+pub spec fn Weather.links_of(self, step: Air, square: Square, share: Int) -> [Link; 4]? {
   if not 0 <= share <= whole { return none }
   @ground.links(square, try @wind_in(step.hour, square), share, step.nudge)
 }

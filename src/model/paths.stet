@@ -4,6 +4,9 @@
 import json { Json }
 import ./air { Air, Weather }
 import ./grid { Square }
+import ./links
+
+part proofs/paths
 
 // Why a trail goes no further back.
 pub type Reason is Json = hours_ran_out | left_map | missing_data
@@ -63,6 +66,71 @@ pub spec fn Path.is_true(self, weather: Weather, steps: [Air]) -> Bool {
   was_taken(@squares, weather, steps) and ends_for(@ends, last, @squares[last], weather, steps)
 }
 
+// How much of a square's air, `back` hours back, is in `end` by `last` hours back. It's in
+// trillionths of a part, and the fraction of each square's air that gets there is rounded down to a
+// trillionth.
+spec fn own_air(
+  square: Square,
+  back: Int,
+  end: Square,
+  last: Int,
+  weather: Weather,
+  steps: [Air],
+) -> Int {
+  decreases 2 * (last - back) + 1
+
+  if not 0 <= back <= last < steps.size { return 0 }
+  share = steps[back].share_in(square)
+  if back == last {
+    return if square == end { share * 1_000_000_000_000 } else { 0 }
+  }
+
+  sources = weather.links_of(steps[back], square, share) else return 0
+  own_air_by(sources[0], back, end, last, weather, steps)
+    + own_air_by(sources[1], back, end, last, weather, steps)
+    + own_air_by(sources[2], back, end, last, weather, steps)
+    + own_air_by(sources[3], back, end, last, weather, steps)
+}
+
+// A link's air fares as all of its source's does.
+spec fn own_air_by(
+  link: links.Link,
+  back: Int,
+  end: Square,
+  last: Int,
+  weather: Weather,
+  steps: [Air],
+) -> Int {
+  decreases 2 * (last - back)
+
+  if not 0 <= back < last < steps.size { return 0 }
+  source = weather.ground.grid.square(link.row, link.column) else return 0
+  share = steps[back + 1].shares.get(source) else return 0
+  link.share * (own_air(source, back + 1, end, last, weather, steps) / share)
+}
+
+// How much of the air that's bound for a route's end is in its waypoints from `back` on, in
+// millionths of a part. The end itself is left out, since every route there has it.
+spec fn held_on(route: [Square], back: Int, weather: Weather, steps: [Air]) -> Int {
+  last = route.size - 1
+  if not 0 <= back < last { return 0 }
+  own_air(route[back], back, route[last], last, weather, steps) / 1_000_000
+    + held_on(route, back + 1, weather, steps)
+}
+
+// No other route that some air took, between the same two ends, holds more of the air that ends
+// there.
+spec fn is_best(route: [Square], weather: Weather, steps: [Air]) -> Bool {
+  every other: List<Square> {
+    if was_taken(other, weather, steps)
+        and other.size == route.size
+        and other.first() == route.first()
+        and other.last() == route.last() {
+      held_on(other, 0, weather, steps) <= held_on(route, 0, weather, steps)
+    }
+  }
+}
+
 // How much air's trail ends in this square for this reason, at any hour.
 spec fn share_ending_in(square: Square, reason: Reason, endings: [Ending]) -> Int {
   endings.sum(each => if each.square == square and each.reason == reason { each.share } else { 0 })
@@ -76,6 +144,7 @@ spec fn are_near(a: Square, b: Square) -> Bool {
 pub fn likely(weather: Weather, steps: [Air]) -> List<Path> {
   proved require air.is_trace(steps, weather)
   claim every path in result { path.is_true(weather, steps) and path.share > 0 }
+  claim every path in result { is_best(path.squares, weather, steps) }
 
   // The shares never come to more than the whole, and only to less if there's no room for a path.
   claim 1 <= result.size <= 5
@@ -262,39 +331,87 @@ data Lead { own_fraction: Int, held: Int, source: Square }
 // as the rest, and we can follow all of it.
 fn best_route_to(end: Ending, weather: Weather, steps: [Air]) -> List<Square> {
   require end.back < steps.size and steps[end.back].shares.has(end.square)
-  claim was_taken(result, weather, steps)
+  claim was_taken(result, weather, steps) and is_best(result, weather, steps)
   claim result.size == end.back + 1 and result[end.back] == end.square
 
   var leads = List.filled(end.back + 1, Map<Square, Lead>())
   leads[end.back][end.square] = Lead { own_fraction: all_of_it, held: 0, source: end.square }
   for back in reverse 0..end.back {
+    invariant leads.size == end.back + 1 and is_end(leads[end.back], end)
+    invariant every done in back..end.back {
+      are_leads(leads[done], steps[done], weather, leads[done + 1])
+    }
+
     leads[back] = leads_of(steps[back], weather, leads[back + 1])
   }
 
   home = leads[0].keys().first() else panic("all of the air arrives somewhere")
   var squares: List<Square> = [home]
-  for back in 0..end.back { squares.push(leads[back][squares[back]].source) }
+  for back in 0..end.back {
+    invariant squares.size == back + 1 and follows(squares, leads)
+
+    squares.push(leads[back][squares[back]].source)
+  }
+
+  proof followed_leads_are_best(squares, leads, end, weather, steps)
   squares
 }
 
 // Takes the leads of the step an hour earlier.
 fn leads_of(step: Air, weather: Weather, earlier: Map<Square, Lead>) -> Map<Square, Lead> {
+  claim are_leads(result, step, weather, earlier)
+
   var leads = Map<Square, Lead>()
   for square, share in step.shares {
-    var own = 0, best: (Square, Int)? = none
-    for link in weather.links(step, square, share) else continue {
-      if link.share == 0 { continue }
-      source = weather.ground.grid.square(link.row, link.column) else continue
-      lead = earlier.get(source) else continue
-      own += link.share * lead.own_fraction
-      if best is none or (best is some((_, most)) and lead.held > most) {
-        best = (source, lead.held)
+    invariant every other: Square {
+      if step.shares.has(other) and not _rest.has(other) {
+        is_lead(leads.get(other), other, step, weather, earlier)
+      } else {
+        not leads.has(other)
       }
     }
 
-    (source, held) = best else continue
-    leads[square] = Lead { own_fraction: own / share, held: held + own / 1_000_000, source }
+    if lead_of(square, share, step, weather, earlier) is some(lead) { leads[square] = lead }
   }
 
   leads
+}
+
+fn lead_of(
+  square: Square,
+  share: Int,
+  step: Air,
+  weather: Weather,
+  earlier: Map<Square, Lead>,
+) -> Lead? {
+  proved require step.shares.get(square) == share
+  claim is_lead(result, square, step, weather, earlier)
+
+  sources = try weather.links(step, square, share)
+  var own = 0, best: (Square, Int)? = none
+  for done, link in sources {
+    invariant own == sources[..done].sum(each => passed_on(each, weather, earlier))
+    invariant every each in sources[..done] {
+      if each.share > 0
+          and weather.ground.grid.square(each.row, each.column) is some(source)
+          and earlier.get(source) is some(lead) {
+        best is some((_, most)) and most >= lead.held
+      }
+    }
+
+    invariant if best is some((source, most)) {
+      earlier.get(source)?.held == most and came_from(step, weather, square, source)
+    } else {
+      own == 0
+    }
+
+    if link.share == 0 { continue }
+    source = weather.ground.grid.square(link.row, link.column) else continue
+    lead = earlier.get(source) else continue
+    own += link.share * lead.own_fraction
+    if best is none or (best is some((_, most)) and lead.held > most) { best = (source, lead.held) }
+  }
+
+  (source, held) = try best
+  Lead { own_fraction: own / share, held: held + own / 1_000_000, source }
 }
