@@ -167,8 +167,6 @@ proof fn followed_leads_are_best(
   claim was_taken(route, weather, steps) and route[end.back] == end.square
   claim is_best(route, weather, steps)
 
-  prove was_taken(route, weather, steps) and route[end.back] == end.square
-
   no_route_holds_more(route, 0, leads, end, weather, steps)
   prove every other: List<Square> {
     if was_taken(other, weather, steps)
