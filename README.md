@@ -38,7 +38,7 @@ That comparison ranks nothing, since it has only one day. test/season.py loads a
 ## Routes
 Every route but `GET /healthz` needs a bearer token, and any account may use every GET. A volunteer
 changes only what they added, and an analyst can change anyone's. A list comes in pages: pass its
-`next` as `after`. Send an `idempotency-key` header to retry a write and get its first reply.
+`next` as `after`. Send an `idempotency-key` header to retry a report and get its first reply.
 
 **A query name that a route doesn't take gets 400,** with that name in `field`, and nothing is changed.
 Names are compared exactly, after percent-decoding. A list also takes `limit` and `after`, and only
@@ -222,7 +222,8 @@ Given those, this is proved:
 ## What's only tested
 - Against plain models: how much air ends in each square, which of it is in each path's share, that
   the five largest groups of trails get a path when they end in several squares, that rounding doesn't
-  change a path's route but in a near tie, the order of ranked squares in a reply, which percents are rounded up, and how ties are broken.
+  change a path's route but in a near tie, the order of ranked squares in a reply, which percents are
+  rounded up, and how ties are broken.
 - Under drawn winds that blow steadily, or in one hour of every few: that a share of a few parts keeps
   within four squares of the middle of a large one. Winds that kept time with the rounding's own pattern
   could part them further. That the date makes no difference is tested on one example.
@@ -232,8 +233,8 @@ Given those, this is proved:
 - By examples: the size of a square on the ground and how far a wind slides it, and a day's worst hour.
 - Through the server, on Postgres: all of the SQL, putting an uploaded wind in the right square, the
   mean of an hour's readings, writing the replies as JSON, who may change what, which query names
-  each route takes, quotas, retries, and writes at the same time. Also that a trace has the regions of one moment, by id, and that the rest of
-  it is exactly the same with them as without.
+  each route takes, quotas, retries, and writes at the same time. Also that a trace has the regions of
+  one moment, by id, and that the rest of it is exactly the same with them as without.
 - Through the built program: a made-up season with a known source, and the largest inputs (test/).
   That includes the memory for a trace among 200,000 reports. Two scripts are run by hand: slow/year.py
   has the longest comparison, with 100 regions and a million reports, and a monitor's quota of readings.
@@ -253,4 +254,5 @@ many requests for one square at once, and a trace checks it again of the regions
 **No account adds a report that it already has,** since the database checks each new one before it
 commits. Tests send many copies at once.
 
-NOTES.md has the open questions and the smaller rules, and REVIEWS.md has what a review found.
+NOTES.md has the open questions and the smaller rules, and REVIEWS.md has what reviews of earlier
+versions found.

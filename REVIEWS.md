@@ -1,4 +1,5 @@
 # Reviews
+Both bugs below have since been mended, and the owner has settled the questions.
 
 ## 2027-01-09, of f0c2157
 One bug was found, in a trace's paths.

@@ -70,10 +70,11 @@ pub spec fn drawn_from(found: [Link], row: Int, column: Int) -> Int {
 pub type Nudge = Int where 0 <= it < 1_000_000
 
 // This stride spreads the nudges evenly, over any run of hours or over one hour in every few.
+// NOTES.md says why it's this one of several that would.
 pub fn nudge_after(nudge: Nudge) -> Nudge { (nudge + 295_201) % 1_000_000 }
 
-// A share this large is cut at the nearest part, which is closest to the truth. In any wind it
-// loses ten parts an hour or more, so its roundings don't keep leaning one way.
+// A share this large is cut at the nearest part, which is closest to the truth. If it moves at
+// all, ten parts or more go each hour, so its roundings don't keep leaning one way.
 const large_share = 10_000
 
 // Divides a share of the air in `square` among the squares that it came from. Some links may get
