@@ -254,5 +254,4 @@ many requests for one square at once, and a trace checks it again of the regions
 **No account adds a report that it already has,** since the database checks each new one before it
 commits. Tests send many copies at once.
 
-NOTES.md has the open questions and the smaller rules, and REVIEWS.md has what reviews of earlier
-versions found.
+NOTES.md lists the rules that must always hold, and the smaller ones that this page leaves out.

@@ -69,8 +69,9 @@ pub spec fn drawn_from(found: [Link], row: Int, column: Int) -> Int {
 // move in three hours of ten does so.
 pub type Nudge = Int where 0 <= it < 1_000_000
 
-// This stride spreads the nudges evenly, over any run of hours or over one hour in every few.
-// NOTES.md says why it's this one of several that would.
+// A stride has to spread the nudges evenly, over any run of hours or over one hour in every few. So
+// as a fraction of a million, it mustn't be close to a simple one, such as 1/3 or 3/10. Many would
+// do, but each rounds small shares differently, so a new one would change old traces by some parts.
 pub fn nudge_after(nudge: Nudge) -> Nudge { (nudge + 295_201) % 1_000_000 }
 
 // A share this large is cut at the nearest part, which is closest to the truth. If it moves at
