@@ -493,7 +493,7 @@ test "no speck of air stands still in a steady wind, to meet a fire from days be
   with_server(() => {
     atlas.add_map()
     blow_steadily(north, hours_back)
-    expect report_fire("28.8", "76.8", hours_ago(48)).status() == 201
+    expect report_fire("28.8", "76.8", hours_ago(hours_back)).status() == 201
     reply = trace_back(hours_back)
     expect reply.json_at("smoke") == "[]" and reply.int_at("smoke_count") == 0
     expect reply.json_at("steps.{hours_back}.squares") == "[]"
