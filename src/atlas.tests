@@ -2,10 +2,15 @@
 // those of november.tests, which can compare them.
 import server/scenarios { Reply, TestClient }
 import ./november
-import ./scene { add_grid, add_monitor, admin }
+import ./scene { add_grid, add_monitor, admin, upload_winds, Layout }
 
-pub const layout: Str =
-  `{"south":28.5,"west":76.5,"square_degrees":0.2,"row_count":3,"column_count":3}`
+pub const layout = Layout {
+  south: 28.5,
+  west: 76.5,
+  square_degrees: 0.2,
+  row_count: 3,
+  column_count: 3,
+}
 
 // Each place is a latitude and a longitude.
 pub type Places = List<(F64, F64)>
@@ -17,7 +22,7 @@ pub const corner: Places = [(28.5, 76.5), (28.5, 77.1), (28.7, 76.5)]
 // None of those three has its one square.
 pub const southeast: Places = [(28.5, 76.9), (28.5, 77.1), (28.7, 77.1), (28.7, 76.9)]
 
-pub fn add_map(laid_out: Str = layout) {
+pub fn add_map(laid_out: Layout = layout) {
   expect add_grid(admin(), "atlas", laid_out).status() == 201
   expect add_monitor(admin(), `{"latitude":28.8,"longitude":76.8}`).status() == 201
 }
@@ -51,34 +56,34 @@ pub fn add_days(days: [Winds]) {
   for day in 0..=14 {
     for hour in 0..24 {
       north_speed = match if hour == 6 { days.get(day - 1) else :calm } else { Winds.calm } {
-        :calm => "0"
-        :windy => "-6.18"
-        :light => "-3.09"
-        :southerly => "6.18"
+        :calm => 0.0
+        :windy => -6.18
+        :light => -3.09
+        :southerly => 6.18
         :gap => continue
       }
 
-      november.upload(day, hour, november.everywhere(north_speed))
+      upload_winds(november.stamp(day, hour), layout.everywhere(north: north_speed))
     }
   }
 }
 
 pub fn is_clean(day: Int) -> Bool { day is 4 | 5 | 8 | 9 | 13..=17 | 20 }
 
-pub fn no_wind(_day: Int) -> (Text, Text) { ("0", "0") }
+pub fn no_wind(_day: Int) -> (F64, F64) { (0.0, 0.0) }
 
 // Ten of the first twenty days are bad, and ten are clean. Every hour is calm but 06:00 UTC, whose
 // `east` and `north` are given for each of those days.
-pub fn add_twenty_days(wind_on: fn(Int) -> (Text, Text) = no_wind) {
+pub fn add_twenty_days(wind_on: fn(Int) -> (F64, F64) = no_wind) {
   for day in 0..=21 {
     for hour in 0..24 {
       (east_speed, north_speed) = if hour == 6 and 1 <= day <= 20 {
         wind_on(day)
       } else {
-        ("0", "0")
+        (0.0, 0.0)
       }
 
-      november.upload(day, hour, november.everywhere(north_speed), november.everywhere(east_speed))
+      upload_winds(november.stamp(day, hour), layout.everywhere(east_speed, north_speed))
     }
   }
 

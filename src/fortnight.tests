@@ -4,7 +4,7 @@ import json { Json }
 import random
 import time
 import ./atlas
-import ./scene { add_grid, add_monitor, admin }
+import ./scene { add_grid, add_monitor, admin, upload_winds, Layout, Speeds, Winds }
 
 // The ids differ from 1 and from each other, so that a handler can't mix them up unnoticed.
 pub const grid_and_monitor: Str = "grid=2&monitor=3"
@@ -12,8 +12,7 @@ pub const grid_and_monitor: Str = "grid=2&monitor=3"
 const row_count = 9
 const column_count = 11
 
-const layout: Str =
-  `{"south":27.5,"west":75.75,"square_degrees":0.25,"row_count":9,"column_count":11}`
+const layout = Layout { south: 27.5, west: 75.75, square_degrees: 0.25, row_count, column_count }
 
 // Day 0 is 2027-02-01. The gaps are of one, two and three days, so that the winds held for one day
 // overlap those of the next by more or less, or not at all.
@@ -37,10 +36,7 @@ pub fn upload(seed: u64) -> List<MeasuredDay> {
     if hour == 9 * 24 + 5 { continue }                   // One hour is never uploaded.
     east = speeds_near(2.0 * heading.cos(), edit rng)
     north = speeds_near(2.0 * heading.sin(), edit rng)
-    expect admin()
-        .put("/grids/2/winds/{stamp(hour)}", "\{\"east\":{east},\"north\":{north}}")
-        .status()
-      == 204
+    upload_winds(stamp(hour), Winds { east, north }, grid_id: 2)
   }
 
   var days = List<MeasuredDay>()
@@ -62,12 +58,12 @@ pub fn upload(seed: u64) -> List<MeasuredDay> {
 }
 
 // A few of the squares are gaps.
-fn speeds_near(mean: F64, edit rng: random.Rng) -> Text {
-  json.encode(List.filled_by(row_count, _ => {
+fn speeds_near(mean: F64, edit rng: random.Rng) -> Speeds {
+  List.filled_by(row_count, _ => {
     List.filled_by(column_count, _ => {
       if rng.below(300) == 0 { none } else { some(mean + rng.float() - 0.5) }
     })
-  }))
+  })
 }
 
 pub data Share { row: Int, column: Int, share: Int }

@@ -14,7 +14,7 @@ import ./november { expect_no_ranking }
 import ./atlas { add_region }
 import ./scene {
   add_account, add_grid, add_monitor, add_readings, admin, report_fire, report_smoke, small_layout,
-  upload_wind,
+  upload_winds, Layout, Speeds, Winds,
 }
 
 with scenarios
@@ -48,15 +48,15 @@ test "only an analyst adds a grid, and its name is its own" {
 
 test "a grid has to have squares, and to fit on the globe" {
   with_server(() => {
-    for (good, bad) in [
-      ("28.25", "84.5"),
-      ("28.25", "-85.1"),
-      ("76", "179"),
-      ("0.25", "0"),
-      (":3", ":0"),
-      (":6", ":121"),
+    for bad in [
+      Layout { ..small_layout, south: 84.5 },
+      Layout { ..small_layout, south: -85.1 },
+      Layout { ..small_layout, west: 179.0 },
+      Layout { ..small_layout, square_degrees: 0.0 },
+      Layout { ..small_layout, row_count: 0 },
+      Layout { ..small_layout, column_count: 121 },
     ] {
-      expect add_grid(admin(), layout: small_layout.replace(good, bad)).status() == 400
+      expect add_grid(admin(), layout: bad).status() == 400
     }
   })
 }
@@ -76,11 +76,11 @@ test "an hour's winds link a square to those upwind, and can be corrected" {
       == `{"hour":"2027-02-10T05:00:00.000Z","squares":[],"left_map":0,"missing_data":1000000}`
 
     // In an hour, 3.39 m/s is half a square.
-    expect upload_wind(six, "3.39", "0").status() == 204
+    upload_winds(six, small_layout.everywhere(east: 3.39))
     expect delhi_links().json_at("squares")
       == `[{"row":1,"column":3,"share":500000},{"row":1,"column":4,"share":500000}]`
 
-    expect upload_wind(six, "-10.17", "0").status() == 204
+    upload_winds(six, small_layout.everywhere(east: -10.17))
     expect delhi_links().body
       == `{"hour":"2027-02-10T05:00:00.000Z","squares":[{"row":1,"column":5,"share":500000}],"left_map":500000,"missing_data":0}`
 
@@ -92,9 +92,11 @@ test "an hour's winds link a square to those upwind, and can be corrected" {
 test "each square gets its own wind, with rows from the south and columns from the west" {
   with_server(() => {
     _ = add_grid(admin())
-    east = "[[0,0,0,0,0,0],[0,0,0,0,6.78,0],[0,null,0,0,0,0]]"
-    north = "[[0,0,-1.94,0,0,0],[0,0,0,0,0,0],[0,0,0,0,0,0]]"
-    _ = admin().put("/grids/1/winds/{six}", "\{\"east\":{east},\"north\":{north}}")
+    var winds = small_layout.everywhere()
+    winds.north[0][2] = -1.94
+    winds.east[1][4] = 6.78
+    winds.east[2][1] = none
+    upload_winds(six, winds)
     for row in 0..3 {
       for column in 0..6 {
         expect admin().get("/grids/1/links?hour={six}&row={row}&column={column}").json_at("squares")
@@ -112,21 +114,27 @@ test "each square gets its own wind, with rows from the south and columns from t
 test "a square with half of a wind has none" {
   with_server(() => {
     _ = add_grid(admin())
-    expect upload_wind(six, "3", "null").status() == 204
+    upload_winds(six, small_layout.everywhere(east: 3.0, north: none))
     expect delhi_links().int_at("missing_data") == 1_000_000
   })
 }
 
 test "winds are refused whole if they don't fit the grid, the hour or the weather" {
   with_server(() => {
-    expect upload_wind(six, "1", "1").status() == 404
+    good = small_layout.everywhere(east: 1.0, north: 1.0)
+    upload_winds(six, good, expected_status: 404)
     _ = add_grid(admin())
-    expect upload_wind(six, "1", "1", add_account("ann", "volunteer")).status() == 403
-    expect upload_wind("2027-02-10T06:30:00Z", "1", "1").status() == 400
-    expect upload_wind(six, "-999", "1").status() == 400
-    expect upload_wind(six, "-999", "null").status() == 400
-    expect upload_wind(six, "1", "1,1").status() == 400
-    expect upload_wind(six, "1", "1],[1").status() == 400
+    upload_winds(six, good, client: add_account("ann", "volunteer"), expected_status: 403)
+    upload_winds("2027-02-10T06:30:00Z", good, expected_status: 400)
+    for bad in [
+      small_layout.everywhere(east: -999.0, north: 1.0),
+      small_layout.everywhere(east: -999.0, north: none),
+      Winds { ..good, north: good.north.map(row => row + row) },
+      Winds { ..good, north: good.north + good.north },
+    ] {
+      upload_winds(six, bad, expected_status: 400)
+    }
+
     expect delhi_links().int_at("missing_data") == 1_000_000
   })
 }
@@ -321,8 +329,8 @@ fn trace_at_six(hours_back: Int) -> Reply {
 fn set_up_westerly() {
   _ = add_grid(admin())
   _ = add_monitor(admin())
-  _ = upload_wind(six, "6.78", "0")
-  _ = upload_wind("2027-02-10T05:00:00Z", "1.7", "0")
+  upload_winds(six, small_layout.everywhere(east: 6.78))
+  upload_winds("2027-02-10T05:00:00Z", small_layout.everywhere(east: 1.7))
 }
 
 test "a trace accounts for all of the air at each step, and shows its path" {
@@ -431,20 +439,25 @@ fn trace_back(hours_back: Int, arrival: Str = hours_ago(0)) -> Reply {
   admin().get("/trace?grid=1&monitor=1&at={arrival}&hours_back={hours_back}")
 }
 
-// It has nine rows and one column.
+const tall_layout = Layout {
+  south: 28.0,
+  west: 76.7,
+  square_degrees: 0.2,
+  row_count: 9,
+  column_count: 1,
+}
+
 fn add_tall_grid(monitor_latitude: Str) {
-  layout = `{"south":28,"west":76.7,"square_degrees":0.2,"row_count":9,"column_count":1}`
-  expect add_grid(admin(), "tall", layout).status() == 201
+  expect add_grid(admin(), "tall", tall_layout).status() == 201
   expect add_monitor(admin(), "\{\"latitude\":{monitor_latitude},\"longitude\":76.8}").status()
     == 201
 }
 
-// The first speed is for rows 0 to 4, and the second for the rest.
-fn blow_on_tall_grid(back: Int, below: Str, above: Str) {
-  east = List.filled(9, "[0]").join(",")
-  north = List.filled_by(9, row => "[{if row <= 4 { below } else { above }}]").join(",")
-  body = "\{\"east\":[{east}],\"north\":[{north}]}"
-  expect admin().put("/grids/1/winds/{hours_ago(back)}", body).status() == 204
+// The first `north` is for rows 0 to 4 of the tall grid, and the second for the rest.
+fn split_winds(below: F64, above: F64) -> Winds {
+  var winds = tall_layout.everywhere(north: below)
+  for row in 5..9 { winds.north[row][0] = above }
+  winds
 }
 
 fn rows_of_path(reply: Reply, path: Int) -> Text {
@@ -454,9 +467,9 @@ fn rows_of_path(reply: Reply, path: Int) -> Text {
 test "a path has its own air's route and smoke, though a trickle joins it from a larger one" {
   with_server(() => {
     add_tall_grid("28.9")
-    blow_on_tall_grid(0, "-2.47", "-2.47")
-    for back in [1, 3] { blow_on_tall_grid(back, "12.36", "-12.36") }
-    blow_on_tall_grid(2, "-12.37", "12.36")
+    upload_winds(hours_ago(0), tall_layout.everywhere(north: -2.47))
+    for back in [1, 3] { upload_winds(hours_ago(back), split_winds(12.36, -12.36)) }
+    upload_winds(hours_ago(2), split_winds(-12.37, 12.36))
     south = report_fire("28.5", "76.8", hours_ago(2)).int_at("id")
     north = report_fire("29.5", "76.8", hours_ago(2)).int_at("id")
 
@@ -470,7 +483,10 @@ test "a path has its own air's route and smoke, though a trickle joins it from a
 test "in a steady wind, a far path sets out at once, and doesn't linger with the rest of the air" {
   with_server(() => {
     add_tall_grid("28.1")
-    for back in 0..7 { blow_on_tall_grid(back, "-1.55", "-1.55") }
+    for back in 0..7 {
+      upload_winds(hours_ago(back), tall_layout.everywhere(north: -1.55))
+    }
+
     reply = trace_back(7)
     expect rows_of_path(reply, 0) == "0 0 0 0 1 1 1 1"
     expect rows_of_path(reply, 1) == "0 1 1 2 2 3 3 4"
@@ -479,20 +495,14 @@ test "in a steady wind, a far path sets out at once, and doesn't linger with the
 
 // ## Specks
 
-// Gives every square the same wind, in the hours that a trace of `hours_ago(0)` or of the next day
-// reaches.
-fn blow_steadily(north: Str, hours_back: Int) {
-  body = "\{\"east\":{november.everywhere("0")},\"north\":{november.everywhere(north)}}"
-  for back in -24..hours_back {
-    expect admin().put("/grids/1/winds/{hours_ago(back)}", body).status() == 204
-  }
-}
-
 test "no speck of air stands still in a steady wind, to meet a fire from days before" {
-  (north, hours_back) = each(("-3", 48), ("3", 48), ("-1.5", 120))
+  (north, hours_back) = each((-3.0, 48), (3.0, 48), (-1.5, 120))
   with_server(() => {
     atlas.add_map()
-    blow_steadily(north, hours_back)
+    for back in 0..hours_back {
+      upload_winds(hours_ago(back), atlas.layout.everywhere(north: north))
+    }
+
     expect report_fire("28.8", "76.8", hours_ago(hours_back)).status() == 201
     reply = trace_back(hours_back)
     expect reply.json_at("smoke") == "[]" and reply.int_at("smoke_count") == 0
@@ -504,7 +514,10 @@ test "no speck of air stands still in a steady wind, to meet a fire from days be
 test "the last of the air leaves home about when it should, and alike on any date" {
   with_server(() => {
     atlas.add_map()
-    blow_steadily("-3", 48)
+    for back in -24..48 {
+      upload_winds(hours_ago(back), atlas.layout.everywhere(north: -3.0))
+    }
+
     for back in 0..=48 {
       expect report_fire("28.8", "76.8", hours_ago(back)).status() == 201
     }
@@ -535,10 +548,11 @@ fn comparison(
 }
 
 // The day is calm, except in the hour of its one reading.
-fn add_day(day: Int, east: Str, pm25: Str) {
+fn add_day(day: Int, east: F64, pm25: Str) {
   measured = time.parse(february(day)) else panic("not a time")
   for later in -11..=12 {
-    _ = upload_wind(time.format(measured + 1h * later), if later == 0 { east } else { "0" }, "0")
+    winds = small_layout.everywhere(east: if later == 0 { east } else { 0.0 })
+    upload_winds(time.format(measured + 1h * later), winds)
   }
 
   _ = add_readings([(february(day), pm25)])
@@ -549,8 +563,8 @@ fn add_day(day: Int, east: Str, pm25: Str) {
 fn set_up_ten_days() {
   _ = add_grid(admin())
   _ = add_monitor(admin())
-  for day in 1..=5 { add_day(day, "6.78", "250") }
-  for day in 6..=10 { add_day(day, "-6.78", "40") }
+  for day in 1..=5 { add_day(day, 6.78, "250") }
+  for day in 6..=10 { add_day(day, -6.78, "40") }
 }
 
 test "a comparison finds where the dirty and the clean air had been" {
@@ -573,11 +587,11 @@ test "many hours of four days aren't five days" {
   with_server(() => {
     set_up_ten_days()
     for hour in 7..12 {
-      _ = upload_wind(february(2, hour), "6.78", "0")
+      upload_winds(february(2, hour), small_layout.everywhere(east: 6.78))
       _ = add_readings([(february(2, hour), "250")])
     }
 
-    add_day(11, "0", "250")  // It's the fifth bad day, but its air stays at home.
+    add_day(11, 0.0, "250")  // It's the fifth bad day, but its air stays at home.
     reply = comparison(first_day: "2027-02-02")
     expect reply.int_at("days.0.hours_measured") == 6 and reply.int_at("bad_days") == 5
     expect reply.int_at("clean_squares.size") == 1
@@ -613,7 +627,7 @@ test "each day reaches the winds of the days before it, and only its own monitor
     _ = add_monitor(admin())
     _ = add_monitor(admin())
     for day in 1..=3 {
-      for hour in 0..24 { _ = upload_wind(february(day, hour), "0", "0") }
+      for hour in 0..24 { upload_winds(february(day, hour), small_layout.everywhere()) }
     }
 
     // These are the first hours of two days, and the last hour of the second.
@@ -668,7 +682,7 @@ test "by default, a day is bad over 60, and the air is followed for 48 hours" {
 
     // The first day's first 11 hours have under 48 hours of winds behind them.
     for hour in 7..79 {
-      _ = upload_wind(february(1 + hour / 24, hour % 24), "0", "0")
+      upload_winds(february(1 + hour / 24, hour % 24), small_layout.everywhere())
     }
 
     _ = add_readings([(february(3, 5), "60"), (february(3, 6), "60"), (february(4, 6), "60.01")])
@@ -759,9 +773,11 @@ test "by default, a day may lose 20,000 parts of its air, and no more" {
     november.measure(1, 2, november.clean)
 
     // The air of 06:00 comes partly from the north, where the wind of 05:00 is a gap.
-    for (day, north) in [(1, "-3.71"), (2, "-3.72")] {
-      november.upload(day, 6, november.everywhere(north))
-      november.upload(day, 5, "[[0,0,0],[0,0,0],[0,null,0]]")
+    var with_gap = november.layout.everywhere()
+    with_gap.north[2][1] = none
+    for (day, north) in [(1, -3.71), (2, -3.72)] {
+      upload_winds(november.stamp(day, 6), november.layout.everywhere(north: north))
+      upload_winds(november.stamp(day, 5), with_gap)
     }
 
     reply = november.comparison()
@@ -878,8 +894,8 @@ test "repeats that an older version saved still count, and none can be added whi
 
 test "when the clean days' air steps off the map, each of them says how much, and still counts" {
   with_server(() => {
-    atlas.add_map(atlas.layout.replace("28.5", "28.7"))
-    atlas.add_twenty_days(day => if atlas.is_clean(day) { ("0", "6.18") } else { ("-5.41", "0") })
+    atlas.add_map(Layout { ..atlas.layout, south: 28.7 })
+    atlas.add_twenty_days(day => if atlas.is_clean(day) { (0.0, 6.18) } else { (-5.41, 0.0) })
     for (hours_back, lost) in [(6, 250_000), (1, 41_667)] {
       expect lines_of(
         november.comparison(hours_back: hours_back),
@@ -1011,7 +1027,7 @@ test "of ten requests at once for a square that was freed, exactly one gets it" 
 
 test "two requests at once can't both take a name, or a grid's hundredth region" {
   with_server(() => {
-    layout = `{"south":0,"west":0,"square_degrees":0.5,"row_count":1,"column_count":120}`
+    layout = Layout { south: 0.0, west: 0.0, square_degrees: 0.5, row_count: 1, column_count: 120 }
     _ = add_grid(admin(), "strip", layout)
     expect tasks.map_index(2, i => add_column("first", i)).sorted() == [201, 409]
     for column in 2..100 { expect add_column("{column}", column) == 201 }
@@ -1182,12 +1198,6 @@ fn set_up_north_and_home() {
     == 2
 }
 
-// Gives every square the same wind, for an hour of 1 November.
-fn blow(hour: Int, north: Str, east: Str = "0") {
-  body = "\{\"east\":{november.everywhere(east)},\"north\":{november.everywhere(north)}}"
-  expect admin().put("/grids/1/winds/2025-11-01T0{hour}:00:00Z", body).status() == 204
-}
-
 fn november_trace(client: TestClient = admin()) -> Reply {
   client.get("/trace?grid=1&monitor=1&at=2025-11-01T06:00:00Z&hours_back=2")
 }
@@ -1207,7 +1217,10 @@ fn percents_json(
 test "a campaigner's trace names every region, and calm air stays in one" {
   with_server(() => {
     set_up_north_and_home()
-    for hour in [5, 6] { blow(hour, "0") }
+    for hour in [5, 6] {
+      upload_winds(november.stamp(1, hour), atlas.layout.everywhere())
+    }
+
     reply = november_trace(add_account("cy", "campaigner"))
     expect reply.json_at("regions") == `[{"id":1,"name":"North"},{"id":2,"name":"Home"}]`
     for back in 0..3 {
@@ -1220,8 +1233,8 @@ test "a campaigner's trace names every region, and calm air stays in one" {
 test "each step says what percent of the air was in each region" {
   with_server(() => {
     set_up_north_and_home()
-    blow(6, "-1.55")
-    blow(5, "0")
+    upload_winds(november.stamp(1, 6), atlas.layout.everywhere(north: -1.55))
+    upload_winds(november.stamp(1, 5), atlas.layout.everywhere())
     reply = november_trace()
     expect reply.json_at("steps.0.percents") == percents_json([(1, 0), (2, 100)])
     expect reply.json_at("steps.1.percents") == percents_json([(1, 25), (2, 75)])
@@ -1232,7 +1245,10 @@ test "each step says what percent of the air was in each region" {
 test "air that has left the map is in no region" {
   with_server(() => {
     set_up_north_and_home()
-    for hour in [5, 6] { blow(hour, "-3.09") }
+    for hour in [5, 6] {
+      upload_winds(november.stamp(1, hour), atlas.layout.everywhere(north: -3.09))
+    }
+
     reply = november_trace()
     expect reply.json_at("steps.1.percents") == percents_json([(1, 50), (2, 50)])
     expect reply.json_at("steps.2.percents") == percents_json([(1, 50), (2, 25)], left_map: 25)
@@ -1242,8 +1258,8 @@ test "air that has left the map is in no region" {
 test "a region's percent is of all of its squares, and each still has its share" {
   with_server(() => {
     set_up_north_and_home()
-    blow(6, "-6.18", east: "2.71")
-    blow(5, "0")
+    upload_winds(november.stamp(1, 6), atlas.layout.everywhere(east: 2.71, north: -6.18))
+    upload_winds(november.stamp(1, 5), atlas.layout.everywhere())
     reply = november_trace()
     expect reply.json_at("steps.1.squares")
       == `[{"row":2,"column":0,"share":500000},{"row":2,"column":1,"share":500000}]`
@@ -1254,7 +1270,7 @@ test "a region's percent is of all of its squares, and each still has its share"
 test "air outside the regions is elsewhere, until an hour without winds stops it" {
   with_server(() => {
     set_up_north_and_home()
-    blow(6, "3.09")
+    upload_winds(november.stamp(1, 6), atlas.layout.everywhere(north: 3.09))
     reply = november_trace()
     expect reply.json_at("steps.1.percents") == percents_json([(1, 0), (2, 50)], elsewhere: 50)
     expect reply.json_at("steps.2.percents") == percents_json([(1, 0), (2, 0)], missing_data: 100)
@@ -1264,8 +1280,10 @@ test "air outside the regions is elsewhere, until an hour without winds stops it
 test "air that meets a gap in a region is no longer in it" {
   with_server(() => {
     set_up_north_and_home()
-    blow(6, "-3.09")
-    november.upload(1, 5, "[[0.62,0.62,0.62],[0.62,0.62,0.62],[null,null,null]]")
+    upload_winds(november.stamp(1, 6), atlas.layout.everywhere(north: -3.09))
+    var with_gaps = atlas.layout.everywhere(north: 0.62)
+    with_gaps.north[2] = [none, none, none]
+    upload_winds(november.stamp(1, 5), with_gaps)
     expect november_trace().json_at("steps.2.percents")
       == percents_json([(1, 0), (2, 45)], elsewhere: 5, missing_data: 50)
   })
@@ -1286,7 +1304,10 @@ fn expect_same_but_for_regions(reply: Reply, other: Reply) {
 test "a removed region's air is elsewhere, and the rest of the trace stays as it was" {
   with_server(() => {
     set_up_north_and_home()
-    for hour in [5, 6] { blow(hour, "-3.09") }
+    for hour in [5, 6] {
+      upload_winds(november.stamp(1, hour), atlas.layout.everywhere(north: -3.09))
+    }
+
     _ = admin().post(
       "/smoke-reports",
       `{"place":{"latitude":29,"longitude":76.8},"seen_at":"2025-11-01T05:30:00Z"}`,
@@ -1312,7 +1333,7 @@ test "a removed region's air is elsewhere, and the rest of the trace stays as it
 test "percents add up to 100, and a tie goes to the lowest id, and to a region before the rest" {
   with_server(() => {
     set_up_north_and_home()
-    blow(6, "-0.28")
+    upload_winds(november.stamp(1, 6), atlas.layout.everywhere(north: -0.28))
     reply = november_trace()
     expect reply.json_at("steps.1.squares")
       == `[{"row":1,"column":1,"share":955000},{"row":2,"column":1,"share":45000}]`
@@ -1338,7 +1359,10 @@ test "percents agree with the squares' shares as winds change, and use only thei
 test "a trace sees the regions of one moment, while one takes another's place" {
   with_server(() => {
     set_up_north_and_home()
-    for hour in [5, 6] { blow(hour, "-3.09") }
+    for hour in [5, 6] {
+      upload_winds(november.stamp(1, hour), atlas.layout.everywhere(north: -3.09))
+    }
+
     before = november_trace()
     replies = simulate(only: [], () => tasks.map_index(3, i => {
       if i != 1 { return november_trace() }
@@ -1413,7 +1437,6 @@ fn sample_of_each_route() -> List<Sample> {
   (page, period) = ("limit=1&after=", "from={six}&until={february(11)}")
   place = `{"latitude":28.6,"longitude":77.1}`
   outline = `[{"latitude":28.5,"longitude":76.9},{"latitude":28.5,"longitude":77.2},{"latitude":28.7,"longitude":77}]`
-  calm = november.everywhere("0")
   of_monitor = "grid=1&monitor=1&hours_back=1"
   limits = "bad_above=9&min_days=5&min_hours=1&max_missing=0&top=1"
   [
@@ -1422,13 +1445,13 @@ fn sample_of_each_route() -> List<Sample> {
     Sample {
       method: "POST",
       path: "/grids",
-      body: "\{\"name\":\"new\",\"layout\":{small_layout}}",
+      body: "\{\"name\":\"new\",\"layout\":{json.encode(small_layout)}}",
     },
     Sample { method: "GET", path: "/grids", query: page },
     Sample {
       method: "PUT",
       path: "/grids/1/winds/{six}",
-      body: "\{\"east\":{calm},\"north\":{calm}}",
+      body: json.encode(atlas.layout.everywhere()),
     },
     Sample { method: "GET", path: "/grids/1/links", query: "hour={six}&row=1&column=1" },
     Sample {
@@ -1516,7 +1539,7 @@ fn set_up_team(name: Str) -> Customer {
   volunteer = add_account("{name} the volunteer", "volunteer")
   campaigner = add_account("{name} the campaigner", "campaigner")
   grid_id = add_grid(analyst, name).int_at("id")
-  _ = upload_wind(six, "1", "1", analyst)
+  upload_winds(six, small_layout.everywhere(east: 1.0, north: 1.0), client: analyst)
   _ = add_region(name, atlas.home, grid_id, analyst)
   _ = campaigner.get("/grids/{grid_id}/regions")
   monitor = add_monitor(owner)

@@ -1,10 +1,15 @@
 // A made-up November on a grid of three squares by three, with a monitor in the middle. The air is
 // calm, except that on a windy day the air of 06:00 UTC comes from the next square north.
 import server/scenarios { Reply }
-import ./scene { add_grid, add_monitor, add_readings, admin }
+import ./scene { add_grid, add_monitor, add_readings, admin, upload_winds, Layout }
 
-const layout: Str =
-  `{"south":28.5,"west":76.5,"square_degrees":0.25,"row_count":3,"column_count":3}`
+pub const layout = Layout {
+  south: 28.5,
+  west: 76.5,
+  square_degrees: 0.25,
+  row_count: 3,
+  column_count: 3,
+}
 
 const place: Str = `{"latitude":28.875,"longitude":76.875}`
 
@@ -15,19 +20,9 @@ pub fn only_north(bad_days: Int, chance: Str) -> Text {
 }
 
 // Day 0 is 31 October, and the hour is of UTC.
-fn stamp(day: Int, hour: Int) -> Text {
+pub fn stamp(day: Int, hour: Int) -> Text {
   date = if day == 0 { "10-31" } else { "11-{day.zero_pad(2)}" }
   "2025-{date}T{hour.zero_pad(2)}:00:00Z"
-}
-
-pub fn everywhere(speed: Str) -> Text {
-  row = "[{speed},{speed},{speed}]"
-  "[{row},{row},{row}]"
-}
-
-pub fn upload(day: Int, hour: Int, north: Str, east: Str = "[[0,0,0],[0,0,0],[0,0,0]]") {
-  body = "\{\"east\":{east},\"north\":{north}}"
-  expect admin().put("/grids/1/winds/{stamp(day, hour)}", body).status() == 204
 }
 
 // On a day with a gap, the winds of 06:00 are never uploaded.
@@ -39,12 +34,12 @@ pub fn set_up(winds_on: fn(Int) -> Winds) {
   for day in 0..=22 {
     for hour in 0..24 {
       north = match if hour == 6 { winds_on(day) } else { Winds.calm } {
-        :calm => "0"
-        :windy => "-7.73"
+        :calm => 0.0
+        :windy => -7.73
         :gap => continue
       }
 
-      upload(day, hour, everywhere(north))
+      upload_winds(stamp(day, hour), layout.everywhere(north: north))
     }
   }
 }

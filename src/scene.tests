@@ -1,6 +1,6 @@
 // Helpers for the tests that run the real server beside an empty database, on a simulated network
 // and clock. The clock starts on 2027-03-01, just after 09:00 UTC.
-import json
+import json { Json }
 import keys { FakeKeys }
 import server/scenarios { Reply, TestClient, as_user }
 
@@ -23,25 +23,48 @@ pub fn add_account(name: Str, role: Str) -> TestClient {
   with_token(name, admin().post("/accounts/{id}/token", "").text_at("token"))
 }
 
-// Three rows of six squares, with Delhi in row 1 and column 4.
-pub const small_layout: Str =
-  `{"south":28.25,"west":76,"square_degrees":0.25,"row_count":3,"column_count":6}`
-
-pub fn add_grid(client: TestClient, name: Str = "plain", layout: Str = small_layout) -> Reply {
-  client.post("/grids", "\{\"name\":\"{name}\",\"layout\":{layout}}")
+// Unlike the server's own Grid, this can hold a layout that should be refused.
+pub data Layout is Json {
+  south: F64,
+  west: F64,
+  square_degrees: F64,
+  row_count: Size,
+  column_count: Size,
 }
 
-// Gives every square of the small grid the same wind.
-pub fn upload_wind(hour: Str, east: Str, north: Str, client: TestClient = admin()) -> Reply {
-  client.put(
-    "/grids/1/winds/{hour}",
-    "\{\"east\":{everywhere(east)},\"north\":{everywhere(north)}}",
-  )
+// Delhi is in row 1 and column 4.
+pub const small_layout = Layout {
+  south: 28.25,
+  west: 76.0,
+  square_degrees: 0.25,
+  row_count: 3,
+  column_count: 6,
 }
 
-fn everywhere(speed: Str) -> Text {
-  row = "[{List.filled(6, speed).join(",")}]"
-  "[{row},{row},{row}]"
+pub fn add_grid(client: TestClient, name: Str = "plain", layout: Layout = small_layout) -> Reply {
+  client.post("/grids", json.object().put("name", name).put("layout", layout).finish())
+}
+
+// Rows run from south to north, and none is a gap.
+pub type Speeds = List<List<F64?>>
+pub data Winds is Json { east: Speeds, north: Speeds }
+
+// The same wind in every square.
+pub fn Layout.everywhere(self, east: F64? = 0.0, north: F64? = 0.0) -> Winds {
+  Winds {
+    east: List.filled(@row_count, List.filled(@column_count, east)),
+    north: List.filled(@row_count, List.filled(@column_count, north)),
+  }
+}
+
+pub fn upload_winds(
+  hour: Str,
+  winds: Winds,
+  grid_id: Int = 1,
+  client: TestClient = admin(),
+  expected_status: Int = 204,
+) {
+  expect client.put("/grids/{grid_id}/winds/{hour}", json.encode(winds)).status() == expected_status
 }
 
 pub fn add_monitor(
