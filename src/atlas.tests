@@ -1,8 +1,7 @@
-// A grid of three squares by three, with a monitor in the middle, and three regions. Its days are
-// those of november.tests, which can compare them.
+// A grid of three squares by three, with a monitor in the middle, three regions, and made-up days
+// of November 2025.
 import server/scenarios { Reply, TestClient }
-import ./november
-import ./scene { add_grid, add_monitor, admin, upload_winds, Layout }
+import ./scene { Layout, add_grid, add_monitor, add_readings, admin, upload_winds }
 
 pub const layout = Layout {
   south: 28.5,
@@ -48,66 +47,91 @@ pub fn add_regions() -> List<Reply> {
   replies
 }
 
-// Every hour is calm but 06:00 UTC. On a day with a gap, that hour's winds are never uploaded.
-pub type Winds = calm | windy | light | southerly | gap
+// ## Days
 
-// The first is of 1 November. The days before and after these are calm.
-pub fn add_days(days: [Winds]) {
-  for day in 0..=14 {
+// Day 0 is 31 October, and the hour is of UTC.
+pub fn stamp(day: Int, hour: Int) -> Text {
+  date = if day == 0 { "10-31" } else { "11-{day.zero_pad(2)}" }
+  "2025-{date}T{hour.zero_pad(2)}:00:00Z"
+}
+
+// The wind of 06:00 UTC. A northerly, a southerly or an easterly crosses a whole square, and a
+// light northerly half of one. A gap is never uploaded.
+pub type Morning = calm | northerly | light_northerly | southerly | easterly | gap
+
+// The first is of 1 November. Every other hour is calm, and so are the days before and after these.
+pub fn upload_days(mornings: [Morning]) {
+  for day in 0..=mornings.size + 1 {
     for hour in 0..24 {
-      north_speed = match if hour == 6 { days.get(day - 1) else :calm } else { Winds.calm } {
-        :calm => 0.0
-        :windy => -6.18
-        :light => -3.09
-        :southerly => 6.18
+      winds = match if hour == 6 { mornings.get(day - 1) else :calm } else { Morning.calm } {
+        :calm => layout.everywhere()
+        :northerly => layout.everywhere(north: -6.18)
+        :light_northerly => layout.everywhere(north: -3.09)
+        :southerly => layout.everywhere(north: 6.18)
+        :easterly => layout.everywhere(east: -5.41)
         :gap => continue
       }
 
-      upload_winds(november.stamp(day, hour), layout.everywhere(north: north_speed))
+      upload_winds(stamp(day, hour), winds)
     }
   }
 }
 
+pub fn run_of(days: Size, morning: Morning) -> List<Morning> { List.filled(days, morning) }
+
+pub const bad: Str = "200"
+pub const clean: Str = "30"
+
+// Gives each of these days a reading in every hour, or in some. The hours are of UTC, so those from
+// 19:00 are on the date before Delhi's.
+pub fn measure(first: Int, last: Int, pm25: Str, has_reading: fn(Int) -> Bool = every_hour) {
+  var stamps = List<Text>()
+  for day in first..=last {
+    for hour in 0..24 {
+      if has_reading(hour) {
+        stamps.push(stamp(if hour >= 19 { day - 1 } else { day }, hour))
+      }
+    }
+  }
+
+  expect add_readings(stamps.map(taken_at => (taken_at[..], pm25))).status() == 204
+}
+
+pub fn every_hour(_hour: Int) -> Bool { true }
+
+// Of the first twenty days, these ten are clean. No shift of them gives the same pattern.
 pub fn is_clean(day: Int) -> Bool { day is 4 | 5 | 8 | 9 | 13..=17 | 20 }
 
-pub fn no_wind(_day: Int) -> (F64, F64) { (0.0, 0.0) }
-
-// Ten of the first twenty days are bad, and ten are clean. Every hour is calm but 06:00 UTC, whose
-// `east` and `north` are given for each of those days.
-pub fn add_twenty_days(wind_on: fn(Int) -> (F64, F64) = no_wind) {
-  for day in 0..=21 {
-    for hour in 0..24 {
-      (east_speed, north_speed) = if hour == 6 and 1 <= day <= 20 {
-        wind_on(day)
-      } else {
-        (0.0, 0.0)
-      }
-
-      upload_winds(november.stamp(day, hour), layout.everywhere(east_speed, north_speed))
-    }
-  }
-
+pub fn add_twenty_days(on_bad_days: Morning = :calm, on_clean_days: Morning = :calm) {
+  upload_days(List.filled_by(20, i => if is_clean(i + 1) { on_clean_days } else { on_bad_days }))
   for day in 1..=20 {
-    november.measure(day, day, if is_clean(day) { november.clean } else { november.bad })
+    measure(day, day, if is_clean(day) { clean } else { bad })
   }
 }
 
-// Days 1 to 5 are windy and bad. The clean days follow them.
-pub fn set_up(clean_winds: Winds, clean_days: Size = 5) {
+// Days 1 to 5 are bad, with a northerly. The clean days follow them.
+pub fn set_up(on_clean_days: Morning, clean_days: Size = 5) {
   add_map()
   _ = add_regions()
-  add_days(List.filled(5, Winds.windy) + List.filled(clean_days, clean_winds))
-  november.measure(1, 5, november.bad)
-  if clean_days > 0 { november.measure(6, 5 + clean_days, november.clean) }
+  upload_days(run_of(5, :northerly) + run_of(clean_days, on_clean_days))
+  measure(1, 5, bad)
+  if clean_days > 0 { measure(6, 5 + clean_days, clean) }
 }
 
-// Days 1 to 6 are bad and 7 to 13 are clean, with winds of every kind.
-pub fn set_up_mixed() {
-  add_map()
-  _ = add_regions()
-  bad: List<Winds> = [:windy, :windy, :windy, :light, :windy, :southerly]
-  clean: List<Winds> = [:gap, :southerly, :light, :southerly, :southerly, :calm, :southerly]
-  add_days(bad + clean)
-  november.measure(1, 6, november.bad)
-  november.measure(7, 13, november.clean)
+pub fn comparison(more: Str = "", hours_back: Int = 2) -> Reply {
+  period = "first_day=2025-11-01&last_day=2025-11-30"
+  admin().get("/comparison?grid=1&monitor=1&{period}&hours_back={hours_back}{more}")
+}
+
+// The comparison counted so many days of each kind, and both of its lists are empty.
+pub fn expect_no_ranking(reply: Reply, bad_days: Int, clean_days: Int) {
+  expect reply.status() == 200
+  expect reply.json_at("dirty_squares") == "[]" and reply.json_at("clean_squares") == "[]"
+  expect reply.int_at("bad_days") == bad_days and reply.int_at("clean_days") == clean_days
+}
+
+// What `dirty_squares` is when the square to the north was crossed on every bad day and no other.
+pub fn only_north(bad_days: Int, chance: Str) -> Text {
+  square = `{"row":2,"column":1,"center":{"latitude":29.000000,"longitude":76.800000}}`
+  "[\{\"square\":{square},\"score\":1.0000,\"chance\":{chance},\"bad_days\":{bad_days},\"clean_days\":0}]"
 }

@@ -10,8 +10,7 @@ import server/db { Schema }
 import server/scenarios { Reply, TestClient, anonymous, wait }
 import server/test_db
 import ./fortnight
-import ./november { expect_no_ranking }
-import ./atlas { add_region }
+import ./atlas { Morning, add_region, expect_no_ranking, run_of }
 import ./scene {
   add_account, add_grid, add_monitor, add_readings, admin, report_fire, report_smoke, small_layout,
   upload_winds, Layout, Speeds, Winds,
@@ -709,10 +708,11 @@ test "a comparison refuses too few days, and a period that's backward or over a 
 // ## Gaps
 
 // Days 1 to 6 are bad and days 7 to 12 are clean. Wherever their winds are known, they're the same.
-fn set_up_twelve_days(clean_winds: november.Winds, has_clean_reading: fn(Int) -> Bool) {
-  november.set_up(day => if 7 <= day <= 12 { clean_winds } else { :windy })
-  november.measure(1, 6, november.bad)
-  november.measure_hours(7, 12, november.clean, has_clean_reading)
+fn set_up_twelve_days(on_clean_days: Morning, has_clean_reading: fn(Int) -> Bool) {
+  atlas.add_map()
+  atlas.upload_days(run_of(6, :northerly) + run_of(6, on_clean_days))
+  atlas.measure(1, 6, atlas.bad)
+  atlas.measure(7, 12, atlas.clean, has_clean_reading)
 }
 
 fn expect_clean_days(reply: Reply, hours_measured: Int, missing_data: Int, is_compared: Bool) {
@@ -728,17 +728,17 @@ test "a lost hour of winds on each clean day blames no square, unless the caller
   with_server(() => {
     set_up_twelve_days(:gap, _ => true)
     for (reply, missing_data) in [
-      (november.comparison(), 83_334),
-      (november.comparison(hours_back: 1), 41_667),
-      (november.comparison("&max_missing=83333"), 83_334),
+      (atlas.comparison(), 83_334),
+      (atlas.comparison(hours_back: 1), 41_667),
+      (atlas.comparison("&max_missing=83333"), 83_334),
     ] {
       expect_no_ranking(reply, 6, 0)
       expect_clean_days(reply, 24, missing_data, false)
     }
 
-    lax = november.comparison("&max_missing=83334")
+    lax = atlas.comparison("&max_missing=83334")
     expect lax.int_at("bad_days") == 6 and lax.int_at("clean_days") == 6
-    expect lax.json_at("dirty_squares") == november.only_north(6, "0.1667")
+    expect lax.json_at("dirty_squares") == atlas.only_north(6, "0.1667")
     expect lax.json_at("clean_squares") == "[]"
   })
 }
@@ -746,8 +746,8 @@ test "a lost hour of winds on each clean day blames no square, unless the caller
 test "an hour without a reading still counts toward a day's air, and its missing data" {
   has_winds = each(true, false)
   with_server(() => {
-    set_up_twelve_days(if has_winds { :windy } else { :gap }, hour => hour != 6 and hour != 7)
-    reply = november.comparison()
+    set_up_twelve_days(if has_winds { :northerly } else { :gap }, hour => hour != 6 and hour != 7)
+    reply = atlas.comparison()
     expect_no_ranking(reply, 6, if has_winds { 6 } else { 0 })
     expect_clean_days(reply, 22, if has_winds { 0 } else { 83_334 }, has_winds)
   })
@@ -755,32 +755,33 @@ test "an hour without a reading still counts toward a day's air, and its missing
 
 test "a day needs readings in 16 hours, or in as many as the caller asks for" {
   with_server(() => {
-    set_up_twelve_days(:windy, hour => hour >= 9)
-    expect_no_ranking(november.comparison(), 6, 0)
-    expect_clean_days(november.comparison(), 15, 0, false)
-    expect_no_ranking(november.comparison("&min_hours=15"), 6, 6)
+    set_up_twelve_days(:northerly, hour => hour >= 9)
+    expect_no_ranking(atlas.comparison(), 6, 0)
+    expect_clean_days(atlas.comparison(), 15, 0, false)
+    expect_no_ranking(atlas.comparison("&min_hours=15"), 6, 6)
 
-    november.measure_hours(7, 12, november.clean, hour => hour == 8)
-    expect_no_ranking(november.comparison(), 6, 6)
-    expect_clean_days(november.comparison(), 16, 0, true)
-    expect_no_ranking(november.comparison("&min_hours=24"), 6, 0)
+    atlas.measure(7, 12, atlas.clean, hour => hour == 8)
+    expect_no_ranking(atlas.comparison(), 6, 6)
+    expect_clean_days(atlas.comparison(), 16, 0, true)
+    expect_no_ranking(atlas.comparison("&min_hours=24"), 6, 0)
   })
 }
 
 test "by default, a day may lose 20,000 parts of its air, and no more" {
   with_server(() => {
-    november.set_up(_ => :calm)
-    november.measure(1, 2, november.clean)
+    atlas.add_map(Layout { ..atlas.layout, square_degrees: 0.25 })
+    atlas.upload_days(run_of(2, :calm))
+    atlas.measure(1, 2, atlas.clean)
 
     // The air of 06:00 comes partly from the north, where the wind of 05:00 is a gap.
-    var with_gap = november.layout.everywhere()
+    var with_gap = atlas.layout.everywhere()
     with_gap.north[2][1] = none
     for (day, north) in [(1, -3.71), (2, -3.72)] {
-      upload_winds(november.stamp(day, 6), november.layout.everywhere(north: north))
-      upload_winds(november.stamp(day, 5), with_gap)
+      upload_winds(atlas.stamp(day, 6), atlas.layout.everywhere(north: north))
+      upload_winds(atlas.stamp(day, 5), with_gap)
     }
 
-    reply = november.comparison()
+    reply = atlas.comparison()
     expect reply.int_at("days.0.missing_data") == 20_000
       and reply.int_at("days.1.missing_data") == 20_042
     expect reply.json_at("days.0.is_compared") == "true"
@@ -790,17 +791,17 @@ test "by default, a day may lose 20,000 parts of its air, and no more" {
 
 test "min_hours is from 1 to 24, and max_missing from 0 to 500,000" {
   with_server(() => {
-    november.set_up(_ => :calm)
+    atlas.add_map()
     for good in ["min_hours=1", "min_hours=24", "max_missing=0", "max_missing=500000"] {
-      expect november.comparison("&{good}").status() == 200
+      expect atlas.comparison("&{good}").status() == 200
     }
 
     for bad in ["0", "25", "", "16.5", "all"] {
-      expect november.comparison("&min_hours={bad}").status() == 400
+      expect atlas.comparison("&min_hours={bad}").status() == 400
     }
 
     for bad in ["-1", "500001", "", "0.02", "none"] {
-      expect november.comparison("&max_missing={bad}").status() == 400
+      expect atlas.comparison("&max_missing={bad}").status() == 400
     }
   })
 }
@@ -808,7 +809,7 @@ test "min_hours is from 1 to 24, and max_missing from 0 to 500,000" {
 // ## Repeated reports
 
 fn smoke_at_home() -> Int {
-  november.comparison(hours_back: 6).int_at("regions.0.bad_smoke")
+  atlas.comparison(hours_back: 6).int_at("regions.0.bad_smoke")
 }
 
 test "a volunteer's report counts once, however often it's sent and however it's written" {
@@ -895,16 +896,16 @@ test "repeats that an older version saved still count, and none can be added whi
 test "when the clean days' air steps off the map, each of them says how much, and still counts" {
   with_server(() => {
     atlas.add_map(Layout { ..atlas.layout, south: 28.7 })
-    atlas.add_twenty_days(day => if atlas.is_clean(day) { (0.0, 6.18) } else { (-5.41, 0.0) })
+    atlas.add_twenty_days(on_bad_days: :easterly, on_clean_days: :southerly)
     for (hours_back, lost) in [(6, 250_000), (1, 41_667)] {
       expect lines_of(
-        november.comparison(hours_back: hours_back),
+        atlas.comparison(hours_back: hours_back),
         "days",
         "left_map missing_data is_compared",
       ) == List.filled_by(20, i => "{if atlas.is_clean(i + 1) { lost } else { 0 }} 0 true")
     }
 
-    expect ranked_squares(november.comparison(hours_back: 6)) == ["0 2 1.0000 0.0500"]
+    expect ranked_squares(atlas.comparison(hours_back: 6)) == ["0 2 1.0000 0.0500"]
   })
 }
 
@@ -912,10 +913,11 @@ test "when the clean days' air steps off the map, each of them says how much, an
 
 test "one clean day isn't enough to blame a square" {
   with_server(() => {
-    november.set_up(day => if day <= 20 { :windy } else { :calm })
-    november.measure(1, 20, november.bad)
-    november.measure(21, 21, november.clean)
-    reply = november.comparison()
+    atlas.add_map()
+    atlas.upload_days(run_of(20, :northerly) + run_of(1, :calm))
+    atlas.measure(1, 20, atlas.bad)
+    atlas.measure(21, 21, atlas.clean)
+    reply = atlas.comparison()
     expect_no_ranking(reply, 20, 1)
     expect reply.int_at("days.size") == 21
   })
@@ -923,27 +925,29 @@ test "one clean day isn't enough to blame a square" {
 
 test "four bad days aren't enough to call a square clean" {
   with_server(() => {
-    november.set_up(day => if day <= 4 { :calm } else { :windy })
-    november.measure(1, 4, november.bad)
-    november.measure(5, 12, november.clean)
-    expect_no_ranking(november.comparison(), 4, 8)
+    atlas.add_map()
+    atlas.upload_days(run_of(4, :calm) + run_of(8, :northerly))
+    atlas.measure(1, 4, atlas.bad)
+    atlas.measure(5, 12, atlas.clean)
+    expect_no_ranking(atlas.comparison(), 4, 8)
   })
 }
 
 test "squares are ranked once five days of each kind have been compared" {
   with_server(() => {
-    november.set_up(day => if day <= 5 { :windy } else { :calm })
-    november.measure(1, 5, november.bad)
-    november.measure(6, 9, november.clean)
-    expect_no_ranking(november.comparison(), 5, 4)
+    atlas.add_map()
+    atlas.upload_days(run_of(5, :northerly) + run_of(5, :calm))
+    atlas.measure(1, 5, atlas.bad)
+    atlas.measure(6, 9, atlas.clean)
+    expect_no_ranking(atlas.comparison(), 5, 4)
 
     // A day that's only listed doesn't make up the five.
-    november.measure_hours(10, 10, november.clean, hour => hour == 6)
-    expect_no_ranking(november.comparison(), 5, 4)
+    atlas.measure(10, 10, atlas.clean, hour => hour == 6)
+    expect_no_ranking(atlas.comparison(), 5, 4)
 
-    november.measure(10, 10, november.clean)
-    reply = november.comparison()
-    expect reply.json_at("dirty_squares") == november.only_north(5, "0.2000")
+    atlas.measure(10, 10, atlas.clean)
+    reply = atlas.comparison()
+    expect reply.json_at("dirty_squares") == atlas.only_north(5, "0.2000")
     expect reply.json_at("clean_squares") == "[]"
   })
 }
@@ -1050,7 +1054,7 @@ fn add_column(name: Str, column: Int) -> Int {
 test "each day says how long its air spent in every region" {
   with_server(() => {
     atlas.set_up(:calm)
-    reply = november.comparison()
+    reply = atlas.comparison()
     expect reply.json_at("days.0.regions")
       == `[{"id":1,"minutes":7},{"id":2,"minutes":172},{"id":3,"minutes":0}]`
     expect reply.json_at("days.5.regions")
@@ -1060,7 +1064,7 @@ test "each day says how long its air spent in every region" {
     _ = admin().delete("/regions/1")
     _ = add_grid(admin(), "another", atlas.layout)
     _ = add_region("North", atlas.north, grid_id: 2)
-    expect november.comparison().json_at("days.0.regions")
+    expect atlas.comparison().json_at("days.0.regions")
       == `[{"id":2,"minutes":172},{"id":3,"minutes":0}]`
   })
 }
@@ -1087,17 +1091,17 @@ fn ranked_squares(reply: Reply) -> List<Text> {
 test "regions are listed by score, and one without enough days has none" {
   with_server(() => {
     atlas.set_up(:calm)
-    expect region_fields(november.comparison("&top=1")) == [
+    expect region_fields(atlas.comparison("&top=1")) == [
       "North 5 0 7 0 1.0000 0.2000",
       "Home 5 5 172 180 -1.0000 0.2000",
       "Corner 0 0 0 0 null null",
     ]
-    expect region_fields(november.comparison("&min_days=6"), "id name score chance")
+    expect region_fields(atlas.comparison("&min_days=6"), "id name score chance")
       == ["2 Home -1.0000 0.2000", "1 North null null", "3 Corner null null"]
-    expect ranked_squares(november.comparison()) == ["2 1 1.0000 0.2000"]
+    expect ranked_squares(atlas.comparison()) == ["2 1 1.0000 0.2000"]
 
     for id in 1..=3 { _ = admin().delete("/regions/{id}") }
-    reply = november.comparison()
+    reply = atlas.comparison()
     expect reply.json_at("regions") == "[]" and reply.json_at("days.0.regions") == "[]"
     expect ranked_squares(reply) == ["2 1 1.0000 0.2000"]
   })
@@ -1105,8 +1109,8 @@ test "regions are listed by score, and one without enough days has none" {
 
 test "a region that every day crossed is scored by how long the air stayed" {
   with_server(() => {
-    atlas.set_up(:light)
-    reply = november.comparison()
+    atlas.set_up(:light_northerly)
+    reply = atlas.comparison()
     expect_no_ranking(reply, 5, 5)
     expect region_fields(reply)[0] == "North 5 5 7 3 1.0000 0.2000"
   })
@@ -1114,13 +1118,13 @@ test "a region that every day crossed is scored by how long the air stayed" {
 
 test "a region's smoke is the mean, over a kind of day's traces, of the air that met its reports" {
   with_server(() => {
-    atlas.set_up(:light)
+    atlas.set_up(:light_northerly)
     for seen_at in ["2025-11-01T05:30:00Z", "2025-11-01T06:30:00Z", "2025-11-06T04:30:00Z"] {
       body = "\{\"place\":\{\"latitude\":29.0,\"longitude\":76.8},\"seen_at\":\"{seen_at}\"}"
       expect admin().post("/smoke-reports", body).status() == 201
     }
 
-    expect region_fields(november.comparison(), "name bad_smoke clean_smoke")
+    expect region_fields(atlas.comparison(), "name bad_smoke clean_smoke")
       == ["North 16666 4166", "Home 0 0", "Corner 0 0"]
   })
 }
@@ -1129,22 +1133,37 @@ test "no region is scored on four clean days, and there's no mean of none" {
   clean_days = each(4, 0)
   with_server(() => {
     atlas.set_up(:calm, clean_days)
-    expect region_fields(november.comparison())
+    expect region_fields(atlas.comparison())
       == if clean_days == 4 {
         ["North 5 0 7 0 null null", "Home 5 4 172 180 null null", "Corner 0 0 0 0 null null"]
       } else {
         ["North 5 0 7 null null null", "Home 5 0 172 null null null", "Corner 0 0 0 null null null"]
       }
 
-    expect region_fields(november.comparison(), "bad_smoke clean_smoke")
+    expect region_fields(atlas.comparison(), "bad_smoke clean_smoke")
       == List.filled(3, if clean_days == 4 { "0 0" } else { "0 null" })
   })
 }
 
 test "a day that isn't compared shows its minutes, but counts toward no score or chance" {
   with_server(() => {
-    atlas.set_up_mixed()
-    reply = november.comparison()
+    atlas.add_map()
+    _ = atlas.add_regions()
+    bad = run_of(3, :northerly) + [:light_northerly, :northerly, :southerly]
+    clean: List<Morning> = [
+      :gap,
+      :southerly,
+      :light_northerly,
+      :southerly,
+      :southerly,
+      :calm,
+      :southerly,
+    ]
+    atlas.upload_days(bad + clean)
+    atlas.measure(1, 6, atlas.bad)
+    atlas.measure(7, 13, atlas.clean)
+
+    reply = atlas.comparison()
     expect reply.json_at("days.6.is_compared") == "false"
     expect reply.int_at("days.6.regions.1.minutes") == 172
     expect region_fields(reply) == [
@@ -1160,12 +1179,12 @@ test "if bad days and clean ones alternate, even a perfect score may be chance" 
   with_server(() => {
     atlas.add_map()
     _ = atlas.add_regions()
-    atlas.add_days(List.filled_by(10, i => if i % 2 == 0 { atlas.Winds.windy } else { :calm }))
+    atlas.upload_days(List.filled_by(10, i => if i % 2 == 0 { Morning.northerly } else { :calm }))
     for day in 1..=10 {
-      november.measure(day, day, if day % 2 == 1 { november.bad } else { november.clean })
+      atlas.measure(day, day, if day % 2 == 1 { atlas.bad } else { atlas.clean })
     }
 
-    reply = november.comparison()
+    reply = atlas.comparison()
     expect region_fields(reply, "name score chance")[0] == "North 1.0000 1.0000"
     expect ranked_squares(reply) == ["2 1 1.0000 1.0000"]
   })
@@ -1177,7 +1196,7 @@ test "a comparison sees a region whole or not at all, while regions are added an
     replies = simulate(only: [], () => tasks.map_index(4, i => match i {
       1 => admin().delete("/regions/1")
       3 => add_region("East", atlas.southeast)
-      else => november.comparison()
+      else => atlas.comparison()
     }))
 
     expect replies.map(reply => reply.status()) == [200, 204, 200, 201]
@@ -1218,7 +1237,7 @@ test "a campaigner's trace names every region, and calm air stays in one" {
   with_server(() => {
     set_up_north_and_home()
     for hour in [5, 6] {
-      upload_winds(november.stamp(1, hour), atlas.layout.everywhere())
+      upload_winds(atlas.stamp(1, hour), atlas.layout.everywhere())
     }
 
     reply = november_trace(add_account("cy", "campaigner"))
@@ -1233,8 +1252,8 @@ test "a campaigner's trace names every region, and calm air stays in one" {
 test "each step says what percent of the air was in each region" {
   with_server(() => {
     set_up_north_and_home()
-    upload_winds(november.stamp(1, 6), atlas.layout.everywhere(north: -1.55))
-    upload_winds(november.stamp(1, 5), atlas.layout.everywhere())
+    upload_winds(atlas.stamp(1, 6), atlas.layout.everywhere(north: -1.55))
+    upload_winds(atlas.stamp(1, 5), atlas.layout.everywhere())
     reply = november_trace()
     expect reply.json_at("steps.0.percents") == percents_json([(1, 0), (2, 100)])
     expect reply.json_at("steps.1.percents") == percents_json([(1, 25), (2, 75)])
@@ -1246,7 +1265,7 @@ test "air that has left the map is in no region" {
   with_server(() => {
     set_up_north_and_home()
     for hour in [5, 6] {
-      upload_winds(november.stamp(1, hour), atlas.layout.everywhere(north: -3.09))
+      upload_winds(atlas.stamp(1, hour), atlas.layout.everywhere(north: -3.09))
     }
 
     reply = november_trace()
@@ -1258,8 +1277,8 @@ test "air that has left the map is in no region" {
 test "a region's percent is of all of its squares, and each still has its share" {
   with_server(() => {
     set_up_north_and_home()
-    upload_winds(november.stamp(1, 6), atlas.layout.everywhere(east: 2.71, north: -6.18))
-    upload_winds(november.stamp(1, 5), atlas.layout.everywhere())
+    upload_winds(atlas.stamp(1, 6), atlas.layout.everywhere(east: 2.71, north: -6.18))
+    upload_winds(atlas.stamp(1, 5), atlas.layout.everywhere())
     reply = november_trace()
     expect reply.json_at("steps.1.squares")
       == `[{"row":2,"column":0,"share":500000},{"row":2,"column":1,"share":500000}]`
@@ -1270,7 +1289,7 @@ test "a region's percent is of all of its squares, and each still has its share"
 test "air outside the regions is elsewhere, until an hour without winds stops it" {
   with_server(() => {
     set_up_north_and_home()
-    upload_winds(november.stamp(1, 6), atlas.layout.everywhere(north: 3.09))
+    upload_winds(atlas.stamp(1, 6), atlas.layout.everywhere(north: 3.09))
     reply = november_trace()
     expect reply.json_at("steps.1.percents") == percents_json([(1, 0), (2, 50)], elsewhere: 50)
     expect reply.json_at("steps.2.percents") == percents_json([(1, 0), (2, 0)], missing_data: 100)
@@ -1280,10 +1299,10 @@ test "air outside the regions is elsewhere, until an hour without winds stops it
 test "air that meets a gap in a region is no longer in it" {
   with_server(() => {
     set_up_north_and_home()
-    upload_winds(november.stamp(1, 6), atlas.layout.everywhere(north: -3.09))
+    upload_winds(atlas.stamp(1, 6), atlas.layout.everywhere(north: -3.09))
     var with_gaps = atlas.layout.everywhere(north: 0.62)
     with_gaps.north[2] = [none, none, none]
-    upload_winds(november.stamp(1, 5), with_gaps)
+    upload_winds(atlas.stamp(1, 5), with_gaps)
     expect november_trace().json_at("steps.2.percents")
       == percents_json([(1, 0), (2, 45)], elsewhere: 5, missing_data: 50)
   })
@@ -1305,7 +1324,7 @@ test "a removed region's air is elsewhere, and the rest of the trace stays as it
   with_server(() => {
     set_up_north_and_home()
     for hour in [5, 6] {
-      upload_winds(november.stamp(1, hour), atlas.layout.everywhere(north: -3.09))
+      upload_winds(atlas.stamp(1, hour), atlas.layout.everywhere(north: -3.09))
     }
 
     _ = admin().post(
@@ -1333,7 +1352,7 @@ test "a removed region's air is elsewhere, and the rest of the trace stays as it
 test "percents add up to 100, and a tie goes to the lowest id, and to a region before the rest" {
   with_server(() => {
     set_up_north_and_home()
-    upload_winds(november.stamp(1, 6), atlas.layout.everywhere(north: -0.28))
+    upload_winds(atlas.stamp(1, 6), atlas.layout.everywhere(north: -0.28))
     reply = november_trace()
     expect reply.json_at("steps.1.squares")
       == `[{"row":1,"column":1,"share":955000},{"row":2,"column":1,"share":45000}]`
@@ -1360,7 +1379,7 @@ test "a trace sees the regions of one moment, while one takes another's place" {
   with_server(() => {
     set_up_north_and_home()
     for hour in [5, 6] {
-      upload_winds(november.stamp(1, hour), atlas.layout.everywhere(north: -3.09))
+      upload_winds(atlas.stamp(1, hour), atlas.layout.everywhere(north: -3.09))
     }
 
     before = november_trace()
@@ -1420,7 +1439,7 @@ test "a mistyped query name is refused, and not taken for one that was left out"
 test "a request to remove an hour's readings doesn't remove the monitor, if its path is cut short" {
   with_server(() => {
     atlas.add_map()
-    november.measure(1, 20, november.bad)
+    atlas.measure(1, 20, atlas.bad)
     one_hour = "from=2025-11-05T00:00:00Z&until=2025-11-05T01:00:00Z"
     expect admin().delete("/monitors/1?{one_hour}").status() == 400
     expect admin().get("/monitors/1/readings").int_at("items.size") == 480
