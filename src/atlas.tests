@@ -1,7 +1,7 @@
 // A grid of three squares by three, with a monitor in the middle, three regions, and made-up days
 // of November 2025.
 import server/scenarios { Reply, TestClient }
-import ./scene { Layout, add_grid, add_monitor, add_readings, admin, upload_winds }
+import ./scene { Layout, add_grid, add_monitor, add_readings, admin, november, upload_winds }
 
 pub const layout = Layout {
   south: 28.5,
@@ -49,12 +49,6 @@ pub fn add_regions() -> List<Reply> {
 
 // ## Days
 
-// Day 0 is 31 October, and the hour is of UTC.
-pub fn stamp(day: Int, hour: Int) -> Text {
-  date = if day == 0 { "10-31" } else { "11-{day.zero_pad(2)}" }
-  "2025-{date}T{hour.zero_pad(2)}:00:00Z"
-}
-
 // The wind of 06:00 UTC. A northerly, a southerly or an easterly crosses a whole square, and a
 // light northerly half of one. A gap is never uploaded.
 pub type Morning = calm | northerly | light_northerly | southerly | easterly | gap
@@ -72,7 +66,7 @@ pub fn upload_days(mornings: [Morning]) {
         :gap => continue
       }
 
-      upload_winds(stamp(day, hour), winds)
+      upload_winds(november(day, hour), winds)
     }
   }
 }
@@ -89,7 +83,7 @@ pub fn measure(first: Int, last: Int, pm25: Str, has_reading: fn(Int) -> Bool = 
   for day in first..=last {
     for hour in 0..24 {
       if has_reading(hour) {
-        stamps.push(stamp(if hour >= 19 { day - 1 } else { day }, hour))
+        stamps.push(november(if hour >= 19 { day - 1 } else { day }, hour))
       }
     }
   }

@@ -2,9 +2,8 @@
 // comparison. The model knows only the readings and what GET /trace says of each hour.
 import json { Json }
 import random
-import time
 import ./atlas
-import ./scene { add_grid, add_monitor, admin, upload_winds, Layout, Speeds, Winds }
+import ./scene { add_grid, add_monitor, admin, november, upload_winds, Layout, Speeds, Winds }
 
 // The ids differ from 1 and from each other, so that a handler can't mix them up unnoticed.
 pub const grid_and_monitor: Str = "grid=2&monitor=3"
@@ -14,14 +13,12 @@ const column_count = 11
 
 const layout = Layout { south: 27.5, west: 75.75, square_degrees: 0.25, row_count, column_count }
 
-// Day 0 is 2027-02-01. The gaps are of one, two and three days, so that the winds held for one day
+// Day 0 is 1 November. The gaps are of one, two and three days, so that the winds held for one day
 // overlap those of the next by more or less, or not at all.
 const measured_days: [Int] = [0, 1, 2, 3, 5, 6, 9, 10, 11, 15, 16, 17, 18, 19]
 
-// Hours count from the first of day 0.
-fn stamp(hour: Int) -> Text {
-  time.format((time.parse("2027-02-01T00:30:00+05:30") else panic("not a time")) + 1h * hour)
-}
+// Hours count from the first of day 0, which begins at 00:30 in Delhi.
+fn stamp(hour: Int) -> Text { november(0, 19 + hour) }
 
 pub data MeasuredDay { day: Int, is_bad: Bool, hours_measured: Int }
 

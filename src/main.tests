@@ -3,7 +3,6 @@ import json
 import random
 import sql
 import tasks
-import time
 import url
 import server/access_test { Customer }
 import server/db { Schema }
@@ -12,8 +11,8 @@ import server/test_db
 import ./fortnight
 import ./atlas { Morning, add_region, expect_no_ranking, run_of }
 import ./scene {
-  add_account, add_grid, add_monitor, add_readings, admin, report_fire, report_smoke, small_layout,
-  upload_winds, Layout, Speeds, Winds,
+  add_account, add_grid, add_monitor, add_readings, admin, before_six, november, six, report_fire,
+  report_smoke, small_layout, upload_winds, Layout, Speeds, Winds,
 }
 
 with scenarios
@@ -62,8 +61,6 @@ test "a grid has to have squares, and to fit on the globe" {
 
 // ## Winds
 
-const six: Str = "2027-02-10T06:00:00Z"
-
 fn delhi_links(hour: Str = six) -> Reply {
   admin().get("/grids/1/links?hour={hour}&row=1&column=4")
 }
@@ -72,7 +69,7 @@ test "an hour's winds link a square to those upwind, and can be corrected" {
   with_server(() => {
     _ = add_grid(admin())
     expect delhi_links().body
-      == `{"hour":"2027-02-10T05:00:00.000Z","squares":[],"left_map":0,"missing_data":1000000}`
+      == `{"hour":"2025-11-01T05:00:00.000Z","squares":[],"left_map":0,"missing_data":1000000}`
 
     // In an hour, 3.39 m/s is half a square.
     upload_winds(six, small_layout.everywhere(east: 3.39))
@@ -81,9 +78,9 @@ test "an hour's winds link a square to those upwind, and can be corrected" {
 
     upload_winds(six, small_layout.everywhere(east: -10.17))
     expect delhi_links().body
-      == `{"hour":"2027-02-10T05:00:00.000Z","squares":[{"row":1,"column":5,"share":500000}],"left_map":500000,"missing_data":0}`
+      == `{"hour":"2025-11-01T05:00:00.000Z","squares":[{"row":1,"column":5,"share":500000}],"left_map":500000,"missing_data":0}`
 
-    expect delhi_links("2027-02-10T07:00:00Z").int_at("missing_data") == 1_000_000
+    expect delhi_links("2025-11-01T07:00:00Z").int_at("missing_data") == 1_000_000
     expect admin().get("/grids/1/links?hour={six}&row=3&column=4").status() == 400
   })
 }
@@ -124,7 +121,7 @@ test "winds are refused whole if they don't fit the grid, the hour or the weathe
     upload_winds(six, good, expected_status: 404)
     _ = add_grid(admin())
     upload_winds(six, good, client: add_account("ann", "volunteer"), expected_status: 403)
-    upload_winds("2027-02-10T06:30:00Z", good, expected_status: 400)
+    upload_winds("2025-11-01T06:30:00Z", good, expected_status: 400)
     for bad in [
       small_layout.everywhere(east: -999.0, north: 1.0),
       small_layout.everywhere(east: -999.0, north: none),
@@ -185,15 +182,15 @@ test "a reading that's sent again replaces the first, and a stretch can be remov
   with_server(() => {
     ann = add_account("ann", "volunteer")
     _ = add_monitor(ann)
-    expect add_readings([(six, "900"), ("2027-02-10T07:00:00Z", "80")], ann).status() == 204
-    expect add_readings([("2027-02-10T11:30:00+05:30", "90.126")], ann).status() == 204
-    first = `{"taken_at":"2027-02-10T06:00:00.000Z","pm25":90.13}`
-    second = `{"taken_at":"2027-02-10T07:00:00.000Z","pm25":80.00}`
+    expect add_readings([(six, "900"), ("2025-11-01T07:00:00Z", "80")], ann).status() == 204
+    expect add_readings([("2025-11-01T11:30:00+05:30", "90.126")], ann).status() == 204
+    first = `{"taken_at":"2025-11-01T06:00:00.000Z","pm25":90.13}`
+    second = `{"taken_at":"2025-11-01T07:00:00.000Z","pm25":80.00}`
     expect saved_readings() == "[{first},{second}]"
-    expect saved_readings("?from=2027-02-10T07:00:00Z") == "[{second}]"
+    expect saved_readings("?from=2025-11-01T07:00:00Z") == "[{second}]"
 
     expect ann.delete("/monitors/1/readings").status() == 400
-    expect ann.delete("/monitors/1/readings?from={six}&until=2027-02-10T07:00:00Z").status() == 204
+    expect ann.delete("/monitors/1/readings?from={six}&until=2025-11-01T07:00:00Z").status() == 204
     expect saved_readings() == "[{second}]"
 
     expect ann.delete("/monitors/1").status() == 204
@@ -204,8 +201,8 @@ test "a reading that's sent again replaces the first, and a stretch can be remov
 test "removing a stretch leaves the readings on both sides of it" {
   with_server(() => {
     _ = add_monitor(admin())
-    (before, after) = ("2027-02-10T05:59:59.999Z", "2027-02-10T07:00:00.000Z")
-    _ = add_readings([(before, "1"), (six, "2"), ("2027-02-10T06:59:59Z", "3"), (after, "4")])
+    (before, after) = ("2025-11-01T05:59:59.999Z", "2025-11-01T07:00:00.000Z")
+    _ = add_readings([(before, "1"), (six, "2"), ("2025-11-01T06:59:59Z", "3"), (after, "4")])
     expect admin().delete("/monitors/1/readings?from={six}&until={after}").status() == 204
     expect saved_readings()
       == "[\{\"taken_at\":\"{before}\",\"pm25\":1.00},\{\"taken_at\":\"{after}\",\"pm25\":4.00}]"
@@ -238,11 +235,11 @@ test "one bad reading refuses its whole batch" {
     expect add_readings([(six, "70")]).status() == 404
     _ = add_monitor(admin())
     for bad in [
-      ("2027-02-11T06:00:00Z", "-1"),
-      ("2027-02-11T06:00:00Z", "9999"),
+      ("2025-11-02T06:00:00Z", "-1"),
+      ("2025-11-02T06:00:00Z", "9999"),
       ("2027-03-01T10:00:00Z", "70"),
       ("1969-12-31T23:59:59Z", "70"),
-      ("2027-02-10T11:30:00+05:30", "71"),
+      ("2025-11-01T11:30:00+05:30", "71"),
     ] {
       expect add_readings([(six, "70"), bad]).status() == 400
     }
@@ -255,7 +252,7 @@ test "two batches at once are each saved whole" {
   with_server(() => {
     _ = add_monitor(admin())
     statuses = tasks.map_index(2, i => {
-      add_readings([(six, "{i}"), ("2027-02-10T07:00:00Z", "{i}")]).status()
+      add_readings([(six, "{i}"), ("2025-11-01T07:00:00Z", "{i}")]).status()
     })
 
     expect statuses == [204, 204]
@@ -274,7 +271,7 @@ test "everyone sees a report, and only its volunteer or an analyst removes it" {
     expect report_smoke(six, client: cy).status() == 403
     expect report_smoke("2027-03-02T00:00:00Z", client: ann).text_at("field") == "seen_at"
     expect report_smoke(six, client: ann).int_at("id") == 1
-    expect report_smoke("2027-02-10T05:00:00Z", client: ann).int_at("id") == 2
+    expect report_smoke("2025-11-01T05:00:00Z", client: ann).int_at("id") == 2
     expect cy.get("/smoke-reports").int_at("items.0.id") == 2
     expect cy.get("/smoke-reports?from={six}").int_at("items.size") == 1
 
@@ -304,23 +301,23 @@ test "an account's reports are limited by the day" {
     """
 
   test_db.run(main, database.Migrations.steps, inserts: [rows], () => {
-    expect tasks.map_index(2, i => report_smoke(february(1 + i)).status()).sorted() == [201, 409]
+    expect tasks.map_index(2, i => report_smoke(november(1 + i)).status()).sorted() == [201, 409]
     expect report_smoke(six, client: add_account("ann", "volunteer")).status() == 201
 
     // Removing a report makes room for one more.
     expect admin().delete("/smoke-reports/1").status() == 204
-    expect report_smoke(february(3)).status() == 201
-    refused = report_smoke(february(4))
+    expect report_smoke(november(3)).status() == 201
+    refused = report_smoke(november(4))
     expect refused.status() == 409 and refused.text_at("code") == "over_quota"
     wait(10m)
-    expect report_smoke(february(4)).status() == 201
+    expect report_smoke(november(4)).status() == 201
   })
 }
 
 // ## Traces
 
 fn trace_at_six(hours_back: Int) -> Reply {
-  admin().get("/trace?grid=1&monitor=1&at=2027-02-10T06:45:00Z&hours_back={hours_back}")
+  admin().get("/trace?grid=1&monitor=1&at=2025-11-01T06:45:00Z&hours_back={hours_back}")
 }
 
 // The air moves east by a square in the hour from 06:00, and by a quarter of one in the hour
@@ -329,7 +326,7 @@ fn set_up_westerly() {
   _ = add_grid(admin())
   _ = add_monitor(admin())
   upload_winds(six, small_layout.everywhere(east: 6.78))
-  upload_winds("2027-02-10T05:00:00Z", small_layout.everywhere(east: 1.7))
+  upload_winds("2025-11-01T05:00:00Z", small_layout.everywhere(east: 1.7))
 }
 
 test "a trace accounts for all of the air at each step, and shows its path" {
@@ -341,10 +338,10 @@ test "a trace accounts for all of the air at each step, and shows its path" {
     expect reply.json_at("steps.2.squares")
       == `[{"row":1,"column":3,"share":750000},{"row":1,"column":2,"share":250000}]`
     expect reply.json_at("steps.3")
-      == `{"hour":"2027-02-10T03:00:00.000Z","squares":[],"left_map":0,"missing_data":1000000,"percents":{"regions":[],"elsewhere":0,"left_map":0,"missing_data":100}}`
+      == `{"hour":"2025-11-01T03:00:00.000Z","squares":[],"left_map":0,"missing_data":1000000,"percents":{"regions":[],"elsewhere":0,"left_map":0,"missing_data":100}}`
 
     expect reply.int_at("paths.size") == 1 and reply.text_at("paths.0.ends") == "missing_data"
-    expect reply.text_at("paths.0.waypoints.2.hour") == "2027-02-10T04:00:00.000Z"
+    expect reply.text_at("paths.0.waypoints.2.hour") == "2025-11-01T04:00:00.000Z"
     expect reply.json_at("paths.0.waypoints.2.square")
       == `{"row":1,"column":3,"center":{"latitude":28.625000,"longitude":76.875000}}`
   })
@@ -353,16 +350,16 @@ test "a trace accounts for all of the air at each step, and shows its path" {
 test "a trace has only the smoke that was seen while the air was there" {
   with_server(() => {
     set_up_westerly()
-    beside_path = report_smoke("2027-02-10T04:00:00Z", 76.6).int_at("id")
-    on_path = report_smoke("2027-02-10T05:59:59Z", 76.8).int_at("id")
-    at_home = report_smoke("2027-02-10T06:59:59Z", 77.2).int_at("id")
+    beside_path = report_smoke("2025-11-01T04:00:00Z", 76.6).int_at("id")
+    on_path = report_smoke("2025-11-01T05:59:59Z", 76.8).int_at("id")
+    at_home = report_smoke("2025-11-01T06:59:59Z", 77.2).int_at("id")
     for (seen_at, longitude) in [
-      ("2027-02-10T03:59:59Z", 76.8),
-      ("2027-02-10T06:00:00Z", 76.8),
-      ("2027-02-10T05:30:00Z", 76.6),
-      ("2027-02-09T05:30:00Z", 76.8),
-      ("2027-02-10T07:00:00Z", 77.2),
-      ("2027-02-10T05:30:00Z", 60.0),
+      ("2025-11-01T03:59:59Z", 76.8),
+      ("2025-11-01T06:00:00Z", 76.8),
+      ("2025-11-01T05:30:00Z", 76.6),
+      ("2025-10-31T05:30:00Z", 76.8),
+      ("2025-11-01T07:00:00Z", 77.2),
+      ("2025-11-01T05:30:00Z", 60.0),
     ] {
       expect report_smoke(seen_at, longitude).status() == 201
     }
@@ -380,12 +377,12 @@ test "smoke is listed by the air that it met, then by when it was seen, and then
     set_up_westerly()
     expect trace_at_six(2).int_at("smoke_count") == 0
     for (seen_at, longitude) in [
-      ("2027-02-10T04:00:00Z", 76.6),
-      ("2027-02-10T06:10:00Z", 77.2),
-      ("2027-02-10T05:30:00Z", 76.8),
-      ("2027-02-10T04:30:00Z", 76.8),
-      ("2027-02-10T05:30:00Z", 76.9),
-      ("2027-02-10T05:30:00Z", 76.6),
+      ("2025-11-01T04:00:00Z", 76.6),
+      ("2025-11-01T06:10:00Z", 77.2),
+      ("2025-11-01T05:30:00Z", 76.8),
+      ("2025-11-01T04:30:00Z", 76.8),
+      ("2025-11-01T05:30:00Z", 76.9),
+      ("2025-11-01T05:30:00Z", 76.6),
     ] {
       _ = report_smoke(seen_at, longitude)
     }
@@ -399,7 +396,7 @@ test "smoke is listed by the air that it met, then by when it was seen, and then
 test "a trace sees a report whole or not at all, while it's being removed" {
   with_server(() => {
     set_up_westerly()
-    for second in 0..3 { _ = report_smoke("2027-02-10T05:30:0{second}Z", 76.8) }
+    for second in 0..3 { _ = report_smoke("2025-11-01T05:30:0{second}Z", 76.8) }
     replies = simulate(only: [], () => tasks.map_index(4, i => {
       if i % 2 == 0 { trace_at_six(2) } else { admin().delete("/smoke-reports/{i}") }
     }))
@@ -429,12 +426,7 @@ test "a trace needs a grid that has the monitor, and uses only that grid's winds
 
 // ## Paths
 
-// So many hours before 06:00 UTC on 1 November 2025.
-fn hours_ago(back: Int) -> Text {
-  time.format((time.parse("2025-11-01T06:00:00Z") else panic("not a time")) - 1h * back)
-}
-
-fn trace_back(hours_back: Int, arrival: Str = hours_ago(0)) -> Reply {
+fn trace_back(hours_back: Int, arrival: Str = six) -> Reply {
   admin().get("/trace?grid=1&monitor=1&at={arrival}&hours_back={hours_back}")
 }
 
@@ -466,11 +458,11 @@ fn rows_of_path(reply: Reply, path: Int) -> Text {
 test "a path has its own air's route and smoke, though a trickle joins it from a larger one" {
   with_server(() => {
     add_tall_grid("28.9")
-    upload_winds(hours_ago(0), tall_layout.everywhere(north: -2.47))
-    for back in [1, 3] { upload_winds(hours_ago(back), split_winds(12.36, -12.36)) }
-    upload_winds(hours_ago(2), split_winds(-12.37, 12.36))
-    south = report_fire("28.5", "76.8", hours_ago(2)).int_at("id")
-    north = report_fire("29.5", "76.8", hours_ago(2)).int_at("id")
+    upload_winds(six, tall_layout.everywhere(north: -2.47))
+    for back in [1, 3] { upload_winds(before_six(back), split_winds(12.36, -12.36)) }
+    upload_winds(before_six(2), split_winds(-12.37, 12.36))
+    south = report_fire("28.5", "76.8", before_six(2)).int_at("id")
+    north = report_fire("29.5", "76.8", before_six(2)).int_at("id")
 
     reply = trace_back(4)
     expect lines_of(reply, "paths", "share smoke_report_ids")
@@ -483,7 +475,7 @@ test "in a steady wind, a far path sets out at once, and doesn't linger with the
   with_server(() => {
     add_tall_grid("28.1")
     for back in 0..7 {
-      upload_winds(hours_ago(back), tall_layout.everywhere(north: -1.55))
+      upload_winds(before_six(back), tall_layout.everywhere(north: -1.55))
     }
 
     reply = trace_back(7)
@@ -499,10 +491,10 @@ test "no speck of air stands still in a steady wind, to meet a fire from days be
   with_server(() => {
     atlas.add_map()
     for back in 0..hours_back {
-      upload_winds(hours_ago(back), atlas.layout.everywhere(north: north))
+      upload_winds(before_six(back), atlas.layout.everywhere(north: north))
     }
 
-    expect report_fire("28.8", "76.8", hours_ago(hours_back)).status() == 201
+    expect report_fire("28.8", "76.8", before_six(hours_back)).status() == 201
     reply = trace_back(hours_back)
     expect reply.json_at("smoke") == "[]" and reply.int_at("smoke_count") == 0
     expect reply.json_at("steps.{hours_back}.squares") == "[]"
@@ -514,14 +506,14 @@ test "the last of the air leaves home about when it should, and alike on any dat
   with_server(() => {
     atlas.add_map()
     for back in -24..48 {
-      upload_winds(hours_ago(back), atlas.layout.everywhere(north: -3.0))
+      upload_winds(before_six(back), atlas.layout.everywhere(north: -3.0))
     }
 
     for back in 0..=48 {
-      expect report_fire("28.8", "76.8", hours_ago(back)).status() == 201
+      expect report_fire("28.8", "76.8", before_six(back)).status() == 201
     }
 
-    (reply, next_day) = (trace_back(48), trace_back(48, hours_ago(-24)))
+    (reply, next_day) = (trace_back(48), trace_back(48, november(2)))
     expect 19 <= reply.int_at("smoke_count") <= 25
     expect lines_of(next_day, "steps", "squares left_map")
       == lines_of(reply, "steps", "squares left_map")
@@ -532,15 +524,11 @@ test "the last of the air leaves home about when it should, and alike on any dat
 
 // ## Comparisons
 
-fn february(day: Int, hour: Int = 6) -> Text {
-  "2027-02-{day.zero_pad(2)}T{hour.zero_pad(2)}:00:00Z"
-}
-
 // These tests give a day only a few readings, so one is enough.
 fn comparison(
   more: Str = "",
-  first_day: Str = "2027-02-01",
-  last_day: Str = "2027-02-28",
+  first_day: Str = "2025-11-01",
+  last_day: Str = "2025-11-30",
 ) -> Reply {
   period = "first_day={first_day}&last_day={last_day}"
   admin().get("/comparison?grid=1&monitor=1&hours_back=1&min_hours=1&{period}{more}")
@@ -548,13 +536,12 @@ fn comparison(
 
 // The day is calm, except in the hour of its one reading.
 fn add_day(day: Int, east: F64, pm25: Str) {
-  measured = time.parse(february(day)) else panic("not a time")
   for later in -11..=12 {
     winds = small_layout.everywhere(east: if later == 0 { east } else { 0.0 })
-    upload_winds(time.format(measured + 1h * later), winds)
+    upload_winds(november(day, 6 + later), winds)
   }
 
-  _ = add_readings([(february(day), pm25)])
+  _ = add_readings([(november(day), pm25)])
 }
 
 // On the first five days, dirty air comes from the next square west. On the next five, clean air
@@ -586,12 +573,12 @@ test "many hours of four days aren't five days" {
   with_server(() => {
     set_up_ten_days()
     for hour in 7..12 {
-      upload_winds(february(2, hour), small_layout.everywhere(east: 6.78))
-      _ = add_readings([(february(2, hour), "250")])
+      upload_winds(november(2, hour), small_layout.everywhere(east: 6.78))
+      _ = add_readings([(november(2, hour), "250")])
     }
 
     add_day(11, 0.0, "250")  // It's the fifth bad day, but its air stays at home.
-    reply = comparison(first_day: "2027-02-02")
+    reply = comparison(first_day: "2025-11-02")
     expect reply.int_at("days.0.hours_measured") == 6 and reply.int_at("bad_days") == 5
     expect reply.int_at("clean_squares.size") == 1
     expect reply.json_at("dirty_squares") == "[]"
@@ -604,17 +591,17 @@ test "a day without winds is listed but not compared, and its hours count once e
 
     // The day runs from the hour that begins at 00:30 in Delhi to the one that begins at 23:30.
     _ = add_readings([
-      ("2027-02-19T18:59:00Z", "999"),
-      ("2027-02-19T19:00:00Z", "10"),
-      ("2027-02-19T19:59:00Z", "30"),
-      ("2027-02-20T18:59:00Z", "80"),
-      ("2027-02-20T19:00:00Z", "999"),
+      ("2025-11-19T18:59:00Z", "999"),
+      ("2025-11-19T19:00:00Z", "10"),
+      ("2025-11-19T19:59:00Z", "30"),
+      ("2025-11-20T18:59:00Z", "80"),
+      ("2025-11-20T19:00:00Z", "999"),
     ])
 
-    reply = comparison(first_day: "2027-02-20", last_day: "2027-02-20")
+    reply = comparison(first_day: "2025-11-20", last_day: "2025-11-20")
     expect reply.int_at("days.size") == 1 and reply.int_at("days.0.hours_measured") == 2
     expect reply.json_at("days.0.mean_pm25") == "50.00"
-    expect reply.text_at("days.0.worst_hour") == "2027-02-20T18:00:00.000Z"
+    expect reply.text_at("days.0.worst_hour") == "2025-11-20T18:00:00.000Z"
     expect reply.json_at("days.0.is_compared") == "false"
     expect comparison().int_at("clean_days") == 5 and comparison().int_at("days.size") == 13
   })
@@ -626,12 +613,12 @@ test "each day reaches the winds of the days before it, and only its own monitor
     _ = add_monitor(admin())
     _ = add_monitor(admin())
     for day in 1..=3 {
-      for hour in 0..24 { upload_winds(february(day, hour), small_layout.everywhere()) }
+      for hour in 0..24 { upload_winds(november(day, hour), small_layout.everywhere()) }
     }
 
     // These are the first hours of two days, and the last hour of the second.
-    _ = add_readings([(february(1, 19), "9"), (february(2, 19), "9"), (february(3, 18), "9")])
-    period = "grid=1&first_day=2027-02-01&last_day=2027-02-28"
+    _ = add_readings([(november(1, 19), "9"), (november(2, 19), "9"), (november(3, 18), "9")])
+    period = "grid=1&first_day=2025-11-01&last_day=2025-11-30"
     within = admin().get("/comparison?{period}&monitor=1&hours_back=20")
     expect within.int_at("days.0.missing_data") == 0 and within.int_at("days.1.missing_data") == 0
     beyond = admin().get("/comparison?{period}&monitor=1&hours_back=45")
@@ -648,7 +635,7 @@ test "a comparison agrees with the traces of its hours, as winds change and days
     days = fortnight.upload(seed: 1).map(day => day.traced())
     fortnight.add_regions()
     fires = fortnight.add_fires(seed: 2)
-    period = "first_day=2027-02-01&last_day=2027-02-28"
+    period = "first_day=2025-11-01&last_day=2025-11-30"
     for hours_back in [1, 7, 24, 25, 60] {
       asked = "/comparison?{fortnight.grid_and_monitor}&hours_back={hours_back}&{period}"
       strict = admin().get("{asked}&top=99").body
@@ -680,15 +667,13 @@ test "by default, a day is bad over 60, and the air is followed for 48 hours" {
     _ = add_monitor(admin())
 
     // The first day's first 11 hours have under 48 hours of winds behind them.
-    for hour in 7..79 {
-      upload_winds(february(1 + hour / 24, hour % 24), small_layout.everywhere())
-    }
+    for hour in 7..79 { upload_winds(november(1, hour), small_layout.everywhere()) }
 
-    _ = add_readings([(february(3, 5), "60"), (february(3, 6), "60"), (february(4, 6), "60.01")])
-    reply = admin().get("/comparison?grid=1&monitor=1&first_day=2027-02-01&last_day=2027-02-28")
+    _ = add_readings([(november(3, 5), "60"), (november(3, 6), "60"), (november(4, 6), "60.01")])
+    reply = admin().get("/comparison?grid=1&monitor=1&first_day=2025-11-01&last_day=2025-11-30")
     expect reply.json_at("days.0.is_bad") == "false" and reply.json_at("days.1.is_bad") == "true"
     expect reply.int_at("days.0.missing_data") == 458_334
-    expect admin().get("/trace?grid=1&monitor=1&at={february(3)}").int_at("steps.size") == 49
+    expect admin().get("/trace?grid=1&monitor=1&at={november(3)}").int_at("steps.size") == 49
   })
 }
 
@@ -697,9 +682,9 @@ test "a comparison refuses too few days, and a period that's backward or over a 
     _ = add_grid(admin())
     _ = add_monitor(admin())
     expect comparison("&min_days=4").status() == 400
-    expect comparison(first_day: "2027-03-01").status() == 400
-    expect comparison(first_day: "2026-02-28").status() == 200
-    expect comparison(first_day: "2026-02-27").status() == 400
+    expect comparison(first_day: "2025-12-01").status() == 400
+    expect comparison(first_day: "2024-11-30").status() == 200
+    expect comparison(first_day: "2024-11-29").status() == 400
     expect comparison(first_day: "1970-01-01", last_day: "1970-01-01").status() == 200
     expect comparison(first_day: "0000-01-01", last_day: "0000-01-01").status() == 400
   })
@@ -777,8 +762,8 @@ test "by default, a day may lose 20,000 parts of its air, and no more" {
     var with_gap = atlas.layout.everywhere()
     with_gap.north[2][1] = none
     for (day, north) in [(1, -3.71), (2, -3.72)] {
-      upload_winds(atlas.stamp(day, 6), atlas.layout.everywhere(north: north))
-      upload_winds(atlas.stamp(day, 5), with_gap)
+      upload_winds(november(day, 6), atlas.layout.everywhere(north: north))
+      upload_winds(november(day, 5), with_gap)
     }
 
     reply = atlas.comparison()
@@ -842,7 +827,7 @@ test "a volunteer's report counts once, however often it's sent and however it's
 data Fire { account: Int, north: Int, east: Int, later: Int }
 
 fn Fire.report(self, clients: [TestClient], note: Str) -> Reply {
-  seen_at = "2027-02-10T06:00:00.00000{@later}Z"
+  seen_at = "2025-11-01T06:00:00.00000{@later}Z"
   report_fire("28.80000{@north}", "76.80000{@east}", seen_at, clients[@account], note)
 }
 
@@ -883,11 +868,11 @@ test "repeats that an older version saved still count, and none can be added whi
     atlas.add_map()
     for id in 1..=3 {
       expect trace_back(1).int_at("smoke_count") == 4 - id
-      expect report_fire("28.8", "76.8", hours_ago(0)).status() == 409
+      expect report_fire("28.8", "76.8", six).status() == 409
       expect admin().delete("/smoke-reports/{id}").status() == 204
     }
 
-    expect report_fire("28.8", "76.8", hours_ago(0)).status() == 201
+    expect report_fire("28.8", "76.8", six).status() == 201
   })
 }
 
@@ -1236,9 +1221,7 @@ fn percents_json(
 test "a campaigner's trace names every region, and calm air stays in one" {
   with_server(() => {
     set_up_north_and_home()
-    for hour in [5, 6] {
-      upload_winds(atlas.stamp(1, hour), atlas.layout.everywhere())
-    }
+    for hour in [5, 6] { upload_winds(november(1, hour), atlas.layout.everywhere()) }
 
     reply = november_trace(add_account("cy", "campaigner"))
     expect reply.json_at("regions") == `[{"id":1,"name":"North"},{"id":2,"name":"Home"}]`
@@ -1252,8 +1235,8 @@ test "a campaigner's trace names every region, and calm air stays in one" {
 test "each step says what percent of the air was in each region" {
   with_server(() => {
     set_up_north_and_home()
-    upload_winds(atlas.stamp(1, 6), atlas.layout.everywhere(north: -1.55))
-    upload_winds(atlas.stamp(1, 5), atlas.layout.everywhere())
+    upload_winds(six, atlas.layout.everywhere(north: -1.55))
+    upload_winds(november(1, 5), atlas.layout.everywhere())
     reply = november_trace()
     expect reply.json_at("steps.0.percents") == percents_json([(1, 0), (2, 100)])
     expect reply.json_at("steps.1.percents") == percents_json([(1, 25), (2, 75)])
@@ -1265,7 +1248,7 @@ test "air that has left the map is in no region" {
   with_server(() => {
     set_up_north_and_home()
     for hour in [5, 6] {
-      upload_winds(atlas.stamp(1, hour), atlas.layout.everywhere(north: -3.09))
+      upload_winds(november(1, hour), atlas.layout.everywhere(north: -3.09))
     }
 
     reply = november_trace()
@@ -1277,8 +1260,8 @@ test "air that has left the map is in no region" {
 test "a region's percent is of all of its squares, and each still has its share" {
   with_server(() => {
     set_up_north_and_home()
-    upload_winds(atlas.stamp(1, 6), atlas.layout.everywhere(east: 2.71, north: -6.18))
-    upload_winds(atlas.stamp(1, 5), atlas.layout.everywhere())
+    upload_winds(six, atlas.layout.everywhere(east: 2.71, north: -6.18))
+    upload_winds(november(1, 5), atlas.layout.everywhere())
     reply = november_trace()
     expect reply.json_at("steps.1.squares")
       == `[{"row":2,"column":0,"share":500000},{"row":2,"column":1,"share":500000}]`
@@ -1289,7 +1272,7 @@ test "a region's percent is of all of its squares, and each still has its share"
 test "air outside the regions is elsewhere, until an hour without winds stops it" {
   with_server(() => {
     set_up_north_and_home()
-    upload_winds(atlas.stamp(1, 6), atlas.layout.everywhere(north: 3.09))
+    upload_winds(six, atlas.layout.everywhere(north: 3.09))
     reply = november_trace()
     expect reply.json_at("steps.1.percents") == percents_json([(1, 0), (2, 50)], elsewhere: 50)
     expect reply.json_at("steps.2.percents") == percents_json([(1, 0), (2, 0)], missing_data: 100)
@@ -1299,10 +1282,10 @@ test "air outside the regions is elsewhere, until an hour without winds stops it
 test "air that meets a gap in a region is no longer in it" {
   with_server(() => {
     set_up_north_and_home()
-    upload_winds(atlas.stamp(1, 6), atlas.layout.everywhere(north: -3.09))
+    upload_winds(six, atlas.layout.everywhere(north: -3.09))
     var with_gaps = atlas.layout.everywhere(north: 0.62)
     with_gaps.north[2] = [none, none, none]
-    upload_winds(atlas.stamp(1, 5), with_gaps)
+    upload_winds(november(1, 5), with_gaps)
     expect november_trace().json_at("steps.2.percents")
       == percents_json([(1, 0), (2, 45)], elsewhere: 5, missing_data: 50)
   })
@@ -1324,7 +1307,7 @@ test "a removed region's air is elsewhere, and the rest of the trace stays as it
   with_server(() => {
     set_up_north_and_home()
     for hour in [5, 6] {
-      upload_winds(atlas.stamp(1, hour), atlas.layout.everywhere(north: -3.09))
+      upload_winds(november(1, hour), atlas.layout.everywhere(north: -3.09))
     }
 
     _ = admin().post(
@@ -1352,7 +1335,7 @@ test "a removed region's air is elsewhere, and the rest of the trace stays as it
 test "percents add up to 100, and a tie goes to the lowest id, and to a region before the rest" {
   with_server(() => {
     set_up_north_and_home()
-    upload_winds(atlas.stamp(1, 6), atlas.layout.everywhere(north: -0.28))
+    upload_winds(six, atlas.layout.everywhere(north: -0.28))
     reply = november_trace()
     expect reply.json_at("steps.1.squares")
       == `[{"row":1,"column":1,"share":955000},{"row":2,"column":1,"share":45000}]`
@@ -1369,7 +1352,7 @@ test "percents agree with the squares' shares as winds change, and use only thei
     fortnight.add_regions()
     expect add_region("on the other grid", atlas.home).status() == 201
     for day in [2, 6, 10, 12, 18] {
-      asked = "/trace?{fortnight.grid_and_monitor}&at={february(day)}&hours_back=60"
+      asked = "/trace?{fortnight.grid_and_monitor}&at={november(day)}&hours_back=60"
       fortnight.expect_percents(admin().get(asked).body)
     }
   })
@@ -1379,7 +1362,7 @@ test "a trace sees the regions of one moment, while one takes another's place" {
   with_server(() => {
     set_up_north_and_home()
     for hour in [5, 6] {
-      upload_winds(atlas.stamp(1, hour), atlas.layout.everywhere(north: -3.09))
+      upload_winds(november(1, hour), atlas.layout.everywhere(north: -3.09))
     }
 
     before = november_trace()
@@ -1453,7 +1436,7 @@ test "a request to remove an hour's readings doesn't remove the monitor, if its 
 data Sample { method: Text, path: Text, query: Text = "", body: Text = "" }
 
 fn sample_of_each_route() -> List<Sample> {
-  (page, period) = ("limit=1&after=", "from={six}&until={february(11)}")
+  (page, period) = ("limit=1&after=", "from={six}&until={november(2)}")
   place = `{"latitude":28.6,"longitude":77.1}`
   outline = `[{"latitude":28.5,"longitude":76.9},{"latitude":28.5,"longitude":77.2},{"latitude":28.7,"longitude":77}]`
   of_monitor = "grid=1&monitor=1&hours_back=1"
@@ -1497,7 +1480,7 @@ fn sample_of_each_route() -> List<Sample> {
     Sample {
       method: "GET",
       path: "/comparison",
-      query: "{of_monitor}&first_day=2027-02-01&last_day=2027-02-28&{limits}",
+      query: "{of_monitor}&first_day=2025-11-01&last_day=2025-11-30&{limits}",
     },
     Sample { method: "DELETE", path: "/regions/1" },
     Sample { method: "DELETE", path: "/smoke-reports/1" },
@@ -1563,18 +1546,18 @@ fn set_up_team(name: Str) -> Customer {
   _ = campaigner.get("/grids/{grid_id}/regions")
   monitor = add_monitor(owner)
   id = monitor.int_at("id")
-  for taken_at in [february(10), february(11)] {
+  for taken_at in [november(1), november(2)] {
     batch = "\{\"readings\":[\{\"taken_at\":\"{taken_at}\",\"pm25\":70}]}"
     _ = owner.post("/monitors/{id}/readings", batch)
   }
 
   next = owner.get("/monitors/{id}/readings?limit=1").text_at("next")
   _ = owner.get("/monitors/{id}/readings?after={next}")
-  _ = owner.delete("/monitors/{id}/readings?from=2027-01-01T00:00:00Z&until={six}")
+  _ = owner.delete("/monitors/{id}/readings?from=2025-10-01T00:00:00Z&until={six}")
   _ = report_smoke(six, client: owner)
   _ = analyst.get("/grids/1/links?hour={six}&row=1&column=4")
   _ = analyst.get("/trace?grid=1&monitor={id}&at={six}&hours_back=1")
-  _ = analyst.get("/comparison?grid=1&monitor={id}&first_day=2027-02-10&last_day=2027-02-10")
+  _ = analyst.get("/comparison?grid=1&monitor={id}&first_day=2025-11-01&last_day=2025-11-01")
   owner_id = monitor.int_at("added_by")
   Customer {
     people: [analyst, owner, volunteer, campaigner],

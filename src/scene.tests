@@ -2,6 +2,7 @@
 // and clock. The clock starts on 2027-03-01, just after 09:00 UTC.
 import json { Json }
 import keys { FakeKeys }
+import time
 import server/scenarios { Reply, TestClient, as_user }
 
 const admin_token: Str = "the admin's token for tests"
@@ -22,6 +23,17 @@ pub fn add_account(name: Str, role: Str) -> TestClient {
   id = admin().post("/accounts", body).int_at("id")
   with_token(name, admin().post("/accounts/{id}/token", "").text_at("token"))
 }
+
+// An hour of UTC, in November 2025. Either number may run over, so day 0 is 31 October.
+pub fn november(day: Int, hour: Int = 6) -> Text {
+  first = time.parse("2025-11-01T00:00:00Z") else panic("not a time")
+  time.format(first + 24h * (day - 1) + 1h * hour)
+}
+
+// Most tests trace this hour.
+pub const six: Str = "2025-11-01T06:00:00Z"
+
+pub fn before_six(hours: Int) -> Text { november(1, 6 - hours) }
 
 // Unlike the server's own Grid, this can hold a layout that should be refused.
 pub data Layout is Json {
