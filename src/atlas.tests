@@ -1,7 +1,9 @@
 // A grid of three squares by three, with a monitor in the middle, three regions, and made-up days
 // of November 2025.
 import server/scenarios { Reply, TestClient }
-import ./scene { Layout, add_grid, add_monitor, add_readings, admin, november, upload_winds }
+import ./scene {
+  Layout, Place, place_json, add_grid, add_monitor, add_readings, admin, november, upload_winds,
+}
 
 pub const layout = Layout {
   south: 28.5,
@@ -11,29 +13,27 @@ pub const layout = Layout {
   column_count: 3,
 }
 
-// Each place is a latitude and a longitude.
-pub type Places = List<(F64, F64)>
+pub const at_monitor: Place = (28.8, 76.8)
 
-pub const north: Places = [(28.9, 76.5), (28.9, 77.1), (29.5, 77.1), (29.5, 76.5)]
-pub const home: Places = [(28.8, 76.8), (28.8, 77.0), (29.0, 77.0), (29.0, 76.8)]
-pub const corner: Places = [(28.5, 76.5), (28.5, 77.1), (28.7, 76.5)]
+pub const north: List<Place> = [(28.9, 76.5), (28.9, 77.1), (29.5, 77.1), (29.5, 76.5)]
+pub const home: List<Place> = [(28.8, 76.8), (28.8, 77.0), (29.0, 77.0), (29.0, 76.8)]
+pub const corner: List<Place> = [(28.5, 76.5), (28.5, 77.1), (28.7, 76.5)]
 
 // None of those three has its one square.
-pub const southeast: Places = [(28.5, 76.9), (28.5, 77.1), (28.7, 77.1), (28.7, 76.9)]
+pub const southeast: List<Place> = [(28.5, 76.9), (28.5, 77.1), (28.7, 77.1), (28.7, 76.9)]
 
 pub fn add_map(laid_out: Layout = layout) {
   expect add_grid(admin(), "atlas", laid_out).status() == 201
-  expect add_monitor(admin(), `{"latitude":28.8,"longitude":76.8}`).status() == 201
+  expect add_monitor(admin(), at_monitor).status() == 201
 }
 
 pub fn add_region(
   name: Str,
-  outline: [(F64, F64)],
+  outline: [Place],
   grid_id: Int = 1,
   client: TestClient = admin(),
 ) -> Reply {
-  places =
-    outline.map(((latitude, longitude)) => "\{\"latitude\":{latitude},\"longitude\":{longitude}}")
+  places = outline.map(place => place_json(place))
   client.post("/grids/{grid_id}/regions", "\{\"name\":\"{name}\",\"outline\":[{places.join(",")}]}")
 }
 
@@ -110,11 +110,6 @@ pub fn set_up(on_clean_days: Morning, clean_days: Size = 5) {
   upload_days(run_of(5, :northerly) + run_of(clean_days, on_clean_days))
   measure(1, 5, bad)
   if clean_days > 0 { measure(6, 5 + clean_days, clean) }
-}
-
-pub fn comparison(more: Str = "", hours_back: Int = 2) -> Reply {
-  period = "first_day=2025-11-01&last_day=2025-11-30"
-  admin().get("/comparison?grid=1&monitor=1&{period}&hours_back={hours_back}{more}")
 }
 
 // The comparison counted so many days of each kind, and both of its lists are empty.

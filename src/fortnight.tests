@@ -3,7 +3,10 @@
 import json { Json }
 import random
 import ./atlas
-import ./scene { add_grid, add_monitor, admin, november, upload_winds, Layout, Speeds, Winds }
+import ./scene {
+  add_grid, add_monitor, admin, get_trace, november, report_smoke, upload_winds, Layout, Speeds,
+  Winds,
+}
 
 // The ids differ from 1 and from each other, so that a handler can't mix them up unnoticed.
 pub const grid_and_monitor: Str = "grid=2&monitor=3"
@@ -72,8 +75,7 @@ pub data TracedDay { measured: MeasuredDay, traces: List<List<Step>> }
 
 pub fn MeasuredDay.traced(self) -> TracedDay {
   traces = List.filled_by(24, hour => {
-    reply = admin().get("/trace?{grid_and_monitor}&at={stamp(@day * 24 + hour)}&hours_back=60")
-    json.decode<Trace>(reply.body).steps
+    json.decode<Trace>(get_trace(60, stamp(@day * 24 + hour), grid_and_monitor).body).steps
   })
 
   TracedDay { measured: self, traces }
@@ -205,10 +207,7 @@ pub fn add_fires(seed: u64) -> List<Fire> {
   var rng = random.new(seed)
   List.filled_by(23 * 24, i => {
     fire = Fire { hour: i - 72, row: 3 + rng.below(3), column: 2 + rng.below(4) }
-    (latitude, longitude) = corner(fire.row, fire.column)
-    place = "\{\"latitude\":{latitude},\"longitude\":{longitude}}"
-    body = "\{\"place\":{place},\"seen_at\":\"{stamp(fire.hour)}\"}"
-    expect admin().post("/smoke-reports", body).status() == 201
+    expect report_smoke(stamp(fire.hour), corner(fire.row, fire.column)).status() == 201
     fire
   })
 }

@@ -9,10 +9,11 @@ import server/db { Schema }
 import server/scenarios { Reply, TestClient, anonymous, wait }
 import server/test_db
 import ./fortnight
-import ./atlas { Morning, add_region, expect_no_ranking, run_of }
+import ./atlas { Morning, add_region, at_monitor, expect_no_ranking, run_of }
 import ./scene {
-  add_account, add_grid, add_monitor, add_readings, admin, before_six, november, six, report_fire,
-  report_smoke, small_layout, upload_winds, Layout, Speeds, Winds,
+  add_account, add_grid, add_monitor, add_readings, admin, before_six, november, six,
+  get_comparison, get_trace, lines_of, report_smoke, small_layout, upload_winds, Layout, Speeds,
+  Winds,
 }
 
 with scenarios
@@ -156,7 +157,7 @@ test "everyone sees a monitor, and only its volunteer or an analyst removes it" 
 
 test "a monitor has to be on the globe" {
   with_server(() => {
-    expect add_monitor(admin(), `{"latitude":91,"longitude":77}`).text_at("field") == "place"
+    expect add_monitor(admin(), (91.0, 77.0)).text_at("field") == "place"
   })
 }
 
@@ -287,8 +288,8 @@ test "everyone sees a report, and only its volunteer or an analyst removes it" {
 test "a retry doesn't report the same smoke twice, even if a reply is lost" {
   with_server(() => {
     ann = add_account("ann", "volunteer").with_header("idempotency-key", "k")
-    _ = simulate(only: [:lost_reply], () => report_smoke(six, client: ann))
-    expect report_smoke(six, client: ann).status() == 201
+    _ = simulate(only: [:lost_reply], () => report_smoke(six, client: ann, note: "stubble"))
+    expect report_smoke(six, client: ann, note: "stubble").status() == 201
     expect ann.get("/smoke-reports").int_at("items.size") == 1
   })
 }
@@ -316,10 +317,6 @@ test "an account's reports are limited by the day" {
 
 // ## Traces
 
-fn trace_at_six(hours_back: Int) -> Reply {
-  admin().get("/trace?grid=1&monitor=1&at=2025-11-01T06:45:00Z&hours_back={hours_back}")
-}
-
 // The air moves east by a square in the hour from 06:00, and by a quarter of one in the hour
 // before. So it was in column 3 at 05:00, and at 04:00 a quarter of it was in column 2.
 fn set_up_westerly() {
@@ -332,7 +329,7 @@ fn set_up_westerly() {
 test "a trace accounts for all of the air at each step, and shows its path" {
   with_server(() => {
     set_up_westerly()
-    reply = trace_at_six(3)
+    reply = get_trace(3, at: "2025-11-01T06:45:00Z")
     expect reply.int_at("whole") == 1_000_000 and reply.int_at("steps.size") == 4
     expect reply.json_at("steps.0.squares") == `[{"row":1,"column":4,"share":1000000}]`
     expect reply.json_at("steps.2.squares")
@@ -350,9 +347,9 @@ test "a trace accounts for all of the air at each step, and shows its path" {
 test "a trace has only the smoke that was seen while the air was there" {
   with_server(() => {
     set_up_westerly()
-    beside_path = report_smoke("2025-11-01T04:00:00Z", 76.6).int_at("id")
-    on_path = report_smoke("2025-11-01T05:59:59Z", 76.8).int_at("id")
-    at_home = report_smoke("2025-11-01T06:59:59Z", 77.2).int_at("id")
+    beside_path = report_smoke("2025-11-01T04:00:00Z", (28.6, 76.6)).int_at("id")
+    on_path = report_smoke("2025-11-01T05:59:59Z", (28.6, 76.8)).int_at("id")
+    at_home = report_smoke("2025-11-01T06:59:59Z", (28.6, 77.2)).int_at("id")
     for (seen_at, longitude) in [
       ("2025-11-01T03:59:59Z", 76.8),
       ("2025-11-01T06:00:00Z", 76.8),
@@ -361,10 +358,10 @@ test "a trace has only the smoke that was seen while the air was there" {
       ("2025-11-01T07:00:00Z", 77.2),
       ("2025-11-01T05:30:00Z", 60.0),
     ] {
-      expect report_smoke(seen_at, longitude).status() == 201
+      expect report_smoke(seen_at, (28.6, longitude)).status() == 201
     }
 
-    reply = trace_at_six(2)
+    reply = get_trace(2, at: "2025-11-01T06:45:00Z")
     expect reply.int_at("smoke.size") == 3 and reply.int_at("smoke.2.report.id") == beside_path
     expect reply.json_at("smoke.2.met")
       == `{"hours_back":2,"square":{"row":1,"column":2},"share":250000}`
@@ -375,7 +372,7 @@ test "a trace has only the smoke that was seen while the air was there" {
 test "smoke is listed by the air that it met, then by when it was seen, and then by id" {
   with_server(() => {
     set_up_westerly()
-    expect trace_at_six(2).int_at("smoke_count") == 0
+    expect get_trace(2).int_at("smoke_count") == 0
     for (seen_at, longitude) in [
       ("2025-11-01T04:00:00Z", 76.6),
       ("2025-11-01T06:10:00Z", 77.2),
@@ -384,10 +381,10 @@ test "smoke is listed by the air that it met, then by when it was seen, and then
       ("2025-11-01T05:30:00Z", 76.9),
       ("2025-11-01T05:30:00Z", 76.6),
     ] {
-      _ = report_smoke(seen_at, longitude)
+      _ = report_smoke(seen_at, (28.6, longitude))
     }
 
-    reply = trace_at_six(2)
+    reply = get_trace(2)
     expect reply.int_at("smoke_count") == 5 and reply.int_at("smoke.size") == 5
     expect List.filled_by(5, i => reply.int_at("smoke.{i}.report.id")) == [3, 5, 2, 4, 1]
   })
@@ -396,9 +393,12 @@ test "smoke is listed by the air that it met, then by when it was seen, and then
 test "a trace sees a report whole or not at all, while it's being removed" {
   with_server(() => {
     set_up_westerly()
-    for second in 0..3 { _ = report_smoke("2025-11-01T05:30:0{second}Z", 76.8) }
+    for second in 0..3 {
+      _ = report_smoke("2025-11-01T05:30:0{second}Z", (28.6, 76.8))
+    }
+
     replies = simulate(only: [], () => tasks.map_index(4, i => {
-      if i % 2 == 0 { trace_at_six(2) } else { admin().delete("/smoke-reports/{i}") }
+      if i % 2 == 0 { get_trace(2) } else { admin().delete("/smoke-reports/{i}") }
     }))
 
     expect replies.map(reply => reply.status()) == [200, 204, 200, 204]
@@ -412,23 +412,18 @@ test "a trace sees a report whole or not at all, while it's being removed" {
 
 test "a trace needs a grid that has the monitor, and uses only that grid's winds" {
   with_server(() => {
-    expect trace_at_six(2).status() == 404
+    expect get_trace(2).status() == 404
     set_up_westerly()
-    expect trace_at_six(0).status() == 400 and trace_at_six(121).status() == 400
-    _ = add_monitor(admin(), `{"latitude":19.07,"longitude":72.87}`)
-    expect admin().get("/trace?grid=1&monitor=2&at={six}").text_at("code") == "off_map"
+    expect get_trace(0).status() == 400 and get_trace(121).status() == 400
+    _ = add_monitor(admin(), (19.07, 72.87))
+    expect get_trace(48, of: "grid=1&monitor=2").text_at("code") == "off_map"
 
     _ = add_grid(admin(), "another")
-    expect admin().get("/trace?grid=2&monitor=1&at={six}").int_at("steps.1.missing_data")
-      == 1_000_000
+    expect get_trace(48, of: "grid=2&monitor=1").int_at("steps.1.missing_data") == 1_000_000
   })
 }
 
 // ## Paths
-
-fn trace_back(hours_back: Int, arrival: Str = six) -> Reply {
-  admin().get("/trace?grid=1&monitor=1&at={arrival}&hours_back={hours_back}")
-}
 
 const tall_layout = Layout {
   south: 28.0,
@@ -438,10 +433,9 @@ const tall_layout = Layout {
   column_count: 1,
 }
 
-fn add_tall_grid(monitor_latitude: Str) {
+fn add_tall_grid(monitor_latitude: F64) {
   expect add_grid(admin(), "tall", tall_layout).status() == 201
-  expect add_monitor(admin(), "\{\"latitude\":{monitor_latitude},\"longitude\":76.8}").status()
-    == 201
+  expect add_monitor(admin(), (monitor_latitude, 76.8)).status() == 201
 }
 
 // The first `north` is for rows 0 to 4 of the tall grid, and the second for the rest.
@@ -457,14 +451,14 @@ fn rows_of_path(reply: Reply, path: Int) -> Text {
 
 test "a path has its own air's route and smoke, though a trickle joins it from a larger one" {
   with_server(() => {
-    add_tall_grid("28.9")
+    add_tall_grid(28.9)
     upload_winds(six, tall_layout.everywhere(north: -2.47))
     for back in [1, 3] { upload_winds(before_six(back), split_winds(12.36, -12.36)) }
     upload_winds(before_six(2), split_winds(-12.37, 12.36))
-    south = report_fire("28.5", "76.8", before_six(2)).int_at("id")
-    north = report_fire("29.5", "76.8", before_six(2)).int_at("id")
+    south = report_smoke(before_six(2), (28.5, 76.8)).int_at("id")
+    north = report_smoke(before_six(2), (29.5, 76.8)).int_at("id")
 
-    reply = trace_back(4)
+    reply = get_trace(4)
     expect lines_of(reply, "paths", "share smoke_report_ids")
       == ["599798 [{south}]", "400202 [{north}]"]
     expect rows_of_path(reply, 0) == "4 4 2 4 2" and rows_of_path(reply, 1) == "4 5 7 5 7"
@@ -473,12 +467,12 @@ test "a path has its own air's route and smoke, though a trickle joins it from a
 
 test "in a steady wind, a far path sets out at once, and doesn't linger with the rest of the air" {
   with_server(() => {
-    add_tall_grid("28.1")
+    add_tall_grid(28.1)
     for back in 0..7 {
       upload_winds(before_six(back), tall_layout.everywhere(north: -1.55))
     }
 
-    reply = trace_back(7)
+    reply = get_trace(7)
     expect rows_of_path(reply, 0) == "0 0 0 0 1 1 1 1"
     expect rows_of_path(reply, 1) == "0 1 1 2 2 3 3 4"
   })
@@ -494,8 +488,8 @@ test "no speck of air stands still in a steady wind, to meet a fire from days be
       upload_winds(before_six(back), atlas.layout.everywhere(north: north))
     }
 
-    expect report_fire("28.8", "76.8", before_six(hours_back)).status() == 201
-    reply = trace_back(hours_back)
+    expect report_smoke(before_six(hours_back), at_monitor).status() == 201
+    reply = get_trace(hours_back)
     expect reply.json_at("smoke") == "[]" and reply.int_at("smoke_count") == 0
     expect reply.json_at("steps.{hours_back}.squares") == "[]"
     expect lines_of(reply, "paths", "ends share") == ["left_map 1000000"]
@@ -510,10 +504,10 @@ test "the last of the air leaves home about when it should, and alike on any dat
     }
 
     for back in 0..=48 {
-      expect report_fire("28.8", "76.8", before_six(back)).status() == 201
+      expect report_smoke(before_six(back), at_monitor).status() == 201
     }
 
-    (reply, next_day) = (trace_back(48), trace_back(48, november(2)))
+    (reply, next_day) = (get_trace(48), get_trace(48, at: november(2)))
     expect 19 <= reply.int_at("smoke_count") <= 25
     expect lines_of(next_day, "steps", "squares left_map")
       == lines_of(reply, "steps", "squares left_map")
@@ -523,16 +517,6 @@ test "the last of the air leaves home about when it should, and alike on any dat
 }
 
 // ## Comparisons
-
-// These tests give a day only a few readings, so one is enough.
-fn comparison(
-  more: Str = "",
-  first_day: Str = "2025-11-01",
-  last_day: Str = "2025-11-30",
-) -> Reply {
-  period = "first_day={first_day}&last_day={last_day}"
-  admin().get("/comparison?grid=1&monitor=1&hours_back=1&min_hours=1&{period}{more}")
-}
 
 // The day is calm, except in the hour of its one reading.
 fn add_day(day: Int, east: F64, pm25: Str) {
@@ -545,7 +529,7 @@ fn add_day(day: Int, east: F64, pm25: Str) {
 }
 
 // On the first five days, dirty air comes from the next square west. On the next five, clean air
-// comes from the east.
+// comes from the east. Each day has one reading, so ask for `min_hours=1`.
 fn set_up_ten_days() {
   _ = add_grid(admin())
   _ = add_monitor(admin())
@@ -556,7 +540,7 @@ fn set_up_ten_days() {
 test "a comparison finds where the dirty and the clean air had been" {
   with_server(() => {
     set_up_ten_days()
-    reply = comparison()
+    reply = get_comparison("&min_hours=1", hours_back: 1)
     expect reply.int_at("bad_days") == 5 and reply.int_at("clean_days") == 5
     west = `{"row":1,"column":3,"center":{"latitude":28.625000,"longitude":76.875000}}`
     expect reply.json_at("dirty_squares")
@@ -564,8 +548,8 @@ test "a comparison finds where the dirty and the clean air had been" {
     expect reply.int_at("clean_squares.size") == 1
       and reply.int_at("clean_squares.0.square.column") == 5
 
-    expect comparison("&min_days=6").json_at("dirty_squares") == "[]"
-    expect comparison("&bad_above=250").int_at("bad_days") == 0
+    expect get_comparison("&min_hours=1&min_days=6", hours_back: 1).json_at("dirty_squares") == "[]"
+    expect get_comparison("&min_hours=1&bad_above=250", hours_back: 1).int_at("bad_days") == 0
   })
 }
 
@@ -578,7 +562,7 @@ test "many hours of four days aren't five days" {
     }
 
     add_day(11, 0.0, "250")  // It's the fifth bad day, but its air stays at home.
-    reply = comparison(first_day: "2025-11-02")
+    reply = get_comparison("&min_hours=1", hours_back: 1, first_day: "2025-11-02")
     expect reply.int_at("days.0.hours_measured") == 6 and reply.int_at("bad_days") == 5
     expect reply.int_at("clean_squares.size") == 1
     expect reply.json_at("dirty_squares") == "[]"
@@ -598,12 +582,14 @@ test "a day without winds is listed but not compared, and its hours count once e
       ("2025-11-20T19:00:00Z", "999"),
     ])
 
-    reply = comparison(first_day: "2025-11-20", last_day: "2025-11-20")
+    reply =
+      get_comparison("&min_hours=1", hours_back: 1, first_day: "2025-11-20", last_day: "2025-11-20")
     expect reply.int_at("days.size") == 1 and reply.int_at("days.0.hours_measured") == 2
     expect reply.json_at("days.0.mean_pm25") == "50.00"
     expect reply.text_at("days.0.worst_hour") == "2025-11-20T18:00:00.000Z"
     expect reply.json_at("days.0.is_compared") == "false"
-    expect comparison().int_at("clean_days") == 5 and comparison().int_at("days.size") == 13
+    month = get_comparison("&min_hours=1", hours_back: 1)
+    expect month.int_at("clean_days") == 5 and month.int_at("days.size") == 13
   })
 }
 
@@ -618,13 +604,12 @@ test "each day reaches the winds of the days before it, and only its own monitor
 
     // These are the first hours of two days, and the last hour of the second.
     _ = add_readings([(november(1, 19), "9"), (november(2, 19), "9"), (november(3, 18), "9")])
-    period = "grid=1&first_day=2025-11-01&last_day=2025-11-30"
-    within = admin().get("/comparison?{period}&monitor=1&hours_back=20")
+    within = get_comparison(hours_back: 20)
     expect within.int_at("days.0.missing_data") == 0 and within.int_at("days.1.missing_data") == 0
-    beyond = admin().get("/comparison?{period}&monitor=1&hours_back=45")
+    beyond = get_comparison(hours_back: 45)
     expect beyond.int_at("days.0.missing_data") == 1_000_000
     expect beyond.int_at("days.1.missing_data") == 41_667  // Only its first hour reaches too far.
-    expect admin().get("/comparison?{period}&monitor=2").json_at("days") == "[]"
+    expect get_comparison(of: "grid=1&monitor=2").json_at("days") == "[]"
   })
 }
 
@@ -635,10 +620,9 @@ test "a comparison agrees with the traces of its hours, as winds change and days
     days = fortnight.upload(seed: 1).map(day => day.traced())
     fortnight.add_regions()
     fires = fortnight.add_fires(seed: 2)
-    period = "first_day=2025-11-01&last_day=2025-11-30"
+    of = fortnight.grid_and_monitor
     for hours_back in [1, 7, 24, 25, 60] {
-      asked = "/comparison?{fortnight.grid_and_monitor}&hours_back={hours_back}&{period}"
-      strict = admin().get("{asked}&top=99").body
+      strict = get_comparison("&top=99", hours_back, of: of).body
       fortnight.expect_regions(strict, days, fires, hours_back)
       by_default = json.decode<fortnight.Comparison>(strict)
       expect by_default == fortnight.comparison_from(days, hours_back, 16, 20_000)
@@ -649,10 +633,12 @@ test "a comparison agrees with the traces of its hours, as winds change and days
         expect expected.days.any(day => day.is_compared and day.left_map > 0)
       }
 
-      lax = "{asked}&min_hours=1&max_missing=500000"
-      expect json.decode<fortnight.Comparison>(admin().get("{lax}&top=99").body) == expected
+      lax = "&min_hours=1&max_missing=500000"
+      expect json.decode<fortnight.Comparison>(
+        get_comparison("{lax}&top=99", hours_back, of: of).body
+      ) == expected
 
-      first_only = admin().get("{lax}&top=1").body
+      first_only = get_comparison("{lax}&top=1", hours_back, of: of).body
       fortnight.expect_regions(first_only, days, fires, hours_back)
       top = json.decode<fortnight.Comparison>(first_only)
       expect top.dirty_squares == expected.dirty_squares[..1]
@@ -681,12 +667,12 @@ test "a comparison refuses too few days, and a period that's backward or over a 
   with_server(() => {
     _ = add_grid(admin())
     _ = add_monitor(admin())
-    expect comparison("&min_days=4").status() == 400
-    expect comparison(first_day: "2025-12-01").status() == 400
-    expect comparison(first_day: "2024-11-30").status() == 200
-    expect comparison(first_day: "2024-11-29").status() == 400
-    expect comparison(first_day: "1970-01-01", last_day: "1970-01-01").status() == 200
-    expect comparison(first_day: "0000-01-01", last_day: "0000-01-01").status() == 400
+    expect get_comparison("&min_days=4").status() == 400
+    expect get_comparison(first_day: "2025-12-01").status() == 400
+    expect get_comparison(first_day: "2024-11-30").status() == 200
+    expect get_comparison(first_day: "2024-11-29").status() == 400
+    expect get_comparison(first_day: "1970-01-01", last_day: "1970-01-01").status() == 200
+    expect get_comparison(first_day: "0000-01-01", last_day: "0000-01-01").status() == 400
   })
 }
 
@@ -713,15 +699,15 @@ test "a lost hour of winds on each clean day blames no square, unless the caller
   with_server(() => {
     set_up_twelve_days(:gap, _ => true)
     for (reply, missing_data) in [
-      (atlas.comparison(), 83_334),
-      (atlas.comparison(hours_back: 1), 41_667),
-      (atlas.comparison("&max_missing=83333"), 83_334),
+      (get_comparison(), 83_334),
+      (get_comparison(hours_back: 1), 41_667),
+      (get_comparison("&max_missing=83333"), 83_334),
     ] {
       expect_no_ranking(reply, 6, 0)
       expect_clean_days(reply, 24, missing_data, false)
     }
 
-    lax = atlas.comparison("&max_missing=83334")
+    lax = get_comparison("&max_missing=83334")
     expect lax.int_at("bad_days") == 6 and lax.int_at("clean_days") == 6
     expect lax.json_at("dirty_squares") == atlas.only_north(6, "0.1667")
     expect lax.json_at("clean_squares") == "[]"
@@ -732,7 +718,7 @@ test "an hour without a reading still counts toward a day's air, and its missing
   has_winds = each(true, false)
   with_server(() => {
     set_up_twelve_days(if has_winds { :northerly } else { :gap }, hour => hour != 6 and hour != 7)
-    reply = atlas.comparison()
+    reply = get_comparison()
     expect_no_ranking(reply, 6, if has_winds { 6 } else { 0 })
     expect_clean_days(reply, 22, if has_winds { 0 } else { 83_334 }, has_winds)
   })
@@ -741,14 +727,14 @@ test "an hour without a reading still counts toward a day's air, and its missing
 test "a day needs readings in 16 hours, or in as many as the caller asks for" {
   with_server(() => {
     set_up_twelve_days(:northerly, hour => hour >= 9)
-    expect_no_ranking(atlas.comparison(), 6, 0)
-    expect_clean_days(atlas.comparison(), 15, 0, false)
-    expect_no_ranking(atlas.comparison("&min_hours=15"), 6, 6)
+    expect_no_ranking(get_comparison(), 6, 0)
+    expect_clean_days(get_comparison(), 15, 0, false)
+    expect_no_ranking(get_comparison("&min_hours=15"), 6, 6)
 
     atlas.measure(7, 12, atlas.clean, hour => hour == 8)
-    expect_no_ranking(atlas.comparison(), 6, 6)
-    expect_clean_days(atlas.comparison(), 16, 0, true)
-    expect_no_ranking(atlas.comparison("&min_hours=24"), 6, 0)
+    expect_no_ranking(get_comparison(), 6, 6)
+    expect_clean_days(get_comparison(), 16, 0, true)
+    expect_no_ranking(get_comparison("&min_hours=24"), 6, 0)
   })
 }
 
@@ -766,7 +752,7 @@ test "by default, a day may lose 20,000 parts of its air, and no more" {
       upload_winds(november(day, 5), with_gap)
     }
 
-    reply = atlas.comparison()
+    reply = get_comparison()
     expect reply.int_at("days.0.missing_data") == 20_000
       and reply.int_at("days.1.missing_data") == 20_042
     expect reply.json_at("days.0.is_compared") == "true"
@@ -778,48 +764,46 @@ test "min_hours is from 1 to 24, and max_missing from 0 to 500,000" {
   with_server(() => {
     atlas.add_map()
     for good in ["min_hours=1", "min_hours=24", "max_missing=0", "max_missing=500000"] {
-      expect atlas.comparison("&{good}").status() == 200
+      expect get_comparison("&{good}").status() == 200
     }
 
     for bad in ["0", "25", "", "16.5", "all"] {
-      expect atlas.comparison("&min_hours={bad}").status() == 400
+      expect get_comparison("&min_hours={bad}").status() == 400
     }
 
     for bad in ["-1", "500001", "", "0.02", "none"] {
-      expect atlas.comparison("&max_missing={bad}").status() == 400
+      expect get_comparison("&max_missing={bad}").status() == 400
     }
   })
 }
 
 // ## Repeated reports
 
-fn smoke_at_home() -> Int {
-  atlas.comparison(hours_back: 6).int_at("regions.0.bad_smoke")
-}
+fn smoke_at_home() -> Int { get_comparison(hours_back: 6).int_at("regions.0.bad_smoke") }
 
 test "a volunteer's report counts once, however often it's sent and however it's written" {
   with_server(() => {
     atlas.add_map()
     _ = add_region("Home", atlas.home)
     atlas.add_twenty_days()
-    (ann, seen_at) = (add_account("ann", "volunteer"), "2025-11-01T06:00:00Z")
-    replies = tasks.map_index(32, _ => report_fire("28.8", "76.8", seen_at, ann))
+    ann = add_account("ann", "volunteer")
+    replies = tasks.map_index(32, _ => report_smoke(six, at_monitor, ann))
     expect replies.map(reply => reply.status()).sorted() == [201] + List.filled(31, 409)
     expect smoke_at_home() == 29_166
-    expect report_fire("28.8", "76.8", seen_at, ann, note: "still burning").status() == 409
-    expect report_fire("28.8000001", "76.8", seen_at, ann).status() == 409
-    expect report_fire("28.8", "76.8", "2025-11-01T11:30:00+05:30", ann).status() == 409
+    expect report_smoke(six, at_monitor, ann, note: "still burning").status() == 409
+    expect report_smoke(six, (28.8000001, 76.8), ann).status() == 409
+    expect report_smoke("2025-11-01T11:30:00+05:30", at_monitor, ann).status() == 409
 
     bo = add_account("bo", "volunteer").with_header("idempotency-key", "k")
-    first = report_fire("28.8", "76.8", seen_at, bo)
-    retry = report_fire("28.8", "76.8", seen_at, bo)
+    first = report_smoke(six, at_monitor, bo, note: "")
+    retry = report_smoke(six, at_monitor, bo, note: "")
     expect first.status() == 201 and retry.status() == 201 and retry.body == first.body
     expect smoke_at_home() == 58_333
 
     id = replies.filter(reply => reply.status() == 201)[0].int_at("id")
     expect ann.delete("/smoke-reports/{id}").status() == 204
-    expect report_fire("28.8", "76.8", seen_at, ann).status() == 201
-    expect report_fire("28.8", "76.8", "2025-11-01T06:00:01Z", ann).status() == 201
+    expect report_smoke(six, at_monitor, ann).status() == 201
+    expect report_smoke("2025-11-01T06:00:01Z", at_monitor, ann).status() == 201
   })
 }
 
@@ -828,7 +812,8 @@ data Fire { account: Int, north: Int, east: Int, later: Int }
 
 fn Fire.report(self, clients: [TestClient], note: Str) -> Reply {
   seen_at = "2025-11-01T06:00:00.00000{@later}Z"
-  report_fire("28.80000{@north}", "76.80000{@east}", seen_at, clients[@account], note)
+  place = (28.8 + F64(@north) / 1e6, 76.8 + F64(@east) / 1e6)
+  report_smoke(seen_at, place, clients[@account], note)
 }
 
 test "of any reports sent at once, an account adds just those that it doesn't have" {
@@ -867,12 +852,12 @@ test "repeats that an older version saved still count, and none can be added whi
   test_db.run(main, database.Migrations.steps[..9], inserts: [rows], () => {
     atlas.add_map()
     for id in 1..=3 {
-      expect trace_back(1).int_at("smoke_count") == 4 - id
-      expect report_fire("28.8", "76.8", six).status() == 409
+      expect get_trace(1).int_at("smoke_count") == 4 - id
+      expect report_smoke(six, at_monitor).status() == 409
       expect admin().delete("/smoke-reports/{id}").status() == 204
     }
 
-    expect report_fire("28.8", "76.8", six).status() == 201
+    expect report_smoke(six, at_monitor).status() == 201
   })
 }
 
@@ -884,13 +869,13 @@ test "when the clean days' air steps off the map, each of them says how much, an
     atlas.add_twenty_days(on_bad_days: :easterly, on_clean_days: :southerly)
     for (hours_back, lost) in [(6, 250_000), (1, 41_667)] {
       expect lines_of(
-        atlas.comparison(hours_back: hours_back),
+        get_comparison(hours_back: hours_back),
         "days",
         "left_map missing_data is_compared",
       ) == List.filled_by(20, i => "{if atlas.is_clean(i + 1) { lost } else { 0 }} 0 true")
     }
 
-    expect ranked_squares(atlas.comparison(hours_back: 6)) == ["0 2 1.0000 0.0500"]
+    expect ranked_squares(get_comparison(hours_back: 6)) == ["0 2 1.0000 0.0500"]
   })
 }
 
@@ -902,7 +887,7 @@ test "one clean day isn't enough to blame a square" {
     atlas.upload_days(run_of(20, :northerly) + run_of(1, :calm))
     atlas.measure(1, 20, atlas.bad)
     atlas.measure(21, 21, atlas.clean)
-    reply = atlas.comparison()
+    reply = get_comparison()
     expect_no_ranking(reply, 20, 1)
     expect reply.int_at("days.size") == 21
   })
@@ -914,7 +899,7 @@ test "four bad days aren't enough to call a square clean" {
     atlas.upload_days(run_of(4, :calm) + run_of(8, :northerly))
     atlas.measure(1, 4, atlas.bad)
     atlas.measure(5, 12, atlas.clean)
-    expect_no_ranking(atlas.comparison(), 4, 8)
+    expect_no_ranking(get_comparison(), 4, 8)
   })
 }
 
@@ -924,14 +909,14 @@ test "squares are ranked once five days of each kind have been compared" {
     atlas.upload_days(run_of(5, :northerly) + run_of(5, :calm))
     atlas.measure(1, 5, atlas.bad)
     atlas.measure(6, 9, atlas.clean)
-    expect_no_ranking(atlas.comparison(), 5, 4)
+    expect_no_ranking(get_comparison(), 5, 4)
 
     // A day that's only listed doesn't make up the five.
     atlas.measure(10, 10, atlas.clean, hour => hour == 6)
-    expect_no_ranking(atlas.comparison(), 5, 4)
+    expect_no_ranking(get_comparison(), 5, 4)
 
     atlas.measure(10, 10, atlas.clean)
-    reply = atlas.comparison()
+    reply = get_comparison()
     expect reply.json_at("dirty_squares") == atlas.only_north(5, "0.2000")
     expect reply.json_at("clean_squares") == "[]"
   })
@@ -1039,7 +1024,7 @@ fn add_column(name: Str, column: Int) -> Int {
 test "each day says how long its air spent in every region" {
   with_server(() => {
     atlas.set_up(:calm)
-    reply = atlas.comparison()
+    reply = get_comparison()
     expect reply.json_at("days.0.regions")
       == `[{"id":1,"minutes":7},{"id":2,"minutes":172},{"id":3,"minutes":0}]`
     expect reply.json_at("days.5.regions")
@@ -1049,15 +1034,8 @@ test "each day says how long its air spent in every region" {
     _ = admin().delete("/regions/1")
     _ = add_grid(admin(), "another", atlas.layout)
     _ = add_region("North", atlas.north, grid_id: 2)
-    expect atlas.comparison().json_at("days.0.regions")
+    expect get_comparison().json_at("days.0.regions")
       == `[{"id":2,"minutes":172},{"id":3,"minutes":0}]`
-  })
-}
-
-// Returns a line for each item of one of the reply's lists, with these of its fields.
-fn lines_of(reply: Reply, list: Str, fields: Str) -> List<Text> {
-  List.filled_by(reply.int_at("{list}.size"), i => {
-    fields.words().map(field => reply.json_at("{list}.{i}.{field}").replace(`"`, "")).join(" ")
   })
 }
 
@@ -1076,17 +1054,17 @@ fn ranked_squares(reply: Reply) -> List<Text> {
 test "regions are listed by score, and one without enough days has none" {
   with_server(() => {
     atlas.set_up(:calm)
-    expect region_fields(atlas.comparison("&top=1")) == [
+    expect region_fields(get_comparison("&top=1")) == [
       "North 5 0 7 0 1.0000 0.2000",
       "Home 5 5 172 180 -1.0000 0.2000",
       "Corner 0 0 0 0 null null",
     ]
-    expect region_fields(atlas.comparison("&min_days=6"), "id name score chance")
+    expect region_fields(get_comparison("&min_days=6"), "id name score chance")
       == ["2 Home -1.0000 0.2000", "1 North null null", "3 Corner null null"]
-    expect ranked_squares(atlas.comparison()) == ["2 1 1.0000 0.2000"]
+    expect ranked_squares(get_comparison()) == ["2 1 1.0000 0.2000"]
 
     for id in 1..=3 { _ = admin().delete("/regions/{id}") }
-    reply = atlas.comparison()
+    reply = get_comparison()
     expect reply.json_at("regions") == "[]" and reply.json_at("days.0.regions") == "[]"
     expect ranked_squares(reply) == ["2 1 1.0000 0.2000"]
   })
@@ -1095,7 +1073,7 @@ test "regions are listed by score, and one without enough days has none" {
 test "a region that every day crossed is scored by how long the air stayed" {
   with_server(() => {
     atlas.set_up(:light_northerly)
-    reply = atlas.comparison()
+    reply = get_comparison()
     expect_no_ranking(reply, 5, 5)
     expect region_fields(reply)[0] == "North 5 5 7 3 1.0000 0.2000"
   })
@@ -1105,11 +1083,10 @@ test "a region's smoke is the mean, over a kind of day's traces, of the air that
   with_server(() => {
     atlas.set_up(:light_northerly)
     for seen_at in ["2025-11-01T05:30:00Z", "2025-11-01T06:30:00Z", "2025-11-06T04:30:00Z"] {
-      body = "\{\"place\":\{\"latitude\":29.0,\"longitude\":76.8},\"seen_at\":\"{seen_at}\"}"
-      expect admin().post("/smoke-reports", body).status() == 201
+      expect report_smoke(seen_at, (29.0, 76.8)).status() == 201
     }
 
-    expect region_fields(atlas.comparison(), "name bad_smoke clean_smoke")
+    expect region_fields(get_comparison(), "name bad_smoke clean_smoke")
       == ["North 16666 4166", "Home 0 0", "Corner 0 0"]
   })
 }
@@ -1118,14 +1095,14 @@ test "no region is scored on four clean days, and there's no mean of none" {
   clean_days = each(4, 0)
   with_server(() => {
     atlas.set_up(:calm, clean_days)
-    expect region_fields(atlas.comparison())
+    expect region_fields(get_comparison())
       == if clean_days == 4 {
         ["North 5 0 7 0 null null", "Home 5 4 172 180 null null", "Corner 0 0 0 0 null null"]
       } else {
         ["North 5 0 7 null null null", "Home 5 0 172 null null null", "Corner 0 0 0 null null null"]
       }
 
-    expect region_fields(atlas.comparison(), "bad_smoke clean_smoke")
+    expect region_fields(get_comparison(), "bad_smoke clean_smoke")
       == List.filled(3, if clean_days == 4 { "0 0" } else { "0 null" })
   })
 }
@@ -1148,7 +1125,7 @@ test "a day that isn't compared shows its minutes, but counts toward no score or
     atlas.measure(1, 6, atlas.bad)
     atlas.measure(7, 13, atlas.clean)
 
-    reply = atlas.comparison()
+    reply = get_comparison()
     expect reply.json_at("days.6.is_compared") == "false"
     expect reply.int_at("days.6.regions.1.minutes") == 172
     expect region_fields(reply) == [
@@ -1169,7 +1146,7 @@ test "if bad days and clean ones alternate, even a perfect score may be chance" 
       atlas.measure(day, day, if day % 2 == 1 { atlas.bad } else { atlas.clean })
     }
 
-    reply = atlas.comparison()
+    reply = get_comparison()
     expect region_fields(reply, "name score chance")[0] == "North 1.0000 1.0000"
     expect ranked_squares(reply) == ["2 1 1.0000 1.0000"]
   })
@@ -1181,7 +1158,7 @@ test "a comparison sees a region whole or not at all, while regions are added an
     replies = simulate(only: [], () => tasks.map_index(4, i => match i {
       1 => admin().delete("/regions/1")
       3 => add_region("East", atlas.southeast)
-      else => atlas.comparison()
+      else => get_comparison()
     }))
 
     expect replies.map(reply => reply.status()) == [200, 204, 200, 201]
@@ -1202,10 +1179,6 @@ fn set_up_north_and_home() {
     == 2
 }
 
-fn november_trace(client: TestClient = admin()) -> Reply {
-  client.get("/trace?grid=1&monitor=1&at=2025-11-01T06:00:00Z&hours_back=2")
-}
-
 // Each region is an id and its percent.
 fn percents_json(
   in_regions: [(Int, Int)],
@@ -1223,7 +1196,7 @@ test "a campaigner's trace names every region, and calm air stays in one" {
     set_up_north_and_home()
     for hour in [5, 6] { upload_winds(november(1, hour), atlas.layout.everywhere()) }
 
-    reply = november_trace(add_account("cy", "campaigner"))
+    reply = get_trace(2, client: add_account("cy", "campaigner"))
     expect reply.json_at("regions") == `[{"id":1,"name":"North"},{"id":2,"name":"Home"}]`
     for back in 0..3 {
       expect reply.json_at("steps.{back}.percents")
@@ -1237,7 +1210,7 @@ test "each step says what percent of the air was in each region" {
     set_up_north_and_home()
     upload_winds(six, atlas.layout.everywhere(north: -1.55))
     upload_winds(november(1, 5), atlas.layout.everywhere())
-    reply = november_trace()
+    reply = get_trace(2)
     expect reply.json_at("steps.0.percents") == percents_json([(1, 0), (2, 100)])
     expect reply.json_at("steps.1.percents") == percents_json([(1, 25), (2, 75)])
     expect reply.json_at("steps.2.percents") == percents_json([(1, 25), (2, 75)])
@@ -1251,7 +1224,7 @@ test "air that has left the map is in no region" {
       upload_winds(november(1, hour), atlas.layout.everywhere(north: -3.09))
     }
 
-    reply = november_trace()
+    reply = get_trace(2)
     expect reply.json_at("steps.1.percents") == percents_json([(1, 50), (2, 50)])
     expect reply.json_at("steps.2.percents") == percents_json([(1, 50), (2, 25)], left_map: 25)
   })
@@ -1262,7 +1235,7 @@ test "a region's percent is of all of its squares, and each still has its share"
     set_up_north_and_home()
     upload_winds(six, atlas.layout.everywhere(east: 2.71, north: -6.18))
     upload_winds(november(1, 5), atlas.layout.everywhere())
-    reply = november_trace()
+    reply = get_trace(2)
     expect reply.json_at("steps.1.squares")
       == `[{"row":2,"column":0,"share":500000},{"row":2,"column":1,"share":500000}]`
     expect reply.json_at("steps.1.percents") == percents_json([(1, 100), (2, 0)])
@@ -1273,7 +1246,7 @@ test "air outside the regions is elsewhere, until an hour without winds stops it
   with_server(() => {
     set_up_north_and_home()
     upload_winds(six, atlas.layout.everywhere(north: 3.09))
-    reply = november_trace()
+    reply = get_trace(2)
     expect reply.json_at("steps.1.percents") == percents_json([(1, 0), (2, 50)], elsewhere: 50)
     expect reply.json_at("steps.2.percents") == percents_json([(1, 0), (2, 0)], missing_data: 100)
   })
@@ -1286,7 +1259,7 @@ test "air that meets a gap in a region is no longer in it" {
     var with_gaps = atlas.layout.everywhere(north: 0.62)
     with_gaps.north[2] = [none, none, none]
     upload_winds(november(1, 5), with_gaps)
-    expect november_trace().json_at("steps.2.percents")
+    expect get_trace(2).json_at("steps.2.percents")
       == percents_json([(1, 0), (2, 45)], elsewhere: 5, missing_data: 50)
   })
 }
@@ -1310,22 +1283,18 @@ test "a removed region's air is elsewhere, and the rest of the trace stays as it
       upload_winds(november(1, hour), atlas.layout.everywhere(north: -3.09))
     }
 
-    _ = admin().post(
-      "/smoke-reports",
-      `{"place":{"latitude":29,"longitude":76.8},"seen_at":"2025-11-01T05:30:00Z"}`,
-    )
-
-    with_both = november_trace()
+    _ = report_smoke("2025-11-01T05:30:00Z", (29.0, 76.8))
+    with_both = get_trace(2)
     expect with_both.int_at("smoke_count") == 1
 
     _ = admin().delete("/regions/1")
-    with_home = november_trace()
+    with_home = get_trace(2)
     expect with_home.json_at("regions") == `[{"id":2,"name":"Home"}]`
     expect with_home.json_at("steps.2.percents") == percents_json([(2, 25)], 50, left_map: 25)
     expect_same_but_for_regions(with_home, with_both)
 
     _ = admin().delete("/regions/2")
-    with_none = november_trace()
+    with_none = get_trace(2)
     expect with_none.json_at("regions") == "[]"
     expect with_none.json_at("steps.2.percents") == percents_json([], 75, left_map: 25)
     expect_same_but_for_regions(with_none, with_both)
@@ -1336,13 +1305,13 @@ test "percents add up to 100, and a tie goes to the lowest id, and to a region b
   with_server(() => {
     set_up_north_and_home()
     upload_winds(six, atlas.layout.everywhere(north: -0.28))
-    reply = november_trace()
+    reply = get_trace(2)
     expect reply.json_at("steps.1.squares")
       == `[{"row":1,"column":1,"share":955000},{"row":2,"column":1,"share":45000}]`
     expect reply.json_at("steps.1.percents") == percents_json([(1, 5), (2, 95)])
 
     _ = admin().delete("/regions/1")
-    expect november_trace().json_at("steps.1.percents") == percents_json([(2, 96)], elsewhere: 4)
+    expect get_trace(2).json_at("steps.1.percents") == percents_json([(2, 96)], elsewhere: 4)
   })
 }
 
@@ -1352,8 +1321,7 @@ test "percents agree with the squares' shares as winds change, and use only thei
     fortnight.add_regions()
     expect add_region("on the other grid", atlas.home).status() == 201
     for day in [2, 6, 10, 12, 18] {
-      asked = "/trace?{fortnight.grid_and_monitor}&at={november(day)}&hours_back=60"
-      fortnight.expect_percents(admin().get(asked).body)
+      fortnight.expect_percents(get_trace(60, november(day), fortnight.grid_and_monitor).body)
     }
   })
 }
@@ -1365,9 +1333,9 @@ test "a trace sees the regions of one moment, while one takes another's place" {
       upload_winds(november(1, hour), atlas.layout.everywhere(north: -3.09))
     }
 
-    before = november_trace()
+    before = get_trace(2)
     replies = simulate(only: [], () => tasks.map_index(3, i => {
-      if i != 1 { return november_trace() }
+      if i != 1 { return get_trace(2) }
       expect admin().delete("/regions/1").status() == 204
       add_region("Hills", atlas.north)
     }))
@@ -1554,9 +1522,9 @@ fn set_up_team(name: Str) -> Customer {
   next = owner.get("/monitors/{id}/readings?limit=1").text_at("next")
   _ = owner.get("/monitors/{id}/readings?after={next}")
   _ = owner.delete("/monitors/{id}/readings?from=2025-10-01T00:00:00Z&until={six}")
-  _ = report_smoke(six, client: owner)
+  _ = report_smoke(six, client: owner, note: "stubble")
   _ = analyst.get("/grids/1/links?hour={six}&row=1&column=4")
-  _ = analyst.get("/trace?grid=1&monitor={id}&at={six}&hours_back=1")
+  _ = get_trace(1, of: "grid=1&monitor={id}", client: analyst)
   _ = analyst.get("/comparison?grid=1&monitor={id}&first_day=2025-11-01&last_day=2025-11-01")
   owner_id = monitor.int_at("added_by")
   Customer {

@@ -79,11 +79,13 @@ pub fn upload_winds(
   expect client.put("/grids/{grid_id}/winds/{hour}", json.encode(winds)).status() == expected_status
 }
 
-pub fn add_monitor(
-  client: TestClient,
-  place: Str = `{"latitude":28.64683351,"longitude":77.125}`,
-) -> Reply {
-  client.post("/monitors", "\{\"name\":\"Punjabi Bagh\",\"place\":{place}}")
+// A latitude and a longitude.
+pub type Place = (F64, F64)
+
+pub fn place_json(place: Place) -> Text { "\{\"latitude\":{place.0},\"longitude\":{place.1}}" }
+
+pub fn add_monitor(client: TestClient, place: Place = (28.64683351, 77.125)) -> Reply {
+  client.post("/monitors", "\{\"name\":\"Punjabi Bagh\",\"place\":{place_json(place)}}")
 }
 
 // Each reading is a time and its PM2.5.
@@ -92,25 +94,42 @@ pub fn add_readings(readings: [(Str, Str)], client: TestClient = admin()) -> Rep
   client.post("/monitors/1/readings", "\{\"readings\":[{items.join(",")}]}")
 }
 
-// The smoke is in row 1 of the small grid.
-pub fn report_smoke(seen_at: Str, longitude: F64 = 76.875, client: TestClient = admin()) -> Reply {
-  place = "\{\"latitude\":28.6,\"longitude\":{longitude}}"
-  client.post(
-    "/smoke-reports",
-    "\{\"place\":{place},\"seen_at\":\"{seen_at}\",\"note\":\"stubble\"}",
-  )
+pub fn report_smoke(
+  seen_at: Str,
+  place: Place = (28.6, 76.875),
+  client: TestClient = admin(),
+  note: Str? = none,
+) -> Reply {
+  noted = if note is some(text) { ",\"note\":\"{text}\"" } else { "" }
+  client.post("/smoke-reports", "\{\"place\":{place_json(place)},\"seen_at\":\"{seen_at}\"{noted}}")
 }
 
-pub fn report_fire(
-  latitude: Str,
-  longitude: Str,
-  seen_at: Str,
+pub const first_grid_and_monitor: Str = "grid=1&monitor=1"
+
+pub fn get_trace(
+  hours_back: Int,
+  at: Str = six,
+  of: Str = first_grid_and_monitor,
   client: TestClient = admin(),
-  note: Str = "",
 ) -> Reply {
-  place = "\{\"latitude\":{latitude},\"longitude\":{longitude}}"
-  client.post(
-    "/smoke-reports",
-    "\{\"place\":{place},\"seen_at\":\"{seen_at}\",\"note\":\"{note}\"}",
-  )
+  client.get("/trace?{of}&at={at}&hours_back={hours_back}")
+}
+
+// `more` goes on the end of the query.
+pub fn get_comparison(
+  more: Str = "",
+  hours_back: Int = 2,
+  first_day: Str = "2025-11-01",
+  last_day: Str = "2025-11-30",
+  of: Str = first_grid_and_monitor,
+) -> Reply {
+  period = "first_day={first_day}&last_day={last_day}"
+  admin().get("/comparison?{of}&{period}&hours_back={hours_back}{more}")
+}
+
+// Returns a line for each item of one of the reply's lists, with these of its fields.
+pub fn lines_of(reply: Reply, list: Str, fields: Str) -> List<Text> {
+  List.filled_by(reply.int_at("{list}.size"), i => {
+    fields.words().map(field => reply.json_at("{list}.{i}.{field}").replace(`"`, "")).join(" ")
+  })
 }
