@@ -19,7 +19,20 @@ import ./scene {
 with scenarios
 with Keys, KeyChecks = scene.test_keys()
 
-fn with_server(steps: fn()) { test_db.run(main, database.Migrations.steps, steps) }
+// The database has had `migrations` and then `inserts`, and the server does the rest as it starts.
+fn with_server(migrations: [db.Step] = all_migrations, inserts: [Sql] = [], steps: fn()) {
+  test_db.run(main, migrations, inserts: inserts, steps)
+}
+
+const all_migrations: List<db.Step> = database.Migrations.steps
+
+// The migrations of the last version that didn't have this table, index or rule.
+fn migrations_before(name: Str) -> List<db.Step> {
+  first = all_migrations.find_where(step => step.statement().with_placeholders().contains(name))
+    else panic("no migration has that name in it")
+
+  copy all_migrations[..first]
+}
 
 // ## Accounts
 
@@ -167,7 +180,7 @@ test "two requests at once can't both take an account's last monitor" {
     select 1, 'old', 28, 77 from generate_series(1, 999)
     """
 
-  test_db.run(main, database.Migrations.steps, inserts: [rows], () => {
+  with_server(inserts: [rows], () => {
     statuses = tasks.map_index(2, _ => add_monitor(admin()).status())
     expect statuses.sorted() == [201, 409]
   })
@@ -301,7 +314,7 @@ test "an account's reports are limited by the day" {
     from generate_series(1, 999) n
     """
 
-  test_db.run(main, database.Migrations.steps, inserts: [rows], () => {
+  with_server(inserts: [rows], () => {
     expect tasks.map_index(2, i => report_smoke(november(1 + i)).status()).sorted() == [201, 409]
     expect report_smoke(six, client: add_account("ann", "volunteer")).status() == 201
 
@@ -849,7 +862,7 @@ test "repeats that an older version saved still count, and none can be added whi
     select 1, '2025-11-01T06:00:00Z', 28.8, 76.8, '' from generate_series(1, 3)
     """
 
-  test_db.run(main, database.Migrations.steps[..9], inserts: [rows], () => {
+  with_server(migrations_before("smoke_report_by_sighting"), inserts: [rows], () => {
     atlas.add_map()
     for id in 1..=3 {
       expect get_trace(1).int_at("smoke_count") == 4 - id
@@ -1546,5 +1559,10 @@ fn set_up_team(name: Str) -> Customer {
 // This finds each route by itself, including any that's added later. Everyone may read everything.
 test "no route lets a role change what isn't its own" {
   set_time_limit(5m)
-  access_test.run(with_server, set_up_team, [:shared("/*")], read_rows: test_db.rows)
+  access_test.run(
+    steps => with_server(steps),
+    set_up_team,
+    [:shared("/*")],
+    read_rows: test_db.rows,
+  )
 }
