@@ -1,6 +1,5 @@
 // These tests run the real server. scene.tests has their helpers.
 import json
-import random
 import sql
 import tasks
 import url
@@ -8,9 +7,9 @@ import server/access_test { Customer }
 import server/db { Schema }
 import server/scenarios { Reply, TestClient, anonymous, wait }
 import server/test_db
-import ./fortnight
-import ./atlas { Morning, add_region, at_monitor, expect_no_ranking, run_of }
-import ./scene {
+import ./server_tests/helpers/fortnight
+import ./server_tests/helpers/atlas { Morning, add_region, at_monitor, expect_no_ranking, run_of }
+import ./server_tests/helpers/scene {
   add_account, add_grid, add_monitor, add_readings, admin, before_six, november, six,
   get_comparison, get_trace, lines_of, report_smoke, small_layout, upload_winds, Layout, Speeds,
   Winds,
@@ -20,312 +19,18 @@ with scenarios
 with Keys, KeyChecks = scene.test_keys()
 
 // The database has had `migrations` and then `inserts`, and the server does the rest as it starts.
-fn with_server(migrations: [db.Step] = all_migrations, inserts: [Sql] = [], steps: fn()) {
+pub fn with_server(migrations: [db.Step] = all_migrations, inserts: [Sql] = [], steps: fn()) {
   test_db.run(main, migrations, inserts: inserts, steps)
 }
 
-const all_migrations: List<db.Step> = database.Migrations.steps
+pub const all_migrations: List<db.Step> = database.Migrations.steps
 
 // The migrations of the last version that didn't have this table, index or rule.
-fn migrations_before(name: Str) -> List<db.Step> {
+pub fn migrations_before(name: Str) -> List<db.Step> {
   first = all_migrations.find_where(step => step.statement().with_placeholders().contains(name))
     else panic("no migration has that name in it")
 
   copy all_migrations[..first]
-}
-
-// ## Accounts
-
-test "only analysts hand out tokens, and a new token ends the last one" {
-  with_server(() => {
-    ann = add_account("ann", "volunteer")
-    expect anonymous().post("/accounts/2/token", "").status() == 401
-    expect ann.post("/accounts/2/token", "").status() == 403
-    expect admin().post("/accounts/2/token", "").status() == 201
-    expect ann.post("/accounts/2/token", "").status() == 401
-  })
-}
-
-// ## Grids
-
-test "only an analyst adds a grid, and its name is its own" {
-  with_server(() => {
-    expect add_grid(add_account("ann", "volunteer")).status() == 403
-    added = add_grid(add_account("bo", "analyst"))
-    expect added.status() == 201 and added.int_at("layout.column_count") == 6
-    expect add_grid(admin()).status() == 409
-    expect add_account("cy", "campaigner").get("/grids").text_at("items.0.name") == "plain"
-  })
-}
-
-test "a grid has to have squares, and to fit on the globe" {
-  with_server(() => {
-    for bad in [
-      Layout { ..small_layout, south: 84.5 },
-      Layout { ..small_layout, south: -85.1 },
-      Layout { ..small_layout, west: 179.0 },
-      Layout { ..small_layout, square_degrees: 0.0 },
-      Layout { ..small_layout, row_count: 0 },
-      Layout { ..small_layout, column_count: 121 },
-    ] {
-      expect add_grid(admin(), layout: bad).status() == 400
-    }
-  })
-}
-
-// ## Winds
-
-fn delhi_links(hour: Str = six) -> Reply {
-  admin().get("/grids/1/links?hour={hour}&row=1&column=4")
-}
-
-test "an hour's winds link a square to those upwind, and can be corrected" {
-  with_server(() => {
-    _ = add_grid(admin())
-    expect delhi_links().body
-      == `{"hour":"2025-11-01T05:00:00.000Z","squares":[],"left_map":0,"missing_data":1000000}`
-
-    // In an hour, 3.39 m/s is half a square.
-    upload_winds(six, small_layout.everywhere(east: 3.39))
-    expect delhi_links().json_at("squares")
-      == `[{"row":1,"column":3,"share":500000},{"row":1,"column":4,"share":500000}]`
-
-    upload_winds(six, small_layout.everywhere(east: -10.17))
-    expect delhi_links().body
-      == `{"hour":"2025-11-01T05:00:00.000Z","squares":[{"row":1,"column":5,"share":500000}],"left_map":500000,"missing_data":0}`
-
-    expect delhi_links("2025-11-01T07:00:00Z").int_at("missing_data") == 1_000_000
-    expect admin().get("/grids/1/links?hour={six}&row=3&column=4").status() == 400
-  })
-}
-
-test "each square gets its own wind, with rows from the south and columns from the west" {
-  with_server(() => {
-    _ = add_grid(admin())
-    var winds = small_layout.everywhere()
-    winds.north[0][2] = -1.94
-    winds.east[1][4] = 6.78
-    winds.east[2][1] = none
-    upload_winds(six, winds)
-    for row in 0..3 {
-      for column in 0..6 {
-        expect admin().get("/grids/1/links?hour={six}&row={row}&column={column}").json_at("squares")
-          == match (row, column) {
-            (0, 2) => `[{"row":0,"column":2,"share":749000},{"row":1,"column":2,"share":251000}]`
-            (1, 4) => `[{"row":1,"column":3,"share":1000000}]`
-            (2, 1) => "[]"
-            else => "[\{\"row\":{row},\"column\":{column},\"share\":1000000}]"
-          }
-      }
-    }
-  })
-}
-
-test "a square with half of a wind has none" {
-  with_server(() => {
-    _ = add_grid(admin())
-    upload_winds(six, small_layout.everywhere(east: 3.0, north: none))
-    expect delhi_links().int_at("missing_data") == 1_000_000
-  })
-}
-
-test "winds are refused whole if they don't fit the grid, the hour or the weather" {
-  with_server(() => {
-    good = small_layout.everywhere(east: 1.0, north: 1.0)
-    upload_winds(six, good, expected_status: 404)
-    _ = add_grid(admin())
-    upload_winds(six, good, client: add_account("ann", "volunteer"), expected_status: 403)
-    upload_winds("2025-11-01T06:30:00Z", good, expected_status: 400)
-    for bad in [
-      small_layout.everywhere(east: -999.0, north: 1.0),
-      small_layout.everywhere(east: -999.0, north: none),
-      Winds { ..good, north: good.north.map(row => row + row) },
-      Winds { ..good, north: good.north + good.north },
-    ] {
-      upload_winds(six, bad, expected_status: 400)
-    }
-
-    expect delhi_links().int_at("missing_data") == 1_000_000
-  })
-}
-
-// ## Monitors
-
-test "everyone sees a monitor, and only its volunteer or an analyst removes it" {
-  with_server(() => {
-    (ann, bo) = (add_account("ann", "volunteer"), add_account("bo", "volunteer"))
-    cy = add_account("cy", "campaigner")
-    expect add_monitor(cy).status() == 403
-    expect add_monitor(ann).int_at("id") == 1 and add_monitor(ann).int_at("id") == 2
-    expect cy.get("/monitors").json_at("items.0.place")
-      == `{"latitude":28.646834,"longitude":77.125000}`
-    expect anonymous().get("/monitors").status() == 401
-
-    expect bo.delete("/monitors/1").status() == 403 and bo.delete("/monitors/9").status() == 404
-    expect ann.delete("/monitors/1").status() == 204
-      and admin().delete("/monitors/2").status() == 204
-    expect cy.get("/monitors").int_at("items.size") == 0
-  })
-}
-
-test "a monitor has to be on the globe" {
-  with_server(() => {
-    expect add_monitor(admin(), (91.0, 77.0)).text_at("field") == "place"
-  })
-}
-
-test "two requests at once can't both take an account's last monitor" {
-  rows: Sql = """
-    insert into monitor (added_by, name, latitude, longitude)
-    select 1, 'old', 28, 77 from generate_series(1, 999)
-    """
-
-  with_server(inserts: [rows], () => {
-    statuses = tasks.map_index(2, _ => add_monitor(admin()).status())
-    expect statuses.sorted() == [201, 409]
-  })
-}
-
-// ## Readings
-
-fn saved_readings(query: Str = "") -> Text {
-  admin().get("/monitors/1/readings{query}").json_at("items")
-}
-
-test "a reading that's sent again replaces the first, and a stretch can be removed" {
-  with_server(() => {
-    ann = add_account("ann", "volunteer")
-    _ = add_monitor(ann)
-    expect add_readings([(six, "900"), ("2025-11-01T07:00:00Z", "80")], ann).status() == 204
-    expect add_readings([("2025-11-01T11:30:00+05:30", "90.126")], ann).status() == 204
-    first = `{"taken_at":"2025-11-01T06:00:00.000Z","pm25":90.13}`
-    second = `{"taken_at":"2025-11-01T07:00:00.000Z","pm25":80.00}`
-    expect saved_readings() == "[{first},{second}]"
-    expect saved_readings("?from=2025-11-01T07:00:00Z") == "[{second}]"
-
-    expect ann.delete("/monitors/1/readings").status() == 400
-    expect ann.delete("/monitors/1/readings?from={six}&until=2025-11-01T07:00:00Z").status() == 204
-    expect saved_readings() == "[{second}]"
-
-    expect ann.delete("/monitors/1").status() == 204
-    expect test_db.rows("select * from reading").is_empty()
-  })
-}
-
-test "removing a stretch leaves the readings on both sides of it" {
-  with_server(() => {
-    _ = add_monitor(admin())
-    (before, after) = ("2025-11-01T05:59:59.999Z", "2025-11-01T07:00:00.000Z")
-    _ = add_readings([(before, "1"), (six, "2"), ("2025-11-01T06:59:59Z", "3"), (after, "4")])
-    expect admin().delete("/monitors/1/readings?from={six}&until={after}").status() == 204
-    expect saved_readings()
-      == "[\{\"taken_at\":\"{before}\",\"pm25\":1.00},\{\"taken_at\":\"{after}\",\"pm25\":4.00}]"
-  })
-}
-
-test "a reading or a report may be five minutes ahead, and no more" {
-  with_server(() => {
-    _ = add_monitor(admin())
-    (ahead, too_far) = ("{Clock.now() + 5m}", "{Clock.now() + 5m + 10s}")
-    expect add_readings([(ahead, "70")]).status() == 204 and report_smoke(ahead).status() == 201
-    expect add_readings([(too_far, "70")]).status() == 400 and report_smoke(too_far).status() == 400
-  })
-}
-
-test "a volunteer can't change another's readings, and an analyst can" {
-  with_server(() => {
-    (ann, bo) = (add_account("ann", "volunteer"), add_account("bo", "volunteer"))
-    _ = add_monitor(ann)
-    expect add_readings([(six, "70")], admin()).status() == 204
-    before = saved_readings()
-    expect add_readings([(six, "1")], bo).status() == 403
-    expect bo.delete("/monitors/1/readings?from={six}&until=2028-01-01T00:00:00Z").status() == 403
-    expect saved_readings() == before
-  })
-}
-
-test "one bad reading refuses its whole batch" {
-  with_server(() => {
-    expect add_readings([(six, "70")]).status() == 404
-    _ = add_monitor(admin())
-    for bad in [
-      ("2025-11-02T06:00:00Z", "-1"),
-      ("2025-11-02T06:00:00Z", "9999"),
-      ("2027-03-01T10:00:00Z", "70"),
-      ("1969-12-31T23:59:59Z", "70"),
-      ("2025-11-01T11:30:00+05:30", "71"),
-    ] {
-      expect add_readings([(six, "70"), bad]).status() == 400
-    }
-
-    expect saved_readings() == "[]"
-  })
-}
-
-test "two batches at once are each saved whole" {
-  with_server(() => {
-    _ = add_monitor(admin())
-    statuses = tasks.map_index(2, i => {
-      add_readings([(six, "{i}"), ("2025-11-01T07:00:00Z", "{i}")]).status()
-    })
-
-    expect statuses == [204, 204]
-    saved = admin().get("/monitors/1/readings")
-    expect saved.int_at("items.size") == 2
-    expect saved.json_at("items.0.pm25") == saved.json_at("items.1.pm25")
-  })
-}
-
-// ## Smoke
-
-test "everyone sees a report, and only its volunteer or an analyst removes it" {
-  with_server(() => {
-    (ann, bo) = (add_account("ann", "volunteer"), add_account("bo", "volunteer"))
-    cy = add_account("cy", "campaigner")
-    expect report_smoke(six, client: cy).status() == 403
-    expect report_smoke("2027-03-02T00:00:00Z", client: ann).text_at("field") == "seen_at"
-    expect report_smoke(six, client: ann).int_at("id") == 1
-    expect report_smoke("2025-11-01T05:00:00Z", client: ann).int_at("id") == 2
-    expect cy.get("/smoke-reports").int_at("items.0.id") == 2
-    expect cy.get("/smoke-reports?from={six}").int_at("items.size") == 1
-
-    expect bo.delete("/smoke-reports/1").status() == 403
-    expect ann.delete("/smoke-reports/1").status() == 204
-    expect ann.delete("/smoke-reports/1").status() == 404
-    expect admin().delete("/smoke-reports/2").status() == 204
-    expect cy.get("/smoke-reports").int_at("items.size") == 0
-  })
-}
-
-// This runs many times, and loses a different reply inside `simulate` each time.
-test "a retry doesn't report the same smoke twice, even if a reply is lost" {
-  with_server(() => {
-    ann = add_account("ann", "volunteer").with_header("idempotency-key", "k")
-    _ = simulate(only: [:lost_reply], () => report_smoke(six, client: ann, note: "stubble"))
-    expect report_smoke(six, client: ann, note: "stubble").status() == 201
-    expect ann.get("/smoke-reports").int_at("items.size") == 1
-  })
-}
-
-test "an account's reports are limited by the day" {
-  rows: Sql = """
-    insert into smoke_report (added_by, added_at, seen_at, latitude, longitude, note)
-    select 1, now() - interval '22 hours 55 minutes', now(), 28, n / 10.0, ''
-    from generate_series(1, 999) n
-    """
-
-  with_server(inserts: [rows], () => {
-    expect tasks.map_index(2, i => report_smoke(november(1 + i)).status()).sorted() == [201, 409]
-    expect report_smoke(six, client: add_account("ann", "volunteer")).status() == 201
-
-    // Removing a report makes room for one more.
-    expect admin().delete("/smoke-reports/1").status() == 204
-    expect report_smoke(november(3)).status() == 201
-    refused = report_smoke(november(4))
-    expect refused.status() == 409 and refused.text_at("code") == "over_quota"
-    wait(10m)
-    expect report_smoke(november(4)).status() == 201
-  })
 }
 
 // ## Traces
@@ -787,90 +492,6 @@ test "min_hours is from 1 to 24, and max_missing from 0 to 500,000" {
     for bad in ["-1", "500001", "", "0.02", "none"] {
       expect get_comparison("&max_missing={bad}").status() == 400
     }
-  })
-}
-
-// ## Repeated reports
-
-fn smoke_at_home() -> Int { get_comparison(hours_back: 6).int_at("regions.0.bad_smoke") }
-
-test "a volunteer's report counts once, however often it's sent and however it's written" {
-  with_server(() => {
-    atlas.add_map()
-    _ = add_region("Home", atlas.home)
-    atlas.add_twenty_days()
-    ann = add_account("ann", "volunteer")
-    replies = tasks.map_index(32, _ => report_smoke(six, at_monitor, ann))
-    expect replies.map(reply => reply.status()).sorted() == [201] + List.filled(31, 409)
-    expect smoke_at_home() == 29_166
-    expect report_smoke(six, at_monitor, ann, note: "still burning").status() == 409
-    expect report_smoke(six, (28.8000001, 76.8), ann).status() == 409
-    expect report_smoke("2025-11-01T11:30:00+05:30", at_monitor, ann).status() == 409
-
-    bo = add_account("bo", "volunteer").with_header("idempotency-key", "k")
-    first = report_smoke(six, at_monitor, bo, note: "")
-    retry = report_smoke(six, at_monitor, bo, note: "")
-    expect first.status() == 201 and retry.status() == 201 and retry.body == first.body
-    expect smoke_at_home() == 58_333
-
-    id = replies.filter(reply => reply.status() == 201)[0].int_at("id")
-    expect ann.delete("/smoke-reports/{id}").status() == 204
-    expect report_smoke(six, at_monitor, ann).status() == 201
-    expect report_smoke("2025-11-01T06:00:01Z", at_monitor, ann).status() == 201
-  })
-}
-
-// Each field has two values, as close together as they can be kept.
-data Fire { account: Int, north: Int, east: Int, later: Int }
-
-fn Fire.report(self, clients: [TestClient], note: Str) -> Reply {
-  seen_at = "2025-11-01T06:00:00.00000{@later}Z"
-  place = (28.8 + F64(@north) / 1e6, 76.8 + F64(@east) / 1e6)
-  report_smoke(seen_at, place, clients[@account], note)
-}
-
-test "of any reports sent at once, an account adds just those that it doesn't have" {
-  var rng = random.new(each(1, 2, 3))
-  with_server(() => {
-    clients = [admin(), add_account("ann", "volunteer")]
-    var saved = Map<Fire, Int>()
-    for _ in 0..10 {
-      fires = List.filled_by(8, _ => {
-        Fire { account: rng.below(2), north: rng.below(2), east: rng.below(2), later: rng.below(2) }
-      })
-
-      for i, reply in tasks.map_index(fires.size, i => fires[i].report(clients, "note {i}")) {
-        if reply.status() == 409 { continue }
-        expect reply.status() == 201 and not saved.has(fires[i])
-        saved[fires[i]] = reply.int_at("id")
-      }
-
-      expect fires.all(fire => saved.has(fire))
-      expect admin().get("/smoke-reports").int_at("items.size") == saved.size
-      for fire in saved.keys() {
-        if rng.below(3) > 0 { continue }
-        expect admin().delete("/smoke-reports/{saved[fire]}").status() == 204
-        _ = saved.swap_remove(fire)
-      }
-    }
-  })
-}
-
-test "repeats that an older version saved still count, and none can be added while one is left" {
-  rows: Sql = """
-    insert into smoke_report (added_by, seen_at, latitude, longitude, note)
-    select 1, '2025-11-01T06:00:00Z', 28.8, 76.8, '' from generate_series(1, 3)
-    """
-
-  with_server(migrations_before("smoke_report_by_sighting"), inserts: [rows], () => {
-    atlas.add_map()
-    for id in 1..=3 {
-      expect get_trace(1).int_at("smoke_count") == 4 - id
-      expect report_smoke(six, at_monitor).status() == 409
-      expect admin().delete("/smoke-reports/{id}").status() == 204
-    }
-
-    expect report_smoke(six, at_monitor).status() == 201
   })
 }
 
