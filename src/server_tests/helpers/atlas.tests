@@ -2,7 +2,7 @@
 // of November 2025.
 import server/scenarios { Reply, TestClient }
 import ./scene {
-  Layout, Place, place_json, add_grid, add_monitor, add_readings, admin, november, upload_winds,
+  Layout, Place, add_grid, add_monitor, add_readings, admin, november, place_json, upload_winds,
 }
 
 pub const layout = Layout {
@@ -111,6 +111,8 @@ pub fn set_up(on_clean_days: Morning, clean_days: Size = 5) {
   measure(1, 5, bad)
   if clean_days > 0 { measure(6, 5 + clean_days, clean) }
 }
+
+// ## Comparisons
 
 // The comparison counted so many days of each kind, and both of its lists are empty.
 pub fn expect_no_ranking(reply: Reply, bad_days: Int, clean_days: Int) {

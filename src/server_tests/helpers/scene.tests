@@ -5,6 +5,8 @@ import keys { FakeKeys }
 import time
 import server/scenarios { Reply, TestClient, as_user }
 
+// ## Callers
+
 const admin_token: Str = "the admin's token for tests"
 
 // The test database accepts any client, so its password is empty.
@@ -24,6 +26,8 @@ pub fn add_account(name: Str, role: Str) -> TestClient {
   with_token(name, admin().post("/accounts/{id}/token", "").text_at("token"))
 }
 
+// ## Times
+
 // An hour of UTC, in November 2025. Either number may run over, so day 0 is 31 October.
 pub fn november(day: Int, hour: Int = 6) -> Text {
   first = time.parse("2025-11-01T00:00:00Z") else panic("not a time")
@@ -34,6 +38,8 @@ pub fn november(day: Int, hour: Int = 6) -> Text {
 pub const six: Str = "2025-11-01T06:00:00Z"
 
 pub fn before_six(hours: Int) -> Text { november(1, 6 - hours) }
+
+// ## Adding data
 
 // Unlike the server's own Grid, this can hold a layout that should be refused.
 pub data Layout is Json {
@@ -103,6 +109,8 @@ pub fn report_smoke(
   noted = if note is some(text) { ",\"note\":\"{text}\"" } else { "" }
   client.post("/smoke-reports", "\{\"place\":{place_json(place)},\"seen_at\":\"{seen_at}\"{noted}}")
 }
+
+// ## Asking, and reading replies
 
 pub const first_grid_and_monitor: Str = "grid=1&monitor=1"
 
