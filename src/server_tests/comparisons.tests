@@ -8,7 +8,7 @@ import ./helpers/atlas { Morning, add_region, expect_no_ranking, run_of }
 import ./helpers/fortnight
 import ./helpers/scene {
   Layout, add_grid, add_monitor, add_readings, admin, get_comparison, lines_of, november,
-  report_smoke, small_layout, upload_winds,
+  report_smoke, six, small_layout, upload_winds,
 }
 
 with scenarios
@@ -198,6 +198,20 @@ test "a day without winds is listed but not compared, and its hours count once e
     expect reply.json_at("days.0.is_compared") == "false"
     month = get_comparison("&min_hours=1", hours_back: 1)
     expect month.int_at("clean_days") == 5 and month.int_at("days.size") == 13
+  })
+}
+
+test "a day's mean is rounded to a hundredth before the day is judged" {
+  with_server(() => {
+    atlas.add_map()
+    for (day, readings) in [(1, ["60", "60", "60.01"]), (2, ["60", "60.01", "60.01"])] {
+      for i, pm25 in readings {
+        expect add_readings([(november(day, 6 + i), pm25)]).status() == 204
+      }
+    }
+
+    expect lines_of(get_comparison(hours_back: 6), "days", "mean_pm25 is_bad")
+      == ["60.00 false", "60.01 true"]
   })
 }
 
@@ -405,6 +419,20 @@ test "a region's smoke is the mean, over a kind of day's traces, of the air that
 
     expect region_fields(get_comparison(), "name bad_smoke clean_smoke")
       == ["North 16666 4166", "Home 0 0", "Corner 0 0"]
+  })
+}
+
+test "a report is in a region if its square is, whichever side of the outline its place is on" {
+  with_server(() => {
+    atlas.add_map()
+    atlas.add_twenty_days()
+    home = add_region("Home", [(28.78, 76.78), (28.78, 76.95), (28.95, 76.95), (28.95, 76.78)])
+    expect home.json_at("squares") == `[{"row":1,"column":1}]`
+    for (place, bad_smoke) in [((28.92, 76.92), 0), ((28.72, 76.72), 29_166)] {
+      expect report_smoke(six, place).status() == 201
+      expect region_fields(get_comparison(hours_back: 6), "bad_smoke clean_smoke score chance")
+        == ["{bad_smoke} 0 0.0000 1.0000"]
+    }
   })
 }
 

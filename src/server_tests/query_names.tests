@@ -6,7 +6,7 @@ import server/scenarios { Reply, TestClient, anonymous }
 import server/test_db
 import /src/main { with_server }
 import ./helpers/atlas { expect_no_ranking }
-import ./helpers/scene { admin, november, report_smoke, six, small_layout }
+import ./helpers/scene { add_account, admin, november, report_smoke, six, small_layout }
 
 with scenarios
 with Keys, keys.KeyChecks = scene.test_keys()
@@ -50,6 +50,23 @@ test "a request to remove an hour's readings doesn't remove the monitor, if its 
     expect admin().get("/monitors/1/readings").int_at("items.size") == 480
     expect admin().delete("/monitors/1/readings?{one_hour}").status() == 204
     expect admin().get("/monitors/1/readings").int_at("items.size") == 479
+  })
+}
+
+test "a stranger and the wrong role are refused before a stray name is" {
+  with_server(() => {
+    atlas.add_map()
+    expect anonymous().delete("/monitors/1?x=1").status() == 401
+    expect add_account("cy", "campaigner").delete("/monitors/1?x=1").status() == 403
+    expect_refused_name(add_account("bo", "analyst").delete("/monitors/1?x=1"), "x")
+  })
+}
+
+test "a name can't be given twice" {
+  with_server(() => {
+    atlas.add_map()
+    reply = admin().get("/trace?grid=1&monitor=1&at={six}&hours_back=1&hours_back=2")
+    expect_refused_name(reply, "hours_back")
   })
 }
 

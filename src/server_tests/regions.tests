@@ -73,6 +73,18 @@ test "a region can't share a square or a name with another of its grid's" {
   })
 }
 
+test "names are compared exactly, and an outline with no square is refused before its name" {
+  with_server(() => {
+    atlas.add_map()
+    expect add_region("North", [(28.9, 76.5), (28.9, 77.1), (29.1, 77.1), (29.1, 76.5)]).status()
+      == 201
+    expect add_region("north", [(28.5, 76.5), (28.5, 77.1), (28.7, 77.1), (28.7, 76.5)]).status()
+      == 201
+    refused = add_region("North", [(28.5, 76.5), (28.5, 76.55), (28.55, 76.5)])
+    expect refused.status() == 400 and refused.text_at("field") == "outline"
+  })
+}
+
 test "of ten requests at once for a square that was freed, exactly one gets it" {
   with_server(() => {
     atlas.add_map()

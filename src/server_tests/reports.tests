@@ -7,7 +7,7 @@ import server/scenarios { Reply, TestClient, wait }
 import /src/main { migrations_before, with_server }
 import ./helpers/atlas { add_region, at_monitor }
 import ./helpers/scene {
-  add_account, admin, get_comparison, get_trace, november, report_smoke, six,
+  add_account, admin, get_comparison, get_trace, lines_of, november, report_smoke, six,
 }
 
 with scenarios
@@ -29,6 +29,20 @@ test "everyone sees a report, and only its volunteer or an analyst removes it" {
     expect ann.delete("/smoke-reports/1").status() == 404
     expect admin().delete("/smoke-reports/2").status() == 204
     expect cy.get("/smoke-reports").int_at("items.size") == 0
+  })
+}
+
+test "reports of one moment are paged by id, and a period leaves out its end" {
+  with_server(() => {
+    atlas.add_map()
+    for longitude in [76.83, 76.82, 76.81] { _ = report_smoke(six, (28.8, longitude)) }
+    expect report_smoke(november(1, 7), at_monitor).int_at("id") == 4
+
+    asked = "/smoke-reports?until=2025-11-01T07:00:00Z&limit=2"
+    first = admin().get(asked)
+    expect lines_of(first, "items", "id") == ["1", "2"]
+    second = admin().get("{asked}&after={first.text_at("next")}")
+    expect lines_of(second, "items", "id") == ["3"] and not second.contains(`"next"`)
   })
 }
 

@@ -123,6 +123,24 @@ test "a trace has only the smoke that was seen while the air was there" {
   })
 }
 
+test "in a light wind, a trace meets yesterday's fire at home, and not one from five days before" {
+  with_server(() => {
+    atlas.add_map()
+    for back in 0..=120 {
+      upload_winds(before_six(back), atlas.layout.everywhere(north: -1.5))
+    }
+
+    expect report_smoke(before_six(120), at_monitor).status() == 201
+    yesterday = report_smoke(before_six(24), at_monitor).int_at("id")
+
+    reply = get_trace(120)
+    expect reply.int_at("smoke_count") == 1
+    expect lines_of(reply, "smoke", "report.id") == ["{yesterday}"]
+    expect 1240 <= reply.int_at("smoke.0.met.share") <= 1340
+    expect reply.json_at("steps.120.squares") == "[]"
+  })
+}
+
 test "smoke is listed by the air that it met, then by when it was seen, and then by id" {
   with_server(() => {
     set_up_westerly()
@@ -357,6 +375,17 @@ test "percents add up to 100, and a tie goes to the lowest id, and to a region b
 
     _ = admin().delete("/regions/1")
     expect get_trace(2).json_at("steps.1.percents") == percents_json([(2, 96)], elsewhere: 4)
+  })
+}
+
+test "a tie goes to elsewhere before left_map, and to left_map before missing_data" {
+  with_server(() => {
+    atlas.add_map()
+    upload_winds(six, atlas.layout.everywhere(north: -6.46))
+    reply = get_trace(2)
+    expect lines_of(reply, "steps", "left_map missing_data") == ["0 0", "45000 0", "45000 955000"]
+    expect reply.json_at("steps.1.percents") == percents_json([], elsewhere: 96, left_map: 4)
+    expect reply.json_at("steps.2.percents") == percents_json([], left_map: 5, missing_data: 95)
   })
 }
 
