@@ -1,22 +1,9 @@
 // Compares the squares that the air crossed on bad days with those that it crossed on clean ones.
-import time { Date }
 import ./chance { Chance }
-import ./footprint { Visit }
 import ./grid { Square }
+import ./scoring { Day, Days, MinDays, Score }
 
 part proofs/ranking
-
-pub data Day { is_bad: Bool, crossed: Set<Square>, visits: List<Visit> }
-
-// A date is a key, so no day can be counted twice.
-pub type Days = Map<Date, Day>
-
-// No caller can have a square ranked on fewer days than this.
-pub const least_days = 5
-pub type MinDays = Int where it >= least_days
-
-// With fewer bad days or fewer clean ones, nothing is scored: one day's wind may be chance.
-const least_of_each_kind = 5
 
 // A square, and how many days' air crossed it.
 pub data Tally { square: Square, bad_days: Size, clean_days: Size }
@@ -30,8 +17,6 @@ pub data Ranking {
   clean: List<Tally>,
   strongest: List<Int>,
 }
-
-pub type Score = Decimal(4)
 
 // The fraction of bad days that crossed a square, less the fraction of clean days that did. That's
 // 1 for a square that was crossed on every bad day and no clean one, and 0 for home, which is
@@ -48,24 +33,14 @@ pub spec fn is_score(
   on_clean: Int,
   clean_days: Int,
 ) -> Bool {
-  is_rounded(score, on_bad * clean_days - on_clean * bad_days, bad_days * clean_days)
-}
-
-// It's `leaning` out of `pairs`, to the nearest ten-thousandth.
-pub spec fn is_rounded(score: Score, leaning: Int, pairs: Int) -> Bool {
-  2 * (score.units * pairs - 10_000 * leaning).abs() <= pairs
-}
-
-// The pairs of a bad day and a clean one.
-pub spec fn pair_count(days: [Day]) -> Int {
-  days.count(day => day.is_bad) * days.count(day => not day.is_bad)
+  scoring.is_rounded(score, on_bad * clean_days - on_clean * bad_days, bad_days * clean_days)
 }
 
 // Takes one of this ranking's tallies.
 pub fn Ranking.score(self, tally: Tally) -> Score {
   claim is_score(result, tally.bad_days, @bad_days, tally.clean_days, @clean_days)
 
-  score_of(contrast(tally, @bad_days, @clean_days), @bad_days, @clean_days)
+  scoring.score_of(contrast(tally, @bad_days, @clean_days), @bad_days, @clean_days)
 }
 
 // The tally's square leans, and this ranking knows how many shifts are as strong.
@@ -85,22 +60,6 @@ pub fn Ranking.chance(self, tally: Tally) -> Chance {
   }
 
   chance.of(contrast(tally, @bad_days, @clean_days), @strongest)
-}
-
-// Whether each day was bad, in date order.
-pub fn labels_of(days: Days) -> List<Bool> {
-  require days.keys().is_sorted()
-  claim identical(result[..], days.values().map(day => day.is_bad)[..])
-
-  days.values().map(day => day.is_bad)
-}
-
-// Takes a score that's been multiplied by both totals.
-pub fn score_of(leaning: Int, bad_days: Size, clean_days: Size) -> Score {
-  claim is_rounded(result, leaning, bad_days * clean_days)
-
-  Score.from_ratio(leaning, bad_days * clean_days, :half_even)
-    else panic("a place is only scored if there are days of both kinds")
 }
 
 pub spec fn bad_crossings(days: [Day], square: Square) -> Int {
@@ -125,12 +84,8 @@ pub spec fn lean(days: [Day], square: Square) -> Int {
     - clean_crossings(days, square) * days.count(day => day.is_bad)
 }
 
-pub spec fn has_five_of_each_kind(days: [Day]) -> Bool {
-  days.count(day => day.is_bad) >= 5 and days.count(day => not day.is_bad) >= 5
-}
-
 pub spec fn has_enough_days(square: Square, days: [Day], min_days: Int) -> Bool {
-  has_five_of_each_kind(days)
+  scoring.has_five_of_each_kind(days)
     and bad_crossings(days, square) + clean_crossings(days, square) >= max(min_days, 5)
 }
 
@@ -180,7 +135,7 @@ pub fn rank(days: Days, min_days: MinDays) -> Ranking {
   claim every tally in result.dirty { is_well_founded(tally, days.values(), min_days) }
   claim every tally in result.clean { is_well_founded(tally, days.values(), min_days) }
 
-  claim has_five_of_each_kind(days.values())
+  claim scoring.has_five_of_each_kind(days.values())
     or (result.dirty.is_empty() and result.clean.is_empty())
 
   // No place is blamed unless a greater fraction of the bad days than of the clean ones crossed it.
@@ -209,7 +164,7 @@ pub fn rank(days: Days, min_days: MinDays) -> Ranking {
   all_days = days.values()
   bad_days = all_days.count(day => day.is_bad)
   clean_days = all_days.count(day => not day.is_bad)
-  if not has_both_kinds(all_days) {
+  if not scoring.has_both_kinds(all_days) {
     return Ranking { bad_days, clean_days, dirty: [], clean: [], strongest: [] }
   }
 
@@ -257,15 +212,8 @@ pub fn rank(days: Days, min_days: MinDays) -> Ranking {
 
   dirty.sort_by(tally => place_in_order(tally, bad_days, clean_days))
   clean.sort_by(tally => place_in_order(tally, bad_days, clean_days))
-  strongest = strongest_by_shift(all_days, labels_of(days), crossed.keys(), min_days)
+  strongest = strongest_by_shift(all_days, scoring.labels_of(days), crossed.keys(), min_days)
   Ranking { bad_days, clean_days, dirty, clean, strongest }
-}
-
-// Whether there are enough bad days and enough clean ones to score anything.
-pub fn has_both_kinds(days: [Day]) -> Bool {
-  claim result == has_five_of_each_kind(days)
-
-  min(days.count(day => day.is_bad), days.count(day => not day.is_bad)) >= least_of_each_kind
 }
 
 // Every square with enough days takes part, even one whose real score is 0.

@@ -1,4 +1,5 @@
 import random
+import time { Date }
 import ./samples { at }
 
 // Each day says whether it was bad, and which columns of row 0 it crossed.

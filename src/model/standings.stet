@@ -1,7 +1,7 @@
 // Compares the time that the air spent in each region on bad days with that on clean ones.
 import ./chance { Chance }
 import ./footprint { Visit }
-import ./ranking { Day, Days, MinDays, Score }
+import ./scoring { Day, Days, MinDays, Score }
 
 part proofs/standings
 
@@ -34,7 +34,7 @@ spec fn Summary.is_true(self, days: [Day], region: Int, is_bad: Bool) -> Bool {
 }
 
 spec fn has_enough_days(region: Int, days: [Day], min_days: Int) -> Bool {
-  ranking.has_five_of_each_kind(days)
+  scoring.has_five_of_each_kind(days)
     and days.count(day => visit(day, region).minutes >= 1) >= max(min_days, 5)
 }
 
@@ -90,7 +90,7 @@ pub spec fn Standing.is_true(
     and @clean.is_true(days, region, false)
     and if has_enough_days(region, days, min_days) {
       @score is some(score)
-        and ranking.is_rounded(score, lean, ranking.pair_count(days))
+        and scoring.is_rounded(score, lean, scoring.pair_count(days))
         and @chance is some(luck)
         and chance.is_fraction(
           luck,
@@ -107,7 +107,7 @@ pub fn of(days: Days, region_count: Size, min_days: MinDays) -> List<Standing> {
   claim result.size == region_count
   claim every standing in result {
     if standing.score is not none or standing.chance is not none {
-      ranking.has_five_of_each_kind(days.values())
+      scoring.has_five_of_each_kind(days.values())
         and standing.bad.days + standing.clean.days >= max(min_days, 5)
     }
   }
@@ -116,7 +116,7 @@ pub fn of(days: Days, region_count: Size, min_days: MinDays) -> List<Standing> {
     standing.is_true(region, days.values(), region_count, min_days)
   }
 
-  (all_days, shifts) = (days.values(), chance.all_shifts(ranking.labels_of(days)))
+  (all_days, shifts) = (days.values(), chance.all_shifts(scoring.labels_of(days)))
   (bad_days, clean_days) =
     (all_days.count(day => day.is_bad), all_days.count(day => not day.is_bad))
   leans = List.filled_by(region_count, region => leans_of(region, all_days, shifts, min_days))
@@ -136,7 +136,7 @@ pub fn of(days: Days, region_count: Size, min_days: MinDays) -> List<Standing> {
     Standing {
       bad: summary(all_days, region, true),
       clean: summary(all_days, region, false),
-      score: lean.map(real => ranking.score_of(real, bad_days, clean_days)),
+      score: lean.map(real => scoring.score_of(real, bad_days, clean_days)),
       chance: lean.map(real => chance.of(real, strongest)),
     }
   })
@@ -178,7 +178,7 @@ fn leans_of(region: Size, days: [Day], shifts: [List<Bool>], min_days: MinDays) 
   }
 
   minutes = days.map(day => day.visits[region].minutes)
-  if not ranking.has_both_kinds(days) or minutes.count(each => each >= 1) < min_days { return none }
+  if not scoring.has_both_kinds(days) or minutes.count(each => each >= 1) < min_days { return none }
 
   // A day's margin counts the days with fewer minutes, less those with more. The bad days' margins
   // add up to the lean, since in a pair of two bad days, what one gains the other loses.

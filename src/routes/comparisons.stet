@@ -14,7 +14,8 @@ import /src/model/grid { Grid, Square }
 import /src/model/hours { Hour }
 import /src/model/links { Ground }
 import /src/model/pollution { Micrograms, Pm25 }
-import /src/model/ranking { MinDays, Ranking, Tally }
+import /src/model/ranking { Ranking, Tally }
+import /src/model/scoring { MinDays }
 import /src/model/smoke
 import /src/model/standings { Standing, Summary }
 import ./grids
@@ -43,7 +44,7 @@ pub data Question is http.Query {
   last_day: Day,
   hours_back: HoursBack = 48,
   bad_above: Pm25 = 60,
-  min_days: MinDays = ranking.least_days,
+  min_days: MinDays = scoring.least_days,
   min_hours: MinHours = 16,
   max_missing: MaxMissing = 20_000,  // That's less than one lost hour's air, which is 41,667.
   top: Top = 20,
@@ -65,7 +66,7 @@ data DayView {
 
 data RankedSquare {
   square: MapSquare,
-  score: ranking.Score,
+  score: scoring.Score,
   chance: Chance,
   bad_days: Int,
   clean_days: Int,
@@ -80,7 +81,7 @@ data RegionView {
   clean_minutes: Int?,
   bad_smoke: Int?,
   clean_smoke: Int?,
-  score: ranking.Score?,
+  score: scoring.Score?,
   chance: Chance?,
 }
 
@@ -97,7 +98,7 @@ data Comparison is Json {
 
 // No date is listed twice. A day is bad if its mean is over the line, and counts if it has enough
 // readings and enough winds. No other day counts.
-spec fn is_as_listed(counted: ranking.Days, listed: [DayView], asked: Question) -> Bool {
+spec fn is_as_listed(counted: scoring.Days, listed: [DayView], asked: Question) -> Bool {
   listed.all_distinct(day => day.date)
     and counted.size == listed.count(day => day.is_compared)
     and every day in listed {
@@ -112,7 +113,7 @@ spec fn is_as_listed(counted: ranking.Days, listed: [DayView], asked: Question) 
 // Each day's lost air, squares and regions are from a footprint of all 24 of its hours, and no
 // others.
 spec fn is_traced(
-  counted: ranking.Days,
+  counted: scoring.Days,
   listed: [DayView],
   named: [Region],
   hours_back: HoursBack,
@@ -179,7 +180,7 @@ fn compare(_: SignedIn<Text>, request: http.Request, asked: Question) -> Compari
   var weather = Weather { ground: Ground(layout), fields: Map() }
   var seen = smoke.Counts {}
   var next_unread = first - Hour(asked.hours_back)
-  var compared = Map<Date, ranking.Day>(), days = List<DayView>()
+  var compared = Map<Date, scoring.Day>(), days = List<DayView>()
   measured_days = pollution.by_day(measured)
   for date, day in measured_days {
     invariant every listed in days { not _rest.has(listed.date) }
@@ -229,7 +230,7 @@ fn compare(_: SignedIn<Text>, request: http.Request, asked: Question) -> Compari
     })
 
     if is_compared {
-      compared[date] = ranking.Day { is_bad, crossed: passed.crossed, visits: passed.visits }
+      compared[date] = scoring.Day { is_bad, crossed: passed.crossed, visits: passed.visits }
     }
   }
 
@@ -237,7 +238,7 @@ fn compare(_: SignedIn<Text>, request: http.Request, asked: Question) -> Compari
 }
 
 // Its counts and its score are the true ones, and they rest on enough days.
-spec fn RankedSquare.is_true(self, days: [ranking.Day], layout: Grid, min_days: Int) -> Bool {
+spec fn RankedSquare.is_true(self, days: [scoring.Day], layout: Grid, min_days: Int) -> Bool {
   square = @square.on_grid()
   (all_bad, all_clean) = (days.count(day => day.is_bad), days.count(day => not day.is_bad))
   @bad_days == ranking.bad_crossings(days, square)
@@ -257,7 +258,7 @@ spec fn is_within_top(listed: [RankedSquare], top: Int) -> Bool {
 spec fn is_listed_or_outranked(
   square: Square,
   listed: [RankedSquare],
-  days: [ranking.Day],
+  days: [scoring.Day],
   top: Int,
 ) -> Bool {
   strength = ranking.lean(days, square).abs()
@@ -294,7 +295,7 @@ spec fn is_in_order(listed: [RegionView]) -> Bool {
 }
 
 fn comparison_of(
-  compared: ranking.Days,
+  compared: scoring.Days,
   days: [DayView],
   layout: Grid,
   named: [Region],

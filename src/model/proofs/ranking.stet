@@ -18,12 +18,14 @@ pub proof fn stronger_is_never_likelier(
   days: [Day],
   min_days: Int,
 ) {
-  require is_rounded(a.1, lean(days, a.0), pair_count(days)), is_chance(a.2, a.0, days, min_days)
-  require is_rounded(b.1, lean(days, b.0), pair_count(days)), is_chance(b.2, b.0, days, min_days)
+  require scoring.is_rounded(a.1, lean(days, a.0), scoring.pair_count(days)),
+    is_chance(a.2, a.0, days, min_days)
+  require scoring.is_rounded(b.1, lean(days, b.0), scoring.pair_count(days)),
+    is_chance(b.2, b.0, days, min_days)
   require a.1.units.abs() > b.1.units.abs()
   claim a.2 <= b.2
 
-  rounding_keeps_order(a.1, b.1, lean(days, a.0), lean(days, b.0), pair_count(days))
+  scoring.rounding_keeps_order(a.1, b.1, lean(days, a.0), lean(days, b.0), scoring.pair_count(days))
   reach_a = shifts_reaching(lean(days, a.0).abs(), days, min_days)
   reach_b = shifts_reaching(lean(days, b.0).abs(), days, min_days)
   prove reach_a <= reach_b
@@ -40,13 +42,6 @@ proof fn shift_0_is_real(days: [Day], square: Square) {
     == range_list(0, days.size).count(i => not days[i].is_bad and days[i].crossed.has(square))
   prove crossed.count(i => labels[i]) == bad_crossings(days, square)
   prove crossed.count(i => not labels[i]) == clean_crossings(days, square)
-}
-
-pub proof fn rounding_keeps_order(far: Score, near: Score, more: Int, less: Int, pairs: Int) {
-  require is_rounded(far, more, pairs),
-    is_rounded(near, less, pairs),
-    far.units.abs() > near.units.abs()
-  claim more.abs() >= less.abs()
 }
 
 spec fn some_square_leans(strength: Int, shift: Int, days: [Day], min_days: Int) -> Bool {

@@ -30,7 +30,7 @@ pub proof fn chances_are_fair(
     prove range_list(0, days.size)[0] == 0
     prove reach_a >= 1
     if b.chance is some(high) and b.score is some(near) and far.units.abs() > near.units.abs() {
-      ranking.rounding_keeps_order(far, near, lean_a, lean_b, ranking.pair_count(days))
+      scoring.rounding_keeps_order(far, near, lean_a, lean_b, scoring.pair_count(days))
       prove reach_a <= reach_b
       chance.fractions_keep_order(low, high, reach_a, reach_b, days.size)
     }
