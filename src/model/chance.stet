@@ -1,8 +1,8 @@
 // How often a score as strong would turn up if the bad days had fallen elsewhere. The labels are
 // shifted and not shuffled, so that a spell of bad days stays a spell.
 //
-// A label says whether a day was bad. A lean is a score that's been multiplied by the number of bad
-// days and by that of clean ones. No shift changes those, so leans compare as exact scores do.
+// A label says whether a day was bad, and scoring.stet says what a lean is. No shift changes how
+// many days are bad, so leans compare as exact scores do.
 
 pub type Chance = Decimal(4)
 

@@ -9,7 +9,7 @@ part proofs/ranking
 pub data Tally { square: Square, bad_days: Size, clean_days: Size }
 
 // `bad_days` and `clean_days` count all of the days that were compared. `strongest` has the
-// greatest contrast, either way, for each shift of their labels.
+// greatest lean, either way, for each shift of their labels.
 pub data Ranking {
   bad_days: Size,
   clean_days: Size,
@@ -18,11 +18,11 @@ pub data Ranking {
   strongest: List<Int>,
 }
 
-// The fraction of bad days that crossed a square, less the fraction of clean days that did. That's
-// 1 for a square that was crossed on every bad day and no clean one, and 0 for home, which is
-// crossed on all of them. Here it's multiplied by both totals, to keep it exact.
-fn contrast(tally: Tally, bad_days: Size, clean_days: Size) -> Int {
-  tally.bad_days * clean_days - tally.clean_days * bad_days
+// A square's score is the fraction of bad days that crossed it, less the fraction of clean days
+// that did. That's 1 if it was crossed on every bad day and no clean one, and 0 for home, which is
+// crossed on all of them. This takes the totals of both kinds.
+fn Tally.lean(self, bad_days: Size, clean_days: Size) -> Int {
+  @bad_days * clean_days - @clean_days * bad_days
 }
 
 // It's the difference between the two fractions, to the nearest ten-thousandth.
@@ -40,15 +40,15 @@ pub spec fn is_score(
 pub fn Ranking.score(self, tally: Tally) -> Score {
   claim is_score(result, tally.bad_days, @bad_days, tally.clean_days, @clean_days)
 
-  scoring.score_of(contrast(tally, @bad_days, @clean_days), @bad_days, @clean_days)
+  scoring.score_of(tally.lean(@bad_days, @clean_days), @bad_days, @clean_days)
 }
 
 // The tally's square leans, and this ranking knows how many shifts are as strong.
 pub spec fn Ranking.can_judge(self, tally: Tally, days: [Day], min_days: Int) -> Bool {
   opaque
   counts_shifts(@strongest, days, min_days)
-    and tally.bad_days * @clean_days - tally.clean_days * @bad_days == lean(days, tally.square)
-    and lean(days, tally.square) != 0
+    and tally.bad_days * @clean_days - tally.clean_days * @bad_days == lean_of(days, tally.square)
+    and lean_of(days, tally.square) != 0
 }
 
 // Takes one of this ranking's tallies.
@@ -59,7 +59,7 @@ pub fn Ranking.chance(self, tally: Tally) -> Chance {
     }
   }
 
-  chance.of(contrast(tally, @bad_days, @clean_days), @strongest)
+  chance.of(tally.lean(@bad_days, @clean_days), @strongest)
 }
 
 pub spec fn bad_crossings(days: [Day], square: Square) -> Int {
@@ -79,7 +79,7 @@ spec fn is_well_founded(tally: Tally, days: [Day], min_days: Int) -> Bool {
 
 // It's above 0 if a greater fraction of the bad days than of the clean ones crossed the square, and
 // below 0 if a smaller one did.
-pub spec fn lean(days: [Day], square: Square) -> Int {
+pub spec fn lean_of(days: [Day], square: Square) -> Int {
   bad_crossings(days, square) * days.count(day => not day.is_bad)
     - clean_crossings(days, square) * days.count(day => day.is_bad)
 }
@@ -114,7 +114,7 @@ spec fn is_reached(strength: Int, shift: Int, days: [Day], min_days: Int) -> Boo
 
 pub spec fn is_chance(luck: Chance, square: Square, days: [Day], min_days: Int) -> Bool {
   opaque
-  chance.is_fraction(luck, shifts_reaching(lean(days, square).abs(), days, min_days), days.size)
+  chance.is_fraction(luck, shifts_reaching(lean_of(days, square).abs(), days, min_days), days.size)
 }
 
 // No square comes twice, or after one that leans less.
@@ -122,7 +122,7 @@ spec fn is_in_order(tallies: [Tally], days: [Day]) -> Bool {
   every j in 0..tallies.size {
     every i in 0..j {
       tallies[i].square != tallies[j].square
-        and lean(days, tallies[i].square).abs() >= lean(days, tallies[j].square).abs()
+        and lean_of(days, tallies[i].square).abs() >= lean_of(days, tallies[j].square).abs()
     }
   }
 }
@@ -151,8 +151,9 @@ pub fn rank(days: Days, min_days: MinDays) -> Ranking {
   // No square is left out if it has enough days, and leans either way.
   claim every square: Square {
     if has_enough_days(square, days.values(), min_days) {
-      (lean(days.values(), square) <= 0 or result.dirty.any(tally => tally.square == square))
-        and (lean(days.values(), square) >= 0 or result.clean.any(tally => tally.square == square))
+      (lean_of(days.values(), square) <= 0 or result.dirty.any(tally => tally.square == square))
+        and (lean_of(days.values(), square) >= 0
+          or result.clean.any(tally => tally.square == square))
     }
   }
 
@@ -182,13 +183,13 @@ pub fn rank(days: Days, min_days: MinDays) -> Ranking {
   for square in crossed {
     invariant every tally in dirty {
       is_well_founded(tally, all_days, min_days)
-        and lean(all_days, tally.square) > 0
+        and lean_of(all_days, tally.square) > 0
         and not _rest.has(tally.square)
     }
 
     invariant every tally in clean {
       is_well_founded(tally, all_days, min_days)
-        and lean(all_days, tally.square) < 0
+        and lean_of(all_days, tally.square) < 0
         and not _rest.has(tally.square)
     }
 
@@ -198,16 +199,16 @@ pub fn rank(days: Days, min_days: MinDays) -> Ranking {
       if crossed.has(other)
           and not _rest.has(other)
           and has_enough_days(other, all_days, min_days) {
-        (lean(all_days, other) <= 0 or dirty.any(tally => tally.square == other))
-          and (lean(all_days, other) >= 0 or clean.any(tally => tally.square == other))
+        (lean_of(all_days, other) <= 0 or dirty.any(tally => tally.square == other))
+          and (lean_of(all_days, other) >= 0 or clean.any(tally => tally.square == other))
       }
     }
 
     tally = tally_of(square, all_days)
     if tally.bad_days + tally.clean_days < min_days { continue }
-    leaning = contrast(tally, bad_days, clean_days)
-    prove leaning == lean(all_days, square)
-    if leaning > 0 { dirty.push(tally) } else if leaning < 0 { clean.push(tally) }
+    lean = tally.lean(bad_days, clean_days)
+    prove lean == lean_of(all_days, square)
+    if lean > 0 { dirty.push(tally) } else if lean < 0 { clean.push(tally) }
   }
 
   dirty.sort_by(tally => place_in_order(tally, bad_days, clean_days))
@@ -249,26 +250,26 @@ fn strongest_by_shift(
 
     crossings = days_crossing(square, days)
     if crossings.size < min_days { continue }
-    leans = shifts.map(moved => contrast_on(crossings, moved, bad_days, clean_days))
-    prove every shift, leaning in leans { leaning == lean_after(shift, days, square) }
-    prove every shift, leaning in leans { some_square_leans(leaning.abs(), shift, days, min_days) }
+    leans = shifts.map(moved => lean_on(crossings, moved, bad_days, clean_days))
+    prove every shift, lean in leans { lean == lean_after(shift, days, square) }
+    prove every shift, lean in leans { some_square_leans(lean.abs(), shift, days, min_days) }
     chance.add_place(edit strongest, leans)
   }
 
   prove is_strongest(strongest, days, min_days)
   prove every square: Square {
-    strength = lean(days, square).abs()
+    strength = lean_of(days, square).abs()
     strength == 0
       or strongest.count(other => other >= strength) == shifts_reaching(strength, days, min_days)
   } by {
-    counts_agree(strongest, days, min_days, lean(days, square).abs())
+    counts_agree(strongest, days, min_days, lean_of(days, square).abs())
   }
 
   strongest
 }
 
-// The contrast of a square that was crossed on the days at these positions.
-fn contrast_on(crossings: [Size], labels: [Bool], bad_days: Size, clean_days: Size) -> Int {
+// The lean of a square that was crossed on the days at these positions.
+fn lean_on(crossings: [Size], labels: [Bool], bad_days: Size, clean_days: Size) -> Int {
   claim result
     == crossings.count(i => labels[i]) * clean_days - crossings.count(i => not labels[i]) * bad_days
 
@@ -302,6 +303,6 @@ fn tally_of(square: Square, days: [Day]) -> Tally {
 }
 
 fn place_in_order(tally: Tally, bad_days: Size, clean_days: Size) -> (Int, Int, Int, Int) {
-  strength = contrast(tally, bad_days, clean_days).abs()
+  strength = tally.lean(bad_days, clean_days).abs()
   (-strength, -(tally.bad_days + tally.clean_days), tally.square.row, tally.square.column)
 }

@@ -1,5 +1,9 @@
 // What the scores of squares and of regions have in common: the days that are compared, how many
 // of them are enough, and how a score is rounded.
+//
+// A lean is a score that's been multiplied by the number of bad days and by that of clean ones, to
+// keep it exact. It's above 0 for a place that goes with bad days, and its strength is how far it
+// is from 0.
 import time { Date }
 import ./footprint { Visit }
 import ./grid { Square }
@@ -42,16 +46,15 @@ pub spec fn pair_count(days: [Day]) -> Int {
   days.count(day => day.is_bad) * days.count(day => not day.is_bad)
 }
 
-// It's `leaning` out of `pairs`, to the nearest ten-thousandth.
-pub spec fn is_rounded(score: Score, leaning: Int, pairs: Int) -> Bool {
-  2 * (score.units * pairs - 10_000 * leaning).abs() <= pairs
+// It's `lean` out of `pairs`, to the nearest ten-thousandth.
+pub spec fn is_rounded(score: Score, lean: Int, pairs: Int) -> Bool {
+  2 * (score.units * pairs - 10_000 * lean).abs() <= pairs
 }
 
-// Takes a score that's been multiplied by both totals.
-pub fn score_of(leaning: Int, bad_days: Size, clean_days: Size) -> Score {
-  claim is_rounded(result, leaning, bad_days * clean_days)
+pub fn score_of(lean: Int, bad_days: Size, clean_days: Size) -> Score {
+  claim is_rounded(result, lean, bad_days * clean_days)
 
-  Score.from_ratio(leaning, bad_days * clean_days, :half_even)
+  Score.from_ratio(lean, bad_days * clean_days, :half_even)
     else panic("a place is only scored if there are days of both kinds")
 }
 

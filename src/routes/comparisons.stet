@@ -261,10 +261,10 @@ spec fn is_listed_or_outranked(
   days: [scoring.Day],
   top: Int,
 ) -> Bool {
-  strength = ranking.lean(days, square).abs()
+  strength = ranking.lean_of(days, square).abs()
   listed.any(shown => shown.square.on_grid() == square)
     or (listed.size == top
-      and listed.all(shown => ranking.lean(days, shown.square.on_grid()).abs() >= strength))
+      and listed.all(shown => ranking.lean_of(days, shown.square.on_grid()).abs() >= strength))
 }
 
 spec fn RegionView.standing(self) -> Standing {
@@ -313,19 +313,19 @@ fn comparison_of(
 
   claim every shown in result.dirty_squares {
     shown.is_true(counted, layout, asked.min_days)
-      and ranking.lean(counted, shown.square.on_grid()) > 0
+      and ranking.lean_of(counted, shown.square.on_grid()) > 0
   }
 
   claim every shown in result.clean_squares {
     shown.is_true(counted, layout, asked.min_days)
-      and ranking.lean(counted, shown.square.on_grid()) < 0
+      and ranking.lean_of(counted, shown.square.on_grid()) < 0
   }
 
   claim is_within_top(result.dirty_squares, asked.top)
   claim is_within_top(result.clean_squares, asked.top)
   claim every square: Square {
     if ranking.has_enough_days(square, counted, asked.min_days) {
-      lean = ranking.lean(counted, square)
+      lean = ranking.lean_of(counted, square)
       (lean <= 0 or is_listed_or_outranked(square, result.dirty_squares, counted, asked.top))
         and (lean >= 0 or is_listed_or_outranked(square, result.clean_squares, counted, asked.top))
     }

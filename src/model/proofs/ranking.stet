@@ -7,8 +7,8 @@ pub proof fn chance_is_never_tiny(luck: Chance, square: Square, days: [Day], min
   claim luck.units * days.size >= 10_000
 
   shift_0_is_real(days, square)
-  prove is_reached(lean(days, square).abs(), 0, days, min_days)
-  prove shifts_reaching(lean(days, square).abs(), days, min_days) >= 1
+  prove is_reached(lean_of(days, square).abs(), 0, days, min_days)
+  prove shifts_reaching(lean_of(days, square).abs(), days, min_days) >= 1
 }
 
 // A square whose score is farther from 0 never has a greater chance.
@@ -18,21 +18,27 @@ pub proof fn stronger_is_never_likelier(
   days: [Day],
   min_days: Int,
 ) {
-  require scoring.is_rounded(a.1, lean(days, a.0), scoring.pair_count(days)),
+  require scoring.is_rounded(a.1, lean_of(days, a.0), scoring.pair_count(days)),
     is_chance(a.2, a.0, days, min_days)
-  require scoring.is_rounded(b.1, lean(days, b.0), scoring.pair_count(days)),
+  require scoring.is_rounded(b.1, lean_of(days, b.0), scoring.pair_count(days)),
     is_chance(b.2, b.0, days, min_days)
   require a.1.units.abs() > b.1.units.abs()
   claim a.2 <= b.2
 
-  scoring.rounding_keeps_order(a.1, b.1, lean(days, a.0), lean(days, b.0), scoring.pair_count(days))
-  reach_a = shifts_reaching(lean(days, a.0).abs(), days, min_days)
-  reach_b = shifts_reaching(lean(days, b.0).abs(), days, min_days)
+  scoring.rounding_keeps_order(
+    a.1,
+    b.1,
+    lean_of(days, a.0),
+    lean_of(days, b.0),
+    scoring.pair_count(days),
+  )
+  reach_a = shifts_reaching(lean_of(days, a.0).abs(), days, min_days)
+  reach_b = shifts_reaching(lean_of(days, b.0).abs(), days, min_days)
   prove reach_a <= reach_b
 }
 
 proof fn shift_0_is_real(days: [Day], square: Square) {
-  claim lean_after(0, days, square) == lean(days, square)
+  claim lean_after(0, days, square) == lean_of(days, square)
 
   labels = chance.moved(days.map(day => day.is_bad), 0)
   crossed = range_list(0, days.size).filter(i => days[i].crossed.has(square))
@@ -64,7 +70,7 @@ spec fn is_strongest(strongest: [Int], days: [Day], min_days: Int) -> Bool {
 // For each square that leans, it tells how many shifts are as strong.
 spec fn counts_shifts(strongest: [Int], days: [Day], min_days: Int) -> Bool {
   strongest.size == days.size and every square: Square {
-    strength = lean(days, square).abs()
+    strength = lean_of(days, square).abs()
     strength == 0
       or strongest.count(other => other >= strength) == shifts_reaching(strength, days, min_days)
   }

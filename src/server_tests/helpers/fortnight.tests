@@ -146,23 +146,23 @@ pub fn comparison_from(
     if day.is_bad { bad.push(crossed) } else { clean.push(crossed) }
   }
 
-  var leaning = List<(Int, Ranked)>()
+  var leans = List<(Int, Ranked)>()
   for row in 0..row_count {
     for column in 0..column_count {
       bad_days = bad.count(crossed => crossed.has((row, column)))
       clean_days = clean.count(crossed => crossed.has((row, column)))
       if bad_days + clean_days < 5 or bad.size < 5 or clean.size < 5 { continue }
       ranked = Ranked { square: Place { row, column }, bad_days, clean_days }
-      leaning.push((bad_days * clean.size - clean_days * bad.size, ranked))
+      leans.push((bad_days * clean.size - clean_days * bad.size, ranked))
     }
   }
 
-  leaning.sort_by(((lean, ranked)) => (-lean.abs(), -ranked.bad_days - ranked.clean_days))
+  leans.sort_by(((lean, ranked)) => (-lean.abs(), -ranked.bad_days - ranked.clean_days))
   Comparison {
     bad_days: bad.size,
     clean_days: clean.size,
-    dirty_squares: leaning.filter(each => each.0 > 0).map(each => each.1),
-    clean_squares: leaning.filter(each => each.0 < 0).map(each => each.1),
+    dirty_squares: leans.filter(each => each.0 > 0).map(each => each.1),
+    clean_squares: leans.filter(each => each.0 < 0).map(each => each.1),
     days,
   }
 }
