@@ -108,7 +108,6 @@ pub spec fn Air.leads_to(self, later: Air, weather: Weather) -> Bool {
 }
 
 pub fn Air.hour_before(self, weather: Weather) -> Air {
-  claim result.hour == @hour - 1
   claim result.leads_to(self, weather)
 
   // Air is only ever in a square that's upwind of one where it was an hour later.

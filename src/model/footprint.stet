@@ -49,7 +49,7 @@ spec fn met_in(square: Square, step: Air, reports: Counts) -> Int {
 }
 
 // The air of these arrivals spent at least a minute in the square, on average.
-pub spec fn was_crossed(
+spec fn was_crossed(
   square: Square,
   weather: Weather,
   home: Square,
@@ -66,12 +66,7 @@ spec fn total_left(weather: Weather, home: Square, arrivals: [Hour], hours_back:
 }
 
 // The shares of these arrivals' air that met missing data, added together.
-pub spec fn total_missing(
-  weather: Weather,
-  home: Square,
-  arrivals: [Hour],
-  hours_back: Int,
-) -> Int {
+spec fn total_missing(weather: Weather, home: Square, arrivals: [Hour], hours_back: Int) -> Int {
   arrivals.sum(arrival => air.traced(weather, home, arrival, hours_back)?.missing_data else 0)
 }
 

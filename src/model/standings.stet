@@ -157,6 +157,9 @@ fn strongest_by_shift(leans: [List<Int>?], day_count: Size) -> List<Int> {
 
 fn summary(days: [Day], region: Size, is_bad: Bool) -> Summary {
   claim result.is_true(days, region, is_bad)
+
+  // `is_true` says this too, but of a filtered list. The proof of `of` needs it as a count over all
+  // of the days, to add the bad ones to the clean ones.
   claim result.days == days.count(day => day.is_bad == is_bad and visit(day, region).minutes >= 1)
 
   visits = days.filter_map(day => if day.is_bad == is_bad { day.visits[region] } else { none })

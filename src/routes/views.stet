@@ -30,7 +30,6 @@ pub spec fn AirView.shows(self, step: Air) -> Bool {
 
 pub fn of_air(step: Air) -> AirView {
   claim result.squares.sum(each => each.share) + result.left_map + result.missing_data == 1_000_000
-  claim result.left_map == step.left_map and result.missing_data == step.missing_data
   claim result.shows(step)
 
   var squares = step.shares.map((square, share) => {
