@@ -109,7 +109,7 @@ test "of seven ways that the air came, the five largest are shown, however their
 test "all of the air's trails end once, and no air is in two paths' shares" (seed: u64) {
   weather = gusty(equator(6, 9), 6, seed)
   steps = air.follow_back(weather, at(3, 4), 6, 6)
-  endings = endings_of(weather, steps)
+  endings = trails.endings_of(weather, steps)
   expect endings.sum(ending => ending.share) == whole
   expect endings.filter(ending => ending.reason == :left_map).sum(ending => ending.share)
     == steps[6].left_map
@@ -117,7 +117,7 @@ test "all of the air's trails end once, and no air is in two paths' shares" (see
   found = likely(weather, steps)
   expect found.all(path => path.squares[0] == at(3, 4) and path.share > 0)
   shown = found.sum(path => path.share)
-  expect if found.size < max_paths { shown == whole } else { shown <= whole }
+  expect if found.size < 5 { shown == whole } else { shown <= whole }
 }
 
 // A trail that's near two paths' ends may be in either share, but has to be in one of them.
@@ -128,7 +128,7 @@ test "a path's share is of the trails that end within two squares of it, for the
   steps = air.follow_back(weather, at(6, 6), 8, 8)
   found = likely(weather, steps)
   var surely = List.filled(found.size, 0), possibly = List.filled(found.size, 0), covered = 0
-  for ending in endings_of(weather, steps) {
+  for ending in trails.endings_of(weather, steps) {
     var near = List<Int>()
     for i, path in found {
       end = path.squares[path.squares.size - 1]

@@ -14,6 +14,7 @@ import /src/model/paths
 import /src/model/percents
 import /src/model/smoke { Meeting }
 import /src/model/territory { Territory }
+import /src/model/trails { Reason }
 import ./grids
 import ./monitors
 import ./regions { Region }
@@ -38,7 +39,7 @@ data Waypoint { hour: Moment, square: MapSquare }
 
 data PathView {
   share: Int,
-  ends: paths.Reason,
+  ends: Reason,
   waypoints: List<Waypoint>,
   smoke_report_ids: List<Id<SmokeReports>>,
 }

@@ -1,67 +1,5 @@
 // Why following the leads gives the best route.
-part of paths
-
-spec fn is_end(leads: Map<Square, Lead>, end: Ending) -> Bool {
-  every square: Square {
-    leads.get(square)
-      == if square == end.square {
-        some(Lead { own_fraction: all_of_it, held: 0, source: square })
-      } else {
-        none
-      }
-  }
-}
-
-// How much of a link's air goes on to the end, in trillionths of a part.
-spec fn passed_on(link: links.Link, weather: Weather, earlier: Map<Square, Lead>) -> Int {
-  source = weather.ground.grid.square(link.row, link.column) else return 0
-  link.share * (earlier.get(source)?.own_fraction else 0)
-}
-
-spec fn own_in(square: Square, step: Air, weather: Weather, earlier: Map<Square, Lead>) -> Int {
-  sources = weather.links_of(step, square, step.share_in(square)) else return 0
-  sources.sum(link => passed_on(link, weather, earlier))
-}
-
-// A square has a lead if any of its sources has one, and it goes to the best of those.
-spec fn is_lead(
-  found: Lead?,
-  square: Square,
-  step: Air,
-  weather: Weather,
-  earlier: Map<Square, Lead>,
-) -> Bool {
-  own = own_in(square, step, weather, earlier)
-  (every source, next in earlier {
-    if came_from(step, weather, square, source) {
-      found is some(lead) and lead.held >= next.held + own / 1_000_000
-    }
-  })
-    and if found is some(lead) {
-      step.shares.has(square)
-        and lead.own_fraction == own / step.share_in(square)
-        and came_from(step, weather, square, lead.source)
-        and earlier.get(lead.source) is some(next)
-        and lead.held == next.held + own / 1_000_000
-    } else {
-      own == 0
-    }
-}
-
-spec fn are_leads(
-  leads: Map<Square, Lead>,
-  step: Air,
-  weather: Weather,
-  earlier: Map<Square, Lead>,
-) -> Bool {
-  every square: Square {
-    if step.shares.has(square) {
-      is_lead(leads.get(square), square, step, weather, earlier)
-    } else {
-      not leads.has(square)
-    }
-  }
-}
+part of routing
 
 spec fn all_lead_to(
   leads: [Map<Square, Lead>],
@@ -76,12 +14,6 @@ spec fn all_lead_to(
     and every back in 0..end.back {
       are_leads(leads[back], steps[back], weather, leads[back + 1])
     }
-}
-
-spec fn follows(route: [Square], leads: [Map<Square, Lead>]) -> Bool {
-  route.size <= leads.size
-    and (every back, square in route { leads[back].has(square) })
-    and every back in 1..route.size { leads[back - 1].get(route[back - 1])?.source == route[back] }
 }
 
 // The leads of the step before give a square's own air.
