@@ -1,9 +1,10 @@
 // Groups the trails that end near each other, and chooses the groups that get a path.
 import ./grid { Square }
+import ./links { Share }
 import ./trails { Ending, Reason, share_ending_in }
 
 // Trails that end near each other, for the same reason. Their path leads to `end`.
-pub type Group { pub readonly end: Ending, endings: List<Ending>, pub readonly share: Int }
+pub type Group { pub readonly end: Ending, endings: List<Ending>, pub readonly share: Share }
   claim @share == @endings.sum(ending => ending.share) and @share > 0
   claim every ending in @endings { ending.share > 0 }
 

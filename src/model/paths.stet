@@ -4,12 +4,13 @@
 import ./air { Air, Weather }
 import ./grid { Square }
 import ./grouping
+import ./links { Share }
 import ./routing
 import ./trails { Reason }
 
 // `squares[back]` is where the path was that many hours before it arrived. `share` is all of the
 // air whose trail ends near the path's last square, for the same reason.
-pub data Path { squares: List<Square>, ends: Reason, share: Int }
+pub data Path { squares: List<Square>, ends: Reason, share: Share }
 
 // Some of the air took this path, and its trail ends there for the reason given.
 pub spec fn Path.is_true(self, weather: Weather, steps: [Air]) -> Bool {

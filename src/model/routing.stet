@@ -1,7 +1,8 @@
 // Picks the route that stands for the air whose trail ends in one place.
 import ./air { Air, Weather }
+import ./amounts { Fraction, Millionths, Trillionths }
 import ./grid { Square }
-import ./links
+import ./links { Share }
 import ./trails { Ending }
 
 part proofs/routing
@@ -23,6 +24,10 @@ pub spec fn was_taken(squares: [Square], weather: Weather, steps: [Air]) -> Bool
     }
 }
 
+// The claims count in exact Ints, and convert them apart from the code's own way.
+spec fn parts_to_trillionths(parts: Int) -> Int { parts * 1_000_000_000_000 }
+spec fn trillionths_to_millionths(trillionths: Int) -> Int { trillionths / 1_000_000 }
+
 // How much of a square's air, `back` hours back, is in `end` by `last` hours back. It's in
 // trillionths of a part, and the fraction of each square's air that gets there is rounded down to a
 // trillionth.
@@ -39,7 +44,7 @@ spec fn own_air(
   if not 0 <= back <= last < steps.size { return 0 }
   share = steps[back].share_in(square)
   if back == last {
-    return if square == end { share * 1_000_000_000_000 } else { 0 }
+    return if square == end { parts_to_trillionths(share) } else { 0 }
   }
 
   sources = weather.links_of(steps[back], square, share) else return 0
@@ -71,7 +76,7 @@ spec fn own_air_by(
 spec fn held_on(route: [Square], back: Int, weather: Weather, steps: [Air]) -> Int {
   last = route.size - 1
   if not 0 <= back < last { return 0 }
-  own_air(route[back], back, route[last], last, weather, steps) / 1_000_000
+  trillionths_to_millionths(own_air(route[back], back, route[last], last, weather, steps))
     + held_on(route, back + 1, weather, steps)
 }
 
@@ -100,7 +105,12 @@ pub fn best_route_to(end: Ending, weather: Weather, steps: [Air]) -> List<Square
   claim result.size == end.back + 1 and result[end.back] == end.square
 
   var leads = List.filled(end.back + 1, Map<Square, Lead>())
-  leads[end.back][end.square] = Lead { own_fraction: all_of_it, held: 0, source: end.square }
+  leads[end.back][end.square] = Lead {
+    own_fraction: amounts.all_of_it,
+    held: 0,
+    source: end.square,
+  }
+
   for back in reverse 0..end.back {
     invariant leads.size == end.back + 1 and is_end(leads[end.back], end)
     invariant every done in back..end.back {
@@ -124,24 +134,23 @@ pub fn best_route_to(end: Ending, weather: Weather, steps: [Air]) -> List<Square
 
 // ## Leads
 
-// A fraction of a square's air is counted in trillionths, since a path's own air may be one part.
-const all_of_it = 1_000_000_000_000
-
 // Some of a square's air goes on to a path's end, and `own_fraction` says how much. The best route
-// from there goes to `source` next, and its waypoints hold `held` millionths of a part of that air.
-data Lead { own_fraction: Int, held: Int, source: Square }
+// from there goes to `source` next, and its waypoints hold `held` of that air.
+data Lead { own_fraction: Fraction, held: Millionths, source: Square }
 
+// In the hour where the path ends, only its last square has a lead.
 spec fn is_end(leads: Map<Square, Lead>, end: Ending) -> Bool {
   every square: Square {
     leads.get(square)
       == if square == end.square {
-        some(Lead { own_fraction: all_of_it, held: 0, source: square })
+        some(Lead { own_fraction: amounts.all_of_it, held: 0, source: square })
       } else {
         none
       }
   }
 }
 
+// Each square of the route has a lead, which goes to the next.
 spec fn follows(route: [Square], leads: [Map<Square, Lead>]) -> Bool {
   route.size <= leads.size
     and (every back, square in route { leads[back].has(square) })
@@ -186,7 +195,7 @@ fn leads_of(step: Air, weather: Weather, earlier: Map<Square, Lead>) -> Map<Squa
 // How much of a link's air goes on to the end, in trillionths of a part.
 spec fn passed_on(link: links.Link, weather: Weather, earlier: Map<Square, Lead>) -> Int {
   source = weather.ground.grid.square(link.row, link.column) else return 0
-  link.share * (earlier.get(source)?.own_fraction else 0)
+  link.share * Int(earlier.get(source)?.own_fraction else 0)
 }
 
 spec fn own_in(square: Square, step: Air, weather: Weather, earlier: Map<Square, Lead>) -> Int {
@@ -205,15 +214,15 @@ spec fn is_lead(
   own = own_in(square, step, weather, earlier)
   (every source, next in earlier {
     if came_from(step, weather, square, source) {
-      found is some(lead) and lead.held >= next.held + own / 1_000_000
+      found is some(lead) and Int(lead.held) >= Int(next.held) + trillionths_to_millionths(own)
     }
   })
     and if found is some(lead) {
       step.shares.has(square)
-        and lead.own_fraction == own / step.share_in(square)
+        and Int(lead.own_fraction) == own / step.share_in(square)
         and came_from(step, weather, square, lead.source)
         and earlier.get(lead.source) is some(next)
-        and lead.held == next.held + own / 1_000_000
+        and Int(lead.held) == Int(next.held) + trillionths_to_millionths(own)
     } else {
       own == 0
     }
@@ -221,7 +230,7 @@ spec fn is_lead(
 
 fn lead_of(
   square: Square,
-  share: Int,
+  share: Share,
   step: Air,
   weather: Weather,
   earlier: Map<Square, Lead>,
@@ -230,9 +239,9 @@ fn lead_of(
   claim is_lead(result, square, step, weather, earlier)
 
   sources = try weather.links(step, square, share)
-  var own = 0, best: (Square, Int)? = none
+  var own = Trillionths(0), best: (Square, Millionths)? = none
   for done, link in sources {
-    invariant own == sources[..done].sum(each => passed_on(each, weather, earlier))
+    invariant Int(own) == sources[..done].sum(each => passed_on(each, weather, earlier))
     invariant every each in sources[..done] {
       if each.share > 0
           and weather.ground.grid.square(each.row, each.column) is some(source)
@@ -250,10 +259,10 @@ fn lead_of(
     if link.share == 0 { continue }
     source = weather.ground.grid.square(link.row, link.column) else continue
     lead = earlier.get(source) else continue
-    own += link.share * lead.own_fraction
+    own += lead.own_fraction.of_share(link.share)
     if best is none or (best is some((_, most)) and lead.held > most) { best = (source, lead.held) }
   }
 
   (source, held) = try best
-  Lead { own_fraction: own / share, held: held + own / 1_000_000, source }
+  Lead { own_fraction: own.out_of(share), held: held + own.in_millionths(), source }
 }

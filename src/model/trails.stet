@@ -2,12 +2,13 @@
 import json { Json }
 import ./air { Air, Weather }
 import ./grid { Square }
+import ./links { Share }
 
 // Why a trail goes no further back.
 pub type Reason is Json = hours_ran_out | left_map | missing_data
 
 // Some air's trail ends in this square, this many hours back.
-pub data Ending { back: Size, square: Square, reason: Reason, share: Int }
+pub data Ending { back: Size, square: Square, reason: Reason, share: Share }
 
 // Some of the air in this square, this many hours back, can be followed no further for this reason.
 pub spec fn ends_for(

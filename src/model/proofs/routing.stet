@@ -57,7 +57,7 @@ proof fn link_is_followed(
         own_air_is_found(source, back + 1, leads, end, weather, steps)
       }
 
-      prove (leads[back + 1].get(source)?.own_fraction else 0)
+      prove Int(leads[back + 1].get(source)?.own_fraction else 0)
         == own_air(source, back + 1, end.square, end.back, weather, steps) / share
     }
   }
@@ -76,8 +76,8 @@ proof fn no_route_holds_more(
     and route.size == end.back + 1
     and route[end.back] == end.square
   claim leads[back].get(route[back]) is some(lead)
-    and lead.held >= held_on(route, back, weather, steps)
-    and if follows(route, leads) { lead.held == held_on(route, back, weather, steps) }
+    and Int(lead.held) >= held_on(route, back, weather, steps)
+    and if follows(route, leads) { Int(lead.held) == held_on(route, back, weather, steps) }
   decreases end.back - back
 
   if back < end.back {
