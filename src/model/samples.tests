@@ -1,9 +1,10 @@
-// Made-up weather for the tests of the calculations.
+// Made-up weather and regions for the tests of the calculations.
 import random
 import ./air { Weather }
 import ./grid { Grid, Square }
 import ./hours { Hour }
 import ./links { Ground }
+import ./territory { Region, RegionId, Territory }
 import ./wind { Speed, Wind, WindField }
 
 // So near the equator, each square is 18 km each way. A wind of 5 m/s crosses one in an hour.
@@ -35,4 +36,11 @@ pub fn gusty(layout: Grid, last: Int, seed: u64) -> Weather {
     north = wind.Hundredths.units(rng.below(1001) - 500)
     if rng.below(12) == 0 { none } else { blowing(east, north) }
   })
+}
+
+// Each region is given as its squares. Their ids are 10, 20 and so on, so that none is a position.
+pub fn territory_of(made_up: [List<Square>]) -> Territory {
+  Territory(List.filled_by(made_up.size, i => {
+    Region { id: RegionId(10 * (i + 1)), name: "region {i}", squares: made_up[i] }
+  }))
 }

@@ -1,25 +1,40 @@
-// Divides the air of one step among a grid's regions.
+// A grid's regions, and how the air of one step is divided among them.
+import json { Json }
+import server/row_ids { Id }
+import /src/access
 import ./air { Air }
 import ./grid { Square }
 
-// Each region is given as its squares. `owners` has the position of the region that a square is in.
-pub type Territory { pub readonly regions: List<List<Square>>, owners: Map<Square, Size> }
+pub type RegionId = Id<access.Regions>
+pub data Region is Json { id: RegionId, name: Text, squares: List<Square> }
+
+// All of a grid's regions, by id. `owners` has the position of the region that a square is in.
+pub type Territory { pub readonly regions: List<Region>, owners: Map<Square, Size> }
+  claim are_by_id(@regions)
   claim every _, owner in @owners { owner < @regions.size }
-  claim every i, squares in @regions {
-    every square: Square { squares.has(square) == (@owners.get(square) == i) }
+  claim every i, region in @regions {
+    every square: Square { region.squares.has(square) == (@owners.get(square) == i) }
   }
 
-pub fn Territory.new(regions: [List<Square>]) -> Territory {
+// No id comes twice, or after a higher one.
+spec fn are_by_id(regions: [Region]) -> Bool {
+  every j in 0..regions.size {
+    every i in 0..j { regions[i].id < regions[j].id }
+  }
+}
+
+pub fn Territory.new(take regions: List<Region>) -> Territory {
+  require every i in 1..regions.size { regions[i - 1].id < regions[i].id }
   claim result.regions == regions
 
   var owners = Map<Square, Size>()
-  for i, squares in regions {
+  for i, region in regions {
     invariant every _, owner in owners { owner < i }
 
     spec so_far = owners
-    for done, square in squares {
+    for done, square in region.squares {
       invariant every other: Square {
-        if squares[..done].has(other) {
+        if region.squares[..done].has(other) {
           not so_far.has(other) and owners.get(other) == i
         } else {
           owners.get(other) == so_far.get(other)
@@ -31,44 +46,61 @@ pub fn Territory.new(regions: [List<Square>]) -> Territory {
     }
   }
 
-  Territory { regions: copy regions, owners }
+  Territory { regions, owners }
 }
 
-// How much of the air is in these squares.
-pub spec fn share_inside(squares: [Square], held: [MapEntry<Square, Int>]) -> Int {
-  held.sum(each => if squares.has(each.key) { each.value } else { 0 })
+pub data RegionShare { id: RegionId, share: Int }
+
+// `regions` has every region, by id. `elsewhere` is the air that's on the map and in none of them.
+pub data Division { regions: List<RegionShare>, elsewhere: Int }
+
+// How much of the air is in this region.
+pub spec fn Region.share_of(self, held: [MapEntry<Square, Int>]) -> Int {
+  held.sum(each => if @squares.has(each.key) { each.value } else { 0 })
 }
 
-// How much of the air is on the map, and in none of these regions.
-pub spec fn share_outside(regions: [List<Square>], held: [MapEntry<Square, Int>]) -> Int {
+// How much of the air is on the map, and in no region.
+pub spec fn Territory.share_outside(self, held: [MapEntry<Square, Int>]) -> Int {
   held.sum(each => {
-    if regions.any(squares => squares.has(each.key)) { 0 } else { each.value }
+    if @regions.any(region => region.squares.has(each.key)) { 0 } else { each.value }
   })
 }
 
-// Returns the share in each region, and then the share that's on the map and in none of them.
-pub fn Territory.divide(self, step: Air) -> List<Int> {
+pub fn Territory.divide(self, step: Air) -> Division {
   spec held = step.shares.entry_list()
-  claim result.size == @regions.size + 1 and every share in result { share >= 0 }
-  claim result.sum() + step.left_map + step.missing_data == 1_000_000
-  claim every i, squares in @regions { result[i] == share_inside(squares, held) }
-  claim result[@regions.size] == share_outside(@regions, held)
-
-  elsewhere = @regions.size
-  var shares = List.filled(elsewhere + 1, 0)
-  for square, share in step.shares {
-    invariant shares.size == elsewhere + 1 and every each in shares { each >= 0 }
-    invariant shares.sum() + _rest.entry_list().sum(each => each.value)
-      == step.shares.values().sum()
-    invariant every i, squares in @regions {
-      shares[i] + share_inside(squares, _rest.entry_list()) == share_inside(squares, held)
-    }
-
-    invariant shares[elsewhere] + share_outside(@regions, _rest.entry_list())
-      == share_outside(@regions, held)
-
-    shares[@owners.get(square) else elsewhere] += share
+  claim result.regions.size == @regions.size
+  claim every i, found in result.regions {
+    found.id == @regions[i].id and found.share == @regions[i].share_of(held) and found.share >= 0
   }
 
-  shares
+  claim result.elsewhere == @share_outside(held) and result.elsewhere >= 0
+  claim result.regions.sum(each => each.share)
+      + result.elsewhere
+      + step.left_map
+      + step.missing_data
+    == 1_000_000
+
+  var regions = @regions.map(region => RegionShare { id: region.id, share: 0 }), elsewhere = 0
+  for square, share in step.shares {
+    invariant regions.size == @regions.size
+    invariant every i, found in regions {
+      found.id == @regions[i].id
+        and found.share + @regions[i].share_of(_rest.entry_list()) == @regions[i].share_of(held)
+        and found.share >= 0
+    }
+
+    invariant elsewhere + @share_outside(_rest.entry_list()) == @share_outside(held)
+    invariant regions.sum(each => each.share)
+        + elsewhere
+        + _rest.entry_list().sum(each => each.value)
+      == step.shares.values().sum()
+
+    if @owners.get(square) is some(owner) {
+      regions[owner].share += share
+    } else {
+      elsewhere += share
+    }
+  }
+
+  Division { regions, elsewhere }
 }

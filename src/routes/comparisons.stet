@@ -18,10 +18,11 @@ import /src/model/ranking { Ranking, Tally }
 import /src/model/scoring { MinDays }
 import /src/model/smoke
 import /src/model/standings { Standing, Summary }
+import /src/model/territory { Region }
 import ./grids
 import ./monitors
 import ./readings
-import ./regions { Region }
+import ./regions
 import ./reports
 import ./views { MapSquare }
 import ./winds
@@ -173,7 +174,7 @@ fn compare(_: SignedIn<Text>, request: http.Request, asked: Question) -> Compari
     found = grids.layout_of(edit tx, asked.grid)
     square = monitors.find(edit tx, asked.monitor).square_on(found)
     hourly = readings.load_hourly(edit tx, asked.monitor, first, last)
-    (found, square, hourly, regions.load(edit tx, asked.grid))
+    (found, square, hourly, regions.load(edit tx, asked.grid).regions)
   })
 
   areas = named.map(region => region.squares)

@@ -11,6 +11,7 @@ import server/verbs { Verbs }
 import /src/access { Regions }
 import /src/model/grid { Index, Square }
 import /src/model/outline { Outline }
+import /src/model/territory { Region, Territory }
 import ./grids
 import ./inputs { Name, SentPlace }
 
@@ -28,8 +29,6 @@ const max_per_grid = 100
 
 type Places = List<SentPlace> where 3 <= it.size <= 1000, "must have 3 to 1,000 places"
 data NewRegion is Json { name: Name, outline: Places }
-
-pub data Region is Json { id: Id<Regions>, name: Text, squares: List<Square> }
 
 data SavedRegion is Row { id: Id<Regions>, name: Text }
 data SavedSquare is Row { square_row: Index, square_column: Index }
@@ -83,11 +82,10 @@ fn remove_region(analyst: Staff<Text>, edit tx: Tx, id: Int) {
   tx.must_change("delete from {access.regions_for_analyst(analyst)} where id = {id}")
 }
 
-// Returns all of the grid's regions, by id.
-pub fn load(edit tx: Tx, grid_id: Int) -> List<Region> {
+pub fn load(edit tx: Tx, grid_id: Int) -> Territory {
   saved =
     tx.all<SavedRegion>("select * from {access.regions()} where grid_id = {grid_id} order by id")
-  with_squares(edit tx, saved)
+  Territory(with_squares(edit tx, saved))
 }
 
 fn with_squares(edit tx: Tx, saved: [SavedRegion]) -> List<Region> {

@@ -5,7 +5,7 @@ import server/db
 import server/http { SignedIn }
 import server/row_ids { Id }
 import server/verbs { Verbs }
-import /src/access { Regions, SmokeReports }
+import /src/access { SmokeReports }
 import /src/model/air { Air, HoursBack, Weather }
 import /src/model/grid { Grid, Square }
 import /src/model/hours { Hour, Time }
@@ -13,11 +13,11 @@ import /src/model/links { Ground }
 import /src/model/paths
 import /src/model/percents
 import /src/model/smoke { Meeting }
-import /src/model/territory { Territory }
+import /src/model/territory { RegionId, Territory }
 import /src/model/trails { Reason }
 import ./grids
 import ./monitors
-import ./regions { Region }
+import ./regions
 import ./reports { Report, Sighted }
 import ./views { AirView, MapSquare }
 import ./winds
@@ -49,8 +49,8 @@ data SmokeView { report: Report, met: Meeting }
 // A report that the air met, whether or not it's listed.
 data MetSmoke { report: Sighted, met: Meeting }
 
-data RegionName { id: Id<Regions>, name: Text }
-data RegionPercent { id: Id<Regions>, percent: Int }
+data RegionName { id: RegionId, name: Text }
+data RegionPercent { id: RegionId, percent: Int }
 data Percents { regions: List<RegionPercent>, elsewhere: Int, left_map: Int, missing_data: Int }
 data StepView { air: Flat<AirView>, percents: Percents }
 
@@ -84,13 +84,15 @@ fn show_trace(_: SignedIn<Text>, request: http.Request, query: TraceQuery) -> ht
     }
   }
 
-  claim before trace_of(_, _, _, _, of_grid) {
-    any regions.load(_, grid_id) returned loaded { grid_id == query.grid and loaded == of_grid }
+  claim before trace_of(_, _, _, _, territory) {
+    any regions.load(_, grid_id) returned loaded {
+      grid_id == query.grid and identical(loaded, territory)
+    }
   }
 
   arrival = hours.hour_of(query.at)
   first = arrival - Hour(query.hours_back)
-  (weather, home, named) = db.snapshot(tx => {
+  (weather, home, territory) = db.snapshot(tx => {
     layout = grids.layout_of(edit tx, query.grid)
     square = monitors.find(edit tx, query.monitor).square_on(layout)
     fields = winds.load(edit tx, query.grid, first + 1, arrival)
@@ -110,7 +112,10 @@ fn show_trace(_: SignedIn<Text>, request: http.Request, query: TraceQuery) -> ht
     (found, whole)
   })
 
-  http.json(200, request.compute(() => json.encode(trace_of(weather, steps, met, listed, named))))
+  http.json(
+    200,
+    request.compute(() => json.encode(trace_of(weather, steps, met, listed, territory))),
+  )
 }
 
 // It has exactly the reports that the air met, each with where, when and how much of it was there.
@@ -180,20 +185,6 @@ spec fn is_in_order(met: [MetSmoke]) -> Bool {
   }
 }
 
-// Each percent is less than one away from the exact figure, and they add up to 100.
-spec fn Percents.shows(self, step: Air, named: [Region]) -> Bool {
-  held = step.shares.entry_list()
-  @regions.size == named.size
-    and (every i, shown in @regions {
-      shown.id == named[i].id
-        and percents.is_near(shown.percent, territory.share_inside(named[i].squares, held))
-    })
-    and percents.is_near(@elsewhere, territory.share_outside(named.map(each => each.squares), held))
-    and percents.is_near(@left_map, step.left_map)
-    and percents.is_near(@missing_data, step.missing_data)
-    and @regions.sum(each => each.percent) + @elsewhere + @left_map + @missing_data == 100
-}
-
 // The reports that a trace lists.
 fn first_reports(met: [MetSmoke]) -> List<Sighted> {
   met.first_items(max_listed_reports).map(each => each.report)
@@ -204,7 +195,7 @@ fn trace_of(
   steps: [Air],
   met: [MetSmoke],
   listed: [Report],
-  named: [Region],
+  territory: Territory,
 ) -> Trace {
   require listed.map(report => report.sighted()) == first_reports(met)
   proved require air.is_trace(steps, weather)
@@ -218,9 +209,11 @@ fn trace_of(
 
   claim result.whole == 1_000_000
   claim every back, step in result.steps { step.air.value.shows(steps[back]) }
-  claim every back, step in result.steps { step.percents.shows(steps[back], named) }
-  claim result.regions.size == named.size
-  claim every i, shown in result.regions { shown.id == named[i].id and shown.name == named[i].name }
+  claim every back, step in result.steps { step.percents.shows(steps[back], territory) }
+  claim result.regions.size == territory.regions.size
+  claim every i, shown in result.regions {
+    shown.id == territory.regions[i].id and shown.name == territory.regions[i].name
+  }
 
   spec likely = paths.likely(weather, steps)
   claim result.paths.size == likely.size
@@ -250,41 +243,55 @@ fn trace_of(
   }
 
   layout = weather.ground.grid
-  areas = Territory(named.map(region => region.squares))
   Trace {
     whole: links.whole,
     paths: paths.likely(weather, steps).map(path => path_view(path, steps, layout, met)),
     smoke: List.filled_by(listed.size, i => SmokeView { report: listed[i], met: met[i].met }),
     smoke_count: met.size,
-    regions: named.map(region => RegionName { id: region.id, name: region.name }),
+    regions: territory.regions.map(region => RegionName { id: region.id, name: region.name }),
     steps: steps.map(step => {
-      StepView { air: Flat(views.of_air(step)), percents: percents_of(step, named, areas) }
+      StepView { air: Flat(views.of_air(step)), percents: percents_of(step, territory) }
     }),
   }
 }
 
-fn percents_of(step: Air, named: [Region], areas: Territory) -> Percents {
-  proved require areas.regions == named.map(region => region.squares)
-  claim result.shows(step, named)
+// Each percent is less than one away from the exact figure, and they add up to 100.
+spec fn Percents.shows(self, step: Air, territory: Territory) -> Bool {
+  held = step.shares.entry_list()
+  @regions.size == territory.regions.size
+    and (every i, region in territory.regions {
+      @regions[i].id == region.id and percents.is_near(@regions[i].percent, region.share_of(held))
+    })
+    and percents.is_near(@elsewhere, territory.share_outside(held))
+    and percents.is_near(@left_map, step.left_map)
+    and percents.is_near(@missing_data, step.missing_data)
+    and @regions.sum(each => each.percent) + @elsewhere + @left_map + @missing_data == 100
+}
+
+fn percents_of(step: Air, territory: Territory) -> Percents {
+  claim result.shows(step, territory)
 
   // No air is ever shown in a region where there was none.
-  claim every i, region in named {
+  claim every i, region in territory.regions {
     if every square in region.squares { not step.shares.has(square) } {
       result.regions[i].percent == 0
     }
   }
 
-  rounded = percents.of(areas.divide(step) + [step.left_map, step.missing_data])
-  in_regions =
-    List.filled_by(named.size, i => RegionPercent { id: named[i].id, percent: rounded[i] })
-  prove rounded
-    == rounded[..named.size]
-      + [rounded[named.size], rounded[named.size + 1], rounded[named.size + 2]]
+  // The shares are rounded together, so that they add up to 100. A tie goes to the earlier one, so
+  // this order breaks ties: the regions by id, and then these three.
+  division = territory.divide(step)
+  others = [division.elsewhere, step.left_map, step.missing_data]
+  rounded = percents.of(division.regions.map(each => each.share) + others)
+  [.., elsewhere, left_map, missing_data] = rounded else panic("each share has a percent")
+  prove rounded == rounded[..division.regions.size] + [elsewhere, left_map, missing_data]
   Percents {
-    regions: in_regions,
-    elsewhere: rounded[named.size],
-    left_map: rounded[named.size + 1],
-    missing_data: rounded[named.size + 2],
+    regions: List.filled_by(division.regions.size, i => {
+      RegionPercent { id: division.regions[i].id, percent: rounded[i] }
+    }),
+    elsewhere,
+    left_map,
+    missing_data,
   }
 }
 
