@@ -4,10 +4,16 @@ import ./grid { Square }
 import ./hours { Hour }
 import ./links { whole }
 import ./smoke { Counts }
+import ./territory { RegionId, Territory }
 
 // `left_map` and `missing_data` are the mean shares of an arrival's air that were lost in those
-// ways, rounded up. `visits` has one for each region that was asked about, in the same order.
-pub data Footprint { crossed: Set<Square>, left_map: Int, missing_data: Int, visits: List<Visit> }
+// ways, rounded up. `visits` has one for every region.
+pub data Footprint {
+  crossed: Set<Square>,
+  left_map: Int,
+  missing_data: Int,
+  visits: Map<RegionId, Visit>,
+}
 
 // `minutes` is the mean time that an arrival's air spent in a region, rounded down. `smoke` adds
 // up, over all of the arrivals, the share of air that met each report there.
@@ -96,13 +102,13 @@ spec fn smoke_in(
 }
 
 // Follows the air that arrived in each of these hours. A square was crossed if that air spent at
-// least a minute in it, on average. A region is given as its squares.
+// least a minute in it, on average.
 pub fn of(
   weather: Weather,
   home: Square,
   arrivals: [Hour],
   hours_back: HoursBack,
-  regions: [List<Square>],
+  territory: Territory,
   reports: Counts,
 ) -> Footprint {
   require not arrivals.is_empty()
@@ -114,11 +120,13 @@ pub fn of(
   claim result.missing_data
     == total_missing(weather, home, arrivals, hours_back).ceil_div(arrivals.size)
 
-  claim result.visits.size == regions.size
-  claim every i, squares in regions {
-    result.visits[i].minutes
-        == time_in(squares, weather, home, arrivals, hours_back) * 60 / (1_000_000 * arrivals.size)
-      and result.visits[i].smoke == smoke_in(squares, weather, home, arrivals, hours_back, reports)
+  claim result.visits.size == territory.regions.size
+  claim every region in territory.regions {
+    result.visits.get(region.id) is some(visit)
+      and visit.minutes
+        == time_in(region.squares, weather, home, arrivals, hours_back) * 60
+          / (1_000_000 * arrivals.size)
+      and visit.smoke == smoke_in(region.squares, weather, home, arrivals, hours_back, reports)
   }
 
   // Home is always crossed, so it's never blamed.
@@ -167,21 +175,17 @@ pub fn of(
     missing_data += step.missing_data
   }
 
-  prove every squares in regions {
-    squares.sum(square => time_spent.get(square) else 0)
-      == time_in(squares, weather, home, arrivals, hours_back)
+  prove every region in territory.regions {
+    region.squares.sum(square => time_spent.get(square) else 0)
+      == time_in(region.squares, weather, home, arrivals, hours_back)
   }
 
-  prove every squares in regions {
-    squares.sum(square => smoke_met.get(square) else 0)
-      == smoke_in(squares, weather, home, arrivals, hours_back, reports)
+  prove every region in territory.regions {
+    region.squares.sum(square => smoke_met.get(square) else 0)
+      == smoke_in(region.squares, weather, home, arrivals, hours_back, reports)
   }
 
-  visits = regions.map(squares => Visit {
-    minutes: total_in(squares, time_spent) * 60 / (whole * arrivals.size),
-    smoke: total_in(squares, smoke_met),
-  })
-
+  visits = visits_to(territory, time_spent, smoke_met, arrivals.size)
   time_spent.retain((_, spent) => spent * 60 >= whole * arrivals.size)
   Footprint {
     crossed: Set.of(time_spent.keys()),
@@ -189,6 +193,36 @@ pub fn of(
     missing_data: missing_data.ceil_div(arrivals.size),
     visits,
   }
+}
+
+fn visits_to(
+  territory: Territory,
+  time_spent: Map<Square, Int>,
+  smoke_met: Map<Square, Int>,
+  arrival_count: Size,
+) -> Map<RegionId, Visit> {
+  proved require arrival_count > 0
+  claim result.size == territory.regions.size
+  claim every region in territory.regions {
+    result.get(region.id) is some(visit)
+      and visit.minutes
+        == region.squares.sum(square => time_spent.get(square) else 0) * 60
+          / (1_000_000 * arrival_count)
+      and visit.smoke == region.squares.sum(square => smoke_met.get(square) else 0)
+  }
+
+  var visits = Map<RegionId, Visit>()
+  for done, region in territory.regions {
+    invariant visits.size == done
+    invariant every later in territory.regions[done..] { not visits.has(later.id) }
+
+    visits[region.id] = Visit {
+      minutes: total_in(region.squares, time_spent) * 60 / (whole * arrival_count),
+      smoke: total_in(region.squares, smoke_met),
+    }
+  }
+
+  visits
 }
 
 fn total_in(squares: [Square], amounts: Map<Square, Int>) -> Int {

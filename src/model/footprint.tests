@@ -1,16 +1,16 @@
-import ./samples { at, blowing, equator, weather_of }
+import ./samples { at, blowing, equator, territory_of, weather_of }
 import ./wind
 
 test "a day's footprint has the squares of all of its arrivals" {
   weather =
     weather_of(equator(3, 3), 9, (hour, _) => if hour == 9 { blowing(5, 0) } else { blowing(0, 5) })
-  expect of(weather, at(1, 1), [5, 9], 1, [], Counts {}).crossed
+  expect of(weather, at(1, 1), [5, 9], 1, Territory([]), Counts {}).crossed
     == Set.of([at(1, 1), at(1, 0), at(0, 1)])
 }
 
 fn is_next_square_crossed(east: wind.Speed, arrivals: [Hour]) -> Bool {
   weather = weather_of(equator(1, 2), 9, (hour, _) => blowing(if hour == 9 { east } else { 0 }, 0))
-  of(weather, at(0, 1), arrivals, 1, [], Counts {}).crossed.has(at(0, 0))
+  of(weather, at(0, 1), arrivals, 1, Territory([]), Counts {}).crossed.has(at(0, 0))
 }
 
 test "a square is crossed once the air has spent a minute there, on average" {
@@ -23,18 +23,20 @@ test "a day's missing data is the mean of its arrivals', rounded up" {
   weather = weather_of(equator(1, 2), 9, (_, _) => blowing(5, 0))
 
   // It left the map, which isn't a gap.
-  expect of(weather, at(0, 1), [9], 3, [], Counts {}).missing_data == 0
-  expect of(weather, at(0, 1), [9, 10], 3, [], Counts {}).missing_data == 500_000
-  expect of(weather, at(0, 1), [9, 10, 11], 3, [], Counts {}).missing_data == 666_667
+  expect of(weather, at(0, 1), [9], 3, Territory([]), Counts {}).missing_data == 0
+  expect of(weather, at(0, 1), [9, 10], 3, Territory([]), Counts {}).missing_data == 500_000
+  expect of(weather, at(0, 1), [9, 10, 11], 3, Territory([]), Counts {}).missing_data == 666_667
 }
 
 test "a region's minutes are of all of its squares together, and only then rounded down" {
   // In the hour before it arrived, the air spent 35 seconds to the west and as long to the south.
   weather = weather_of(equator(2, 2), 9, (_, _) => blowing(0.05, 0.05))
   (home, west, south) = (at(1, 1), at(1, 0), at(0, 1))
-  passed = of(weather, home, [9], 1, [[west], [south], [west, south], [home]], Counts {})
-  expect passed.visits.map(visit => visit.minutes) == [0, 0, 1, 118]
-  expect passed.crossed == Set.of([home])
+  apart = of(weather, home, [9], 1, territory_of([[west], [south], [home]]), Counts {})
+  together = of(weather, home, [9], 1, territory_of([[west, south]]), Counts {})
+  expect apart.visits.map((_, visit) => visit.minutes) == [0, 0, 118]
+  expect together.visits.map((_, visit) => visit.minutes) == [1]
+  expect apart.crossed == Set.of([home])
 }
 
 test "a region's smoke is the air that met each report, in its own square and hour" {
@@ -50,6 +52,7 @@ test "a region's smoke is the air that met each report, in its own square and ho
     })
   }
 
-  passed = of(weather, at(0, 1), [8, 9], 1, [[at(0, 0)], [at(0, 1)], [at(0, 2)]], reports)
-  expect passed.visits.map(visit => visit.smoke) == [2 * 250_000, 1_000_000 + 750_000, 0]
+  territory = territory_of([[at(0, 0)], [at(0, 1)], [at(0, 2)]])
+  passed = of(weather, at(0, 1), [8, 9], 1, territory, reports)
+  expect passed.visits.map((_, visit) => visit.smoke) == [2 * 250_000, 1_000_000 + 750_000, 0]
 }

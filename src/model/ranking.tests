@@ -7,7 +7,7 @@ fn days_of(made_up: [(Bool, List<grid.Index>)]) -> Days {
   var days = Map<Date, Day>()
   for number, (is_bad, columns) in made_up {
     crossed = Set.of(columns.map(column => at(0, column)))
-    days[Date.from_day_number(number)] = Day { is_bad, crossed, visits: [] }
+    days[Date.from_day_number(number)] = Day { is_bad, crossed, visits: Map() }
   }
 
   days

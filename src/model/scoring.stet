@@ -7,8 +7,9 @@
 import time { Date }
 import ./footprint { Visit }
 import ./grid { Square }
+import ./territory { RegionId }
 
-pub data Day { is_bad: Bool, crossed: Set<Square>, visits: List<Visit> }
+pub data Day { is_bad: Bool, crossed: Set<Square>, visits: Map<RegionId, Visit> }
 
 // A date is a key, so no day can be counted twice.
 pub type Days = Map<Date, Day>

@@ -1,15 +1,28 @@
 import random
 import time { Date }
+import ./grid { Square }
+import ./samples { territory_of }
 
-// Each day says whether it was bad, and has its minutes in each region.
-fn days_of(made_up: [(Bool, List<Int>)]) -> Days {
+// Each day says whether it was bad, and has its minutes in each region. The standings are in the
+// same order.
+fn standings_of(
+  made_up: [(Bool, List<Int>)],
+  region_count: Size,
+  min_days: MinDays,
+) -> List<Standing> {
+  territory = territory_of(List.filled(region_count, List<Square>()))
   var days = Map<Date, Day>()
   for number, (is_bad, minutes) in made_up {
-    visits = minutes.map(each => Visit { minutes: each, smoke: 0 })
+    var visits = Map<RegionId, Visit>()
+    for i, region in territory.regions {
+      visits[region.id] = Visit { minutes: minutes[i], smoke: 0 }
+    }
+
     days[Date.from_day_number(number)] = Day { is_bad, crossed: Set(), visits }
   }
 
-  days
+  found = of(days, territory, min_days)
+  territory.regions.map(region => found[region.id])
 }
 
 fn repeated(times: Size, is_bad: Bool, minutes: List<Int>) -> List<(Bool, List<Int>)> {
@@ -17,16 +30,15 @@ fn repeated(times: Size, is_bad: Bool, minutes: List<Int>) -> List<(Bool, List<I
 }
 
 test "a region on four days isn't scored, one on five is, and one that never differs scores 0" {
-  days = days_of(
+  days =
     repeated(4, true, [900, 1, 7]) + repeated(1, true, [0, 1, 7]) + repeated(5, false, [0, 0, 7])
-  )
-  expect of(days, 3, 5).map(each => each.score) == [none, 1, 0]
-  expect of(days, 3, 6).map(each => each.score) == [none, none, 0]
+  expect standings_of(days, 3, 5).map(each => each.score) == [none, 1, 0]
+  expect standings_of(days, 3, 6).map(each => each.score) == [none, none, 0]
 }
 
 test "one very long stay moves a region's mean, but counts as one day in its score" {
-  days = days_of(repeated(1, true, [7000]) + repeated(4, true, [1]) + repeated(5, false, [2]))
-  standing = of(days, 1, 5)[0]
+  days = repeated(1, true, [7000]) + repeated(4, true, [1]) + repeated(5, false, [2])
+  standing = standings_of(days, 1, 5)[0]
   expect standing.bad.minutes == 1400 and standing.clean.minutes == 2 and standing.score == -0.6
 }
 
@@ -48,7 +60,7 @@ fn plain_score(season: [(Bool, List<Int>)], region: Int) -> F64? {
 
 test "scores agree with a plain model that pairs every bad day with every clean one" (seed: u64) {
   season = random_season(seed)
-  for region, standing in of(days_of(season), 4, 5) {
+  for region, standing in standings_of(season, 4, 5) {
     exact = plain_score(season, region)
     expect (standing.score is none) == (exact is none)
     if standing.score is some(score) and exact is some(expected) {
@@ -64,7 +76,7 @@ test "chances agree with a plain model that scores every shift" (seed: u64) {
     List.filled_by(4, region => plain_score(moved, region))
   })
 
-  for region, standing in of(days_of(season), 4, 5) {
+  for region, standing in standings_of(season, 4, 5) {
     expected = plain_score(season, region).map(real => {
       as_strong = shifts.count(scores => {
         scores.any(score => score is some(other) and other.abs() >= real.abs())

@@ -23,6 +23,10 @@ spec fn are_by_id(regions: [Region]) -> Bool {
   }
 }
 
+pub spec fn Territory.has(self, id: RegionId) -> Bool {
+  any region in @regions { region.id == id }
+}
+
 pub fn Territory.new(take regions: List<Region>) -> Territory {
   require every i in 1..regions.size { regions[i - 1].id < regions[i].id }
   claim result.regions == regions

@@ -4,12 +4,10 @@ import json { Json }
 import time { Date }
 import server/db
 import server/http { SignedIn }
-import server/row_ids { Id }
 import server/verbs { Verbs }
-import /src/access { Regions }
 import /src/model/air { HoursBack, Weather }
 import /src/model/chance { Chance }
-import /src/model/footprint
+import /src/model/footprint { Footprint }
 import /src/model/grid { Grid, Square }
 import /src/model/hours { Hour }
 import /src/model/links { Ground }
@@ -18,7 +16,7 @@ import /src/model/ranking { Ranking, Tally }
 import /src/model/scoring { MinDays }
 import /src/model/smoke
 import /src/model/standings { Standing, Summary }
-import /src/model/territory { Region }
+import /src/model/territory { Region, RegionId, Territory }
 import ./grids
 import ./monitors
 import ./readings
@@ -51,7 +49,7 @@ pub data Question is http.Query {
   top: Top = 20,
 }
 
-data TimeInRegion { id: Id<Regions>, minutes: Int }
+data TimeInRegion { id: RegionId, minutes: Int }
 
 data DayView {
   date: Date,
@@ -74,7 +72,7 @@ data RankedSquare {
 }
 
 data RegionView {
-  id: Id<Regions>,
+  id: RegionId,
   name: Text,
   bad_days: Size,
   clean_days: Size,
@@ -116,17 +114,17 @@ spec fn is_as_listed(counted: scoring.Days, listed: [DayView], asked: Question) 
 spec fn is_traced(
   counted: scoring.Days,
   listed: [DayView],
-  named: [Region],
+  territory: Territory,
   hours_back: HoursBack,
 ) -> Bool {
   every day in listed {
-    any footprint.of(_, _, arrivals, back, areas, _) returned passed {
+    any footprint.of(_, _, arrivals, back, visited, _) returned passed {
       hours.are_all_of(arrivals, day.date)
         and back == hours_back
         and day.left_map == passed.left_map
         and day.missing_data == passed.missing_data
-        and are_areas_of(areas, named)
-        and day.has_minutes_of(passed.visits, named)
+        and identical(visited, territory)
+        and day.has_minutes_of(passed, territory)
         and if counted.get(day.date) is some(same) {
           same.crossed == passed.crossed and same.visits == passed.visits
         }
@@ -134,13 +132,9 @@ spec fn is_traced(
   }
 }
 
-spec fn are_areas_of(areas: [List<Square>], named: [Region]) -> Bool {
-  areas.size == named.size and every i, region in named { areas[i] == region.squares }
-}
-
-spec fn DayView.has_minutes_of(self, visits: [footprint.Visit], named: [Region]) -> Bool {
-  @regions.size == named.size and visits.size == named.size and every i, shown in @regions {
-    shown.id == named[i].id and shown.minutes == visits[i].minutes
+spec fn DayView.has_minutes_of(self, passed: Footprint, territory: Territory) -> Bool {
+  @regions.size == territory.regions.size and every i, shown in @regions {
+    shown.id == territory.regions[i].id and passed.visits.get(shown.id)?.minutes == shown.minutes
   }
 }
 
@@ -156,8 +150,8 @@ fn compare(_: SignedIn<Text>, request: http.Request, asked: Question) -> Compari
     question == asked and is_as_listed(counted, listed, asked)
   }
 
-  claim before comparison_of(counted, listed, _, of_grid, _) {
-    is_traced(counted, listed, of_grid, asked.hours_back)
+  claim before comparison_of(counted, listed, _, territory, _) {
+    is_traced(counted, listed, territory, asked.hours_back)
   }
 
   claim before comparison_of(_, listed, _, _, _) {
@@ -170,14 +164,13 @@ fn compare(_: SignedIn<Text>, request: http.Request, asked: Question) -> Compari
   )
 
   (first, last) = (hours.first_hour_of(asked.first_day), hours.first_hour_of(asked.last_day) + 23)
-  (layout, home, measured, named) = db.snapshot(tx => {
+  (layout, home, measured, territory) = db.snapshot(tx => {
     found = grids.layout_of(edit tx, asked.grid)
     square = monitors.find(edit tx, asked.monitor).square_on(found)
     hourly = readings.load_hourly(edit tx, asked.monitor, first, last)
-    (found, square, hourly, regions.load(edit tx, asked.grid).regions)
+    (found, square, hourly, regions.load(edit tx, asked.grid))
   })
 
-  areas = named.map(region => region.squares)
   var weather = Weather { ground: Ground(layout), fields: Map() }
   var seen = smoke.Counts {}
   var next_unread = first - Hour(asked.hours_back)
@@ -188,7 +181,7 @@ fn compare(_: SignedIn<Text>, request: http.Request, asked: Question) -> Compari
     invariant every known, _ in compared { not _rest.has(known) }
     invariant is_as_listed(compared, days, asked)
     invariant is_as_measured(days, measured_days)
-    invariant is_traced(compared, days, named, asked.hours_back)
+    invariant is_traced(compared, days, territory, asked.hours_back)
 
     // A year of winds may not fit in memory, so we only hold the hours that this day can reach.
     start = hours.first_hour_of(date)
@@ -200,7 +193,7 @@ fn compare(_: SignedIn<Text>, request: http.Request, asked: Question) -> Compari
 
     // The oldest wind leads to the hour before it, so the smoke goes an hour further back.
     seen.by_hour.retain((hour, _) => hour >= oldest - 1)
-    if not named.is_empty() {
+    if not territory.regions.is_empty() {
       reports.count_sighted(edit seen, layout, max(oldest - 1, next_unread), start + 23)
     }
 
@@ -208,8 +201,9 @@ fn compare(_: SignedIn<Text>, request: http.Request, asked: Question) -> Compari
 
     // An hour without a reading is followed too, or the day would seem to have avoided its squares.
     arrivals = hours.all_of(date)
-    passed =
-      request.compute(() => footprint.of(weather, home, arrivals, asked.hours_back, areas, seen))
+    passed = request.compute(
+      () => footprint.of(weather, home, arrivals, asked.hours_back, territory, seen)
+    )
     is_bad = day.is_bad(asked.bad_above)
 
     // Lost air seems to have avoided every square upwind, so on a clean day it would blame them
@@ -225,8 +219,8 @@ fn compare(_: SignedIn<Text>, request: http.Request, asked: Question) -> Compari
       left_map: passed.left_map,
       missing_data: passed.missing_data,
       is_compared,
-      regions: List.filled_by(named.size, i => {
-        TimeInRegion { id: named[i].id, minutes: passed.visits[i].minutes }
+      regions: territory.regions.map(region => {
+        TimeInRegion { id: region.id, minutes: passed.visits[region.id].minutes }
       }),
     })
 
@@ -235,7 +229,7 @@ fn compare(_: SignedIn<Text>, request: http.Request, asked: Question) -> Compari
     }
   }
 
-  request.compute(() => comparison_of(compared, days, layout, named, asked))
+  request.compute(() => comparison_of(compared, days, layout, territory, asked))
 }
 
 // Its counts and its score are the true ones, and they rest on enough days.
@@ -299,7 +293,7 @@ fn comparison_of(
   compared: scoring.Days,
   days: [DayView],
   layout: Grid,
-  named: [Region],
+  territory: Territory,
   asked: Question,
 ) -> Comparison {
   spec counted = compared.values()
@@ -333,12 +327,12 @@ fn comparison_of(
   }
 
   // Every region is listed, with its true counts, means, score and chance.
-  claim result.regions.size == named.size and is_in_order(result.regions)
-  claim every i, region in named {
+  claim result.regions.size == territory.regions.size and is_in_order(result.regions)
+  claim every region in territory.regions {
     any shown in result.regions {
       shown.id == region.id
         and shown.name == region.name
-        and shown.standing().is_true(i, counted, named.size, asked.min_days)
+        and shown.standing().is_true(region.id, counted, territory, asked.min_days)
     }
   }
 
@@ -357,7 +351,7 @@ fn comparison_of(
     clean_days: ranked.clean_days,
     dirty_squares: ranked.dirty.first_items(asked.top).map(tally => view_of(tally, ranked, layout)),
     clean_squares: ranked.clean.first_items(asked.top).map(tally => view_of(tally, ranked, layout)),
-    regions: region_views(named, standings.of(compared, named.size, asked.min_days)),
+    regions: region_views(territory, standings.of(compared, territory, asked.min_days)),
     days,
   }
 }
@@ -372,30 +366,33 @@ fn view_of(tally: Tally, ranked: Ranking, layout: Grid) -> RankedSquare {
   }
 }
 
-fn region_views(named: [Region], found: [Standing]) -> List<RegionView> {
-  require found.size == named.size
-  claim result.size == named.size and is_in_order(result)
-  claim every i, region in named {
-    any shown in result { shown.shows(region, found[i]) }
+fn region_views(territory: Territory, found: Map<RegionId, Standing>) -> List<RegionView> {
+  require territory.regions.all(region => found.has(region.id))
+  claim result.size == territory.regions.size and is_in_order(result)
+  claim every region in territory.regions {
+    any shown in result { shown.shows(region, found[region.id]) }
   }
 
   claim every shown in result {
-    any i, region in named { shown.shows(region, found[i]) }
+    any region in territory.regions { shown.shows(region, found[region.id]) }
   }
 
-  var shown = List.filled_by(named.size, i => RegionView {
-    id: named[i].id,
-    name: named[i].name,
-    bad_days: found[i].bad.days,
-    clean_days: found[i].clean.days,
-    bad_minutes: found[i].bad.minutes,
-    clean_minutes: found[i].clean.minutes,
-    bad_smoke: found[i].bad.smoke,
-    clean_smoke: found[i].clean.smoke,
-    score: found[i].score,
-    chance: found[i].chance,
-  })
-
+  var shown = territory.regions.map(region => region_view(region, found[region.id]))
   shown.sort_by(region => (region.score is none, -(region.score?.units else 0), region.id))
   shown
+}
+
+fn region_view(region: Region, standing: Standing) -> RegionView {
+  RegionView {
+    id: region.id,
+    name: region.name,
+    bad_days: standing.bad.days,
+    clean_days: standing.clean.days,
+    bad_minutes: standing.bad.minutes,
+    clean_minutes: standing.clean.minutes,
+    bad_smoke: standing.bad.smoke,
+    clean_smoke: standing.clean.smoke,
+    score: standing.score,
+    chance: standing.chance,
+  }
 }

@@ -5,27 +5,27 @@ part of standings
 pub proof fn chances_are_fair(
   a: Standing,
   b: Standing,
-  first: Int,
-  second: Int,
+  first: RegionId,
+  second: RegionId,
   days: [Day],
-  region_count: Int,
+  territory: Territory,
   min_days: Int,
 ) {
-  require 0 <= first < region_count, a.is_true(first, days, region_count, min_days)
-  require 0 <= second < region_count, b.is_true(second, days, region_count, min_days)
+  require territory.has(first), a.is_true(first, days, territory, min_days)
+  require territory.has(second), b.is_true(second, days, territory, min_days)
   claim if a.chance is some(luck) { luck.units * days.size >= 10_000 }
   claim if a.score is some(far) and b.score is some(near) and far.units.abs() > near.units.abs() {
     a.chance is some(low) and b.chance is some(high) and low <= high
   }
 
   (lean_a, lean_b) = (lean_after(0, days, first), lean_after(0, days, second))
-  reach_a = shifts_reaching(lean_a.abs(), days, region_count, min_days)
-  reach_b = shifts_reaching(lean_b.abs(), days, region_count, min_days)
+  reach_a = shifts_reaching(lean_a.abs(), days, territory, min_days)
+  reach_b = shifts_reaching(lean_b.abs(), days, territory, min_days)
   if a.chance is some(low) and a.score is some(far) {
-    prove is_reached(lean_a.abs(), 0, days, region_count, min_days)
+    prove is_reached(lean_a.abs(), 0, days, territory, min_days)
     count_range(
       range_list(0, days.size),
-      shift => is_reached(lean_a.abs(), shift, days, region_count, min_days),
+      shift => is_reached(lean_a.abs(), shift, days, territory, min_days),
     )
     prove range_list(0, days.size)[0] == 0
     prove reach_a >= 1
@@ -38,9 +38,15 @@ pub proof fn chances_are_fair(
 }
 
 // Each region has its lean for every shift, or none if it hasn't enough days.
-spec fn are_leans(leans: [List<Int>?], days: [Day], min_days: Int) -> Bool {
-  every region, each in leans {
-    (each is not none) == has_enough_days(region, days, min_days)
+spec fn are_leans(
+  leans: Map<RegionId, List<Int>?>,
+  days: [Day],
+  territory: Territory,
+  min_days: Int,
+) -> Bool {
+  (every region in territory.regions { leans.has(region.id) }) and every region, each in leans {
+    territory.has(region)
+      and (each is not none) == has_enough_days(region, days, min_days)
       and if each is some(by_shift) {
         by_shift.size == days.size
           and every shift, lean in by_shift { lean == lean_after(shift, days, region) }
@@ -61,41 +67,42 @@ spec fn is_strongest(strongest: [Int], leans: [List<Int>?]) -> Bool {
 
 proof fn counts_agree(
   strongest: [Int],
-  leans: [List<Int>?],
+  leans: Map<RegionId, List<Int>?>,
   days: [Day],
+  territory: Territory,
   min_days: Int,
-  region: Int,
+  region: RegionId,
 ) {
-  require are_leans(leans, days, min_days),
-    is_strongest(strongest, leans),
+  require are_leans(leans, days, territory, min_days),
+    is_strongest(strongest, leans.values()),
     strongest.size == days.size
-  require 0 <= region < leans.size
+  require territory.has(region)
 
   spec strength = lean_after(0, days, region).abs()
   claim if has_enough_days(region, days, min_days) {
     strongest.count(other => other >= strength)
-      == shifts_reaching(strength, days, leans.size, min_days)
+      == shifts_reaching(strength, days, territory, min_days)
   }
 
   if has_enough_days(region, days, min_days) {
     prove every shift in 0..days.size {
-      (strongest[shift] >= strength) == is_reached(strength, shift, days, leans.size, min_days)
+      (strongest[shift] >= strength) == is_reached(strength, shift, days, territory, min_days)
     }
   }
 }
 
-spec fn margin_of(i: Int, days: [Day], region: Int) -> Int {
+spec fn margin_of(i: Int, days: [Day], region: RegionId) -> Int {
   day = days.get(i) else return 0
   range_list(0, days.size).sum(j => outcome(day, days[j], region))
 }
 
-spec fn margins_add_up(days: [Day], labels: [Bool], region: Int) -> Int {
+spec fn margins_add_up(days: [Day], labels: [Bool], region: RegionId) -> Int {
   range_list(0, days.size)
     .sum(i => if labels.get(i) == true { margin_of(i, days, region) } else { 0 })
 }
 
 // The outcome of a pair of bad days, or 0 for any other pair.
-spec fn if_both_bad(i: Int, j: Int, days: [Day], labels: [Bool], region: Int) -> Int {
+spec fn if_both_bad(i: Int, j: Int, days: [Day], labels: [Bool], region: RegionId) -> Int {
   if days.get(i) is some(day)
       and days.get(j) is some(other)
       and labels.get(i) == true
@@ -106,11 +113,11 @@ spec fn if_both_bad(i: Int, j: Int, days: [Day], labels: [Bool], region: Int) ->
   }
 }
 
-spec fn against_bad(i: Int, days: [Day], labels: [Bool], region: Int) -> Int {
+spec fn against_bad(i: Int, days: [Day], labels: [Bool], region: RegionId) -> Int {
   range_list(0, days.size).sum(j => if_both_bad(i, j, days, labels, region))
 }
 
-proof fn first_pairs_cancel(count: Int, days: [Day], labels: [Bool], region: Int) {
+proof fn first_pairs_cancel(count: Int, days: [Day], labels: [Bool], region: RegionId) {
   require count >= 0
   decreases count
   claim range_list(0, count)
@@ -132,7 +139,7 @@ proof fn first_pairs_cancel(count: Int, days: [Day], labels: [Bool], region: Int
   }
 }
 
-proof fn bad_pairs_cancel(days: [Day], labels: [Bool], region: Int) {
+proof fn bad_pairs_cancel(days: [Day], labels: [Bool], region: RegionId) {
   require labels.size == days.size
   claim margins_add_up(days, labels, region) == paired(days, labels, region)
 
