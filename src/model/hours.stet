@@ -58,6 +58,12 @@ pub fn first_hour_of(day: Date) -> Hour {
   hour_of(day.start_of_day() - delhi_offset) + 1
 }
 
+pub fn last_hour_of(day: Date) -> Hour {
+  claim every hour: Hour { hour.begins_on(day) == (0 <= Int(result) - Int(hour) < 24) }
+
+  first_hour_of(day) + 23
+}
+
 // These are the day's 24 hours, in order.
 pub spec fn are_all_of(listed: [Hour], day: Date) -> Bool {
   listed.size == 24

@@ -5,25 +5,22 @@ import time { Date }
 import server/db
 import server/http { SignedIn }
 import server/verbs { Verbs }
-import /src/model/air { HoursBack, Weather }
+import /src/model/air { HoursBack }
 import /src/model/chance { Chance }
 import /src/model/footprint { Footprint }
 import /src/model/grid { Grid, Square }
-import /src/model/hours { Hour }
-import /src/model/links { Ground }
+import /src/model/hours
 import /src/model/pollution { Micrograms, Pm25 }
 import /src/model/ranking { Ranking, Tally }
 import /src/model/scoring { MinDays }
-import /src/model/smoke
 import /src/model/standings { Standing, Summary }
 import /src/model/territory { Region, RegionId, Territory }
+import ./comparisons/window { Window }
 import ./grids
 import ./monitors
 import ./readings
 import ./regions
-import ./reports
 import ./views { MapSquare }
-import ./winds
 
 pub fn add_routes(edit router: http.Router<Text>) {
   router.with(http.Options { time_limit: 10m }, group => group.read("GET /comparison", compare))
@@ -163,7 +160,7 @@ fn compare(_: SignedIn<Text>, request: http.Request, asked: Question) -> Compari
     "there must be 1 to {max_days} days from first_day to last_day",
   )
 
-  (first, last) = (hours.first_hour_of(asked.first_day), hours.first_hour_of(asked.last_day) + 23)
+  (first, last) = (hours.first_hour_of(asked.first_day), hours.last_hour_of(asked.last_day))
   (layout, home, measured, territory) = db.snapshot(tx => {
     found = grids.layout_of(edit tx, asked.grid)
     square = monitors.find(edit tx, asked.monitor).square_on(found)
@@ -171,9 +168,9 @@ fn compare(_: SignedIn<Text>, request: http.Request, asked: Question) -> Compari
     (found, square, hourly, regions.load(edit tx, asked.grid))
   })
 
-  var weather = Weather { ground: Ground(layout), fields: Map() }
-  var seen = smoke.Counts {}
-  var next_unread = first - Hour(asked.hours_back)
+  // Smoke is only shown by region.
+  var window =
+    Window(asked.grid, layout, asked.hours_back, counts_smoke: not territory.regions.is_empty())
   var compared = Map<Date, scoring.Day>(), days = List<DayView>()
   measured_days = pollution.by_day(measured)
   for date, day in measured_days {
@@ -183,26 +180,12 @@ fn compare(_: SignedIn<Text>, request: http.Request, asked: Question) -> Compari
     invariant is_as_measured(days, measured_days)
     invariant is_traced(compared, days, territory, asked.hours_back)
 
-    // A year of winds may not fit in memory, so we only hold the hours that this day can reach.
-    start = hours.first_hour_of(date)
-    oldest = start - Hour(asked.hours_back) + 1
-    weather.fields.retain((hour, _) => hour >= oldest)
-    fields =
-      db.snapshot(tx => winds.load(edit tx, asked.grid, max(oldest, next_unread), start + 23))
-    for hour, field in take fields { weather.fields[hour] = field }
-
-    // The oldest wind leads to the hour before it, so the smoke goes an hour further back.
-    seen.by_hour.retain((hour, _) => hour >= oldest - 1)
-    if not territory.regions.is_empty() {
-      reports.count_sighted(edit seen, layout, max(oldest - 1, next_unread), start + 23)
-    }
-
-    next_unread = start + 24
+    window.slide_to(date)
 
     // An hour without a reading is followed too, or the day would seem to have avoided its squares.
     arrivals = hours.all_of(date)
     passed = request.compute(
-      () => footprint.of(weather, home, arrivals, asked.hours_back, territory, seen)
+      () => footprint.of(window.weather, home, arrivals, asked.hours_back, territory, window.smoke)
     )
     is_bad = day.is_bad(asked.bad_above)
 
