@@ -2,7 +2,7 @@
 import error
 import json { Json }
 import time { Date }
-import server/db
+import server/db { Tx }
 import server/http { SignedIn }
 import server/verbs { Verbs }
 import /src/model/air { HoursBack }
@@ -10,7 +10,7 @@ import /src/model/chance { Chance }
 import /src/model/footprint { Footprint }
 import /src/model/grid { Grid, Square }
 import /src/model/hours
-import /src/model/pollution { Micrograms, Pm25 }
+import /src/model/pollution { Measured, MeasuredDay, Micrograms, Pm25 }
 import /src/model/ranking { Ranking, Tally }
 import /src/model/scoring { MinDays }
 import /src/model/standings { Standing, Summary }
@@ -136,7 +136,7 @@ spec fn DayView.has_minutes_of(self, passed: Footprint, territory: Territory) ->
 }
 
 // Each day shows how many of its hours have readings.
-spec fn is_as_measured(listed: [DayView], measured: Map<Date, pollution.MeasuredDay>) -> Bool {
+spec fn is_as_measured(listed: [DayView], measured: Map<Date, MeasuredDay>) -> Bool {
   every day in listed {
     measured.get(day.date) is some(same) and day.hours_measured == same.hours.size
   }
@@ -155,64 +155,121 @@ fn compare(_: SignedIn<Text>, request: http.Request, asked: Question) -> Compari
     any pollution.by_day(_) returned measured { is_as_measured(listed, measured) }
   }
 
+  check_period(asked)
+  site = db.snapshot(tx => load_site(edit tx, asked))
+  days = follow_days(request, site, asked)
+  request.compute(
+    () => comparison_of(days.compared, days.listed, site.layout, site.territory, asked)
+  )
+}
+
+fn check_period(asked: Question) {
   error.check(
     0 <= time.days_between(asked.first_day, asked.last_day) < max_days,
     "there must be 1 to {max_days} days from first_day to last_day",
   )
+}
 
+// What a comparison reads at the start, which is all but the winds and the reports.
+data Site { layout: Grid, home: Square, hourly_means: List<Measured>, territory: Territory }
+
+fn load_site(edit tx: Tx, asked: Question) -> Site {
   (first, last) = (hours.first_hour_of(asked.first_day), hours.last_hour_of(asked.last_day))
-  (layout, home, measured, territory) = db.snapshot(tx => {
-    found = grids.layout_of(edit tx, asked.grid)
-    square = monitors.find(edit tx, asked.monitor).square_on(found)
-    hourly = readings.load_hourly(edit tx, asked.monitor, first, last)
-    (found, square, hourly, regions.load(edit tx, asked.grid))
-  })
+  layout = grids.layout_of(edit tx, asked.grid)
+  Site {
+    layout,
+    home: monitors.find(edit tx, asked.monitor).square_on(layout),
+    hourly_means: readings.load_hourly(edit tx, asked.monitor, first, last),
+    territory: regions.load(edit tx, asked.grid),
+  }
+}
 
-  // Smoke is only shown by region.
-  var window =
-    Window(asked.grid, layout, asked.hours_back, counts_smoke: not territory.regions.is_empty())
-  var compared = Map<Date, scoring.Day>(), days = List<DayView>()
-  measured_days = pollution.by_day(measured)
-  for date, day in measured_days {
-    invariant every listed in days { not _rest.has(listed.date) }
+// Every day that has a reading is listed, and some of those are compared.
+data JudgedDays { listed: List<DayView>, compared: scoring.Days }
+
+fn follow_days(request: http.Request, site: Site, asked: Question) -> JudgedDays {
+  claim if succeeds { is_as_listed(result.compared, result.listed, asked) }
+  claim if succeeds {
+    is_traced(result.compared, result.listed, site.territory, asked.hours_back)
+  }
+
+  claim if succeeds {
+    any pollution.by_day(_) returned measured { is_as_measured(result.listed, measured) }
+  }
+
+  has_regions = not site.territory.regions.is_empty()  // Smoke is only shown by region.
+  var window = Window(asked.grid, site.layout, asked.hours_back, counts_smoke: has_regions)
+  var listed = List<DayView>(), compared = Map<Date, scoring.Day>()
+  measured_days = pollution.by_day(site.hourly_means)
+  for date, measured in measured_days {
+    invariant every day in listed { not _rest.has(day.date) }
     invariant every known, _ in compared { not _rest.has(known) }
-    invariant is_as_listed(compared, days, asked)
-    invariant is_as_measured(days, measured_days)
-    invariant is_traced(compared, days, territory, asked.hours_back)
+    invariant is_as_listed(compared, listed, asked)
+    invariant is_as_measured(listed, measured_days)
+    invariant is_traced(compared, listed, site.territory, asked.hours_back)
 
     window.slide_to(date)
-
-    // An hour without a reading is followed too, or the day would seem to have avoided its squares.
-    arrivals = hours.all_of(date)
-    passed = request.compute(
-      () => footprint.of(window.weather, home, arrivals, asked.hours_back, territory, window.smoke)
-    )
-    is_bad = day.is_bad(asked.bad_above)
-
-    // Lost air seems to have avoided every square upwind, so on a clean day it would blame them
-    // all.
-    is_compared = day.hours.size >= asked.min_hours and passed.missing_data <= asked.max_missing
-    prove not compared.has(date) and every listed in days { listed.date != date }
-    days.push(DayView {
-      date,
-      hours_measured: day.hours.size,
-      mean_pm25: day.mean(),
-      is_bad,
-      worst_hour: day.worst_hour().start(),
-      left_map: passed.left_map,
-      missing_data: passed.missing_data,
-      is_compared,
-      regions: territory.regions.map(region => {
-        TimeInRegion { id: region.id, minutes: passed.visits[region.id].minutes }
-      }),
-    })
-
-    if is_compared {
-      compared[date] = scoring.Day { is_bad, crossed: passed.crossed, visits: passed.visits }
+    passed = request.compute(() => footprint_on(date, window, site, asked.hours_back))
+    verdict = judge(measured, passed, asked)
+    prove not compared.has(date) and every day in listed { day.date != date }
+    listed.push(day_view(date, measured, passed, verdict, site.territory))
+    if verdict.is_compared {
+      compared[date] = scoring.Day {
+        is_bad: verdict.is_bad,
+        crossed: passed.crossed,
+        visits: passed.visits,
+      }
     }
   }
 
-  request.compute(() => comparison_of(compared, days, layout, territory, asked))
+  JudgedDays { listed, compared }
+}
+
+// An hour without a reading is followed too, or the day would seem to have avoided its squares.
+fn footprint_on(date: Date, window: Window, site: Site, hours_back: HoursBack) -> Footprint {
+  footprint.of(
+    window.weather,
+    site.home,
+    hours.all_of(date),
+    hours_back,
+    site.territory,
+    window.smoke,
+  )
+}
+
+data Verdict { is_bad: Bool, is_compared: Bool }
+
+// Lost air seems to have avoided every square upwind, so on a clean day it would blame them all.
+fn judge(measured: MeasuredDay, passed: Footprint, asked: Question) -> Verdict {
+  Verdict {
+    is_bad: measured.is_bad(asked.bad_above),
+    is_compared: measured.hours.size >= asked.min_hours
+      and passed.missing_data <= asked.max_missing,
+  }
+}
+
+fn day_view(
+  date: Date,
+  measured: MeasuredDay,
+  passed: Footprint,
+  verdict: Verdict,
+  territory: Territory,
+) -> DayView {
+  claim result.has_minutes_of(passed, territory)
+
+  DayView {
+    date,
+    hours_measured: measured.hours.size,
+    mean_pm25: measured.mean(),
+    is_bad: verdict.is_bad,
+    worst_hour: measured.worst_hour().start(),
+    left_map: passed.left_map,
+    missing_data: passed.missing_data,
+    is_compared: verdict.is_compared,
+    regions: territory.regions.map(region => {
+      TimeInRegion { id: region.id, minutes: passed.visits[region.id].minutes }
+    }),
+  }
 }
 
 // Its counts and its score are the true ones, and they rest on enough days.
