@@ -67,7 +67,6 @@ These are the ones that neither SPEC.md nor README.md gives.
   hours back it is. A larger one is cut at the nearest part.
 - Trails are grouped by where and why they end: the largest takes all those within two squares of it,
   and so on. The five groups with the most air get a path, which leads to the group's largest ending.
-  A trail that's near two paths' ends is in only one of their shares.
 - A path's `smoke_report_ids` are in the same order as `smoke`.
 - A step's percents are rounded down, and the points that are left go to those that lost the most by
   it, one each. Ties go to the region with the lowest id, then `elsewhere`, `left_map` and
@@ -77,7 +76,6 @@ These are the ones that neither SPEC.md nor README.md gives.
 ### Comparisons
 - A day's PM2.5 is the mean of the means of its hours that have readings. Each mean is rounded to
   0.01 µg/m³ before the day is judged bad or clean.
-- A square that a day's lost air may have crossed counts as not crossed.
 - A square whose score is exactly 0 isn't ranked. Ties go to the square that was crossed on more days,
   and then to the south and the west.
 - Regions are ordered by `score` as it's shown, so two that round alike go by id. A region whose score
