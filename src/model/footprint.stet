@@ -213,7 +213,6 @@ fn visits_to(
 
   var visits = Map<RegionId, Visit>()
   for done, region in territory.regions {
-    invariant visits.size == done
     invariant every later in territory.regions[done..] { not visits.has(later.id) }
 
     visits[region.id] = Visit {

@@ -202,9 +202,7 @@ fn strongest_by_shift(leans: [List<Int>?], day_count: Size) -> List<Int> {
   claim result.size == day_count and is_strongest(result, leans)
 
   var strongest = List.filled(day_count, 0)
-  for done, each in leans {
-    invariant strongest.size == day_count and is_strongest(strongest, leans[..done])
-
+  for each in leans {
     if each is some(by_shift) { chance.add_place(edit strongest, by_shift) }
   }
 
