@@ -20,7 +20,7 @@ on real winds, or compared with a model such as HYSPLIT.
 
 ## Running it
 It's an HTTP service that keeps its data in Postgres. These commands build it, and start it on a
-development database of its own, which is kept in data/:
+development database of its own:
 
 ```sh
 stet build
