@@ -23,10 +23,10 @@ fn is_near(ending: Ending, other: Ending) -> Bool {
     and (ending.square.column - other.square.column).abs() <= group_reach
 }
 
-pub spec fn total(groups: [Group]) -> Int { groups.sum(group => group.share) }
+spec fn total(groups: [Group]) -> Int { groups.sum(group => group.share) }
 
 // One of the groups is near the square, ends for this reason, and has at least this much air.
-pub spec fn has_group_for(groups: [Group], square: Square, reason: Reason, share: Int) -> Bool {
+spec fn has_group_for(groups: [Group], square: Square, reason: Reason, share: Int) -> Bool {
   any group in groups {
     group.end.reason == reason and are_near(group.end.square, square) and group.share >= share
   }

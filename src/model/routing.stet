@@ -10,7 +10,7 @@ part proofs/routing
 // ## The best route
 
 // `source` is upwind of `square`, and some of this step's air there really came from it.
-pub spec fn came_from(step: Air, weather: Weather, square: Square, source: Square) -> Bool {
+spec fn came_from(step: Air, weather: Weather, square: Square, source: Square) -> Bool {
   weather.is_upwind(step.hour, square, source)
     and weather.carried(step, square, step.share_in(square), source) > 0
 }

@@ -27,7 +27,7 @@ pub spec fn ends_for(
   }
 }
 
-pub spec fn Ending.is_true(self, weather: Weather, steps: [Air]) -> Bool {
+spec fn Ending.is_true(self, weather: Weather, steps: [Air]) -> Bool {
   @share > 0 and ends_for(@reason, @back, @square, weather, steps)
 }
 
